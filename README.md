@@ -1,0 +1,2 @@
+# hanparts
+Finds a Chinese character from the pieces that a student recognizes in it.
