@@ -1,0 +1,128 @@
+// Reads the text of a table. Each line has a character, and then its stroke count or its split:
+//
+//   木 4
+//   林 ⿰木木
+//   森 ⿱木⿰木木  # A split may be nested.
+
+import ./layout { Layout }
+
+pub const max_strokes = 0xffff_ffff
+
+pub type Strokes = Int where 1 <= it <= max_strokes
+
+// A split refers to its parts by their positions in the list that holds it.
+pub data Split { layout: Layout, first: Size, second: Size }
+pub type Shape = whole(Strokes) | split(Split)
+
+// An entry with no name is a group, which is a split nested in another.
+pub data Entry { name: Char?, line: Int, shape: Shape }
+
+pub type Mistake =
+  | malformed
+  | bad_stroke_count
+  | repeated(Char)
+  | unlisted(Char)
+  | unsupported_mark(Char)
+  | too_few_parts
+  | too_many_parts
+
+// Lines are numbered from 1.
+pub data BadLine { line: Int, mistake: Mistake }
+
+BadLine is Shown {
+  fn text(self) -> Text {
+    reason = match @mistake {
+      :malformed => "expected one character, a space, and either a stroke count or a split"
+      :bad_stroke_count => "a stroke count is a whole number from 1 to {max_strokes}"
+      :repeated(character) => "{character} already has a line"
+      :unlisted(character) => "the part {character} has no line of its own"
+      :unsupported_mark(mark) => "{mark} isn't supported, as it doesn't split a character"
+      :too_few_parts => "the split has too few parts"
+      :too_many_parts => "the split has too many parts"
+    }
+
+    "line {@line}: {reason}"
+  }
+}
+
+// Returns the characters in the table's order, and then the groups.
+pub fn parse(text: Str) -> List<Entry> fails BadLine {
+  // A Chinese keyboard types a wide space, and some editors begin a file with a byte order mark.
+  plain = text.trim_prefix("\u{feff}").replace("\u{3000}", " ")
+
+  // A part may be listed after a character that uses it, so all of the names are read first.
+  var rows = Map<Char, Row>()
+  for index, content in plain.lines() {
+    line = index + 1
+    (name, description) = read_line(content.cut('#').0, line) else continue
+    if rows.has(name) { fail BadLine { line, mistake: :repeated(name) } }
+    rows[name] = Row { line, description }
+  }
+
+  var characters = List<Entry>(), groups = List<Entry>()
+  for name, row in rows {
+    characters.push(Entry { name, line: row.line, shape: read_shape(row, rows, edit groups) })
+  }
+
+  characters.append(groups)
+  characters
+}
+
+type Row { line: Int, description: Str }
+
+// Returns a line's character and its description, or none if it's blank.
+fn read_line(content: Str, line: Int) -> (Char, Str)? fails BadLine {
+  words = content.words().list()
+  if words.is_empty() { return none }
+  [word, description] = words else fail BadLine { line, mistake: :malformed }
+  [name] = word.char_list() else fail BadLine { line, mistake: :malformed }
+  if layout.is_mark(name) { fail BadLine { line, mistake: :malformed } }
+  (name, description)
+}
+
+fn read_shape(row: Row, rows: Map<Char, Row>, edit groups: List<Entry>) -> Shape fails BadLine {
+  symbols = row.description.char_list()
+  match symbols.first() {
+    some(first) if layout.is_mark(first) => :split(read_split(symbols, row.line, rows, edit groups))
+    some('0'..='9' | '-') => :whole(read_strokes(row))
+    else => fail BadLine { line: row.line, mistake: :malformed }
+  }
+}
+
+fn read_strokes(row: Row) -> Strokes fails BadLine {
+  if row.description.to_int() is some(count) and 1 <= count <= max_strokes { return count }
+  fail BadLine { line: row.line, mistake: :bad_stroke_count }
+}
+
+// Reads a split from its end, with a stack in place of recursion, so that any depth is safe.
+fn read_split(symbols: [Char], line: Int, rows: Map<Char, Row>, edit groups: List<Entry>) -> Split
+    fails BadLine {
+  var parts = List<Size>()
+  for symbol in reverse symbols {
+    if not layout.is_mark(symbol) {
+      parts.push(rows.position(symbol) else fail BadLine { line, mistake: :unlisted(symbol) })
+      continue
+    }
+
+    (kind, count) = layout.of_mark(symbol)
+      else fail BadLine { line, mistake: :unsupported_mark(symbol) }
+    if parts.size < count { fail BadLine { line, mistake: :too_few_parts } }
+
+    // Three parts in a row are stored as the first, beside a group of the other two.
+    start = parts.size - count
+    var second = parts[start]
+    for first in parts[start + 1..] {
+      groups.push(Entry { name: none, line, shape: :split(Split { layout: kind, first, second }) })
+      second = rows.size + groups.size - 1
+    }
+
+    parts.truncate(start)
+    parts.push(second)
+  }
+
+  if parts.size > 1 { fail BadLine { line, mistake: :too_many_parts } }
+
+  // The last group is the whole character.
+  some(Entry { shape: :split(split), .. }) = groups.pop() else panic("a split begins with a mark")
+  split
+}
