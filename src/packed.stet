@@ -1,0 +1,230 @@
+// The packed graph, as a file and in memory. It only has upward links, from each piece to the nodes
+// that have it as a part, since a search never needs to go down.
+//
+// Nodes are numbered in the order that results are shown in. So strokes and the high bits of ranks
+// are stored once for a whole run of nodes, and links only point forward. A file holds, with each
+// number in LEB128:
+//
+//   "hanparts", a byte for the version, and the number of nodes
+//   for each run:   its strokes, its page, and the number of its nodes
+//     for each node:  twice the step from the last rank in the run, plus 1 if it has links
+//       if it has:      the size of its upward list in bytes
+//         for each link:  8 times the step from the node or its last parent, plus the Side
+//   a CRC-32 of all that, in four bytes with the lowest first
+
+import crc
+import cursor { Cursor }
+import leb128
+import ./layout { Side }
+import ./nodes { Node, Rank }
+import ./source { Strokes }
+
+const magic = "hanparts"
+const version: u8 = 1
+
+// A page is a block of ranks. Groups have no rank, and are on a page after the others.
+const page_size = 1 << 16
+const group_page = 17
+
+type Page = Int where 0 <= it <= group_page
+
+// The nodes from `start` to before `end`, which have the same strokes and page.
+type Run { start: Size, end: Size, strokes: Strokes, page: Page }
+
+pub type Packed {
+  runs: List<Run> = [],
+  low_ranks: List<u16> = [],  // each node's rank within its page
+  blocks: List<Block> = [],
+  list_ends: List<u32> = [0],  // 0, and then where each upward list ends in `links`
+  links: List<u8> = [],
+}
+
+// Most characters aren't a part of any other, so an empty list takes only a bit in one of these.
+type Block { has_links: u64, lists_before: Size }
+
+const block_size = 64
+
+pub type LoadError = not_an_index | other_version(u8) | damaged | too_large
+
+LoadError is Shown {
+  fn text(self) -> Text {
+    match self {
+      :not_an_index => "these bytes aren't a packed table of characters"
+      :other_version(found) => "the packed table has version {found} of the format, not {version}"
+      :damaged => "the packed table is damaged or incomplete"
+      :too_large => "the packed table's links take 4 GiB or more"
+    }
+  }
+}
+
+pub fn Packed.node_count(self) -> Size { @low_ranks.size }
+
+// Returns a character's node and its strokes.
+pub fn Packed.find(self, character: Char) -> (Size, Strokes)? {
+  rank = nodes.rank_of(character)
+  low = u16(rank % page_size)
+  for run in @runs {
+    if run.page != rank / page_size { continue }
+    node = run.start + @low_ranks[run.start..run.end].partition_point(other => other < low)
+    if node < run.end and @low_ranks[node] == low { return (node, run.strokes) }
+  }
+
+  none
+}
+
+// Returns a node's character and its strokes, or none for a group.
+pub fn Packed.describe(self, node: Size) -> (Char, Strokes)? {
+  run = @runs[@runs.partition_point(other => other.end <= node)]
+  if run.page == group_page { return none }
+  (character_on(run.page, @low_ranks[node]) else panic("load checked each name"), run.strokes)
+}
+
+// Calls `visit` for each place where a node is a part, in the order of the parents.
+pub inline fn Packed.each_parent(self, node: Size, visit: fn(Size, Side)) {
+  block = @blocks[node / block_size]
+  bit = u64(1) << (node % block_size)
+  if block.has_links & bit == 0 { return }
+
+  number = block.lists_before + (block.has_links & (bit - 1)).count_ones()
+  list = @links[@list_ends[number]..@list_ends[number + 1]]
+  var at = 0, parent = node
+  while at < list.size {
+    (step, side) = read_link(list, edit at) else panic("load checked each link")
+    parent += step
+    visit(parent, side)
+  }
+}
+
+fn character_on(page: Page, low_rank: u16) -> Char? {
+  nodes.character_at(try Rank.of(page * page_size + low_rank))
+}
+
+inline fn read_link(list: [u8], edit at: Int) -> (Size, Side)? {
+  code = try leb128.read(list, edit at)
+  (try Size.of(Int(code / 8)), try Side.all.get(Int(code % 8)))
+}
+
+// Writes a file, given nodes in the order that `nodes.build` returns.
+pub fn write(graph: [Node]) -> List<u8> {
+  lists = upward_lists(graph)
+  var out = copy magic.bytes, at = 0
+  out.push(version)
+  leb128.put(edit out, u64(graph.size))
+  for run in graph.chunks_by(node => (node.strokes, place_of(node).0)) {
+    for number in [run[0].strokes, place_of(run[0]).0, run.size] {
+      leb128.put(edit out, u64(number))
+    }
+
+    var previous = 0
+    for node in run {
+      low_rank = place_of(node).1
+      has_links = not lists[at].is_empty()
+      leb128.put(edit out, u64(2 * (low_rank - previous) + Int(has_links)))
+      if has_links { cursor.put_length_prefixed(edit out, lists[at]) }
+      previous = low_rank
+      at += 1
+    }
+  }
+
+  out.put_le32(crc.crc32(0, out))
+  out
+}
+
+// Returns a node's page, and its rank within that page.
+fn place_of(node: Node) -> (Int, Int) {
+  rank = nodes.rank_of(node.name else return (group_page, 0))
+  (rank / page_size, rank % page_size)
+}
+
+fn upward_lists(graph: [Node]) -> List<List<u8>> {
+  var lists = List.filled(graph.size, List<u8>()), last = List.filled_by(graph.size, at => at)
+  for parent, node in graph {
+    split = node.split else continue
+    for (inner, side) in [(split.first, split.layout.first), (split.second, split.layout.second)] {
+      leb128.put(edit lists[inner], u64(8 * (parent - last[inner]) + Int(side)))
+      last[inner] = parent
+    }
+  }
+
+  lists
+}
+
+// The checksum catches accidents. The other tests are for a file that was made to pass it, and
+// cover all that a search relies on.
+pub fn load(file: [u8]) -> Packed fails LoadError {
+  rest = file.strip_prefix(magic) else fail :not_an_index
+  if rest.first() is some(found) and found != version { fail :other_version(found) }
+  if rest.size < 5 { fail :damaged }
+  if crc.crc32(0, file[..file.size - 4]) != file.load_le32(file.size - 4) { fail :damaged }
+
+  read_graph(rest[1..rest.size - 4]) catch cursor.Error(_) { fail :damaged }
+}
+
+fn read_graph(body: [u8]) -> Packed fails LoadError | cursor.Error {
+  var input = cursor.new(body), graph = Packed {}
+  node_count = input.varint_size()
+  if node_count > input.remaining() { fail LoadError.damaged }
+
+  // The strokes of each node's parts, added up as their links are read.
+  var part_strokes = List.filled(node_count, u32(0))
+  graph.low_ranks.reserve_exact(node_count)
+  while graph.node_count() < node_count {
+    run = read_run(edit input, graph.runs.last(), node_count)
+    graph.runs.push(run)
+
+    var low_rank = u16(0)
+    for node in run.start..run.end {
+      code = input.varint_size()
+      low_rank = u16.of(Int(low_rank) + code / 2) else fail LoadError.damaged
+      if run.page != group_page and character_on(run.page, low_rank) is none {
+        fail LoadError.damaged
+      }
+
+      if part_strokes[node] != 0 and part_strokes[node] != run.strokes { fail LoadError.damaged }
+      list = input.bytes(if code % 2 == 1 { input.varint_size() } else { 0 })
+      check_links(list, node, run, edit part_strokes)
+      graph.add_node(low_rank, list)
+    }
+  }
+
+  if not input.is_at_end() { fail LoadError.damaged }
+  graph.blocks.shrink_to_fit()
+  graph.list_ends.shrink_to_fit()
+  graph.links.shrink_to_fit()
+  graph
+}
+
+fn read_run(edit input: Cursor, last: Run?, node_count: Size) -> Run
+    fails LoadError | cursor.Error {
+  strokes = Strokes.of(input.varint_size()) else fail LoadError.damaged
+  page = Page.of(input.varint_size()) else fail LoadError.damaged
+  size = input.varint_size()
+  start = last?.end else 0
+  if not 0 < size <= node_count - start { fail LoadError.damaged }
+  if last is some(run) and (strokes, page) <= (run.strokes, run.page) { fail LoadError.damaged }
+  Run { start, end: start + size, strokes, page }
+}
+
+// Checks that a node's parents are in later runs, and adds its strokes to each of theirs.
+fn check_links(list: [u8], node: Size, run: Run, edit part_strokes: [u32]) fails LoadError {
+  var at = 0, parent: Int = node
+  while at < list.size {
+    (step, _) = read_link(list, edit at) else fail :damaged
+    parent += step
+    if not run.end <= parent < part_strokes.size { fail :damaged }
+    part_strokes[parent] = u32.of(Int(part_strokes[parent]) + run.strokes) else fail :damaged
+  }
+}
+
+fn Packed.add_node(edit self, low_rank: u16, list: [u8]) fails LoadError {
+  node = @node_count()
+  @low_ranks.push(low_rank)
+  if node % block_size == 0 {
+    @blocks.push(Block { has_links: 0, lists_before: @list_ends.size - 1 })
+  }
+
+  if list.is_empty() { return }
+  @blocks[node / block_size].has_links |= u64(1) << (node % block_size)
+  @list_ends.push(u32.of(@links.size + list.size) else fail :too_large)
+  @links.extend(list)
+}
