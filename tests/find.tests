@@ -1,0 +1,80 @@
+import hanparts { Index, Match, Piece, UnknownPiece }
+
+const characters = """
+  十 2
+  口 3
+  囗 3
+  门 3
+  氵 3
+  木 4
+  月 4
+  心 4
+  目 5
+  古 ⿱十口
+  叶 ⿰口十
+  问 ⿵门口
+  杏 ⿱木口
+  呆 ⿱口木
+  困 ⿴囗木
+  固 ⿴囗古
+  林 ⿰木木
+  相 ⿰木目
+  胡 ⿰古月
+  品 ⿱口⿰口口
+  淋 ⿰氵林
+  森 ⿱木⿰木木
+  湖 ⿰氵胡
+  想 ⿱相心
+  """
+
+fn index() -> Index { Index.load(hanparts.pack(characters)) }
+
+fn anywhere(pieces: Str) -> List<Piece> { pieces.char_list().map(character => Piece { character }) }
+
+// Returns the characters that are found, in order.
+fn found(pieces: [Piece], limit: Size? = none) -> Text {
+  index().find(pieces, limit).map(each => "{each.character}").join("")
+}
+
+test "the fewest remaining strokes come first, starting with the piece itself" {
+  expect index().find(anywhere("古")) == [
+    Match { character: '古', remaining: 0 },
+    Match { character: '固', remaining: 3 },
+    Match { character: '胡', remaining: 4 },
+    Match { character: '湖', remaining: 7 },
+  ]
+}
+
+test "pieces are found at any depth, and in any order" {
+  expect found(anywhere("氵十")) == "湖" and found(anywhere("十氵")) == "湖"
+  expect index().find(anywhere("心木")) == [Match { character: '想', remaining: 5 }]
+  expect found(anywhere("心口")) == ""
+}
+
+test "asking twice takes two copies" {
+  expect found(anywhere("木木")) == "林淋森"
+  expect found(anywhere("木木木")) == "森"
+  expect found(anywhere("木木木木")) == ""
+  expect found(anywhere("口口")) == "品"
+}
+
+test "a piece inside another that's asked for isn't a second piece" {
+  expect found(anywhere("林木")) == "森"
+  expect found(anywhere("林木木")) == "" and found(anywhere("林林")) == ""
+  expect found(anywhere("古口")) == ""
+}
+
+test "a limit keeps the start of the list" {
+  expect found(anywhere("木")) == "木呆困杏林相淋森想"
+  expect found(anywhere("木"), limit: 3) == "木呆困"
+  expect found(anywhere("木"), limit: 0) == "" and found(anywhere("心"), limit: 9) == "心想"
+}
+
+test "with no pieces, every character matches" {
+  expect found([], limit: 4) == "十口囗氵" and found([]).char_count() == 24
+  expect Index.load(hanparts.pack("")).find([]).is_empty()
+}
+
+test "a piece that isn't in the table is refused" {
+  expect found(anywhere("木水")) fails UnknownPiece { character: '水' }
+}
