@@ -9,8 +9,10 @@ import ./src/nodes
 import ./src/packed { Packed }
 import ./src/search
 import ./src/source
+import ./src/spots
 
 pub type Piece = search.Piece
+pub type Position = spots.Position
 pub type Match = search.Match
 
 // Why a table is refused.

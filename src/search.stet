@@ -4,11 +4,12 @@
 // Each passes what it can supply to its parents, which come later. That's also the order of the
 // results, so nothing is sorted, and the sweep stops as soon as it has enough.
 
+import ./matcher { Matcher, State }
 import ./packed { Packed }
-import ./tallies { Supplies, Supply }
+import ./spots { Position }
 
-// Something that the student recognizes.
-pub data Piece { character: Char }
+// Something that the student recognizes, and where she sees it.
+pub data Piece { character: Char, position: Position = :anywhere }
 
 // `remaining` counts the character's strokes that aren't in the pieces asked for.
 pub data Match { character: Char, remaining: Size }
@@ -21,7 +22,7 @@ UnknownPiece is Shown {
 
 // The pieces that are asked for, without repeats and in order of their nodes.
 type Request { wants: List<Want>, strokes: Int }
-type Want { node: Size, copies: Size }
+type Want { node: Size, position: Position, copies: Size }
 
 pub fn find(graph: Packed, pieces: [Piece], limit: Size?) -> List<Match> fails UnknownPiece {
   request = request_for(graph, pieces)
@@ -42,7 +43,7 @@ fn request_for(graph: Packed, pieces: [Piece]) -> Request fails UnknownPiece {
   for piece, same in pieces.group_by(piece => piece) {
     (node, strokes) = graph.find(piece.character)
       else fail UnknownPiece { character: piece.character }
-    request.wants.push(Want { node, copies: same.size })
+    request.wants.push(Want { node, position: piece.position, copies: same.size })
     request.strokes += strokes * same.size
   }
 
@@ -52,8 +53,8 @@ fn request_for(graph: Packed, pieces: [Piece]) -> Request fails UnknownPiece {
 
 // Calls `found` with each node that has all the wanted pieces, until it returns false.
 inline fn sweep(graph: Packed, wants: [Want], found: fn(Size) -> Bool) {
-  var supplies = Supplies(wants.map(want => want.copies))
-  var from_parts = List<Supply>.filled(graph.node_count(), tallies.nothing)
+  var states = Matcher(wants.map(want => want.copies))
+  var from_parts = List<State>.filled(graph.node_count(), matcher.empty)
 
   // A bit for each node that's still to be visited.
   var due = List.filled(graph.node_count().ceil_div(64), u64(0))
@@ -68,15 +69,15 @@ inline fn sweep(graph: Packed, wants: [Want], found: fn(Size) -> Bool) {
       node = 64 * word + due[word].trailing_zeros()
       due[word] &= due[word] - 1
 
-      var supply = from_parts[node]
+      var state = from_parts[node]
       while next_want < wants.size and wants[next_want].node == node {
-        supply = supplies.or_whole(supply, next_want)
+        state = states.or_whole(state, next_want, wants[next_want].position)
         next_want += 1
       }
 
-      if supplies.is_complete(supply) and not found(node) { return }
-      graph.each_parent(node, (parent, _) => {
-        from_parts[parent] = supplies.sum(from_parts[parent], supply)
+      if states.is_match(state) and not found(node) { return }
+      graph.each_parent(node, (parent, side) => {
+        from_parts[parent] = states.join(from_parts[parent], states.on_side(state, side))
         mark(edit due, parent)
       })
     }

@@ -1,4 +1,4 @@
-import hanparts { Index, Match, Piece, UnknownPiece }
+import hanparts { Index, Match, Piece, Position, UnknownPiece }
 
 const characters = """
   十 2
@@ -30,6 +30,8 @@ const characters = """
 fn index() -> Index { Index.load(hanparts.pack(characters)) }
 
 fn anywhere(pieces: Str) -> List<Piece> { pieces.char_list().map(character => Piece { character }) }
+
+fn at(position: Position, character: Char) -> Piece { Piece { character, position } }
 
 // Returns the characters that are found, in order.
 fn found(pieces: [Piece], limit: Size? = none) -> Text {
@@ -77,4 +79,37 @@ test "with no pieces, every character matches" {
 
 test "a piece that isn't in the table is refused" {
   expect found(anywhere("木水")) fails UnknownPiece { character: '水' }
+}
+
+test "a position tells characters with the same parts apart" {
+  expect found([at(:top, '木'), Piece { character: '口' }]) == "杏"
+  expect found([at(:bottom, '木'), at(:top, '口')]) == "呆"
+  expect found([at(:outer, '囗')]) == "困固"
+  expect found([at(:inner, '口')]) == "问固"
+}
+
+test "the outermost split in each direction decides a position" {
+  // 古 is the left of 胡, but 胡 is the right of 湖.
+  expect found([at(:left, '古')]) == "胡" and found([at(:right, '古')]) == "湖"
+  expect found([at(:left, '木')]) == "林相森想"
+  expect found([at(:top_left, '木')]) == "想" and found([at(:bottom_left, '木')]) == "森"
+  expect found([at(:top_right, '十')]) == "湖" and found([at(:bottom_right, '口')]) == "品湖"
+}
+
+test "each position takes its own copy" {
+  expect found([at(:left, '木'), at(:right, '木')]) == "林森"
+  expect found([at(:right, '木'), at(:right, '木')]) == "淋"
+
+  // The bottom left 木 of 森 fits both, so it has to be left for the one that nothing else fits.
+  expect found([at(:bottom, '木'), at(:left, '木')]) == "森"
+  expect found([at(:bottom_left, '木'), at(:left, '木')]) == ""
+}
+
+test "a whole character, or an overlaid part, is in no position" {
+  expect found([at(:top, '森')]) == ""
+
+  crossed = Index.load(hanparts.pack("口 3\n丨 1\n中 ⿻口丨"))
+  for position in Position.all {
+    expect crossed.find([at(position, '丨')]).size == if position == :anywhere { 2 } else { 0 }
+  }
 }
