@@ -1,3 +1,4 @@
+import ./search
 import ./source
 
 const trees = "木 4\n林 ⿰木木\n森 ⿱木林\n𣡕 ⿱林⿻林木"
@@ -95,4 +96,19 @@ test "a forged file is refused, although its checksum is right" {
   ]
 
   for body in bodies { expect load(sealed(body)) fails :damaged }
+}
+
+test "a forged file that's accepted can be searched" {
+  file = file_of(trees)
+  var body = copy file[magic.size + 1..file.size - 4]
+  at = each(0..body.size)
+  for byte in 0..256 {
+    body[at] = u8(byte)
+    graph = load(sealed(body)) catch _ { continue }
+    listed = search.find(graph, [], none).map(each => search.Piece { character: each.character })
+    for piece in listed {
+      expect not search.find(graph, [piece], none).is_empty()
+      for other in listed { _ = search.find(graph, [piece, piece, other], none) }
+    }
+  }
 }

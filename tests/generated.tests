@@ -1,0 +1,78 @@
+// Compares the package with the plain version, on small tables in which pieces repeat and nest.
+
+import hanparts { Index, Piece, Position }
+import random { Rng }
+import ./plain { Part, Table }
+
+const names = "木一㐀𠀀口a林\u{10ffff}䷿十".char_list()
+const marks = "⿰⿱⿲⿳⿴⿵⿶⿷⿸⿹⿺⿻⿼⿽".char_list()
+
+// The plain version tries every assignment, which takes too long on a much larger character.
+const max_pieces = 20
+
+fn pick<T: Copy>(edit rng: Rng, items: [T]) -> T { items[rng.below(items.size)] }
+
+// Picks from the first few, more often than not, so that the same splits come up again.
+fn pick_early<T: Copy>(edit rng: Rng, items: [T]) -> T {
+  pick(edit rng, if rng.chance(0.6) { items.first_items(2) } else { items })
+}
+
+fn random_split(edit rng: Rng, earlier: [Char]) -> (Char, List<Part>) {
+  mark = pick_early(edit rng, marks)
+  parts = List<Part>.filled_by(if mark is '⿲' | '⿳' { 3 } else { 2 }, _ => {
+    if rng.chance(0.8) { return :named(pick_early(edit rng, earlier)) }
+    (inner_mark, inner_parts) = random_split(edit rng, earlier)
+    :group(inner_mark, inner_parts)
+  })
+
+  (mark, parts)
+}
+
+// Returns a table with no loop, whose lines are in any order.
+fn random_table(edit rng: Rng) -> Table {
+  var order = copy names, rows = Table()
+  rng.shuffle(edit order)
+  for at, name in order {
+    if at > 0 and rng.chance(0.85) {
+      (mark, parts) = random_split(edit rng, order[..at])
+      rows[name] = :split(mark, parts)
+      if plain.pieces_in(rows, name).size <= max_pieces { continue }
+    }
+
+    rows[name] = :whole(1 + rng.below(3))
+  }
+
+  var lines = rows.into_list()
+  rng.shuffle(edit lines)
+  Map.of_pairs(lines)
+}
+
+// Draws from one character's pieces, so that most requests are met or nearly met.
+fn random_pieces(edit rng: Rng, rows: Table) -> List<Piece> {
+  from = plain.pieces_in(rows, pick(edit rng, names))
+  List.filled_by(rng.below(6), _ => Piece {
+    character: pick(edit rng, from),
+    position: if rng.chance(0.6) { :anywhere } else { pick(edit rng, Position.all) },
+  })
+}
+
+test "a search finds just what the plain version does, in its order" {
+  set_time_limit(120s)
+  var rng = random.new(1), answered = 0
+  for _ in 0..400 {
+    rows = random_table(edit rng)
+    index = Index.load(hanparts.pack(plain.text_of(rows)))
+    for _ in 0..30 {
+      pieces = random_pieces(edit rng, rows)
+      expected = plain.find(rows, pieces)
+      expect index.find(pieces) == expected
+
+      limit = rng.below(4)
+      expect index.find(pieces, limit) == expected.first_items(limit)
+      if pieces.size >= 2 and not expected.is_empty() { answered += 1 }
+    }
+  }
+
+  // The comparison would show little if requests for several pieces seldom found anything.
+  expect answered > 2000
+}

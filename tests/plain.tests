@@ -1,0 +1,127 @@
+// A slow and obvious version of the search, written from SPEC.md and NOTES.md. It unfolds each
+// character into a list of every piece in it, and tries each way to give those to the request.
+
+import hanparts { Match, Piece, Position }
+
+pub type Part = named(Char) | group(Char, List<Part>)
+pub type Row = whole(Int) | split(Char, List<Part>)
+pub type Table = Map<Char, Row>
+
+// The path has a mark and a part's index for each split on the way down.
+type Occurrence { character: Char, path: List<(Char, Int)> }
+
+pub fn text_of(rows: Table) -> Text {
+  rows
+    .map((name, row) => match row {
+      :whole(strokes) => "{name} {strokes}\n"
+      :split(mark, parts) => "{name} {spelling(:group(mark, parts))}\n"
+    })
+    .join("")
+}
+
+fn spelling(piece: Part) -> Text {
+  match piece {
+    :named(name) => "{name}"
+    :group(mark, parts) => "{mark}{parts.map(inner => spelling(inner)).join("")}"
+  }
+}
+
+pub fn find(rows: Table, pieces: [Piece]) -> List<Match> {
+  asked = pieces.sum(piece => strokes_of(rows, :named(piece.character)))
+  var matches = List<Match>()
+  for character, _ in rows {
+    var copies = List<Occurrence>()
+    unfold_into(edit copies, rows, :named(character), [])
+    if can_assign(pieces, copies) {
+      matches.push(Match { character, remaining: strokes_of(rows, :named(character)) - asked })
+    }
+  }
+
+  matches.sorted_by(each => (each.remaining, tie_order(each.character)))
+}
+
+// Returns a character and each piece in it, with repeats.
+pub fn pieces_in(rows: Table, character: Char) -> List<Char> {
+  var copies = List<Occurrence>()
+  unfold_into(edit copies, rows, :named(character), [])
+  copies.map(each => each.character)
+}
+
+fn tie_order(character: Char) -> (Bool, Int) { (character < '一', Int(character)) }
+
+fn strokes_of(rows: Table, piece: Part) -> Int {
+  match piece {
+    :group(_, parts) => parts.sum(inner => strokes_of(rows, inner))
+    :named(name) => match rows[name] {
+      :whole(strokes) => strokes
+      :split(_, parts) => parts.sum(inner => strokes_of(rows, inner))
+    }
+  }
+}
+
+// Returns a piece's mark and its two parts, with any group that spells a character named for it.
+fn halves(rows: Table, piece: Part) -> (Char, List<Part>)? {
+  match piece {
+    :named(name) => match rows[name] {
+      :whole(_) => none
+      :split(mark, parts) => halves(rows, :group(mark, parts))
+    }
+    :group('⿲', parts) => halves(rows, :group('⿰', [parts[0], :group('⿰', copy parts[1..])]))
+    :group('⿳', parts) => halves(rows, :group('⿱', [parts[0], :group('⿱', copy parts[1..])]))
+    :group(mark, parts) => (mark, parts.map(inner => recognized(rows, inner)))
+  }
+}
+
+fn recognized(rows: Table, piece: Part) -> Part {
+  if piece is :named(_) { return piece }
+  (mark, parts) = halves(rows, piece) else panic("a group has parts")
+  strokes = strokes_of(rows, piece)
+  alike = rows.keys().filter(name => {
+    strokes_of(rows, :named(name)) == strokes and halves(rows, :named(name)) == (mark, parts)
+  })
+
+  if alike.min_by(name => tie_order(name)) is some(name) {
+    :named(name)
+  } else {
+    :group(mark, parts)
+  }
+}
+
+fn unfold_into(edit copies: List<Occurrence>, rows: Table, piece: Part, path: List<(Char, Int)>) {
+  if piece is :named(character) { copies.push(Occurrence { character, path }) }
+  (mark, parts) = halves(rows, piece) else return
+  for index, inner in parts {
+    unfold_into(edit copies, rows, inner, path + [(mark, index)])
+  }
+}
+
+fn can_assign(pieces: [Piece], copies: [Occurrence]) -> Bool {
+  piece = pieces.first() else return true
+  copies.any(chosen => {
+    if chosen.character != piece.character or not is_at(chosen.path, piece.position) {
+      return false
+    }
+
+    apart = copies.filter(other => {
+      not other.path.starts_with(chosen.path) and not chosen.path.starts_with(other.path)
+    })
+
+    can_assign(pieces[1..], apart)
+  })
+}
+
+fn is_at(path: [(Char, Int)], position: Position) -> Bool {
+  position.name.split('_').all(word => match word {
+    "left" => first_turn(path, "⿰") == 0
+    "right" => first_turn(path, "⿰") == 1
+    "top" => first_turn(path, "⿱") == 0
+    "bottom" => first_turn(path, "⿱") == 1
+    "outer" => first_turn(path, "⿴⿵⿶⿷⿸⿹⿺⿼⿽") == 0
+    "inner" => first_turn(path, "⿴⿵⿶⿷⿸⿹⿺⿼⿽") == 1
+    else => word == "anywhere"
+  })
+}
+
+fn first_turn(path: [(Char, Int)], marks: Str) -> Int? {
+  (try path.first_where(((mark, _)) => marks.contains("{mark}"))).1
+}
