@@ -1,0 +1,74 @@
+import hanparts { Index, Loop, Match, Piece, Position }
+import ../bench/made_up
+
+fn numbered(n: Int) -> Char { Char.of(u32(0x2_0000 + n)) else panic("not a character") }
+
+// Returns a table in which each character is the one before it, above a 一.
+fn tower(height: Int) -> Text {
+  List.filled_by(height, n => "{numbered(n + 1)} ⿱{numbered(n)}一\n").join("") + "一 1\n"
+}
+
+test "a table the size of Unicode packs small, and is searched in full" {
+  set_time_limit(120s)
+  sample = made_up.sample()
+  bytes = hanparts.pack(sample.text)
+  expect sample.size > 98_000 and bytes.size < 600_000
+
+  // A part's line is above those that use it, so one pass down the text counts its copies.
+  wanted = sample.radicals[0]
+  var copies = Map<Char, Int>()
+  for line in sample.text.lines() {
+    symbols = line.char_list()
+    in_parts = symbols[2..].sum(symbol => copies.get(symbol) else 0)
+    copies[symbols[0]] = in_parts + Int(symbols[0] == wanted)
+  }
+
+  index = Index.load(bytes)
+  for count in 0..=3 {
+    matches = index.find(List.filled(count, Piece { character: wanted }))
+    expect not matches.is_empty() and matches.is_sorted_by(each => each.remaining)
+    expect matches.map(each => each.character).sorted()
+      == copies.filter((_, found) => found >= count).keys().sorted()
+  }
+}
+
+test "a piece is found under 100,000 characters" {
+  set_time_limit(120s)
+  index = Index.load(hanparts.pack(tower(100_000) + "{numbered(0)} 1"))
+  matches = index.find([Piece { character: numbered(0), position: :top }])
+  expect matches.size == 100_000
+  expect matches.last() == Match { character: numbered(100_000), remaining: 100_000 }
+}
+
+test "a piece is found under 100,000 splits on one line" {
+  set_time_limit(120s)
+  index = Index.load(hanparts.pack("一 1\n口 3\n塔 {"⿱一".repeat(100_000)}口"))
+  expect index.find([Piece { character: '口', position: :bottom }])
+    == [Match { character: '塔', remaining: 100_000 }]
+}
+
+test "a loop of 100,000 characters is spelled out" {
+  set_time_limit(120s)
+  _ = hanparts.pack(tower(99_999) + "{numbered(0)} ⿰一{numbered(99_999)}") catch Loop(found) {
+    // It starts on the table's first line, goes down to 0, and then down from the top.
+    expect found.characters == List.filled_by(100_001, n => numbered((1 - n).floor_mod(100_000)))
+    return
+  }
+
+  panic("the table was accepted")
+}
+
+test "two billion copies are counted without unfolding them" {
+  marks = ['⿰', '⿱', '⿴']
+  rows = List.filled_by(31, n => "{numbered(n + 1)} {marks[n % 3]}{numbered(n)}{numbered(n)}\n")
+  index = Index.load(hanparts.pack(rows.join("") + "{numbered(0)} 1"))
+  dot = Piece { character: numbered(0) }
+  expect index.find(List.filled(1024, dot)).first()
+    == Match { character: numbered(10), remaining: 0 }
+  expect index.find(List.filled(1025, dot)).first()?.character == numbered(11)
+
+  // Eleven copies need a character of sixteen, and that one has room for each position.
+  everywhere = Position.all.map(position => Piece { ..dot, position })
+  expect index.find(everywhere).map(each => each.character)
+    == List.filled_by(28, n => numbered(n + 4))
+}
