@@ -41,6 +41,16 @@ pub fn character_at(rank: Rank) -> Char? { Char.of(u32((rank + first_everyday) %
 // Returns the nodes in order of strokes, and then of rank, with groups after characters. A part has
 // fewer strokes than what holds it, so it always comes earlier.
 pub fn build(entries: [Entry]) -> List<Node> fails Loop | TooManyStrokes {
+  tested claim if succeeds {
+    every at, node in result {
+      if node.split is some(Split { first, second, .. }) {
+        first < at
+          and second < at
+          and node.strokes == result[first].strokes + result[second].strokes
+      }
+    }
+  }
+
   strokes = count_strokes(entries)
   var order = List.filled_by(entries.size, at => at)
   order.sort_by_int(at => {

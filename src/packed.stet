@@ -38,6 +38,7 @@ pub type Packed {
   list_ends: List<u32> = [0],  // 0, and then where each upward list ends in `links`
   links: List<u8> = [],
 }
+  claim @blocks.size == (@low_ranks.size + block_size - 1) / block_size
 
 // Most characters aren't a part of any other, so an empty list takes only a bit in one of these.
 type Block { has_links: u64, lists_before: Size }
@@ -152,6 +153,8 @@ fn upward_lists(graph: [Node]) -> List<List<u8>> {
 // The checksum catches accidents. The other tests are for a file that was made to pass it, and
 // cover all that a search relies on.
 pub fn load(file: [u8]) -> Packed fails LoadError {
+  claim never panics
+
   rest = file.strip_prefix(magic) else fail :not_an_index
   if rest.first() is some(found) and found != version { fail :other_version(found) }
   if rest.size < 5 { fail :damaged }

@@ -25,6 +25,8 @@ type Request { wants: List<Want>, strokes: Int }
 type Want { node: Size, position: Position, copies: Size }
 
 pub fn find(graph: Packed, pieces: [Piece], limit: Size?) -> List<Match> fails UnknownPiece {
+  claim if succeeds and limit is some(most) { result.size <= most }
+
   request = request_for(graph, pieces)
   var matches = List<Match>()
   if limit == 0 { return matches }

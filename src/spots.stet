@@ -30,8 +30,23 @@ pub const whole_character: Spot = 0
 
 // Returns the spot of a part that's on one side of a piece.
 pub fn enter(spot: Spot, side: Side) -> Spot {
+  // A split decides its own direction unless one further out has, and changes nothing else.
+  claim every other: Side {
+    is_on(result, other) == (is_on(spot, other) or (other == side and is_open(spot, side)))
+  }
+
   (unit, digit) = digit_of(side) else return spot
   if spot / unit % 3 == 0 { spot + unit * digit } else { spot }
+}
+
+// Whether a split could still put a piece on this side.
+spec fn is_open(spot: Spot, side: Side) -> Bool {
+  match side {
+    :left | :right => not is_on(spot, :left) and not is_on(spot, :right)
+    :top | :bottom => not is_on(spot, :top) and not is_on(spot, :bottom)
+    :outer | :inner => not is_on(spot, :outer) and not is_on(spot, :inner)
+    :overlaid => false
+  }
 }
 
 pub fn fits(spot: Spot, position: Position) -> Bool {

@@ -62,6 +62,11 @@ fn Supplies.number(edit self, take tallies: List<Tally>) -> Supply {
 fn add(a: [Size], b: [Size], wanted: [Size]) -> Tally {
   require a.size == wanted.size, b.size == wanted.size
 
+  // No copy is made up, and none is dropped while it's still wanted.
+  claim result.size == wanted.size
+  claim every at, count in result { count <= a[at] + b[at] }
+  claim every at, count in result { count == a[at] + b[at] or count == wanted[at] }
+
   List.filled_by(wanted.size, at => Size(min(a[at] + b[at], wanted[at])))
 }
 
