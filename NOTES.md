@@ -21,3 +21,19 @@
 5. A table in which a character contains itself is refused, and I'm shown a loop that's really there.
 6. A shared piece is stored once, and all of Unicode's characters fit in about a megabyte.
 7. A bad table or a damaged file is refused with a reason, and never crashes the tablet.
+
+## Other rules
+- A character matches itself, with no strokes left, but not in any position.
+- Ties are in Unicode's order, starting from 一, so Extension A and the radicals' blocks come last.
+- A search for no pieces returns every character. A piece that isn't in the table is an error.
+- A nested split that spells out a listed character counts as that character, so `⿱木⿰木木` has a
+  林. If several characters have that split, it counts as the first in the order of ties.
+- Characters with the same split, such as 土 and 士, stay different pieces. So do a piece's variant
+  forms, such as 水 and 氵.
+- Three parts in a row are read as the first beside the other two. So the middle one is on the right
+  or at the bottom, and the first two don't form a piece. To find 彬 by 林, write `⿰林彡`.
+- An overlay gives its parts no position.
+- A line with both a stroke count and a split is refused, as is a second line for a character. So
+  are the marks ⿾, ⿿ and ㇯, since they name a piece that can't be seen as it is.
+- If a table has several loops, one is reported.
+- The format allows a character up to 2^32 - 1 strokes.
