@@ -1,0 +1,143 @@
+// The packed graph in the form that's fastest to load and search, which ordinary tables get.
+//
+// One part of each split is called its radical, and the other its stem. The radical is the one that
+// more characters share, and needn't be the dictionary's. So a piece has two kinds of upward list:
+//
+// - The nodes that have it as their radical are numbered in a row, in the order of results. That
+//   list takes no room, and a node's number tells what its radical is.
+// - The nodes that have it as their stem are linked to. Each node has one stem, so these links form
+//   a forest whose roots are the unsplit pieces. It's laid out depth first, which puts everything
+//   that's built on a stem, at any height, in one run of links.
+//
+// Nodes that are unsplit or inside another are called parts, and the rest are tips. The parts are
+// numbered before the tips, so a radical has a row of each. A part's link is followed by those of
+// the tips on it, and then by the runs of the parts on it.
+
+import masks
+import ../nodes
+
+// A table that's beyond any of these gets the general form instead.
+pub const max_nodes = 1 << 18
+pub const max_parts = (1 << 16) - 1
+pub const max_strokes = 255
+pub const max_height = 31  // the stems under one part
+pub const max_held = 1 << 18  // the strokes of all the radicals that are split
+
+pub type Node = Int where 0 <= it < max_nodes
+
+// A node's strokes, its rank and the side that its radical is on, in 8, 21 and 3 bits. So labels
+// sort in the order of results.
+pub type Label = u32
+
+pub const group_rank = 0x11_0000
+
+pub inline fn strokes_of(label: Label) -> u32 { label >> 24 }
+pub inline fn rank_of(label: Label) -> u32 { (label >> 3) & 0x1f_ffff }
+pub inline fn side_of(label: Label) -> u32 { label & 7 }
+pub inline fn is_named(label: Label) -> Bool { rank_of(label) != group_rank }
+
+// The numbers from `start` to before `end`.
+pub data Span { start: u32 = 0, end: u32 = 0 }
+
+pub inline fn Span.size(self) -> Int { Int(@end) - @start }
+
+// A part, and the nodes that have it as their radical.
+pub data Radical { node: u16, parts: Span = Span {}, tips: Span = Span {} }
+
+// Says that a piece is inside the radical at some index, with a bit for each Spot that it's in.
+pub data Holder { piece: u16, radical: u16, spots: u32 }
+
+// Links are compared this many at a time, and there are as many spare ones after the last.
+pub const window = 32
+
+pub const no_part: u16 = 0xffff
+
+pub data Forest {
+  whole_count: Size,  // the unsplit pieces, which are the first nodes and the first radicals
+  labels: List<Label>,
+  radicals: List<Radical>,  // in order of their nodes
+  holders: List<Holder>,  // in order of their pieces
+
+  // A link is a node's number. Its high 16 bits are enough to rule out most links.
+  link_highs: List<u16>,
+  link_lows: List<u8>,  // four to a byte
+
+  // For each part, its stem, and the run that begins with its own link.
+  stems: List<u16>,
+  runs: List<Span>,
+
+  // A hash table of the parts' names.
+  buckets: List<u16>,
+  next_in_bucket: List<u16>,
+}
+
+pub inline fn Forest.is_part(self, node: Node) -> Bool { node < @runs.size }
+
+pub inline fn Forest.link(self, at: Size) -> Node {
+  4 * Int(@link_highs[at]) + ((Int(@link_lows[at / 4]) >> (2 * (at % 4))) & 3)
+}
+
+// Returns the stem of the node that a link leads to.
+pub inline fn Forest.stem_at(self, at: Size) -> Node {
+  node = @link(at)
+  if @is_part(node) { return @stems[node] }
+
+  // A tip's stem is the last part before it.
+  last_high = u16((@runs.size - 1) / 4)
+  var end = at
+  loop {
+    decreases end
+
+    start = max(end - window, 0)
+    highs = @link_highs[start..start + window]
+    near = u64(masks.bitmask_x32(k => highs[k] <= last_high)) & ((u64(1) << (end - start)) - 1)
+    end = start + max(near.bit_width() - 1, 0)
+    if @is_part(@link(end)) { return @link(end) }
+  }
+}
+
+pub inline fn bucket_of(rank: u32, bucket_count: Size) -> Size {
+  Size((u64(rank *% 0x9e37_79b1) * u64(bucket_count)) >> 32)
+}
+
+pub inline fn Forest.find_part(self, character: Char) -> u16? {
+  rank = u32(nodes.rank_of(character))
+  var node = @buckets[bucket_of(rank, @buckets.size)]
+  while node != no_part {
+    if rank_of(@labels[node]) == rank { return node }
+    node = @next_in_bucket[node]
+  }
+
+  none
+}
+
+// A tip is seldom asked for as a piece, so the tips have no hash table.
+pub simd fn Forest.has_tip(self, character: Char) -> Bool {
+  rank = u32(nodes.rank_of(character))
+  @labels[@runs.size..].any(label => rank_of(label) == rank)
+}
+
+// Returns a part's lists as a radical, which may be empty.
+pub inline fn Forest.as_radical(self, node: u16) -> Radical {
+  if node < @whole_count { return @radicals[node] }
+  split = @radicals[@whole_count..]
+  if split.get(split.partition_point(each => each.node < node)) is some(found)
+    and found.node == node {
+    return found
+  }
+
+  Radical { node }
+}
+
+// Returns the radical of a node that's split.
+pub fn Forest.radical_of(self, node: Node) -> u16 {
+  is_part = @is_part(node)
+  at = @radicals.partition_point(each => (if is_part { each.parts } else { each.tips }).end <= node)
+  @radicals[at].node
+}
+
+// Returns the radicals that have a piece inside them.
+pub fn Forest.holders_of(self, piece: u16) -> [Holder] {
+  rest = @holders[@holders.partition_point(each => each.piece < piece)..]
+  rest[..rest.partition_point(each => each.piece == piece)]
+}
