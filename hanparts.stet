@@ -5,6 +5,11 @@
 
 pub module
 
+import ./src/envelope
+import ./src/forest/finder
+import ./src/forest/forest { Forest }
+import ./src/forest/loader
+import ./src/forest/writer
 import ./src/nodes
 import ./src/packed { Packed }
 import ./src/search
@@ -22,22 +27,33 @@ pub type Loop = nodes.Loop
 pub type TooManyStrokes = nodes.TooManyStrokes
 
 // Why a packed file or a search is refused.
-pub type LoadError = packed.LoadError
+pub type LoadError = envelope.LoadError
 pub type UnknownPiece = search.UnknownPiece
 
 // Checks a table, and returns it packed, as bytes to save or embed.
 pub fn pack(text: Str) -> List<u8> fails BadLine | Loop | TooManyStrokes {
-  packed.write(nodes.build(source.parse(text)))
+  writer.pack(text) else packed.write(nodes.build(source.parse(text)))
 }
 
 // A table that's ready to search. A search doesn't change it, so tasks can share one.
-pub type Index { graph: Packed }
+pub type Index { graph: Graph }
+
+type Graph = ordinary(Forest) | general(Packed)
 
 // Reads what `pack` returned. The index doesn't need the bytes afterward.
-pub fn Index.load(bytes: [u8]) -> Index fails LoadError { Index { graph: packed.load(bytes) } }
+pub fn Index.load(bytes: [u8]) -> Index fails LoadError {
+  if envelope.has_version(bytes, forest.version) {
+    Index { graph: :ordinary(loader.load(bytes)) }
+  } else {
+    Index { graph: :general(packed.load(bytes)) }
+  }
+}
 
 // Returns the characters that have a separate copy of each piece, with the fewest remaining strokes
 // first. With a limit, it returns the start of that list, and does less work.
 pub fn Index.find(self, pieces: [Piece], limit: Size? = none) -> List<Match> fails UnknownPiece {
-  search.find(@graph, pieces, limit)
+  match @graph {
+    :ordinary(graph) => finder.find(graph, pieces, limit)
+    :general(graph) => search.find(graph, pieces, limit)
+  }
 }

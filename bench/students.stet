@@ -51,8 +51,8 @@ fn Students.pieces_to_add(edit self) -> List<Piece> {
   var seen = List<Sighting>()
   @look_inside(@shapes.key_at(@rng.below(@shapes.size)), [], edit seen)
   @rng.shuffle(edit seen)
-  commonest = seen.find_min_by(each => @radicals.find(each.character) else @radicals.size)
-    else return []
+  commonest =
+    seen.find_min_by(each => @radicals.find(each.character) else @radicals.size) else return []
   if @rng.chance(0.75) { seen.swap(0, commonest) }
 
   var pieces = List<Piece>()
@@ -83,7 +83,12 @@ fn Students.look_inside(self, character: Char, sides: [Position], edit seen: Lis
 }
 
 // allow(may-not-terminate): each call takes a symbol
-fn Students.read_part(self, edit symbols: List<Char>, sides: [Position], edit seen: List<Sighting>) {
+fn Students.read_part(
+  self,
+  edit symbols: List<Char>,
+  sides: [Position],
+  edit seen: List<Sighting>,
+) {
   symbol = symbols.pop() else panic("a split has all its parts")
   halves: [Position; 2] = match symbol {
     '⿰' => [:left, :right]

@@ -3,6 +3,19 @@
 // Where a part lies in the split that holds it. Overlaid parts are drawn through each other.
 pub type Side = left | right | top | bottom | outer | inner | overlaid
 
+// Returns the side of a split's other part.
+pub fn Side.opposite(self) -> Side {
+  match self {
+    :left => :right
+    :right => :left
+    :top => :bottom
+    :bottom => :top
+    :outer => :inner
+    :inner => :outer
+    :overlaid => :overlaid
+  }
+}
+
 // Each case is one of Unicode's Ideographic Description Characters. The enclosures all have an
 // outer and an inner part, but are kept apart since they draw different pieces.
 pub table Layout   | mark: Char | first: Side | second: Side {

@@ -1,5 +1,6 @@
-// The packed graph, as a file and in memory. It only has upward links, from each piece to the nodes
-// that have it as a part, since a search never needs to go down.
+// The packed graph in its general form, as a file and in memory. Older files have this form, and so
+// does a table that's too large for a forest. It only has upward links, from each piece to the
+// nodes that have it as a part, since a search never needs to go down.
 //
 // Nodes are numbered in the order that results are shown in. So strokes and the high bits of ranks
 // are stored once for a whole run of nodes, and links only point forward. A file holds, with each
@@ -12,14 +13,13 @@
 //         for each link:  8 times the step from the node or its last parent, plus the Side
 //   a CRC-32 of all that, in four bytes with the lowest first
 
-import crc
 import cursor { Cursor }
 import leb128
+import ./envelope { LoadError }
 import ./layout { Side }
 import ./nodes { Node, Rank }
 import ./source { Strokes }
 
-const magic = "hanparts"
 const version: u8 = 1
 
 // A page is a block of ranks. Groups have no rank, and are on a page after the others.
@@ -44,19 +44,6 @@ pub type Packed {
 type Block { has_links: u64, lists_before: Size }
 
 const block_size = 64
-
-pub type LoadError = not_an_index | other_version(u8) | damaged | too_large
-
-LoadError is Shown {
-  fn text(self) -> Text {
-    match self {
-      :not_an_index => "these bytes aren't a packed table of characters"
-      :other_version(found) => "the packed table has version {found} of the format, not {version}"
-      :damaged => "the packed table is damaged or incomplete"
-      :too_large => "the packed table's links take 4 GiB or more"
-    }
-  }
-}
 
 pub fn Packed.node_count(self) -> Size { @low_ranks.size }
 
@@ -108,8 +95,7 @@ inline fn read_link(list: [u8], edit at: Int) -> (Size, Side)? {
 // Writes a file, given nodes in the order that `nodes.build` returns.
 pub fn write(graph: [Node]) -> List<u8> {
   lists = upward_lists(graph)
-  var out = copy magic.bytes, at = 0
-  out.push(version)
+  var out = envelope.begin(version), at = 0
   leb128.put(edit out, u64(graph.size))
   for run in graph.chunks_by(node => (node.strokes, place_of(node).0)) {
     for number in [run[0].strokes, place_of(run[0]).0, run.size] {
@@ -127,8 +113,7 @@ pub fn write(graph: [Node]) -> List<u8> {
     }
   }
 
-  out.put_le32(crc.crc32(0, out))
-  out
+  envelope.seal(out)
 }
 
 // Returns a node's page, and its rank within that page.
@@ -155,12 +140,7 @@ fn upward_lists(graph: [Node]) -> List<List<u8>> {
 pub fn load(file: [u8]) -> Packed fails LoadError {
   claim never panics
 
-  rest = file.strip_prefix(magic) else fail :not_an_index
-  if rest.first() is some(found) and found != version { fail :other_version(found) }
-  if rest.size < 5 { fail :damaged }
-  if crc.crc32(0, file[..file.size - 4]) != file.load_le32(file.size - 4) { fail :damaged }
-
-  read_graph(rest[1..rest.size - 4]) catch cursor.Error(_) { fail :damaged }
+  read_graph(envelope.open(file, version)) catch cursor.Error(_) { fail :damaged }
 }
 
 fn read_graph(body: [u8]) -> Packed fails LoadError | cursor.Error {

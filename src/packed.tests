@@ -1,3 +1,5 @@
+import crc
+import ./envelope { magic }
 import ./search
 import ./source
 

@@ -65,7 +65,7 @@ pub fn fits(spot: Spot, position: Position) -> Bool {
   }
 }
 
-fn is_on(spot: Spot, side: Side) -> Bool {
+pub fn is_on(spot: Spot, side: Side) -> Bool {
   (unit, digit) = digit_of(side) else return false
   spot / unit % 3 == digit
 }

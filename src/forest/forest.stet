@@ -16,11 +16,13 @@
 import masks
 import ../nodes
 
+pub const version: u8 = 2
+
 // A table that's beyond any of these gets the general form instead.
 pub const max_nodes = 1 << 18
 pub const max_parts = (1 << 16) - 1
 pub const max_strokes = 255
-pub const max_height = 31  // the stems under one part
+pub const max_height = 31     // the stems under one part
 pub const max_held = 1 << 18  // the strokes of all the radicals that are split
 
 pub type Node = Int where 0 <= it < max_nodes
@@ -56,7 +58,7 @@ pub data Forest {
   whole_count: Size,  // the unsplit pieces, which are the first nodes and the first radicals
   labels: List<Label>,
   radicals: List<Radical>,  // in order of their nodes
-  holders: List<Holder>,  // in order of their pieces
+  holders: List<Holder>,    // in order of their pieces
 
   // A link is a node's number. Its high 16 bits are enough to rule out most links.
   link_highs: List<u16>,
@@ -122,7 +124,7 @@ pub inline fn Forest.as_radical(self, node: u16) -> Radical {
   if node < @whole_count { return @radicals[node] }
   split = @radicals[@whole_count..]
   if split.get(split.partition_point(each => each.node < node)) is some(found)
-    and found.node == node {
+      and found.node == node {
     return found
   }
 

@@ -1,0 +1,53 @@
+// Answers a request from a forest, just as `search.find` does from the general form.
+
+import ../nodes
+import ../search { Match, Piece, UnknownPiece }
+import ./best { Best }
+import ./few_pieces { Want }
+import ./forest { Forest }
+import ./many_pieces
+import ./one_piece
+
+pub fn find(graph: Forest, pieces: [Piece], limit: Size?) -> List<Match> fails UnknownPiece {
+  tested claim if succeeds and limit is some(most) { result.size <= most }
+
+  var wants = List<Want>(), strokes = 0
+  for piece in pieces {
+    if graph.find_part(piece.character) is some(node) {
+      wants.push(Want { node, position: piece.position })
+      strokes += forest.strokes_of(graph.labels[node])
+    } else if not graph.has_tip(piece.character) {
+      fail UnknownPiece { character: piece.character }
+    }
+  }
+
+  if limit == 0 or strokes > forest.max_strokes { return [] }
+
+  // A tip is in no character but itself.
+  if wants.size < pieces.size {
+    [Piece { character, position: :anywhere }] = pieces else return []
+    return [Match { character, remaining: 0 }]
+  }
+
+  var found = Best(limit)
+  match wants.size {
+    0 => find_all(graph, edit found)
+    1 => one_piece.find(graph, wants[0].node, wants[0].position, edit found)
+    2..=few_pieces.max_wants => few_pieces.find(graph, wants, edit found)
+    else => many_pieces.find(graph, wants, edit found)
+  }
+
+  found.sorted().map(label => Match {
+    character: nodes.character_at(forest.rank_of(label)) else panic("load checked each name"),
+    remaining: forest.strokes_of(label) - strokes,
+  })
+}
+
+fn find_all(graph: Forest, edit found: Best) {
+  found.offer_sorted(graph.labels[..graph.whole_count], 0xff)
+  for radical in graph.radicals {
+    for list in [radical.parts, radical.tips] {
+      found.offer_sorted(graph.labels[list.start..list.end], 0xff)
+    }
+  }
+}

@@ -1,0 +1,55 @@
+// A caller gets the same answers whichever form a table is packed in.
+
+import codec
+import hanparts { Index, Match, Piece }
+
+fn numbered(n: Int) -> Char { Char.of(u32(0x2_0000 + n)) else panic("not a character") }
+
+// Returns the version of a table's file, and the number of characters that have two 一.
+fn version_and_count(text: Str) -> (u8, Int) {
+  file = hanparts.pack(text)
+  (file[8], Index.load(file).find([Piece { character: '一' }; 2]).size)
+}
+
+test "a file from the first release still opens" {
+  file =
+    codec.from_hex("68616e7061727473010201000101020a0302000198028aad0797") else panic("not hex")
+  expect Index.load(file).find([Piece { character: '一', position: :top }])
+    == [Match { character: '二', remaining: 1 }]
+  expect Index.load("hanparts\u{3}") fails :other_version(3)
+}
+
+test "a table with too many strokes for a forest gets the general form" {
+  expect version_and_count("一 127\n丶 1\n二 ⿳一丶一") == (2, 1)
+  expect version_and_count("一 128\n二 ⿱一一") == (1, 1)
+}
+
+test "so does one that's too deep" {
+  height = each(32, 33)
+  expect version_and_count("一 1\n塔 {"⿱一".repeat(height)}一")
+    == (if height == 32 { 2 } else { 1 }, 1)
+}
+
+test "so does one with too many parts" {
+  set_time_limit(120s)
+  count = each(65_535, 65_536)
+  text = List.filled_by(count - 1, n => "{numbered(n)} 1\n").join("") + "一 1\n二 ⿱一一"
+  expect version_and_count(text) == (if count == 65_535 { 2 } else { 1 }, 1)
+}
+
+test "so does one with too many characters" {
+  set_time_limit(120s)
+  count = each(262_144, 262_145)
+  text = List.filled_by(count - 1, n => "{numbered(n)} ⿱一一\n").join("") + "一 1"
+  expect version_and_count(text) == (if count == 262_144 { 2 } else { 1 }, count - 1)
+}
+
+test "so does one with too many strokes in radicals that are split" {
+  count = each(4096, 4097)
+  lines = List.filled_by(count, n => {
+    "{numbered(n)} ⿱一一\n{numbered(count + n)} ⿰{numbered(n)}{numbered(n)}\n"
+  })
+
+  expect version_and_count(lines.join("") + "一 32")
+    == (if count == 4096 { 2 } else { 1 }, 2 * count)
+}
