@@ -1,4 +1,5 @@
-// Keeps the first few of the labels that it's offered, in any order and with repeats.
+// Keeps the first few of the labels that it's offered, in any order and with repeats. It drops
+// those of groups.
 
 import sorted/numbers
 import ./forest { Label }
@@ -7,6 +8,7 @@ pub type Best {
   labels: List<Label>,
   limit: Size,
   trim_at: Int,
+  trimmed: Size = 0,  // how many labels there were after the last trim
 
   // A label that isn't below this can't be among the first.
   pub readonly bound: Label = 0xffff_ffff,
@@ -26,58 +28,70 @@ pub inline fn Best.has_room_for(self, strokes: Int) -> Bool { strokes <= forest.
 
 pub inline fn Best.add(edit self, label: Label) { @labels.push(label) }
 
-// Offers `count` labels, without branching on whether each is wanted.
-pub inline fn Best.offer_each(edit self, count: Size, label_at: fn(Size) -> Label) {
-  var kept = @labels.size
-  @labels.grow_by(count, 0)
-  for at in 0..count {
-    label = label_at(at)
-    @labels[kept] = label
-    kept += Int(@wants(label))
-  }
-
-  @labels.truncate(kept)
-}
-
-// Offers those of a sorted list whose radicals are on one of `sides`, which has a bit for each.
-pub inline fn Best.offer_sorted(edit self, labels: [Label], sides: u8) {
-  enough = @labels.size + @limit
-  var at: Size = 0
-  while at < labels.size and @labels.size < enough and labels[at] < @bound {
-    some_more = labels[at..].first_items(max(enough - @labels.size, 16))
-    @offer_each(some_more.size, k => if_on(some_more[k], sides))
-    at += max(some_more.size, 1)
-  }
-
+// Lends `fill` some room, and keeps as many labels from the start of it as `fill` says.
+pub inline fn Best.add_by(edit self, room: Size, fill: fn(edit [Label]) -> Size) {
+  start = @labels.size
+  @labels.grow_by(room, 0)
+  count = fill(edit @labels[start..])
+  @labels.truncate(start + count)
   @tighten()
 }
 
-// Returns a label if its radical is on one of `sides`, or else one that's never wanted.
-pub inline fn if_on(label: Label, sides: u8) -> Label {
-  label | (((u32(sides) >> forest.side_of(label)) & 1) -% 1)
+// Offers those of a sorted list whose radicals are on one of `sides`.
+pub inline fn Best.offer_sorted(edit self, labels: [Label], sides: Sides) {
+  var at: Size = 0, batch = @limit
+  while at < labels.size and labels[at] < @bound {
+    next = labels[at..].first_items(batch)
+    if sides == all_sides {
+      @labels.extend(next)
+      @tighten()
+    } else {
+      @add_by(next.size, (edit room) => {
+        var kept: Size = 0
+        for label in next {
+          room[kept] = label
+          kept += is_on(label, sides)
+        }
+
+        kept
+      })
+    }
+
+    at += max(next.size, 1)
+    batch = min(2 * batch, forest.max_nodes)
+  }
 }
+
+// A bit for each Side.
+pub type Sides = u8
+
+pub const all_sides: Sides = 0x7f
+
+// Returns 1 if a label's radical is on one of `sides`, or else 0.
+pub inline fn is_on(label: Label, sides: Sides) -> u32 { (u32(sides) >> forest.side_of(label)) & 1 }
 
 // Lowers the bound, if enough labels have come since the last time to pay for sorting them.
 pub inline fn Best.tighten(edit self) {
   if @labels.size >= @trim_at { @trim() }
 }
 
-fn Best.trim(edit self) {
+simd fn Best.trim(edit self) {
   numbers.sort_u32s(edit @labels)
   var kept: Size = 0, last: Label = 0xffff_ffff
   for at in 0..@labels.size {
     label = @labels[at]
     @labels[kept] = label
-    kept += Int(label != last)
+    kept += Int((label != last) & forest.is_named(label))
     last = label
   }
 
   @labels.truncate(min(kept, @limit))
+  @trimmed = @labels.size
   if kept >= @limit { @bound = @labels.last() else 0 }
   @trim_at = if kept >= @limit { @limit + @limit / 2 + 1 } else { @limit + @limit / 8 }
 }
 
 pub fn Best.sorted(take self) -> List<Label> {
-  @trim()
+  if @labels.size > @trimmed { @trim() }
   take @labels
 }

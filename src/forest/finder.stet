@@ -4,7 +4,7 @@ import ../nodes
 import ../search { Match, Piece, UnknownPiece }
 import ./best { Best }
 import ./few_pieces { Want }
-import ./forest { Forest }
+import ./forest { Forest, Label }
 import ./many_pieces
 import ./one_piece
 
@@ -37,17 +37,21 @@ pub fn find(graph: Forest, pieces: [Piece], limit: Size?) -> List<Match> fails U
     else => many_pieces.find(graph, wants, edit found)
   }
 
-  found.sorted().map(label => Match {
-    character: nodes.character_at(forest.rank_of(label)) else panic("load checked each name"),
+  matches_of(found.sorted(), u32(strokes))
+}
+
+simd fn matches_of(labels: [Label], strokes: u32) -> List<Match> {
+  labels.map(label => Match {
+    character: forest.name_of(label),
     remaining: forest.strokes_of(label) - strokes,
   })
 }
 
 fn find_all(graph: Forest, edit found: Best) {
-  found.offer_sorted(graph.labels[..graph.whole_count], 0xff)
+  found.offer_sorted(graph.labels[..graph.whole_count], best.all_sides)
   for radical in graph.radicals {
     for list in [radical.parts, radical.tips] {
-      found.offer_sorted(graph.labels[list.start..list.end], 0xff)
+      found.offer_sorted(graph.labels[list.start..list.end], best.all_sides)
     }
   }
 }

@@ -38,6 +38,11 @@ pub inline fn rank_of(label: Label) -> u32 { (label >> 3) & 0x1f_ffff }
 pub inline fn side_of(label: Label) -> u32 { label & 7 }
 pub inline fn is_named(label: Label) -> Bool { rank_of(label) != group_rank }
 
+pub inline fn name_of(label: Label) -> Char {
+  code = rank_of(label) + u32('一')
+  Char(min(code, code -% u32(group_rank)))
+}
+
 // The numbers from `start` to before `end`.
 pub data Span { start: u32 = 0, end: u32 = 0 }
 
@@ -49,8 +54,11 @@ pub data Radical { node: u16, parts: Span = Span {}, tips: Span = Span {} }
 // Says that a piece is inside the radical at some index, with a bit for each Spot that it's in.
 pub data Holder { piece: u16, radical: u16, spots: u32 }
 
-// Links are compared this many at a time, and there are as many spare ones after the last.
+// Links are compared this many at a time.
 pub const window = 32
+
+// Links are read in blocks, so the last is followed by some that lead to no part.
+pub const spare_links = 64
 
 pub const no_part: u16 = 0xffff
 
@@ -77,6 +85,22 @@ pub inline fn Forest.is_part(self, node: Node) -> Bool { node < @runs.size }
 
 pub inline fn Forest.link(self, at: Size) -> Node {
   4 * Int(@link_highs[at]) + ((Int(@link_lows[at / 4]) >> (2 * (at % 4))) & 3)
+}
+
+// Writes the nodes of some links, and up to 16 more after them.
+pub inline fn Forest.unpack_links(self, start: u32, count: u32, edit out: [u32]) {
+  var done: Size = 0
+  loop {
+    decreases count - done
+
+    at = done + start
+    highs = @link_highs[at..at + 16]
+    lows = u32.wrap(@link_lows.load_le64(at / 4) >> (2 * (at % 4)))
+    edit row = out[done..done + 16]
+    for k in 0..16 { row[k] = (u32(highs[k]) << 2) | ((lows >> (2 * k)) & 3) }
+    done += 16
+    if done >= count { return }
+  }
 }
 
 // Returns the stem of the node that a link leads to.

@@ -12,12 +12,15 @@
 // relies on is checked, in case the file was made to pass its checksum.
 
 import cursor { Cursor }
+import hint
 import masks
 import ../envelope { LoadError }
 import ../layout { Side }
 import ../nodes
 import ../spots { Spot }
-import ./forest { Forest, Holder, Label, Radical, Span, group_rank, max_height, no_part, window }
+import ./forest {
+  Forest, Holder, Label, Radical, Span, group_rank, max_height, no_part, spare_links,
+}
 
 pub fn load(file: [u8]) -> Forest fails LoadError {
   read(envelope.open(file, forest.version)) catch cursor.Error(_) { fail :damaged }
@@ -50,35 +53,26 @@ fn read(body: [u8]) -> Forest fails LoadError | cursor.Error {
     radicals,
     holders: [],
     link_highs: padded(link_highs),
-    link_lows: concat([link_lows, [u8(0); window / 4]]),
+    link_lows: concat([link_lows, [u8(0); spare_links / 2]]),
     stems: List.filled(part_count, no_part),
     runs: List.filled(part_count, Span {}),
-    buckets: List.filled(part_count / 4 + 1, no_part),
+    buckets: List.filled(part_count / 2 + 1, no_part),
     next_in_bucket: List.filled(part_count, no_part),
   }
 
-  // This gets each part's own strokes, and for each tip those of its stem.
-  var strokes = List.filled(node_count, u8(0))
-  for at, radical in graph.radicals {
-    if at < whole_count { strokes[at] = radical_strokes[at] }
-    strokes[radical.parts.start..radical.parts.end].fill(radical_strokes[at])
-  }
+  parts = find_parts(graph)
+  check_heights(heights, parts.nodes, u16(whole_count))
+  find_runs(heights, parts.nodes, parts.links, edit graph.runs)
+  part_strokes =
+    find_stems(heights, parts.nodes, of_radicals(graph, radical_strokes), edit graph.stems)
+  strokes = spread_strokes(graph, parts.links, part_strokes)
 
-  place_parts(edit graph, heights, edit strokes[..part_count])
-  reach_tips(graph, edit strokes)
-
-  put_labels(edit graph.labels, Span { end: u32(whole_count) }, label_lows, label_highs, strokes, 0)
+  put_labels(label_lows, label_highs, strokes, edit graph.labels)
+  finish_list(edit graph.labels[..whole_count], 0)
   for at, radical in graph.radicals {
     if strokes[radical.node] != radical_strokes[at] { fail LoadError.damaged }
-    put_labels(edit graph.labels, radical.parts, label_lows, label_highs, strokes, 0)
-    put_labels(
-      edit graph.labels,
-      radical.tips,
-      label_lows,
-      label_highs,
-      strokes,
-      radical_strokes[at],
-    )
+    finish_list(edit graph.labels[radical.parts.start..radical.parts.end], 0)
+    finish_list(edit graph.labels[radical.tips.start..radical.tips.end], radical_strokes[at])
   }
 
   hash_names(graph.labels[..part_count], edit graph.buckets, edit graph.next_in_bucket)
@@ -121,107 +115,167 @@ fn span_after(last: Span, size: Size, most: u32) -> Span fails LoadError {
 }
 
 simd fn padded(bytes: [u8]) -> List<u16> {
-  var highs = List.filled(bytes.size / 2 + window, no_part)
+  var highs = List.filled(bytes.size / 2 + spare_links, no_part)
   for at in 0..bytes.size / 2 { highs[at] = bytes.load_le16(2 * at) }
   highs
 }
 
-// Finds each part's stem and run, and adds its stem's strokes to those of its radical. Checks that
-// each part has one link.
-simd fn place_parts(edit graph: Forest, heights: [u8], edit strokes: [u8]) fails LoadError {
-  node_count = graph.labels.size
-  last_high = u16(heights.size / 4)
+// The parts in the order of their links. `links` says where those are, and ends with their end.
+type Parts { nodes: List<u16>, links: List<u32> }
 
-  // The latest part at each height, and its strokes, after an entry for the ground.
-  var path = [no_part; max_height + 2], path_strokes = [u8(0); max_height + 2]
-  var in_order = List.filled(heights.size, u16(0)), placed: Size = 0, tallest = 0
-  for start in 0..node_count by window {
-    highs = graph.link_highs[start..start + window]
-    var near = masks.bitmask_x32(k => highs[k] <= last_high)
-    while near != 0 {
-      at = start + near.trailing_zeros()
-      near &= near - 1
-      node = graph.link(at)
-      if node >= heights.size { continue }
-      if placed >= heights.size { fail :damaged }
-
-      height = heights[placed]
-      if height > tallest or height > max_height or (height == 0) != (node < graph.whole_count) {
-        fail :damaged
-      }
-
-      if graph.runs[node].end != 0 { fail :damaged }
-      total = strokes[node].checked_add(path_strokes[height]) else fail :damaged
-      graph.runs[node] = Span { start: u32(at), end: 1 }
-      graph.stems[node] = path[height]
-      strokes[node] = total
-      tallest = height + 1
-      (path[height + 1], path_strokes[height + 1]) = (u16(node), total)
-      in_order[placed] = u16(node)
-      placed += 1
+simd fn find_parts(graph: Forest) -> Parts fails LoadError {
+  (part_count, node_count) = (graph.runs.size, graph.labels.size)
+  var found = List.filled(part_count, u16(0)), links = List.filled(part_count + 1, u32(0))
+  var count: Size = 0, block = [u32(0); 64]
+  for start in 0..u32(node_count) by 64 {
+    graph.unpack_links(start, 64, edit block)
+    var parts = masks.bitmask_x64(k => block[k] < u32.wrap(part_count))
+    while parts != 0 {
+      at = parts.trailing_zeros()
+      parts &= parts - 1
+      if count >= found.size { fail :damaged }
+      (found[count], links[count]) = (u16.wrap(block[at]), start + u32(at))
+      count += 1
     }
   }
 
-  if placed != heights.size { fail :damaged }
-
-  // A run ends where the next part's begins, or else with the last run inside it.
-  var next_start = u32(node_count)
-  for node in reverse in_order {
-    end = max(graph.runs[node].end, next_start)
-    graph.runs[node].end = end
-    next_start = graph.runs[node].start
-    if edit graph.runs.get(graph.stems[node]) is some(outer) { outer.end = max(outer.end, end) }
-  }
+  if count != part_count { fail :damaged }
+  links[part_count] = u32(node_count)
+  Parts { nodes: found, links }
 }
 
-// Gives each tip the strokes of the last part before it. There are as many links as nodes, so if a
-// tip has two, another is left with no strokes, and `put_labels` refuses that.
-fn reach_tips(graph: Forest, edit strokes: [u8]) fails LoadError {
-  var of_stem = u8(0)
-  for at in 0..strokes.size {
-    edit count = strokes.get(graph.link(at)) else fail :damaged
-    of_stem = count | (of_stem & (u8(Int(count != 0)) -% 1))
-    count = of_stem
-  }
-}
+// Checks that each part stands on the one before it or on something lower, and that just those that
+// are unsplit stand on the ground.
+simd fn check_heights(heights: [u8], parts: [u16], whole_count: u16) fails LoadError {
+  require parts.size == heights.size
 
-const first_surrogate = u32(nodes.rank_of('\u{d7ff}') + 1)
-
-// Puts together the labels of one list, and checks that they're valid and in order.
-simd fn put_labels(
-  edit labels: [Label],
-  span: Span,
-  lows: [u8],
-  highs: [u8],
-  strokes: [u8],
-  more: u8,
-) fails LoadError {
-  require span.start <= span.end <= labels.size
-  require lows.size == 2 * labels.size, highs.size == labels.size, strokes.size == labels.size
-
-  var faults: u32 = 0
-  for node in Int(span.start)..span.end {
-    total = u32(strokes[node]) + more
-    label = (total <<% 24) | (u32(highs[node]) << 16) | lows.load_le16(2 * node)
-    rank = forest.rank_of(label)
-    is_bad = (strokes[node] == 0)
-      | (total > forest.max_strokes)
-      | (forest.side_of(label) == 7)
-      | (rank > group_rank)
-      | (rank -% first_surrogate < 0x800)
-    faults |= if is_bad { 1 } else { 0 }
-    labels[node] = label
+  var faults = heights.first() else 0
+  for at in 1..heights.size {
+    faults |= if heights[at] > heights[at - 1] +% 1 { 1 } else { 0 }
   }
 
-  for node in Int(span.start) + 1..span.end {
-    faults |= if labels[node - 1] > (labels[node] | 7) { 1 } else { 0 }
+  for at, height in heights {
+    faults |= if (height > max_height) | ((height == 0) != (parts[at] < whole_count)) {
+      1
+    } else {
+      0
+    }
   }
 
   if faults != 0 { fail :damaged }
 }
 
+// A run ends where the next part's begins, or else with the last run inside it.
+fn find_runs(heights: [u8], parts: [u16], links: [u32], edit runs: [Span]) {
+  require parts.size == heights.size, links.size == heights.size + 1
+
+  hint.no_inline()
+  var last_end = [u32(0); 257]  // by height
+  for at, height in reverse heights {
+    end = max(replace(edit last_end[Int(height) + 1], 0), links[at + 1])
+    last_end[height] = max(last_end[height], end)
+    runs[parts[at]] = Span { start: links[at], end }
+  }
+}
+
+// Returns the strokes that each part's radical is said to have, or its own if it's unsplit.
+fn of_radicals(graph: Forest, radical_strokes: [u8]) -> List<u8> {
+  var strokes = copy radical_strokes[..graph.whole_count]
+  strokes.reserve_exact(graph.runs.size - strokes.size)
+  for at, radical in graph.radicals { strokes.grow_to(radical.parts.end, radical_strokes[at]) }
+  strokes
+}
+
+// Sets each part's stem, which is the last part one level below it, and returns their strokes.
+fn find_stems(heights: [u8], parts: [u16], of_radical: [u8], edit stems: [u16]) -> List<u8>
+    fails LoadError {
+  require parts.size == heights.size, of_radical.size == stems.size
+
+  hint.no_inline()
+  var below = [no_part; 257], strokes_below = [u8(0); 257]  // by height
+  var strokes = List.filled(heights.size, u8(0))
+  for at, height in heights {
+    node = parts[at]
+    total = of_radical[node].checked_add(strokes_below[height]) else fail :damaged
+    (stems[node], strokes[at]) = (below[height], total)
+    (below[Int(height) + 1], strokes_below[Int(height) + 1]) = (node, total)
+  }
+
+  strokes
+}
+
+// Returns each part's strokes, and for each tip those of its stem. There are as many links as
+// nodes, so if a node has two, another is left with no strokes, and `put_labels` refuses that.
+simd fn spread_strokes(graph: Forest, part_links: [u32], part_strokes: [u8]) -> List<u8>
+    fails LoadError {
+  require part_links.size == part_strokes.size + 1
+
+  var strokes = List.filled(graph.labels.size, u8(0))
+  var block = [u32(0); 512], by_link = [u8(0); 512 + 64], next: Size = 0, latest = u8(0)
+  for start in 0..strokes.size by block.size {
+    size = min(strokes.size - start, block.size)
+    for from in 0..size by 64 {
+      for k in 0..64 { by_link[from + k] = latest }
+      while next < part_strokes.size and part_links[next] < start + from + 64 {
+        latest = part_strokes[next]
+        at = Int(part_links[next]) % block.size
+        for k in 0..64 { by_link[at + k] = latest }
+        next += 1
+      }
+    }
+
+    graph.unpack_links(u32(start), u32(size), edit block)
+    for k in 0..size {
+      if block[k] >= strokes.size { fail :damaged }
+      strokes.prefetch(block[k])
+      strokes[block[k]] = by_link[k]
+    }
+  }
+
+  strokes
+}
+
+const first_surrogate = u32(nodes.rank_of('\u{d7ff}') + 1)
+
+// Puts the labels together, and checks each one.
+simd fn put_labels(lows: [u8], highs: [u8], strokes: [u8], edit labels: [Label]) fails LoadError {
+  require lows.size == 2 * labels.size, highs.size == labels.size, strokes.size == labels.size
+
+  for node in 0..labels.size {
+    labels[node] = (u32(strokes[node]) << 24) | (u32(highs[node]) << 16) | lows.load_le16(2 * node)
+  }
+
+  var least = ~u32(0), last_rank = u32(0), last_side = u32(0), from_surrogates = ~u32(0)
+  for label in labels {
+    least = min(least, label)
+    last_rank = max(last_rank, forest.rank_of(label))
+    last_side = max(last_side, forest.side_of(label))
+    from_surrogates = min(from_surrogates, forest.rank_of(label) -% first_surrogate)
+  }
+
+  if forest.strokes_of(least) == 0 or last_side >= Side.all.size { fail :damaged }
+  if last_rank > group_rank or from_surrogates < 0x800 { fail :damaged }
+}
+
+// Checks that a list is in order, and adds its radical's strokes if they're still to be added.
+simd fn finish_list(edit labels: [Label], more: u8) fails LoadError {
+  last = labels.last() else return
+  if forest.strokes_of(last) + more > forest.max_strokes { fail :damaged }
+
+  // Groups with the same strokes differ only in their sides, and may be in any order.
+  var faults: u32 = 0
+  for at in 1..labels.size { faults |= max(labels[at - 1], labels[at]) ^ labels[at] }
+  if faults != forest.side_of(faults) { fail :damaged }
+  if more == 0 { return }
+  for edit label in labels { label += u32(more) << 24 }
+}
+
+// The unsplit pieces are asked for most, so they go in last, at the fronts of the chains.
 fn hash_names(labels: [Label], edit buckets: [u16], edit next_in_bucket: [u16]) {
-  for node, label in labels {
+  require labels.size <= forest.max_parts, next_in_bucket.size == labels.size
+  require buckets.size <= forest.max_parts
+
+  for node, label in reverse labels {
     if not forest.is_named(label) { continue }
     bucket = forest.bucket_of(forest.rank_of(label), buckets.size)
     next_in_bucket[node] = replace(edit buckets[bucket], u16(node))
