@@ -4,11 +4,11 @@
 // or in a radical whose upward list leads to one. The others are then in radicals in that stem's
 // run, and since a link tells its radical, most runs are ruled out by one vector comparison.
 
-import masks
 import ../layout { Side }
 import ../spots { Position, Spot, spot_count }
 import ./best { Best }
-import ./forest { Forest, Node, Span, window }
+import ./forest { Forest, Node, Span }
+import ./scans { Highs, Scan }
 
 pub const max_wants = 6
 
@@ -24,10 +24,12 @@ const only_nothing: Supply = 1
 
 type Request {
   all: Wants,
-  is_plain: Bool = true,  // no positions, and no piece is inside a radical
+  is_plain: Bool = true,   // no positions, and no piece is inside a radical
+  never_radicals: u8 = 0,  // the pieces that can only be found as stems
 
-  // For each piece, its node and its lists as a radical.
+  // For each piece, its node, its strokes and its lists as a radical.
   nodes: [u32; 8] = [0xffff_ffff; 8],
+  strokes: [u8; 8] = [0; 8],
   parts: Lists = Lists {},
   tips: Lists = Lists {},
 
@@ -40,15 +42,14 @@ type Request {
 
 const is_wanted: u8 = 0x80
 
-type Lists { starts: [u32; 8] = [0; 8], sizes: [u32; 8] = [0; 8] }
+type Lists {
+  starts: [u32; 8] = [0; 8],
+  sizes: [u32; 8] = [0; 8],
+  highs: [Highs; 8] = [Highs {}; 8],
+}
 
-// The high bits of the links into a list are from `first` to `first + more`.
-type Highs { first: u16, more: u16 }
-
-inline fn Lists.highs(self, want: Int) -> Highs {
-  (start, size) = (@starts[want], @sizes[want])
-  if size == 0 { return Highs { first: 0xffff, more: 0 } }
-  Highs { first: u16(start / 4), more: u16((start % 4 + size - 1) / 4) }
+inline fn Lists.put(edit self, at: Size, list: Span) {
+  (@starts[at], @sizes[at], @highs[at]) = (list.start, list.end - list.start, Highs(list))
 }
 
 const fitting_spots = Position.all.map(position => {
@@ -73,16 +74,18 @@ inline fn Request.new(graph: Forest, wants: [Want]) -> Request {
   for at, want in wants {
     own = graph.as_radical(want.node)
     request.nodes[at] = want.node
-    (request.parts.starts[at], request.parts.sizes[at]) = (own.parts.start, u32(own.parts.size()))
-    (request.tips.starts[at], request.tips.sizes[at]) = (own.tips.start, u32(own.tips.size()))
+    request.strokes[at] = u8(forest.strokes_of(graph.labels[want.node]))
+    request.parts.put(at, own.parts)
+    request.tips.put(at, own.tips)
+    request.never_radicals |= u8(Int(own.parts.size() + own.tips.size() == 0)) << at
     fits = fitting_spots[Int(want.position)]
     for spot in 0..32 { request.fitting[spot] |= fits[spot] & (u8(1) << at) }
-    if want.position != :anywhere { request.is_plain = false }
+    request.is_plain &= want.position == :anywhere
   }
 
   if wants.any(want => not graph.holders_of(want.node).is_empty()) {
     request.held = paint_holders(graph, wants)
-    request.is_plain = false
+    (request.is_plain, request.never_radicals) = (false, 0)
   }
 
   request
@@ -114,8 +117,8 @@ pub simd fn find(graph: Forest, wants: [Want], edit found: Best) {
   for at, want in wants {
     if wants[..at].any(earlier => earlier.node == want.node) { continue }
     others = request.all & ~(u8(1) << at)
-    request.climb(graph, want.node, others, edit found)
-    found.tighten()
+    if others & request.never_radicals != 0 { continue }
+    request.climb(graph, graph.runs[want.node..][..1], others, edit found)
     request.climb_each(graph, graph.as_radical(want.node).parts, others, edit found)
   }
 
@@ -152,90 +155,71 @@ fn Request.climb_from_holders(self, graph: Forest, wants: [Want], edit found: Be
 }
 
 // Searches the run of each part in a list, until those that are left have too many strokes.
-simd fn Request.climb_each(self, graph: Forest, list: Span, missing: Wants, edit found: Best) {
-  var rarest = 0, fewest = forest.max_nodes, strokes = 0
-  for at in 0..max_wants {
-    if missing & (u8(1) << at) == 0 { continue }
-    strokes += forest.strokes_of(graph.labels[@nodes[at]])
-    count = Int(@parts.sizes[at]) + @tips.sizes[at]
-    if count < fewest { (rarest, fewest) = (at, count) }
+inline fn Request.climb_each(self, graph: Forest, list: Span, missing: Wants, edit found: Best) {
+  var strokes = 0
+  for at in 0..max_wants { strokes += Int(@strokes[at]) * ((missing >> at) & 1) }
+  for first in Int(list.start)..list.end by batch_size {
+    if not found.has_room_for(strokes + forest.strokes_of(graph.labels[first])) { return }
+    @climb(graph, graph.runs[first..min(first + batch_size, list.end)], missing, edit found)
+  }
+}
+
+const batch_size = 64
+
+// Offers the matches in some stems' runs, given the pieces that the stems can't supply.
+// allow(may-not-terminate): each level has fewer pieces missing
+simd fn Request.climb(self, graph: Forest, runs: [Span], missing: Wants, edit found: Best) {
+  if missing == 0 {
+    for run in runs { @offer(graph, run.start, run.end, edit found) }
+    return found.tighten()
   }
 
-  if fewest == 0 and @held.is_empty() { return }
-  (parts, tips) = (@parts.highs(rarest), @tips.highs(rarest))
-  for first in Int(list.start)..list.end by 32 {
-    if not found.has_room_for(strokes + forest.strokes_of(graph.labels[first])) { return }
+  if missing & @never_radicals != 0 { return }
+  var scan = Scan {}
+  while scan.run < runs.size {
+    @scan_for(graph, runs, missing, edit scan)
+    for sighting in scan.sightings[..scan.count] {
+      var links = sighting.links
+      while links != 0 {
+        at = sighting.start + u32(links.trailing_zeros())
+        links &= links - 1
+        node = graph.link(at)
+        if graph.labels[node] >= found.bound { continue }
 
-    var promising = u64(0)
-    for k, run in graph.runs[first..min(first + 32, list.end)] {
-      near = links_into(graph, Int(run.start) + 1, parts, tips).trailing_zeros()
-      promising |= u64(Int((near + 1 < run.size()) | (not @held.is_empty()))) << k
-    }
-
-    while promising != 0 {
-      @climb(graph, first + promising.trailing_zeros(), missing, edit found)
-      promising &= promising - 1
+        own = @with_radical_of(node) & missing
+        left = missing & ~(own & (0 -% own)) & ~(@held.get(node / 4) else 0)
+        if left == missing or (scan.done.start <= at) & (at < scan.done.end) { continue }
+        if graph.is_part(node) {
+          scan.done = graph.runs[node]
+          if left == 0 {
+            @offer(graph, at, scan.done.end, edit found)
+          } else {
+            @climb(graph, graph.runs[node..node + 1], left, edit found)
+          }
+        } else if left == 0 {
+          @offer_tip(graph, at, node, edit found)
+        }
+      }
     }
 
     found.tighten()
   }
 }
 
-// Returns a bit for each of a window's links that may lead into either of two lists.
-inline fn links_into(graph: Forest, start: Size, a: Highs, b: Highs) -> u32 {
-  highs = graph.link_highs[start..start + window]
-  masks.bitmask_x32(k => (highs[k] -% a.first <= a.more) | (highs[k] -% b.first <= b.more))
-}
-
-// Offers the matches in a stem's run, given the pieces that the stem can't supply.
-// allow(may-not-terminate): each level has fewer pieces missing
-simd fn Request.climb(self, graph: Forest, stem: Node, missing: Wants, edit found: Best) {
-  run = graph.runs[stem]
-  if missing == 0 { return @offer(graph, run.start, run.end, edit found) }
-
-  // Only the last piece to be found can be a tip's radical.
-  a = @parts.highs(missing.trailing_zeros())
-  but_first = missing & (missing - 1)
-  b = if but_first == 0 {
-    @tips.highs(missing.trailing_zeros())
-  } else {
-    @parts.highs(but_first.trailing_zeros())
+// Goes on looking for links whose radicals may have a missing piece.
+inline fn Request.scan_for(self, graph: Forest, runs: [Span], missing: Wants, edit scan: Scan) {
+  if not @held.is_empty() {
+    return scan.by_table(graph.link_highs, runs, @held, missing | is_wanted)
   }
 
-  var done = Int(run.start) + 1
-  for start in done..run.end by window {
-    var near = u64(0)
-    size = min(run.end - start, window)
-    if @held.is_empty() {
-      near = links_into(graph, start, a, b)
-      var rest = but_first & (but_first -% 1)
-      while rest != 0 {
-        other = @parts.highs(rest.trailing_zeros())
-        near |= links_into(graph, start, other, other)
-        rest &= rest - 1
-      }
-
-      near &= (u64(1) << size) - 1
-    } else {
-      for k, high in graph.link_highs[start..start + size] {
-        near |= u64(Int(@held[high] & (missing | is_wanted) != 0)) << k
-      }
-    }
-
-    while near != 0 {
-      at = start + near.trailing_zeros()
-      near &= near - 1
-      node = graph.link(at)
-      own = @with_radical_of(node) & missing
-      left = missing & ~(own & (0 -% own)) & ~(@held.get(node / 4) else 0)
-      if at < done or left == missing { continue }
-      if graph.is_part(node) {
-        @climb(graph, node, left, edit found)
-        done = graph.runs[node].end
-      } else if left == 0 {
-        @offer(graph, at, at + 1, edit found)
-      }
-    }
+  // Only the last piece to be found can be a tip's radical.
+  first = missing.trailing_zeros()
+  rest = missing & (missing -% 1)
+  if rest & (rest -% 1) == 0 {
+    other = if rest == 0 { @tips.highs[first] } else { @parts.highs[rest.trailing_zeros()] }
+    scan.for_two(graph.link_highs, runs, @parts.highs[first], other)
+  } else {
+    scan.for_some(graph.link_highs, runs, @parts.highs, missing)
   }
 }
 
@@ -261,16 +245,29 @@ inline fn Request.with_node(self, node: Node) -> u8 {
   wants
 }
 
-// Offers those of some links' nodes that meet the request. All of them do if it's plain.
-inline fn Request.offer(self, graph: Forest, start: Size, end: Size, edit found: Best) {
+// Offers the nodes of a run that meet the request. All of them do if it's plain.
+simd fn Request.offer(self, graph: Forest, start: Size, end: Size, edit found: Best) {
+  var last_part: Node = 0
   for at in start..end {
     node = graph.link(at)
     label = graph.labels[node]
+    var stem = last_part
+    if not @is_plain and graph.is_part(node) { (stem, last_part) = (graph.stems[node], node) }
     if not found.wants(label) { continue }
-    if @is_plain or @is_met(@supply_of(graph, node, graph.stem_at(at), 0, only_nothing)) {
-      found.add(label)
-    }
+    if @is_plain or @is_met(@supply_of(graph, node, stem, 0, only_nothing)) { found.add(label) }
   }
+}
+
+// Does the same for a tip whose radical is needed.
+inline fn Request.offer_tip(self, graph: Forest, at: Size, tip: Node, edit found: Best) {
+  label = graph.labels[tip]
+  if not @is_plain {
+    spot = inner_spots[forest.side_of(label)].0
+    if @held.is_empty() and @with_radical_of(tip) & @fitting[spot] == 0 { return }
+    if not @is_met(@supply_of(graph, tip, graph.stem_at(at), 0, only_nothing)) { return }
+  }
+
+  found.add(label)
 }
 
 inline fn Request.is_met(self, supply: Supply) -> Bool { (supply >> @all) & 1 == 1 }
