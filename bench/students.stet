@@ -79,7 +79,7 @@ fn Students.position_among(edit self, sides: [Position]) -> Position {
 // allow(may-not-terminate): the table has no loop
 fn Students.look_inside(self, character: Char, sides: [Position], edit seen: List<Sighting>) {
   var symbols = @shapes[character].char_list().reversed()
-  if symbols.size > 1 { @read_part(edit symbols, sides, edit seen) }
+  if not symbols[0].is_digit() { @read_part(edit symbols, sides, edit seen) }
 }
 
 // allow(may-not-terminate): each call takes a symbol

@@ -1,6 +1,7 @@
 // Keeps the first few of the labels that it's offered, in any order and with repeats. It drops
 // those of groups.
 
+import masks
 import sorted/numbers
 import ./forest { Label }
 
@@ -75,16 +76,9 @@ pub inline fn Best.tighten(edit self) {
   if @labels.size >= @trim_at { @trim() }
 }
 
-simd fn Best.trim(edit self) {
+fn Best.trim(edit self) {
   numbers.sort_u32s(edit @labels)
-  var kept: Size = 0, last: Label = 0xffff_ffff
-  for at in 0..@labels.size {
-    label = @labels[at]
-    @labels[kept] = label
-    kept += Int((label != last) & forest.is_named(label))
-    last = label
-  }
-
+  kept = drop_extras(edit @labels)
   @labels.truncate(min(kept, @limit))
   @trimmed = @labels.size
   if kept >= @limit { @bound = @labels.last() else 0 }
@@ -94,4 +88,35 @@ simd fn Best.trim(edit self) {
 pub fn Best.sorted(take self) -> List<Label> {
   if @labels.size > @trimmed { @trim() }
   take @labels
+}
+
+// Moves sorted labels down over their repeats and groups, and returns how many are left.
+simd fn drop_extras(edit labels: [Label]) -> Size {
+  var kept: Size = 0, done: Size = 0, squeezed = [Label(0); 64]
+  while done + 64 <= labels.size {
+    block = labels[done..done + 64]
+    var extras =
+      masks.bitmask_x32(k => (block[k] == block[k + 1]) | (not forest.is_named(block[k])))
+    var dropped = 0
+    for k in 0..32 { squeezed[k] = block[k] }
+    while extras != 0 {
+      at = extras.trailing_zeros()
+      extras &= extras - 1
+      squeezed[at - dropped..][..32].copy_from(block[at + 1..][..32])
+      dropped += 1
+    }
+
+    labels[kept..kept + 32].copy_from(squeezed[..32])
+    (kept, done) = (kept + 32 - dropped, done + 32)
+  }
+
+  var last: Label = 0xffff_ffff
+  for at in done..labels.size {
+    label = labels[at]
+    labels[kept] = label
+    kept += Int((label != last) & forest.is_named(label))
+    last = label
+  }
+
+  kept
 }

@@ -49,32 +49,30 @@ fn read(body: [u8]) -> Forest fails LoadError | cursor.Error {
 
   var graph = Forest {
     whole_count,
-    labels: List.filled(node_count, 0),
+    labels: [],
     radicals,
     holders: [],
     link_highs: padded(link_highs),
     link_lows: concat([link_lows, [u8(0); spare_links / 2]]),
-    stems: List.filled(part_count, no_part),
+    stems: List.filled(part_count, 0),
     runs: List.filled(part_count, Span {}),
     buckets: List.filled(part_count / 2 + 1, no_part),
-    next_in_bucket: List.filled(part_count, no_part),
+    next_in_bucket: List.filled(part_count, 0),
   }
 
-  parts = find_parts(graph)
+  parts = find_parts(graph, node_count)
   check_heights(heights, parts.nodes, u16(whole_count))
   find_runs(heights, parts.nodes, parts.links, edit graph.runs)
   part_strokes =
     find_stems(heights, parts.nodes, of_radicals(graph, radical_strokes), edit graph.stems)
-  strokes = spread_strokes(graph, parts.links, part_strokes)
-
-  put_labels(label_lows, label_highs, strokes, edit graph.labels)
-  finish_list(edit graph.labels[..whole_count], 0)
+  var strokes = spread_strokes(graph, parts.links, part_strokes)
   for at, radical in graph.radicals {
     if strokes[radical.node] != radical_strokes[at] { fail LoadError.damaged }
-    finish_list(edit graph.labels[radical.parts.start..radical.parts.end], 0)
-    finish_list(edit graph.labels[radical.tips.start..radical.tips.end], radical_strokes[at])
+    add_to_each(edit strokes[radical.tips.start..radical.tips.end], radical_strokes[at])
   }
 
+  graph.labels = make_labels(label_lows, label_highs, strokes)
+  check_order(graph)
   hash_names(graph.labels[..part_count], edit graph.buckets, edit graph.next_in_bucket)
   graph.holders = find_holders(graph)
   graph
@@ -115,32 +113,35 @@ fn span_after(last: Span, size: Size, most: u32) -> Span fails LoadError {
 }
 
 simd fn padded(bytes: [u8]) -> List<u16> {
-  var highs = List.filled(bytes.size / 2 + spare_links, no_part)
-  for at in 0..bytes.size / 2 { highs[at] = bytes.load_le16(2 * at) }
+  var highs = List<u16>()
+  highs.reserve_exact(bytes.size / 2 + spare_links)
+  for at in 0..bytes.size / 2 { highs.push(bytes.load_le16(2 * at)) }
+  highs.grow_by(spare_links, 0xffff)
   highs
 }
 
 // The parts in the order of their links. `links` says where those are, and ends with their end.
 type Parts { nodes: List<u16>, links: List<u32> }
 
-simd fn find_parts(graph: Forest) -> Parts fails LoadError {
-  (part_count, node_count) = (graph.runs.size, graph.labels.size)
+simd fn find_parts(graph: Forest, node_count: Size) -> Parts fails LoadError {
+  part_count = graph.runs.size
   var found = List.filled(part_count, u16(0)), links = List.filled(part_count + 1, u32(0))
+  limit = u32(part_count)
   var count: Size = 0, block = [u32(0); 64]
   for start in 0..u32(node_count) by 64 {
     graph.unpack_links(start, 64, edit block)
-    var parts = masks.bitmask_x64(k => block[k] < u32.wrap(part_count))
+    var parts = masks.bitmask_x64(k => block[k] < limit)
     while parts != 0 {
       at = parts.trailing_zeros()
       parts &= parts - 1
       if count >= found.size { fail :damaged }
-      (found[count], links[count]) = (u16.wrap(block[at]), start + u32(at))
+      (found[count], links[count]) = (u16(block[at]), start + u32(at))
       count += 1
     }
   }
 
-  if count != part_count { fail :damaged }
   links[part_count] = u32(node_count)
+  if count != part_count or links[0] != 0 { fail :damaged }
   Parts { nodes: found, links }
 }
 
@@ -151,7 +152,7 @@ simd fn check_heights(heights: [u8], parts: [u16], whole_count: u16) fails LoadE
 
   var faults = heights.first() else 0
   for at in 1..heights.size {
-    faults |= if heights[at] > heights[at - 1] +% 1 { 1 } else { 0 }
+    faults |= if heights[at] > Int(heights[at - 1]) + 1 { 1 } else { 0 }
   }
 
   for at, height in heights {
@@ -205,12 +206,12 @@ fn find_stems(heights: [u8], parts: [u16], of_radical: [u8], edit stems: [u16]) 
 }
 
 // Returns each part's strokes, and for each tip those of its stem. There are as many links as
-// nodes, so if a node has two, another is left with no strokes, and `put_labels` refuses that.
+// nodes, so if a node has two, another is left with no strokes.
 simd fn spread_strokes(graph: Forest, part_links: [u32], part_strokes: [u8]) -> List<u8>
     fails LoadError {
   require part_links.size == part_strokes.size + 1
 
-  var strokes = List.filled(graph.labels.size, u8(0))
+  var strokes = List.filled(part_links[part_strokes.size], u8(0))
   var block = [u32(0); 512], by_link = [u8(0); 512 + 64], next: Size = 0, latest = u8(0)
   for start in 0..strokes.size by block.size {
     size = min(strokes.size - start, block.size)
@@ -219,56 +220,70 @@ simd fn spread_strokes(graph: Forest, part_links: [u32], part_strokes: [u8]) -> 
       while next < part_strokes.size and part_links[next] < start + from + 64 {
         latest = part_strokes[next]
         at = Int(part_links[next]) % block.size
-        for k in 0..64 { by_link[at + k] = latest }
+        for k in 0..64 { by_link[at + k] = latest }  // The next part overwrites the rest.
         next += 1
       }
     }
 
     graph.unpack_links(u32(start), u32(size), edit block)
-    for k in 0..size {
-      if block[k] >= strokes.size { fail :damaged }
-      strokes.prefetch(block[k])
-      strokes[block[k]] = by_link[k]
+    for k, node in block[..size] {
+      if node >= strokes.size { fail :damaged }
+      strokes.prefetch(node)  // Stores wait for the cache one at a time, but prefetches overlap.
+      strokes[node] = by_link[k]
     }
   }
 
+  if strokes.has(0) { fail :damaged }
   strokes
 }
 
 const first_surrogate = u32(nodes.rank_of('\u{d7ff}') + 1)
 
 // Puts the labels together, and checks each one.
-simd fn put_labels(lows: [u8], highs: [u8], strokes: [u8], edit labels: [Label]) fails LoadError {
-  require lows.size == 2 * labels.size, highs.size == labels.size, strokes.size == labels.size
+simd fn make_labels(lows: [u8], highs: [u8], strokes: [u8]) -> List<Label> fails LoadError {
+  require lows.size == 2 * strokes.size, highs.size == strokes.size
 
-  for node in 0..labels.size {
-    labels[node] = (u32(strokes[node]) << 24) | (u32(highs[node]) << 16) | lows.load_le16(2 * node)
-  }
+  labels = List.filled_by(strokes.size, node => {
+    (u32(strokes[node]) << 24) | (u32(highs[node]) << 16) | lows.load_le16(2 * node)
+  })
 
-  var least = ~u32(0), last_rank = u32(0), last_side = u32(0), from_surrogates = ~u32(0)
+  var last_rank = u32(0), last_side = u32(0), from_surrogates = ~u32(0)
   for label in labels {
-    least = min(least, label)
     last_rank = max(last_rank, forest.rank_of(label))
     last_side = max(last_side, forest.side_of(label))
     from_surrogates = min(from_surrogates, forest.rank_of(label) -% first_surrogate)
   }
 
-  if forest.strokes_of(least) == 0 or last_side >= Side.all.size { fail :damaged }
+  if last_side >= Side.all.size { fail :damaged }
   if last_rank > group_rank or from_surrogates < 0x800 { fail :damaged }
+  labels
 }
 
-// Checks that a list is in order, and adds its radical's strokes if they're still to be added.
-simd fn finish_list(edit labels: [Label], more: u8) fails LoadError {
-  last = labels.last() else return
-  if forest.strokes_of(last) + more > forest.max_strokes { fail :damaged }
-
-  // Groups with the same strokes differ only in their sides, and may be in any order.
-  var faults: u32 = 0
-  for at in 1..labels.size { faults |= max(labels[at - 1], labels[at]) ^ labels[at] }
-  if faults != forest.side_of(faults) { fail :damaged }
-  if more == 0 { return }
-  for edit label in labels { label += u32(more) << 24 }
+simd fn add_to_each(edit strokes: [u8], more: u8) fails LoadError {
+  var most = u8(0)
+  for count in strokes { most = max(most, count) }
+  if Int(most) + more > forest.max_strokes { fail :damaged }
+  for edit count in strokes { count += more }
 }
+
+// Checks that the labels only go down where a list begins.
+simd fn check_order(graph: Forest) fails LoadError {
+  labels = graph.labels
+  var falls = 0
+  for node in 1..labels.size { falls += Int(is_after(labels[node - 1], labels[node])) }
+  for radical in graph.radicals {
+    for list in [radical.parts, radical.tips] {
+      if list.size() > 0 {
+        falls -= Int(is_after(labels[list.start - 1], labels[list.start]))
+      }
+    }
+  }
+
+  if falls != 0 { fail :damaged }
+}
+
+// Groups with the same strokes differ only in their sides, and may be in any order.
+inline fn is_after(a: Label, b: Label) -> Bool { a > b | 7 }
 
 // The unsplit pieces are asked for most, so they go in last, at the fronts of the chains.
 fn hash_names(labels: [Label], edit buckets: [u16], edit next_in_bucket: [u16]) {

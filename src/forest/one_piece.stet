@@ -185,7 +185,7 @@ simd fn Climber.offer_runs(
       at += run.size()
     }
 
-    for k, edit node in room[at..count] { node = more.start +% u32.wrap(k) }
+    for k, edit node in room[at..count] { node = u32(k + more.start) }
     if @copies.is_empty() { return keep_below(graph.labels, bound, edit room[..count]) }
 
     @needed.grow_to(count + 128, 0)
