@@ -58,9 +58,11 @@ fn random_pieces(edit rng: Rng, rows: Table) -> List<Piece> {
 
 test "a search finds just what the plain version does, in its order" {
   set_time_limit(120s)
+  is_general = each(false, true)
   var rng = random.new(1), answered = 0
   for _ in 0..400 {
-    rows = random_table(edit rng)
+    var rows = random_table(edit rng)
+    if is_general { rows['龘'] = :whole(256) }  // That's too many strokes for a forest.
     index = Index.load(hanparts.pack(plain.text_of(rows)))
     for _ in 0..30 {
       pieces = random_pieces(edit rng, rows)

@@ -5,9 +5,11 @@ import masks
 import sorted/numbers
 import ./forest { Label }
 
+type Limit = Int where 1 <= it <= forest.max_nodes
+
 pub type Best {
   labels: List<Label>,
-  limit: Size,
+  limit: Limit,
   trim_at: Int,
   trimmed: Size = 0,  // how many labels there were after the last trim
 
@@ -16,6 +18,8 @@ pub type Best {
 }
 
 pub inline fn Best.new(limit: Size?) -> Best {
+  require limit != 0
+
   most = min(limit else forest.max_nodes, forest.max_nodes)
   var labels = List<Label>()
   labels.reserve(64)
@@ -58,7 +62,7 @@ pub inline fn Best.offer_sorted(edit self, labels: [Label], sides: Sides) {
       })
     }
 
-    at += max(next.size, 1)
+    at += next.size
     batch = min(2 * batch, forest.max_nodes)
   }
 }
@@ -81,7 +85,7 @@ fn Best.trim(edit self) {
   kept = drop_extras(edit @labels)
   @labels.truncate(min(kept, @limit))
   @trimmed = @labels.size
-  if kept >= @limit { @bound = @labels.last() else 0 }
+  if kept >= @limit { @bound = @labels[@limit - 1] }
   @trim_at = if kept >= @limit { @limit + @limit / 2 + 1 } else { @limit + @limit / 8 }
 }
 

@@ -186,6 +186,7 @@ simd fn Request.climb(self, graph: Forest, runs: [Span], missing: Wants, edit fo
         node = graph.link(at)
         if graph.labels[node] >= found.bound { continue }
 
+        // A radical is one copy of itself, but may hold any number of what's inside it.
         own = @with_radical_of(node) & missing
         left = missing & ~(own & (0 -% own)) & ~(@held.get(node / 4) else 0)
         if left == missing or (scan.done.start <= at) & (at < scan.done.end) { continue }
@@ -272,6 +273,8 @@ inline fn Request.offer_tip(self, graph: Forest, at: Size, tip: Node, edit found
 
 inline fn Request.is_met(self, supply: Supply) -> Bool { (supply >> @all) & 1 == 1 }
 
+// Returns what the halves of a part add to a supply, which is nothing if it's unsplit.
+// allow(may-not-terminate): each half has fewer strokes than its node
 inline fn Request.supply_inside(
   self,
   graph: Forest,
@@ -318,6 +321,7 @@ const lacking: [Supply; 9] = [
 
 // Returns the sets that come from adding any one of `choices` to a set that lacks it.
 inline fn one_more(supply: Supply, choices: u8) -> Supply {
+  // There's nearly always one choice or none, so the first pass is made to work for both.
   var more: Supply = 0, rest = choices
   loop {
     decreases rest

@@ -140,3 +140,33 @@ test "a forged file that's accepted can be searched" {
     }
   }
 }
+
+test "a larger file with several bytes forged or swapped is refused, or can be searched" {
+  set_time_limit(120s)
+  var rng = random.new(2), accepted = 0
+  for _ in 0..20 {
+    good = writer.pack(random_table(edit rng, 100, 0.3).0) else panic("it fits")
+    start = envelope.magic.size + 1
+    for _ in 0..300 {
+      var file = copy good[..good.size - 4]
+      for _ in 0..=rng.below(3) {
+        at = start + rng.below(file.size - start - 2)
+        if rng.chance(0.5) { file.swap(at, at + 2) } else { file[at] ^= u8(1) << rng.below(8) }
+      }
+
+      graph = loader.load(envelope.seal(file)) catch _ { continue }
+      accepted += 1
+      listed = find(graph, [], 20)
+      for count in [1, 2, 3, 7] {
+        pieces = List.filled_by(count, _ => Piece {
+          character: listed[rng.below(1 + rng.below(listed.size))].character,
+          position: Position.all[rng.below(1 + rng.below(5))],
+        })
+
+        expect find(graph, pieces, 2) == find(graph, pieces, none).first_items(2)
+      }
+    }
+  }
+
+  expect accepted > 300
+}

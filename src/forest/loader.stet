@@ -23,6 +23,8 @@ import ./forest {
 }
 
 pub fn load(file: [u8]) -> Forest fails LoadError {
+  tested claim never panics
+
   read(envelope.open(file, forest.version)) catch cursor.Error(_) { fail :damaged }
 }
 
@@ -60,8 +62,24 @@ fn read(body: [u8]) -> Forest fails LoadError | cursor.Error {
     next_in_bucket: List.filled(part_count, 0),
   }
 
+  strokes = follow_links(edit graph, node_count, heights, radical_strokes)
+  graph.labels = make_labels(label_lows, label_highs, strokes)
+  check_order(graph)
+  hash_names(graph.labels[..part_count], edit graph.buckets, edit graph.next_in_bucket)
+  graph.holders = find_holders(graph)
+  graph
+}
+
+// Sets each part's stem and run, and returns each node's strokes. A node has more than either of
+// its halves, which rules out loops.
+fn follow_links(
+  edit graph: Forest,
+  node_count: Size,
+  heights: [u8],
+  radical_strokes: [u8],
+) -> List<u8> fails LoadError {
   parts = find_parts(graph, node_count)
-  check_heights(heights, parts.nodes, u16(whole_count))
+  check_heights(heights, parts.nodes, u16(graph.whole_count))
   find_runs(heights, parts.nodes, parts.links, edit graph.runs)
   part_strokes =
     find_stems(heights, parts.nodes, of_radicals(graph, radical_strokes), edit graph.stems)
@@ -71,11 +89,7 @@ fn read(body: [u8]) -> Forest fails LoadError | cursor.Error {
     add_to_each(edit strokes[radical.tips.start..radical.tips.end], radical_strokes[at])
   }
 
-  graph.labels = make_labels(label_lows, label_highs, strokes)
-  check_order(graph)
-  hash_names(graph.labels[..part_count], edit graph.buckets, edit graph.next_in_bucket)
-  graph.holders = find_holders(graph)
-  graph
+  strokes
 }
 
 // Returns the radicals and the strokes that each is said to have. Their lists take up all the nodes

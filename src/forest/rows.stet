@@ -229,7 +229,7 @@ fn Table.share_groups(edit self) {
     rest = @order[start..]
     level = rest[..rest.partition_point(at => @rows[at].strokes == @rows[rest[0]].strokes)]
     groups = level[level.partition_point(at => @rows[at].rank != group_rank)..]
-    start += max(level.size, 1)
+    start += level.size
     for at in level {
       edit row = @rows[at]
       (row.first, row.second) = (same[row.first], same[row.second])
