@@ -36,4 +36,8 @@
 - A line with both a stroke count and a split is refused, as is a second line for a character. So
   are the marks ⿾, ⿿ and ㇯, since they name a piece that can't be seen as it is.
 - If a table has several loops, one is reported.
-- The format allows a character up to 2^32 - 1 strokes.
+- A character may have up to 2^32 - 1 strokes.
+- A table is packed as the slower version 1, and not refused, if it has any of these: a character of
+  over 255 strokes, a piece under more than 32 levels of stems, over 262,144 characters and nested
+  splits, over 65,535 pieces that are unsplit or inside others, or over 262,144 strokes in all of its
+  radicals that are split. src/forest/forest.stet says what stems and radicals are.

@@ -63,17 +63,26 @@ Description Sequences, which is a mark and then its parts. It may be nested, as 
 NOTES.md has the finer points.
 
 ## Size and speed
-These are for a made-up table of 98,715 characters, on one core of a server (bench/main.stet). No
-real table of that size has been tried, and nor has a tablet.
+These are for a made-up table of 98,715 characters, on one core of a server with AVX-512. No real
+table of that size has been tried, and nor has a tablet.
 
 | | |
 |-|-|
-| The table as text, and packed | 1.7 MB, and 0.54 MB |
-| Memory | About 0.7 MB, and 0.45 MB more during a search, besides its results |
-| Packing, and loading | 70 ms, and 4 ms |
-| A search for one rare piece | 0.04 ms |
-| A search for one to three of the commonest pieces | 0.1 to 0.9 ms |
-| A search for twelve radicals, with positions | 2.5 ms |
+| The table as text, and packed | 1.7 MB, and 0.56 MB |
+| Memory | About 0.87 MB for an index, and 4 MB to pack. Besides its results, a search adds up to 30 KB, and a few bytes for each character that it looks at |
+| Packing, and loading | 9 ms, and 0.25 ms |
+| The first 20 matches for one or two pieces | 1 to 4 µs |
+| All the matches for one of the commonest pieces | 0.08 ms |
+| A search for twelve radicals, with positions | 0.02 ms |
+| Packing once, and 200 lessons that each load and make 250 searches | 0.23 s |
+
+bench/lessons.stet times the lessons, bench/main.stet single calls, and bench/odd.stet unusual tables.
+
+There are two packed forms, which give the same answers, and `pack` chooses between them. An ordinary
+table gets version 2 of the format, which src/forest/forest.stet explains. One that's beyond its
+bounds, such as 255 strokes in a character, gets version 1 (NOTES.md has them all). That's about 6
+times slower to load, and 30 times slower to search. Files from the first release are version 1 and
+still open, but pack the table again to get the speed. The first release can't open version 2.
 
 Choosing separate copies is a hard problem in general. The time can grow exponentially with the
 number of different pieces asked for, if they overlap each other within one character. That takes
@@ -81,12 +90,15 @@ far more pieces than a student would give, but limit their number if requests co
 
 ## What's proved, and what's tested
 Proved:
-- Loading never panics, whatever the bytes are.
-- A search returns no more than its limit.
+- Checking a file's header and checksum never panics, whatever the bytes are.
+- For version 1 only: the rest of loading never panics, and a search returns no more than its limit.
 - Three small steps: a split can't overrule the position that one further out has decided, adding
   two parts' counts never makes up a copy, and a character can be recovered from its sorting rank.
+  Version 2's searches mostly use quicker forms of these, which are only tested.
 
-Everything else is only tested, including that a search finds the right characters in the right
-order. 12,000 generated searches are compared with a plain version that tries every assignment of
-copies. Other tests cover loops and how they're spelled out, sharing, damaged and forged files, a
-full-size table, and nesting 100,000 deep.
+Everything else is only tested. That includes that loading version 2 never panics, that its searches
+keep to their limit, and that a search finds the right characters in the right order. For each
+version, 12,000 generated searches are compared with a plain version that tries every assignment of
+copies. The two are also compared with each other, on larger generated tables, everyday characters
+and a class's searches at full size. Other tests cover loops and how they're spelled out, sharing,
+damaged and forged files, each of version 2's bounds, and nesting 100,000 deep.
