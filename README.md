@@ -74,7 +74,7 @@ table of that size has been tried, and nor has a tablet.
 | The first 20 matches for one or two pieces | 1 to 4 µs |
 | All the matches for one of the commonest pieces | 0.08 ms |
 | A search for twelve radicals, with positions | 0.02 ms |
-| Packing once, and 200 lessons that each load and make 250 searches | 0.23 s |
+| Packing once, and 200 lessons that each load and make 250 searches | 0.21 s |
 
 bench/lessons.stet times the lessons, bench/main.stet single calls, and bench/odd.stet unusual tables.
 

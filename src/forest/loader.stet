@@ -12,7 +12,6 @@
 // relies on is checked, in case the file was made to pass its checksum.
 
 import cursor { Cursor }
-import hint
 import masks
 import ../envelope { LoadError }
 import ../layout { Side }
@@ -184,7 +183,6 @@ simd fn check_heights(heights: [u8], parts: [u16], whole_count: u16) fails LoadE
 fn find_runs(heights: [u8], parts: [u16], links: [u32], edit runs: [Span]) {
   require parts.size == heights.size, links.size == heights.size + 1
 
-  hint.no_inline()
   var last_end = [u32(0); 257]  // by height
   for at, height in reverse heights {
     end = max(replace(edit last_end[Int(height) + 1], 0), links[at + 1])
@@ -206,7 +204,6 @@ fn find_stems(heights: [u8], parts: [u16], of_radical: [u8], edit stems: [u16]) 
     fails LoadError {
   require parts.size == heights.size, of_radical.size == stems.size
 
-  hint.no_inline()
   var below = [no_part; 257], strokes_below = [u8(0); 257]  // by height
   var strokes = List.filled(heights.size, u8(0))
   for at, height in heights {

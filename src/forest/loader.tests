@@ -7,7 +7,7 @@ fn body_of(text: Str) -> List<u8>? {
 }
 
 fn is_refused(body: [u8]) -> Bool {
-  _ = read(body) catch _ { return true }
+  _ = load(envelope.seal(envelope.begin(forest.version) + body)) catch _ { return true }
   false
 }
 

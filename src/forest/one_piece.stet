@@ -1,6 +1,5 @@
 // Finds the characters that have one piece, which are all those that its upward lists lead to.
 
-import hint
 import masks
 import ../layout { Side }
 import ../spots { Position, Spot }
@@ -204,7 +203,6 @@ simd fn follow_copies(
   edit copies: [Copies],
   edit needed: [Sides],
 ) {
-  hint.no_inline()
   count = nodes.size - 64
   part_count = u32(copies.size)
   stems = graph.stems[..copies.size]
@@ -234,7 +232,6 @@ simd fn follow_copies(
 
 // Replaces nodes by those of their labels that are below a bound, and returns how many are.
 fn keep_below(labels: [Label], bound: Label, edit nodes: [u32]) -> Size {
-  hint.no_inline()
   var kept: Size = 0
   for at in 0..nodes.size {
     label = labels[nodes[at]]
@@ -249,7 +246,6 @@ fn keep_below(labels: [Label], bound: Label, edit nodes: [u32]) -> Size {
 simd fn keep_on_sides(labels: [Label], bound: Label, needed: [Sides], edit nodes: [u32]) -> Size {
   require needed.size == nodes.size
 
-  hint.no_inline()
   var kept: Size = 0
   for at in 0..nodes.size {
     label = labels[nodes[at]]

@@ -1,6 +1,5 @@
 // Looks through runs of links for those that may lead into some radicals' lists.
 
-import hint
 import masks
 import ./forest { Span, window }
 
@@ -29,7 +28,6 @@ pub data Scan {
 }
 
 pub simd fn Scan.for_two(edit self, highs: [u16], runs: [Span], a: Highs, b: Highs) {
-  hint.no_inline()
   @advance(runs, (start, _) => {
     near = highs[start..start + window]
     masks.bitmask_x32(k => a.has(near[k]) | b.has(near[k]))
@@ -38,7 +36,6 @@ pub simd fn Scan.for_two(edit self, highs: [u16], runs: [Span], a: Highs, b: Hig
 
 // `chosen` has a bit for each of the lists to look for.
 pub simd fn Scan.for_some(edit self, highs: [u16], runs: [Span], lists: [Highs; 8], chosen: u8) {
-  hint.no_inline()
   @advance(runs, (start, _) => {
     near = highs[start..start + window]
     var links = u32(0), rest = chosen
@@ -54,7 +51,6 @@ pub simd fn Scan.for_some(edit self, highs: [u16], runs: [Span], lists: [Highs; 
 
 // Looks for the links whose high bits have any of `bits` in a table.
 pub simd fn Scan.by_table(edit self, highs: [u16], runs: [Span], table: [u8], bits: u8) {
-  hint.no_inline()
   @advance(runs, (start, size) => {
     var links = u32(0)
     for high in reverse highs[start..start + size] {
