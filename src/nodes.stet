@@ -23,7 +23,7 @@ TooManyStrokes is Shown {
   }
 }
 
-const code_points = 0x11_0000
+pub const code_points = 0x11_0000
 const first_everyday = 0x4e00
 
 pub type Rank = Int where 0 <= it < code_points

@@ -18,6 +18,7 @@ import leb128
 import ./envelope { LoadError }
 import ./layout { Side }
 import ./nodes { Node, Rank }
+import ./ranks { Ranks }
 import ./source { Strokes }
 
 const version: u8 = 1
@@ -144,7 +145,7 @@ pub fn load(file: [u8]) -> Packed fails LoadError {
 }
 
 fn read_graph(body: [u8]) -> Packed fails LoadError | cursor.Error {
-  var input = cursor.new(body), graph = Packed {}
+  var input = cursor.new(body), graph = Packed {}, seen = Ranks()
   node_count = input.varint_size()
   if node_count > input.remaining() { fail LoadError.damaged }
 
@@ -159,9 +160,7 @@ fn read_graph(body: [u8]) -> Packed fails LoadError | cursor.Error {
     for node in run.start..run.end {
       code = input.varint_size()
       low_rank = u16.of(Int(low_rank) + code / 2) else fail LoadError.damaged
-      if run.page != group_page and character_on(run.page, low_rank) is none {
-        fail LoadError.damaged
-      }
+      if run.page != group_page { check_name(run.page, low_rank, edit seen) }
 
       if part_strokes[node] != 0 and part_strokes[node] != run.strokes { fail LoadError.damaged }
       list = input.bytes(if code % 2 == 1 { input.varint_size() } else { 0 })
@@ -186,6 +185,13 @@ fn read_run(edit input: Cursor, last: Run?, node_count: Size) -> Run
   if not 0 < size <= node_count - start { fail LoadError.damaged }
   if last is some(run) and (strokes, page) <= (run.strokes, run.page) { fail LoadError.damaged }
   Run { start, end: start + size, strokes, page }
+}
+
+// Checks that a name is a character's, and that no other node has it.
+inline fn check_name(page: Page, low_rank: u16, edit seen: Ranks) fails LoadError {
+  rank = u32(page * page_size + low_rank)
+  if character_on(page, low_rank) is none or seen.has(rank) { fail :damaged }
+  seen.add(rank)
 }
 
 // Checks that a node's parents are in later runs, and adds its strokes to each of theirs.

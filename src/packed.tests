@@ -95,6 +95,8 @@ test "a forged file is refused, although its checksum is right" {
     [2, 1, 0, 1, 1, 2, 15, 3, 2, 0, 1, 2],     // no such side
     [2, 1, 0, 1, 1, 2, 10, 0x83, 2, 0, 1, 2],  // a link that's cut short
     [2, 1, 0, 1, 1, 2, 10, 3, 3, 0, 1, 2],     // strokes that aren't the sum of the parts'
+    [2, 1, 0, 2, 0, 0],                        // one character twice in a run
+    [2, 1, 0, 1, 0, 2, 0, 1, 0],               // one character in two runs
   ]
 
   for body in bodies { expect load(sealed(body)) fails :damaged }
@@ -108,6 +110,7 @@ test "a forged file that's accepted can be searched" {
     body[at] = u8(byte)
     graph = load(sealed(body)) catch _ { continue }
     listed = search.find(graph, [], none).map(each => search.Piece { character: each.character })
+    expect Set.of(listed).size == listed.size
     for piece in listed {
       expect not search.find(graph, [piece], none).is_empty()
       for other in listed { _ = search.find(graph, [piece, piece, other], none) }

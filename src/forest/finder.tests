@@ -133,6 +133,7 @@ test "a forged file that's accepted can be searched" {
     file[at] = u8(byte)
     graph = loader.load(envelope.seal(file)) catch _ { continue }
     listed = find(graph, [], none).map(each => Piece { character: each.character })
+    expect Set.of(listed).size == listed.size
     for piece in listed {
       expect not find(graph, [piece], none).is_empty()
       _ = find(graph, [Piece { ..piece, position: :top_left }], 1)
@@ -156,6 +157,8 @@ test "a larger file with several bytes forged or swapped is refused, or can be s
 
       graph = loader.load(envelope.seal(file)) catch _ { continue }
       accepted += 1
+      all = find(graph, [], none)
+      expect Set.of(all.map(each => each.character)).size == all.size
       listed = find(graph, [], 20)
       for count in [1, 2, 3, 7] {
         pieces = List.filled_by(count, _ => Piece {

@@ -16,6 +16,7 @@ import masks
 import ../envelope { LoadError }
 import ../layout { Side }
 import ../nodes
+import ../ranks { Ranks }
 import ../spots { Spot }
 import ./forest {
   Forest, Holder, Label, Radical, Span, group_rank, max_height, no_part, spare_links,
@@ -64,6 +65,7 @@ fn read(body: [u8]) -> Forest fails LoadError | cursor.Error {
   strokes = follow_links(edit graph, node_count, heights, radical_strokes)
   graph.labels = make_labels(label_lows, label_highs, strokes)
   check_order(graph)
+  check_names(graph.labels)
   hash_names(graph.labels[..part_count], edit graph.buckets, edit graph.next_in_bucket)
   graph.holders = find_holders(graph)
   graph
@@ -295,6 +297,15 @@ simd fn check_order(graph: Forest) fails LoadError {
 
 // Groups with the same strokes differ only in their sides, and may be in any order.
 inline fn is_after(a: Label, b: Label) -> Bool { a > b | 7 }
+
+// Checks that no character has two nodes. Counting afterward is quicker than testing each one.
+simd fn check_names(labels: [Label]) fails LoadError {
+  require labels.all(label => forest.rank_of(label) <= group_rank)
+
+  var seen = Ranks()
+  for label in labels { seen.add(forest.rank_of(label)) }
+  if seen.size() != labels.count(label => forest.is_named(label)) { fail :damaged }
+}
 
 // The unsplit pieces are asked for most, so they go in last, at the fronts of the chains.
 fn hash_names(labels: [Label], edit buckets: [u16], edit next_in_bucket: [u16]) {

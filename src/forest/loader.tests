@@ -56,6 +56,8 @@ test "a forged body is refused" {
     [(7, 3)],               // a list that's too long
     [(12, 15)],             // no such side
     [(12, 80)],             // a list that's out of order
+    [(14, 10)],             // 丁 twice, with the same strokes
+    [(12, 1)],              // 一 twice, with different strokes
     [(19, 0x88)],           // a rank beyond the last
     [(15, 0x50), (19, 4)],  // U+D809, which isn't a character
     [(26, 1)],              // a link beyond the last node
