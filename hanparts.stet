@@ -37,11 +37,16 @@ pub fn pack(text: Str) -> List<u8> fails BadLine | Loop | TooManyStrokes {
 
 // A table that's ready to search. A search doesn't change it, so tasks can share one.
 pub type Index { graph: Graph }
+  claim if @graph is :ordinary(graph) { graph.is_sound() }
 
 type Graph = ordinary(Forest) | general(Packed)
 
 // Reads what `pack` returned. The index doesn't need the bytes afterward.
 pub fn Index.load(bytes: [u8]) -> Index fails LoadError {
+  // No file, however it was damaged or forged, crashes or hangs the loading.
+  claim never panics
+  claim terminates
+
   if envelope.has_version(bytes, forest.version) {
     Index { graph: :ordinary(loader.load(bytes)) }
   } else {

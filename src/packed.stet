@@ -153,11 +153,16 @@ fn read_graph(body: [u8]) -> Packed fails LoadError | cursor.Error {
   var part_strokes = List.filled(node_count, u32(0))
   graph.low_ranks.reserve_exact(node_count)
   while graph.node_count() < node_count {
+    invariant graph.node_count() == (graph.runs.last()?.end else 0)
+    decreases node_count - graph.node_count()
+
     run = read_run(edit input, graph.runs.last(), node_count)
     graph.runs.push(run)
 
     var low_rank = u16(0)
     for node in run.start..run.end {
+      invariant graph.node_count() == node and graph.runs.last() == run
+
       code = input.varint_size()
       low_rank = u16.of(Int(low_rank) + code / 2) else fail LoadError.damaged
       if run.page != group_page { check_name(run.page, low_rank, edit seen) }

@@ -13,6 +13,8 @@
 // numbered before the tips, so a radical has a row of each. A part's link is followed by those of
 // the tips on it, and then by the runs of the parts on it.
 
+part soundness
+
 import masks
 import ../nodes
 
@@ -32,6 +34,7 @@ pub type Node = Int where 0 <= it < max_nodes
 pub type Label = u32
 
 pub const group_rank = 0x11_0000
+pub const first_surrogate = u32(nodes.rank_of('\u{d7ff}') + 1)
 
 pub inline fn strokes_of(label: Label) -> u32 { label >> 24 }
 pub inline fn rank_of(label: Label) -> u32 { (label >> 3) & 0x1f_ffff }
@@ -84,22 +87,45 @@ pub data Forest {
 pub inline fn Forest.is_part(self, node: Node) -> Bool { node < @runs.size }
 
 pub inline fn Forest.link(self, at: Size) -> Node {
+  claim result == @link_at(at)
+
   4 * Int(@link_highs[at]) + ((Int(@link_lows[at / 4]) >> (2 * (at % 4))) & 3)
 }
 
 // Writes the nodes of some links, and up to 16 more after them.
 pub inline fn Forest.unpack_links(self, start: u32, count: u32, edit out: [u32]) {
+  claim every k in 0..count { out[k] == @link_at(start + k) }
+
   var done: Size = 0
   loop {
+    invariant done % 16 == 0 and (done == 0 or done < count) and done <= out.size
+    invariant every k in 0..done { out[k] == @link_at(start + k) }
     decreases count - done
 
-    at = done + start
-    highs = @link_highs[at..at + 16]
-    lows = u32.wrap(@link_lows.load_le64(at / 4) >> (2 * (at % 4)))
-    edit row = out[done..done + 16]
-    for k in 0..16 { row[k] = (u32(highs[k]) << 2) | ((lows >> (2 * k)) & 3) }
+    @unpack_row(done + start, edit out[done..done + 16])
     done += 16
     if done >= count { return }
+  }
+}
+
+inline fn Forest.unpack_row(self, at: Size, edit row: [u32]) {
+  require row.size == 16
+  claim every k in 0..16 { row[k] == @link_at(at + k) }
+
+  highs = @link_highs[at..at + 16]
+  lows = u32.wrap(@link_lows.load_le64(at / 4) >> (2 * (at % 4)))
+  for k in 0..16 {
+    invariant every i in 0..k { row[i] == @link_at(at + i) }
+
+    prove (lows >> (2 * k)) & 3 == (Int(@link_lows[(at + k) / 4]) >> (2 * ((at + k) % 4))) & 3 by {
+      cases at % 4, k
+    }
+
+    prove @link_at(at + k) == 4 * Int(highs[k]) + ((lows >> (2 * k)) & 3) by {
+      unfold link_in(@link_highs, @link_lows, at + k)
+    }
+
+    row[k] = (u32(highs[k]) << 2) | ((lows >> (2 * k)) & 3)
   }
 }
 
@@ -157,6 +183,11 @@ pub inline fn Forest.as_radical(self, node: u16) -> Radical {
 
 // Returns the radical of a node that's split.
 pub fn Forest.radical_of(self, node: Node) -> u16 {
+  claim if @has_graph() { result < @runs.size }
+  claim if @has_graph() and @whole_count <= node < @runs.size {
+    @strokes(node) == @strokes(result) + @strokes(@stems[node])
+  }
+
   is_part = @is_part(node)
   at = @radicals.partition_point(each => (if is_part { each.parts } else { each.tips }).end <= node)
   @radicals[at].node
