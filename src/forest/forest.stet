@@ -183,10 +183,7 @@ pub inline fn Forest.as_radical(self, node: u16) -> Radical {
 
 // Returns the radical of a node that's split.
 pub fn Forest.radical_of(self, node: Node) -> u16 {
-  claim if @has_graph() { result < @runs.size }
-  claim if @has_graph() and @whole_count <= node < @runs.size {
-    @strokes(node) == @strokes(result) + @strokes(@stems[node])
-  }
+  claim if @has_graph() and @whole_count <= node < @labels.size { result == @radical(node) }
 
   is_part = @is_part(node)
   at = @radicals.partition_point(each => (if is_part { each.parts } else { each.tips }).end <= node)

@@ -11,6 +11,8 @@
 // The lowest bits come first. Strokes are added up as the file is read, and all that a search
 // relies on is checked, in case the file was made to pass its checksum.
 
+part proofs/loader
+
 import cursor { Cursor }
 import masks
 import ../envelope { LoadError }
@@ -72,7 +74,6 @@ fn read(body: [u8]) -> Forest fails LoadError | cursor.Error {
   check_order(graph)
   check_names(graph.labels)
   hash_names(graph.labels[..part_count], edit graph.buckets, edit graph.next_in_bucket)
-  prove graph.has_strokes()
   graph.holders = find_holders(graph)
   graph
 }
@@ -96,66 +97,68 @@ fn follow_links(
     result.size == node_count and every count in result { count > 0 }
   }
 
+  claim if succeeds { graph.has_rows(node_count) }
   claim if succeeds {
-    every node, stem in graph.stems {
-      stem < graph.runs.size
-        and if node < graph.whole_count { stem == 0 } else { result[stem] < result[node] }
+    every node in graph.whole_count..node_count {
+      result[node] == result[graph.radical(node)] + result[graph.stem(node)]
     }
   }
 
-  claim if succeeds {
-    every radical in graph.radicals {
-      every node in Int(radical.parts.start)..radical.parts.end {
-        result[node] == result[radical.node] + result[graph.stems[node]]
-      }
-    }
-  }
-
+  proof graph.rows_are_apart(node_count)
   parts = find_parts(graph, node_count)
   check_heights(heights, parts.nodes, u16(graph.whole_count))
   find_runs(heights, parts.nodes, parts.links, edit graph.runs)
   of_radical = of_radicals(graph, radical_strokes)
   part_strokes = find_stems(heights, parts.nodes, of_radical, edit graph.stems)
   var strokes = spread_strokes(graph, parts, part_strokes)
-
-  // Every part has a link, so none has two.
   spec spread = strokes
-  proof none_is_repeated(parts.nodes)
-  prove every at, node in parts.nodes { spread[node] == part_strokes[at] }
-  prove every node in parts.nodes {
-    graph.stems[node] < graph.runs.size
-      and if node < graph.whole_count {
-        graph.stems[node] == 0
-      } else {
-        spread[node] == of_radical[node] + spread[graph.stems[node]]
-      }
-  }
-
-  prove every node, stem in graph.stems {
-    stem < graph.runs.size
-      and if node < graph.whole_count {
-        stem == 0
-      } else {
-        spread[node] == of_radical[node] + spread[stem]
-      }
+  prove parts.nodes.all_distinct(node => node)
+  prove is_laid_out(graph, node_count, parts, heights)
+  prove every node in graph.whole_count..node_count {
+    0 <= graph.stem(node) < graph.runs.size
+      and spread[node]
+        == spread[graph.stem(node)] + if node < graph.runs.size { of_radical[node] } else { 0 }
   } by {
-    prove is_among(parts.nodes, part_strokes, node, spread[node])
+    owner_is_last_part(graph, node_count, parts, node)
+    stem_comes_first(graph, node_count, parts, heights, node)
   }
 
-  prove every node, run in graph.runs { run.start < run.end <= node_count } by {
-    prove is_among(parts.nodes, part_strokes, node, spread[node])
+  add_radicals(graph, radical_strokes, edit strokes)
+  proof runs_are_nested(graph, node_count, parts, heights)
+  strokes
+}
+
+// Checks that each radical has the strokes that it's said to have, and adds them to its tips'.
+inline fn add_radicals(graph: Forest, radical_strokes: [u8], edit strokes: [u8]) fails LoadError {
+  proved require graph.has_shape(strokes.size),
+    graph.has_rows(strokes.size),
+    radical_strokes.size == graph.radicals.size
+  claim never panics
+  claim if succeeds {
+    every at, radical in graph.radicals { strokes[radical.node] == radical_strokes[at] }
+  }
+
+  claim if succeeds {
+    every node, count in strokes {
+      count
+        == (old strokes)[node]
+          + if node < graph.runs.size { 0 } else { radical_strokes[graph.row(node)] }
+    }
   }
 
   for at, radical in graph.radicals {
-    invariant strokes.size == node_count and every count in strokes { count > 0 }
-    invariant every node in 0..graph.runs.size { strokes[node] == spread[node] }
-    invariant every i in 0..at { spread[graph.radicals[i].node] == radical_strokes[i] }
+    spec done = forest.tips_end(graph.radicals, at, graph.runs.size)
 
-    if strokes[radical.node] != radical_strokes[at] { fail LoadError.damaged }
+    invariant every i in 0..at { (old strokes)[graph.radicals[i].node] == radical_strokes[i] }
+    invariant every node, count in strokes {
+      count
+        == (old strokes)[node]
+          + if graph.runs.size <= node < done { radical_strokes[graph.row(node)] } else { 0 }
+    }
+
+    if strokes[radical.node] != radical_strokes[at] { fail :damaged }
     add_to_each(edit strokes[radical.tips.start..radical.tips.end], radical_strokes[at])
   }
-
-  strokes
 }
 
 // Returns the radicals and the strokes that each is said to have. Their lists take up all the nodes
@@ -174,8 +177,8 @@ fn read_radicals(
   claim if succeeds {
     result.0.size == count
       and forest.are_rows(result.0, whole_count, part_count, node_count)
-      and (result.0.last()?.parts.end else 0) == part_count
-      and (result.0.last()?.tips.end else 0) == node_count
+      and forest.parts_end(result.0, count, whole_count) == part_count
+      and forest.tips_end(result.0, count, part_count) == node_count
   }
 
   claim if succeeds {
@@ -188,8 +191,8 @@ fn read_radicals(
   for at in 0..count {
     invariant radicals.size == at and forest.are_rows(radicals, whole_count, part_count, node_count)
     invariant strokes.size == at
-    invariant parts.end == (radicals.last()?.parts.end else u32(whole_count))
-    invariant tips.end == (radicals.last()?.tips.end else u32(part_count))
+    invariant parts.end == forest.parts_end(radicals, at, whole_count)
+    invariant tips.end == forest.tips_end(radicals, at, part_count)
 
     node = input.varint_size()
     if node >= part_count or (at < whole_count and node != at) { fail LoadError.damaged }
@@ -222,34 +225,6 @@ simd fn padded(bytes: [u8]) -> List<u16> {
 
 // The parts in the order of their links. `links` says where those are, and ends with their end.
 type Parts { nodes: List<u16>, links: List<u32> }
-
-spec fn has_padding(graph: Forest, node_count: Int) -> Bool {
-  graph.has_room(node_count)
-    and every at in node_count..graph.link_highs.size { graph.link_highs[at] == 0xffff }
-}
-
-// Whether these are all the links that lead to parts.
-spec fn Parts.are_those_of(self, graph: Forest, node_count: Int) -> Bool {
-  @nodes.size == graph.runs.size
-    and @links.size == @nodes.size + 1
-    and @links[0] == 0
-    and @links[@nodes.size] == node_count
-    and is_rising(@links, @links.size)
-    and (every at, node in @nodes { node < @nodes.size and node == graph.link_at(@links[at]) })
-    and (every link in 0..node_count {
-      graph.link_at(link) >= @nodes.size or is_listed(@links, @nodes.size, link)
-    })
-}
-
-spec fn is_rising(links: [u32], count: Int) -> Bool {
-  count <= links.size and every j in 0..count {
-    every i in 0..j { links[i] < links[j] }
-  }
-}
-
-spec fn is_listed(links: [u32], count: Int, link: Int) -> Bool {
-  count <= links.size and any at in 0..count { links[at] == link }
-}
 
 simd fn find_parts(graph: Forest, node_count: Size) -> Parts fails LoadError {
   proved require has_padding(graph, node_count), graph.runs.size <= forest.max_parts
@@ -337,28 +312,34 @@ simd fn check_heights(heights: [u8], parts: [u16], whole_count: u16) fails LoadE
   if faults != 0 { fail :damaged }
 }
 
-spec fn are_steps(heights: [u8]) -> Bool {
-  every at, height in heights {
-    height <= if at == 0 { 0 } else { heights[at - 1] + 1 }
-  }
-}
-
 // A run ends where the next part's begins, or else with the last run inside it.
 fn find_runs(heights: [u8], parts: [u16], links: [u32], edit runs: [Span]) {
   require parts.size == heights.size, links.size == heights.size + 1
-  proved require is_rising(links, links.size), every node in parts { node < runs.size }
+  proved require are_steps(heights),
+    is_rising(links, links.size),
+    every node in parts { node < runs.size }
   claim never panics
-  claim every node in parts { runs[node].start < runs[node].end <= links[parts.size] }
+  claim if parts.all_distinct(node => node) {
+    every at, node in parts { is_run(heights, links, at, runs[node]) }
+  }
 
   var last_end = [u32(0); 257]  // by height
   for at, height in reverse heights {
-    invariant every each in last_end { each <= links[parts.size] }
-    invariant every i in at..parts.size {
-      runs[parts[i]].start < runs[parts[i]].end <= links[parts.size]
+    invariant every level, each in last_end { each == level_end(heights, links, at, level) }
+    invariant if parts.all_distinct(node => node) {
+      every i in at..parts.size { is_run(heights, links, i, runs[parts[i]]) }
     }
 
     end = max(replace(edit last_end[Int(height) + 1], 0), links[at + 1])
+    prove end == links[run_end(heights, at)]
     last_end[height] = max(last_end[height], end)
+    prove every level, each in last_end { each == level_end(heights, links, at, level) } by {
+      prove next_down(heights, at, level)
+        == if height <= level { at } else { next_down(heights, at + 1, level) }
+      prove next_down(heights, at, level - 1)
+        == if height < level { at } else { next_down(heights, at + 1, level - 1) }
+    }
+
     runs[parts[at]] = Span { start: links[at], end }
   }
 }
@@ -394,11 +375,6 @@ fn of_radicals(graph: Forest, radical_strokes: [u8]) -> List<u8> {
   strokes
 }
 
-// Whether a node is one of the parts, and has this many strokes there.
-spec fn is_among(parts: [u16], strokes: [u8], node: Int, count: Int) -> Bool {
-  any at in 0..min(parts.size, strokes.size) { parts[at] == node and strokes[at] == count }
-}
-
 // Sets each part's stem, which is the last part one level below it, and returns their strokes. An
 // unsplit piece has no stem, and gets node 0.
 fn find_stems(heights: [u8], parts: [u16], of_radical: [u8], edit stems: [u16]) -> List<u8>
@@ -409,29 +385,21 @@ fn find_stems(heights: [u8], parts: [u16], of_radical: [u8], edit stems: [u16]) 
   claim if succeeds { result.size == parts.size }
   claim if succeeds and parts.all_distinct(node => node) {
     every at, node in parts {
-      if heights[at] == 0 {
-        stems[node] == 0
-      } else {
-        is_among(parts, result, stems[node], result[at] - of_radical[node])
-      }
+      is_stacked(heights, parts, result, at, stems[node], of_radical[node])
     }
   }
 
   var below = [u16(0); 257], strokes_below = [u8(0); 257]  // by height
   var strokes = List.filled(heights.size, u8(0))
   for at, height in heights {
-    invariant below[0] == 0
     invariant at == 0 or every level in 1..heights[at - 1] + 2 {
-      is_among(parts, strokes[..at], below[level], strokes_below[level])
+      i = last_below(heights, at, level)
+      i >= 0 and below[level] == parts[i] and strokes_below[level] == strokes[i]
     }
 
     invariant if parts.all_distinct(each => each) {
       every i in 0..at {
-        if heights[i] == 0 {
-          stems[parts[i]] == 0
-        } else {
-          is_among(parts, strokes[..at], stems[parts[i]], strokes[i] - of_radical[parts[i]])
-        }
+        is_stacked(heights, parts, strokes, i, stems[parts[i]], of_radical[parts[i]])
       }
     }
 
@@ -439,6 +407,10 @@ fn find_stems(heights: [u8], parts: [u16], of_radical: [u8], edit stems: [u16]) 
     total = of_radical[node].checked_add(strokes_below[height]) else fail :damaged
     (stems[node], strokes[at]) = (below[height], total)
     (below[Int(height) + 1], strokes_below[Int(height) + 1]) = (node, total)
+    prove every level in 1..height + 2 {
+      last_below(heights, at + 1, level)
+        == if height < level { at } else { last_below(heights, at, level) }
+    }
   }
 
   strokes
@@ -450,70 +422,60 @@ simd fn spread_strokes(graph: Forest, parts: Parts, part_strokes: [u8]) -> List<
     fails LoadError {
   spec node_count = graph.link_highs.size - spare_links
   require parts.links.size == part_strokes.size + 1
-  proved require graph.has_room(node_count),
-    parts.are_those_of(graph, node_count),
-    graph.runs.size <= node_count
+  proved require graph.has_room(node_count), parts.are_those_of(graph, node_count)
+  proved require node_count == 0 or graph.whole_count > 0
   claim never panics
+  claim if succeeds { result.size == node_count and graph.has_links(node_count) }
   claim if succeeds {
-    result.size == node_count and every count in result { count > 0 }
+    every node, count in result {
+      count > 0 and count == strokes_on(parts.links, part_strokes, graph.place(node))
+    }
   }
 
-  claim if succeeds {
-    every link in 0..node_count { graph.link_at(link) < node_count }
-  }
-
-  claim if succeeds {
-    every node in 0..graph.runs.size { is_among(parts.nodes, part_strokes, node, result[node]) }
-  }
-
-  part_links = parts.links
-  var strokes = List.filled(part_links[part_strokes.size], u8(0))
+  links = parts.links
+  var strokes = List.filled(links[part_strokes.size], u8(0))
   var block = [u32(0); 512], by_link = [u8(0); 512 + 64], next: Size = 0, latest = u8(0)
   for start in 0..strokes.size by block.size {
     invariant start % 512 == 0 and next <= part_strokes.size
-    invariant next == part_strokes.size or part_links[next] >= start
-    invariant next == 0 or part_links[next - 1] < start
+    invariant next == part_strokes.size or links[next] >= start
+    invariant next == 0 or (links[next - 1] < start and latest == part_strokes[next - 1])
     invariant every link in 0..min(start, node_count) { graph.link_at(link) < node_count }
-    invariant every each in 0..graph.runs.size {
-      strokes[each] == 0 or is_among(parts.nodes, part_strokes, each, strokes[each])
+    invariant every each, count in strokes {
+      count == 0 or is_spread(graph, links, part_strokes, each, count)
     }
 
     size = min(strokes.size - start, block.size)
     for from in 0..size by 64 {
       invariant from % 64 == 0 and next <= part_strokes.size
-      invariant next == part_strokes.size or part_links[next] >= start + from
-      invariant next == 0 or part_links[next - 1] < start + from
-      invariant every i in 0..next {
-        part_links[i] < start or by_link[part_links[i] - start] == part_strokes[i]
+      invariant next == part_strokes.size or links[next] >= start + from
+      invariant next == 0 or (links[next - 1] < start + from and latest == part_strokes[next - 1])
+      invariant every k in 0..min(from, size) {
+        by_link[k] == strokes_on(links, part_strokes, start + k)
       }
 
       for k in 0..64 { by_link[from + k] = latest }
-      while next < part_strokes.size and part_links[next] < start + from + 64 {
+      while next < part_strokes.size and links[next] < start + from + 64 {
         invariant next <= part_strokes.size
-        invariant next == part_strokes.size or part_links[next] >= start + from
-        invariant next == 0 or part_links[next - 1] < start + from + 64
-        invariant every i in 0..next {
-          part_links[i] < start or by_link[part_links[i] - start] == part_strokes[i]
+        invariant next == part_strokes.size or links[next] >= start + from
+        invariant next == 0
+          or (links[next - 1] < start + from + 64 and latest == part_strokes[next - 1])
+        invariant every k in 0..min(from + 64, links[next] - start) {
+          by_link[k] == strokes_on(links, part_strokes, start + k)
         }
 
         latest = part_strokes[next]
-        at = Int(part_links[next]) % block.size
+        at = Int(links[next]) % block.size
         for k in 0..64 { by_link[at + k] = latest }  // The next part overwrites the rest.
+        prove every k in at..links[next + 1] - start { owner(links, start + k) == next }
         next += 1
       }
     }
 
     graph.unpack_links(u32(start), u32(size), edit block)
-    prove every k in 0..size {
-      block[k] >= graph.runs.size or is_among(parts.nodes, part_strokes, block[k], by_link[k])
-    } by {
-      prove block[k] >= graph.runs.size or is_listed(part_links, part_strokes.size, start + k)
-    }
-
     for k, node in block[..size] {
       invariant every link in 0..start + k { graph.link_at(link) < node_count }
-      invariant every each in 0..graph.runs.size {
-        strokes[each] == 0 or is_among(parts.nodes, part_strokes, each, strokes[each])
+      invariant every each, count in strokes {
+        count == 0 or is_spread(graph, links, part_strokes, each, count)
       }
 
       if node >= strokes.size { fail :damaged }
@@ -523,25 +485,14 @@ simd fn spread_strokes(graph: Forest, parts: Parts, part_strokes: [u8]) -> List<
   }
 
   if strokes.has(0) { fail :damaged }
-  strokes
-}
-
-// A list of n parts that has each of them has none twice.
-proof fn none_is_repeated(parts: [u16]) {
-  require every node in 0..parts.size {
-    any each in parts { each == node }
+  prove every node in 0..node_count {
+    any at in 0..node_count { graph.link_at(at) == node }
+  } by {
+    prove is_spread(graph, links, part_strokes, node, strokes[node])
   }
 
-  claim parts.all_distinct(node => node)
-
-  pigeonhole_in_range(range_list(0, parts.size), node => place_of(parts, node), 0, parts.size)
-  prove every at in 0..parts.size { place_of(parts, parts[at]) == at }
-}
-
-spec fn place_of(parts: [u16], node: Int) -> Int {
-  claim if any each in parts { each == node } { 0 <= result < parts.size and parts[result] == node }
-
-  parts.find_where(each => each == node) else 0
+  proof graph.links_are_apart(node_count)
+  strokes
 }
 
 // Puts the labels together, and checks each one.
@@ -598,23 +549,60 @@ simd fn add_to_each(edit strokes: [u8], more: u8) fails LoadError {
 simd fn check_order(graph: Forest) fails LoadError {
   proved require graph.has_shape(graph.labels.size), graph.labels.size == 0 or graph.whole_count > 0
   claim never panics
+  claim if succeeds { graph.has_order() }
 
   labels = graph.labels
   var falls = 0
-  for node in 1..labels.size { falls += Int(is_after(labels[node - 1], labels[node])) }
-  for radical in graph.radicals {
-    for list in [radical.parts, radical.tips] {
-      if list.size() > 0 {
-        falls -= Int(is_after(labels[list.start - 1], labels[list.start]))
-      }
+  for node in 1..labels.size {
+    invariant falls == falls_before(labels, node)
+
+    falls += Int(is_after(labels[node - 1], labels[node]))
+  }
+
+  proof no_falls_is_order(labels, 0, graph.whole_count)
+  for at, radical in graph.radicals {
+    // The falls that are left, apart from those in the lists that are still to come.
+    spec inside = falls
+      - (
+        falls_before(labels, graph.runs.size)
+          - falls_before(labels, forest.parts_end(graph.radicals, at, graph.whole_count))
+      )
+      - (
+        falls_before(labels, labels.size)
+          - falls_before(labels, forest.tips_end(graph.radicals, at, graph.runs.size))
+      )
+
+    invariant inside >= 0, -2 * at <= falls <= labels.size
+    invariant inside > 0 or forest.is_in_order(labels, 0, graph.whole_count)
+    invariant inside > 0 or every each in graph.radicals[..at] {
+      forest.is_in_order(labels, each.parts.start, each.parts.end)
+        and forest.is_in_order(labels, each.tips.start, each.tips.end)
     }
+
+    falls -= fall_at_start(labels, radical.parts) + fall_at_start(labels, radical.tips)
+    proof no_falls_is_order(labels, radical.parts.start, radical.parts.end)
+    proof no_falls_is_order(labels, radical.tips.start, radical.tips.end)
   }
 
   if falls != 0 { fail :damaged }
 }
 
+inline fn fall_at_start(labels: [Label], list: Span) -> Int {
+  claim 0 <= result <= 1
+  claim if list.start <= list.end <= labels.size {
+    result + falls_in(labels, list.start, list.end)
+      == falls_before(labels, list.end) - falls_before(labels, list.start)
+  }
+
+  Int(list.size() > 0 and is_after(labels[list.start - 1], labels[list.start]))
+}
+
 // Groups with the same strokes differ only in their sides, and may be in any order.
-inline fn is_after(a: Label, b: Label) -> Bool { a > b | 7 }
+inline fn is_after(a: Label, b: Label) -> Bool {
+  claim result == (a / 8 > b / 8)
+
+  a > b | 7
+}
 
 // Checks that no character has two nodes. Counting afterward is quicker than testing each one.
 simd fn check_names(labels: [Label]) fails LoadError {
@@ -710,11 +698,4 @@ fn find_holders(graph: Forest) -> List<Holder> fails LoadError {
   }
 
   holders
-}
-
-// No more than this many pieces are in a node, since each has a stroke.
-spec fn steps_left(graph: Forest, node: Int) -> Int {
-  claim result >= 0
-
-  max(2 * graph.strokes(node) - 1, 0)
 }

@@ -6,10 +6,12 @@ pub spec fn Forest.is_sound(self) -> Bool { @has_graph() and @has_buckets() and 
 
 pub spec fn Forest.has_graph(self) -> Bool {
   @has_shape(@labels.size)
+    and @has_rows(@labels.size)
     and @has_links(@labels.size)
     and @has_runs(@labels.size)
     and @has_labels()
     and @has_strokes()
+    and @has_order()
 }
 
 // The lists have the right sizes, and the radicals' rows take up the nodes that are split.
@@ -19,8 +21,8 @@ pub spec fn Forest.has_shape(self, node_count: Int) -> Bool {
     and @stems.size == @runs.size
     and @has_room(node_count)
     and are_rows(@radicals, @whole_count, @runs.size, node_count)
-    and (@radicals.last()?.parts.end else 0) == @runs.size
-    and (@radicals.last()?.tips.end else 0) == node_count
+    and parts_end(@radicals, @radicals.size, @whole_count) == @runs.size
+    and tips_end(@radicals, @radicals.size, @runs.size) == node_count
 }
 
 pub spec fn Forest.has_room(self, link_count: Int) -> Bool {
@@ -30,28 +32,89 @@ pub spec fn Forest.has_room(self, link_count: Int) -> Bool {
 }
 
 // Each radical's rows begin where the last one's end.
-pub spec fn are_rows(
-  radicals: [Radical],
-  whole_count: Int,
-  part_count: Int,
-  node_count: Int,
-) -> Bool {
-  every at, each in radicals {
+pub spec fn are_rows(radicals: [Radical], whole_count: Int, part_count: Int, count: Int) -> Bool {
+  (every at, each in radicals {
     each.node < part_count
       and (if at < whole_count { each.node == at } else { each.node >= whole_count })
       and whole_count <= each.parts.start <= each.parts.end <= part_count
-      and part_count <= each.tips.start <= each.tips.end <= node_count
-      and each.parts.start == (if at == 0 { whole_count } else { radicals[at - 1].parts.end })
-      and each.tips.start == (if at == 0 { part_count } else { radicals[at - 1].tips.end })
+      and part_count <= each.tips.start <= each.tips.end <= count
+      and each.parts.start == parts_end(radicals, at, whole_count)
+      and each.tips.start == tips_end(radicals, at, part_count)
+  })
+    and every j in 0..radicals.size {
+      every i in 0..j {
+        radicals[i].node < radicals[j].node
+          and radicals[i].parts.end <= radicals[j].parts.start
+          and radicals[i].tips.end <= radicals[j].tips.start
+      }
+    }
+}
+
+// Where the rows of the first few radicals end.
+pub spec fn parts_end(radicals: [Radical], count: Int, start: Int) -> Int {
+  if 0 < count <= radicals.size { radicals[count - 1].parts.end } else { start }
+}
+
+pub spec fn tips_end(radicals: [Radical], count: Int, start: Int) -> Int {
+  if 0 < count <= radicals.size { radicals[count - 1].tips.end } else { start }
+}
+
+pub spec fn Span.has(self, at: Int) -> Bool { @start <= at < @end }
+
+pub spec fn Radical.has(self, node: Int) -> Bool { @parts.has(node) or @tips.has(node) }
+
+// The index of the radical whose rows have a node.
+pub spec fn Forest.row(self, node: Int) -> Int { row_in(@radicals, node) }
+
+pub spec fn row_in(radicals: [Radical], node: Int) -> Int {
+  opaque
+
+  claim result >= 0
+  claim if any each in radicals { each.has(node) } {
+    result < radicals.size and radicals[result].has(node)
+  }
+
+  radicals.find_where(each => each.has(node)) else 0
+}
+
+pub spec fn Forest.radical(self, node: Int) -> Int { @radicals.get(@row(node))?.node else 0 }
+
+// Each node that's split is in the rows of just one radical.
+pub proof fn Forest.rows_are_apart(self, node_count: Int) {
+  require @has_shape(node_count)
+  claim @has_rows(node_count)
+
+  prove every node in @whole_count..node_count {
+    any each in @radicals { each.has(node) }
+  } by {
+    @rows_cover(node_count, @radicals.size, node)
   }
 }
 
-// Each link leads to a node, and the first leads to a part.
+proof fn Forest.rows_cover(self, node_count: Int, count: Int, node: Int) {
+  require @has_shape(node_count), 0 <= count <= @radicals.size
+  require @whole_count <= node < parts_end(@radicals, count, @whole_count)
+    or @runs.size <= node < tips_end(@radicals, count, @runs.size)
+  claim any each in @radicals { each.has(node) }
+  decreases count
+
+  if not @radicals[count - 1].has(node) { @rows_cover(node_count, count - 1, node) }
+}
+
+pub spec fn Forest.has_rows(self, node_count: Int) -> Bool {
+  (every node in @whole_count..node_count {
+    @row(node) < @radicals.size and @radicals[@row(node)].has(node)
+  })
+    and every at, each in @radicals {
+      every node in 0..node_count { not each.has(node) or @row(node) == at }
+    }
+}
+
+// Each node has just one link, and the first link leads to a part.
 pub spec fn Forest.has_links(self, node_count: Int) -> Bool {
-  @has_room(node_count)
-    and (node_count == 0 or (@whole_count > 0 and @link_at(0) < @runs.size))
-    and (every at in 0..node_count { @link_at(at) < node_count })
-    and (every at in 0..node_count { @link_highs[at] < (node_count + 3) / 4 })
+  (node_count == 0 or (@whole_count > 0 and @link_at(0) < @runs.size))
+    and (every at in 0..node_count { @link_at(at) < node_count and @place(@link_at(at)) == at })
+    and every node in 0..node_count { @place(node) < node_count and @link_at(@place(node)) == node }
 }
 
 // The node that a link leads to.
@@ -67,8 +130,100 @@ pub spec fn link_in(highs: [u16], lows: [u8], at: Int) -> Int {
   4 * Int(highs[at]) + ((Int(lows[at / 4]) >> (2 * (at % 4))) & 3)
 }
 
+// Where a node's link is.
+pub spec fn Forest.place(self, node: Int) -> Int { place_in(@link_highs, @link_lows, node) }
+
+pub spec fn place_in(highs: [u16], lows: [u8], node: Int) -> Int {
+  opaque
+
+  claim result >= 0
+
+  range_list(0, highs.size).find_where(at => link_in(highs, lows, at) == node) else 0
+}
+
+// If each node has a link, and there are no more links than nodes, then none has two.
+pub proof fn Forest.links_are_apart(self, node_count: Int) {
+  require @has_room(node_count)
+  require every node in 0..node_count {
+    any at in 0..node_count { @link_at(at) == node }
+  }
+
+  claim every node in 0..node_count { @place(node) < node_count and @link_at(@place(node)) == node }
+  claim every at in 0..node_count { @place(@link_at(at)) == at }
+
+  prove every node in 0..node_count {
+    @place(node) < node_count and @link_at(@place(node)) == node
+  } by {
+    unfold place_in(@link_highs, @link_lows, node)
+    prove every at in 0..node_count {
+      range_list(0, @link_highs.size)[at] == at and (@link_at(at) != node or @place(node) <= at)
+    }
+  }
+
+  pigeonhole_in_range(range_list(0, node_count), node => @place(node), 0, node_count)
+}
+
+// A tip's stem is the last part before it.
+pub spec fn Forest.stem(self, node: Int) -> Int { stem_in(@link_highs, @link_lows, @stems, node) }
+
+pub spec fn stem_in(highs: [u16], lows: [u8], stems: [u16], node: Int) -> Int {
+  opaque
+
+  claim result >= 0
+  claim if 0 <= node < stems.size { result == stems[node] }
+
+  if 0 <= node < stems.size { return stems[node] }
+  link_in(highs, lows, last_part_in(highs, lows, stems.size, place_in(highs, lows, node)))
+}
+
+pub proof fn Forest.stem_of_tip(self, node: Int) {
+  require node >= @runs.size, @stems.size == @runs.size
+  claim @stem(node) == @link_at(@last_part(@place(node)))
+
+  unfold stem_in(@link_highs, @link_lows, @stems, node)
+}
+
+// Where the last link to a part is, up to and including one link.
+pub spec fn Forest.last_part(self, at: Int) -> Int {
+  last_part_in(@link_highs, @link_lows, @runs.size, at)
+}
+
+pub spec fn last_part_in(highs: [u16], lows: [u8], part_count: Int, at: Int) -> Int {
+  opaque
+
+  claim 0 <= result <= max(at, 0), result == 0 or link_in(highs, lows, result) < part_count
+  claim every link in result + 1..at + 1 { link_in(highs, lows, link) >= part_count }
+  decreases at
+
+  if at <= 0 { return 0 }
+  if link_in(highs, lows, at) < part_count {
+    at
+  } else {
+    last_part_in(highs, lows, part_count, at - 1)
+  }
+}
+
+// Whether a node's link is in a part's run.
+pub spec fn Forest.is_on(self, node: Int, base: Int) -> Bool {
+  0 <= base < @runs.size and @runs[base].has(@place(node))
+}
+
+// A part's run has the part, and then just the nodes whose stems it has.
 pub spec fn Forest.has_runs(self, node_count: Int) -> Bool {
-  every run in @runs { run.start < run.end <= node_count }
+  (every base, run in @runs {
+    run.start == @place(base) and run.start < run.end <= node_count
+  })
+    and (every node in @whole_count..node_count {
+      0 <= @stem(node) < @runs.size and @place(@stem(node)) < @place(node)
+    })
+    and (every base in 0..@runs.size {
+      every node in 0..@runs.size { not @is_on(node, base) or @runs[node].end <= @runs[base].end }
+    })
+    and every base in 0..@runs.size {
+      every node in 0..node_count {
+        @is_on(node, base) == (node == base or (node >= @whole_count and @is_on(@stem(node), base)))
+      }
+    }
 }
 
 // Each label has a side, and is a group's or else the only one of some character.
@@ -91,22 +246,29 @@ pub spec fn has_no_name_twice(labels: [Label]) -> Bool {
   }
 }
 
-pub spec fn Forest.strokes(self, node: Int) -> Int {
-  if 0 <= node < @labels.size { strokes_of(@labels[node]) } else { 0 }
+pub spec fn Forest.label(self, node: Int) -> Label { @labels.get(node) else 0 }
+
+pub spec fn Forest.strokes(self, node: Int) -> Int { strokes_of(@label(node)) }
+
+// A node that's split has the strokes of its radical and its stem, so no node is inside itself.
+pub spec fn Forest.has_strokes(self) -> Bool {
+  every node in @whole_count..@labels.size {
+    @strokes(node) == @strokes(@radical(node)) + @strokes(@stem(node))
+  }
 }
 
-// A part that's split has the strokes of its radical and its stem, so no part is inside itself.
-pub spec fn Forest.has_strokes(self) -> Bool {
-  @stems.size == @runs.size
-    and (every node, stem in @stems {
-      stem < @runs.size
-        and if node < @whole_count { stem == 0 } else { @strokes(stem) < @strokes(node) }
-    })
-    and (every radical in @radicals {
-      every node in Int(radical.parts.start)..radical.parts.end {
-        node < @stems.size and @strokes(node) == @strokes(radical.node) + @strokes(@stems[node])
-      }
-    })
+// The unsplit pieces are in the order of results, and so is each row.
+pub spec fn Forest.has_order(self) -> Bool {
+  is_in_order(@labels, 0, @whole_count) and every each in @radicals {
+    is_in_order(@labels, each.parts.start, each.parts.end)
+      and is_in_order(@labels, each.tips.start, each.tips.end)
+  }
+}
+
+pub spec fn is_in_order(labels: [Label], start: Int, end: Int) -> Bool {
+  0 <= start and end <= labels.size and every j in start..end {
+    every i in start..j { labels[i] / 8 <= labels[j] / 8 }
+  }
 }
 
 pub spec fn Forest.has_buckets(self) -> Bool {
