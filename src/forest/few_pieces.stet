@@ -69,6 +69,7 @@ const inner_spots = List.filled_by(spot_count * 8, at => {
 
 inline fn Request.new(graph: Forest, wants: [Want]) -> Request {
   require wants.size <= max_wants
+  proved require graph.is_sound()
 
   var request = Request { all: u8((1 << wants.size) - 1) }
   for at, want in wants {
@@ -92,6 +93,8 @@ inline fn Request.new(graph: Forest, wants: [Want]) -> Request {
 }
 
 fn paint_holders(graph: Forest, wants: [Want]) -> List<u8> {
+  proved require graph.is_sound()
+
   var held = List.filled(graph.labels.size.ceil_div(4), u8(0))
   for at, want in wants {
     own = graph.as_radical(want.node)
@@ -112,6 +115,7 @@ inline fn paint(edit held: [u8], list: Span, bit: u8) {
 
 pub simd fn find(graph: Forest, wants: [Want], edit found: Best) {
   require 2 <= wants.size <= max_wants
+  proved require graph.is_sound()
 
   request = Request(graph, wants)
   for at, want in wants {
@@ -127,6 +131,8 @@ pub simd fn find(graph: Forest, wants: [Want], edit found: Best) {
 
 // Searches from each radical that has some of the pieces inside it.
 fn Request.climb_from_holders(self, graph: Forest, wants: [Want], edit found: Best) {
+  proved require graph.is_sound()
+
   var inside = List.filled(graph.radicals.size, u8(0))
   for at, want in wants {
     for holder in graph.holders_of(want.node) { inside[holder.radical] |= u8(1) << at }

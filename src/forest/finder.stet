@@ -9,6 +9,7 @@ import ./many_pieces
 import ./one_piece
 
 pub fn find(graph: Forest, pieces: [Piece], limit: Size?) -> List<Match> fails UnknownPiece {
+  proved require graph.is_sound()
   tested claim if succeeds and limit is some(most) { result.size <= most }
 
   var wants = List<Want>(), strokes = 0

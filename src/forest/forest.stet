@@ -16,7 +16,9 @@
 part soundness
 
 import masks
+import ../layout { Side }
 import ../nodes
+import ../spots { Spot }
 
 pub const version: u8 = 2
 
@@ -153,9 +155,30 @@ pub inline fn bucket_of(rank: u32, bucket_count: Size) -> Size {
 }
 
 pub inline fn Forest.find_part(self, character: Char) -> u16? {
+  spec wanted = nodes.rank_of(character)
+  proved require @has_buckets()
+  claim never panics
+  claim terminates
+  claim if result is some(node) { node < @runs.size and rank_of(@labels[node]) == wanted }
+  claim if result is none {
+    every node in 0..@runs.size { rank_of(@labels[node]) != wanted }
+  }
+
   rank = u32(nodes.rank_of(character))
+  spec bucket = bucket_of(rank, @buckets.size)
+  prove every other in 0..@runs.size {
+    rank_of(@labels[other]) != rank or bucket_at(@labels, @buckets.size, other) == bucket
+  } by {
+    unfold bucket_at(@labels, @buckets.size, other)
+  }
+
   var node = @buckets[bucket_of(rank, @buckets.size)]
   while node != no_part {
+    invariant node == no_part
+      or (node < @runs.size and bucket_at(@labels, @buckets.size, node) == bucket)
+    invariant every other in 0..min(Int(node), @runs.size) { rank_of(@labels[other]) != rank }
+    decreases no_part - node
+
     if rank_of(@labels[node]) == rank { return node }
     node = @next_in_bucket[node]
   }
@@ -171,6 +194,14 @@ pub simd fn Forest.has_tip(self, character: Char) -> Bool {
 
 // Returns a part's lists as a radical, which may be empty.
 pub inline fn Forest.as_radical(self, node: u16) -> Radical {
+  proved require @has_graph()
+  claim never panics
+  claim result.node == node
+  claim result.parts.start <= result.parts.end <= @runs.size,
+    result.tips.start <= result.tips.end <= @labels.size
+  claim @radicals.has(result)
+    or (result == Radical { node } and every each in @radicals { each.node != node })
+
   if node < @whole_count { return @radicals[node] }
   split = @radicals[@whole_count..]
   if split.get(split.partition_point(each => each.node < node)) is some(found)
@@ -192,6 +223,11 @@ pub fn Forest.radical_of(self, node: Node) -> u16 {
 
 // Returns the radicals that have a piece inside them.
 pub fn Forest.holders_of(self, piece: u16) -> [Holder] {
+  proved require is_by_piece(@holders)
+  claim never panics
+  claim every holder in result { holder.piece == piece and @holders.has(holder) }
+  claim every holder in @holders { holder.piece != piece or result.has(holder) }
+
   rest = @holders[@holders.partition_point(each => each.piece < piece)..]
   rest[..rest.partition_point(each => each.piece == piece)]
 }

@@ -66,14 +66,14 @@ fn read(body: [u8]) -> Forest fails LoadError | cursor.Error {
     stems: List.filled(part_count, 0),
     runs: List.filled(part_count, Span {}),
     buckets: List.filled(part_count / 2 + 1, no_part),
-    next_in_bucket: List.filled(part_count, no_part),
+    next_in_bucket: List.filled(part_count, 0),
   }
 
   strokes = follow_links(edit graph, node_count, heights, radical_strokes)
   graph.labels = make_labels(label_lows, label_highs, strokes)
   check_order(graph)
   check_names(graph.labels)
-  hash_names(graph.labels[..part_count], edit graph.buckets, edit graph.next_in_bucket)
+  hash_names(graph.labels, edit graph.buckets, edit graph.next_in_bucket)
   graph.holders = find_holders(graph)
   graph
 }
@@ -626,18 +626,16 @@ simd fn check_names(labels: [Label]) fails LoadError {
 
 // The unsplit pieces are asked for most, so they go in last, at the fronts of the chains.
 fn hash_names(labels: [Label], edit buckets: [u16], edit next_in_bucket: [u16]) {
-  require labels.size <= forest.max_parts, next_in_bucket.size == labels.size
+  require next_in_bucket.size <= min(labels.size, forest.max_parts)
   require buckets.size <= forest.max_parts
-  proved require buckets.size > 0,
-    every each in buckets { each == no_part },
-    every each in next_in_bucket { each == no_part }
+  proved require buckets.size > 0, every each in buckets { each == no_part }
   claim never panics
-  claim forest.are_chains(buckets, next_in_bucket)
+  claim forest.are_chains(labels, buckets, next_in_bucket, 0)
 
-  for node, label in reverse labels {
-    invariant forest.are_chains(buckets, next_in_bucket)
-    invariant every each in buckets { each >= node }
+  for node, label in reverse labels[..next_in_bucket.size] {
+    invariant forest.are_chains(labels, buckets, next_in_bucket, node)
 
+    proof unfold forest.bucket_at(labels, buckets.size, node)
     if not forest.is_named(label) { continue }
     bucket = forest.bucket_of(forest.rank_of(label), buckets.size)
     next_in_bucket[node] = replace(edit buckets[bucket], u16(node))
@@ -650,7 +648,11 @@ fn find_holders(graph: Forest) -> List<Holder> fails LoadError {
   claim never panics
   claim terminates
   claim if succeeds {
-    every holder in result { holder.radical < graph.radicals.size }
+    forest.is_by_piece(result) and graph.holders_are_known(result, graph.radicals.size)
+  }
+
+  claim if succeeds {
+    every holder in result { graph.whole_count <= holder.radical < graph.radicals.size }
   }
 
   split = graph.radicals[graph.whole_count..]
@@ -659,35 +661,124 @@ fn find_holders(graph: Forest) -> List<Holder> fails LoadError {
   }
 
   var copies = List<Holder>(), due = List<(u16, Spot)>()
-  for radical in graph.whole_count..graph.radicals.size {
-    invariant due.is_empty() and every each in copies { each.radical < graph.radicals.size }
+  for row in graph.whole_count..graph.radicals.size {
+    invariant due.is_empty() and graph.holders_are_known(copies, row)
+    invariant every each in copies { graph.whole_count <= each.radical < row }
 
-    due.push((graph.radicals[radical].node, spots.whole_character))
-    while due.pop() is some((node, spot)) {
-      invariant every each in due { graph.whole_count <= each.0 < graph.runs.size }
-      invariant every each in copies { each.radical < graph.radicals.size }
-      decreases due.sum(each => steps_left(graph, each.0))
+    unfold_radical(graph, u16(row), edit due, edit copies)
+  }
 
-      side = Side.all[forest.side_of(graph.labels[node])]
-      halves = [(graph.radical_of(node), side), (graph.stems[node], side.opposite())]
-      spec rest = due.sum(each => steps_left(graph, each.0))
-      for at, (piece, on) in halves {
-        invariant due.sum(each => steps_left(graph, each.0))
-          <= rest
-            + (if at > 0 { steps_left(graph, halves[0].0) } else { 0 })
-            + (if at > 1 { steps_left(graph, halves[1].0) } else { 0 })
+  merge(copies)
+}
 
-        inner = spots.enter(spot, on)
-        copies.push(Holder { piece, radical: u16(radical), spots: u32(1) << inner })
-        if piece >= graph.whole_count { due.push((piece, inner)) }
+// Adds each copy of a piece that's inside one radical. `due` is an empty stack to work with.
+inline fn unfold_radical(
+  graph: Forest,
+  row: u16,
+  edit due: List<(u16, Spot)>,
+  edit copies: List<Holder>,
+) {
+  spec top = graph.radicals.get(row)?.node else 0
+  proved require graph.has_graph(), graph.whole_count <= row < graph.radicals.size, due.is_empty()
+  claim never panics
+  claim terminates
+  claim due.is_empty()
+  claim (old copies).is_prefix_of(copies),
+    every at in old copies.size..copies.size { copies[at].radical == row }
+  claim every piece: u16 {
+    every to: Spot {
+      forest.is_held(copies, row, piece, to)
+        == (forest.is_held(old copies, row, piece, to) or graph.is_inside(top, 0, piece, to))
+    }
+  }
+
+  due.push((graph.radicals[row].node, spots.whole_character))
+  while due.pop() is some((node, spot)) {
+    invariant every each in due { graph.whole_count <= each.0 < graph.runs.size }
+    invariant (old copies).is_prefix_of(copies),
+      every at in old copies.size..copies.size { copies[at].radical == row }
+    invariant every piece: u16 {
+      every to: Spot {
+        is_known(graph, row, due, copies, piece, to)
+          == (forest.is_held(old copies, row, piece, to) or graph.is_inside(top, 0, piece, to))
+      }
+    }
+
+    decreases due.sum(each => steps_left(graph, each.0))
+
+    proof graph.halves_are_parts(node)
+    prove steps_left(graph, node)
+      > steps_left(graph, graph.radical(node)) + steps_left(graph, graph.stem(node))
+    side = Side.all[forest.side_of(graph.labels[node])]
+    add_copy(graph, row, graph.radical_of(node), spots.enter(spot, side), edit due, edit copies)
+    add_copy(
+      graph,
+      row,
+      graph.stems[node],
+      spots.enter(spot, side.opposite()),
+      edit due,
+      edit copies,
+    )
+  }
+}
+
+inline fn add_copy(
+  graph: Forest,
+  row: u16,
+  node: u16,
+  spot: Spot,
+  edit due: List<(u16, Spot)>,
+  edit copies: List<Holder>,
+) {
+  claim due == if node >= graph.whole_count { old due + [(node, spot)] } else { old due }
+  claim due.sum(each => steps_left(graph, each.0))
+    <= (old due).sum(each => steps_left(graph, each.0)) + steps_left(graph, node)
+  claim copies == old copies + [Holder { piece: node, radical: row, spots: u32(1) << spot }]
+  claim every piece: u16 {
+    every to: Spot {
+      is_known(graph, row, due, copies, piece, to)
+        == (is_known(graph, row, old due, old copies, piece, to)
+          or graph.has_copy(node, spot, piece, to))
+    }
+  }
+
+  prove every to: Spot { (((u32(1) << spot) >> to) & 1 == 1) == (to == spot) }
+  copies.push(Holder { piece: node, radical: row, spots: u32(1) << spot })
+  if node >= graph.whole_count { due.push((node, spot)) }
+}
+
+// Sorts copies by their pieces, and makes one holder of those that are in the same radical.
+fn merge(take copies: List<Holder>) -> List<Holder> {
+  claim never panics
+  claim forest.is_by_piece(result)
+  claim every holder in result {
+    any each in old copies { each.radical == holder.radical }
+  }
+
+  claim every row: u16 {
+    every piece: u16 {
+      every spot: Spot {
+        forest.is_held(result, row, piece, spot) == forest.is_held(old copies, row, piece, spot)
       }
     }
   }
 
   copies.sort_by_int(each => each.piece)
   var holders = List<Holder>()
-  for each in copies {
-    invariant every holder in holders { holder.radical < graph.radicals.size }
+  for at, each in copies {
+    invariant forest.is_by_piece(holders), holders.last()?.piece == copies[..at].last()?.piece
+    invariant every holder in holders {
+      any other in copies { other.radical == holder.radical }
+    }
+
+    invariant every row: u16 {
+      every piece: u16 {
+        every spot: Spot {
+          forest.is_held(holders, row, piece, spot)
+            == forest.is_held(copies[..at], row, piece, spot)
+        }
+      }
+    }
 
     if edit holders.last() is some(last)
         and (last.piece, last.radical) == (each.piece, each.radical) {

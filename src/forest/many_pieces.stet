@@ -8,6 +8,8 @@ import ./few_pieces { Want, max_wants }
 import ./forest { Forest, Node }
 
 pub fn find(graph: Forest, wants: [Want], edit found: Best) {
+  proved require graph.is_sound()
+
   var likely = Best(none)
   few_pieces.find(graph, wants.last_items(max_wants), edit likely)
   labels = likely.sorted()

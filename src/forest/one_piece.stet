@@ -105,6 +105,8 @@ type Climber {
 }
 
 pub simd fn find(graph: Forest, piece: u16, position: Position, edit found: Best) {
+  proved require graph.is_sound()
+
   rule = rules[Int(position)]
   var climber = Climber { rule, copies: [] }
   itself = rule.copies_in(u32(1) << spots.whole_character)

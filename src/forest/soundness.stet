@@ -272,18 +272,117 @@ pub spec fn is_in_order(labels: [Label], start: Int, end: Int) -> Bool {
 }
 
 pub spec fn Forest.has_buckets(self) -> Bool {
-  @next_in_bucket.size == @runs.size and are_chains(@buckets, @next_in_bucket)
+  @runs.size <= @labels.size
+    and @next_in_bucket.size == @runs.size
+    and are_chains(@labels, @buckets, @next_in_bucket, 0)
 }
 
-// Each chain only goes forward, so it ends.
-pub spec fn are_chains(buckets: [u16], next_in_bucket: [u16]) -> Bool {
+// Each bucket's chain goes forward through all of its named parts from `start` on.
+pub spec fn are_chains(labels: [Label], buckets: [u16], next_in_bucket: [u16], start: Int) -> Bool {
   0 < buckets.size <= max_parts
-    and (every node in buckets { node == no_part or node < next_in_bucket.size })
-    and (every node, next in next_in_bucket {
-      next == no_part or node < next < next_in_bucket.size
+    and next_in_bucket.size <= max_parts
+    and (every bucket, node in buckets {
+      is_first_in(labels, buckets.size, next_in_bucket.size, bucket, start, node)
     })
+    and every node in max(start, 0)..next_in_bucket.size {
+      bucket_at(labels, buckets.size, node) < 0
+        or is_first_in(
+          labels,
+          buckets.size,
+          next_in_bucket.size,
+          bucket_at(labels, buckets.size, node),
+          node + 1,
+          next_in_bucket[node],
+        )
+    }
 }
 
+pub spec fn is_first_in(
+  labels: [Label],
+  size: Int,
+  end: Int,
+  bucket: Int,
+  start: Int,
+  node: u16,
+) -> Bool {
+  (node == no_part or (start <= node < end and bucket_at(labels, size, node) == bucket))
+    and every other in start..min(Int(node), end) { bucket_at(labels, size, other) != bucket }
+}
+
+// The bucket that a part belongs in, or -1 for a group.
+pub spec fn bucket_at(labels: [Label], size: Int, node: Int) -> Int {
+  opaque
+
+  label = labels.get(node) else return -1
+  if is_named(label) and 0 < size <= max_parts { bucket_of(rank_of(label), size) } else { -1 }
+}
+
+// The holders are in order, and say just where each piece is inside each radical.
 pub spec fn Forest.has_holders(self) -> Bool {
-  every holder in @holders { holder.radical < @radicals.size }
+  is_by_piece(@holders)
+    and (every holder in @holders { @whole_count <= holder.radical < @radicals.size })
+    and @holders_are_known(@holders, @radicals.size)
+}
+
+pub spec fn Forest.holders_are_known(self, holders: [Holder], count: Int) -> Bool {
+  every row in @whole_count..min(count, @radicals.size) {
+    every piece: u16 {
+      every spot: Spot {
+        is_held(holders, row, piece, spot) == @is_inside(@radicals[row].node, 0, piece, spot)
+      }
+    }
+  }
+}
+
+pub spec fn is_by_piece(holders: [Holder]) -> Bool {
+  every j in 0..holders.size {
+    every i in 0..j { holders[i].piece <= holders[j].piece }
+  }
+}
+
+pub spec fn is_held(holders: [Holder], row: Int, piece: Int, spot: Spot) -> Bool {
+  any holder in holders { holder.says(row, piece, spot) }
+}
+
+pub spec fn Holder.says(self, row: Int, piece: Int, spot: Spot) -> Bool {
+  @radical == row and @piece == piece and (@spots >> spot) & 1 == 1
+}
+
+// Whether a node has a radical and a stem. Their strokes are compared so that a recursion ends.
+pub spec fn Forest.is_split(self, node: Int) -> Bool {
+  @whole_count <= node < @labels.size
+    and @strokes(@radical(node)) < @strokes(node)
+    and @strokes(@stem(node)) < @strokes(node)
+}
+
+// The side that a node's radical is on.
+pub spec fn Forest.side(self, node: Int) -> Side {
+  Side.all.get(side_of(@label(node))) else :overlaid
+}
+
+pub proof fn Forest.halves_are_parts(self, node: Int) {
+  require @has_graph(), 0 <= node < @labels.size
+  claim @is_split(node) == (node >= @whole_count), @strokes(node) > 0
+  claim if node >= @whole_count {
+    @radical(node) < @runs.size
+      and @stem(node) < @runs.size
+      and @strokes(node) == @strokes(@radical(node)) + @strokes(@stem(node))
+      and @row(node) < @radicals.size
+      and @radicals[@row(node)].has(node)
+  }
+}
+
+// Whether a node in one spot is, or has, a copy of a piece in another.
+pub spec fn Forest.has_copy(self, node: Int, from: Spot, piece: Int, to: Spot) -> Bool {
+  decreases (@strokes(node), 1)
+
+  (node == piece and from == to) or @is_inside(node, from, piece, to)
+}
+
+pub spec fn Forest.is_inside(self, node: Int, from: Spot, piece: Int, to: Spot) -> Bool {
+  decreases (@strokes(node), 0)
+
+  @is_split(node)
+    and (@has_copy(@radical(node), spots.enter(from, @side(node)), piece, to)
+      or @has_copy(@stem(node), spots.enter(from, @side(node).opposite()), piece, to))
 }

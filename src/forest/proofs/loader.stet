@@ -300,3 +300,16 @@ spec fn steps_left(graph: Forest, node: Int) -> Int {
 
   max(2 * graph.strokes(node) - 1, 0)
 }
+
+// Whether a copy has been listed, or will be when the nodes that are due have been unfolded.
+spec fn is_known(
+  graph: Forest,
+  row: Int,
+  due: [(u16, Spot)],
+  copies: [Holder],
+  piece: Int,
+  to: Spot,
+) -> Bool {
+  forest.is_held(copies, row, piece, to)
+    or any each in due { graph.is_inside(each.0, each.1, piece, to) }
+}
