@@ -30,7 +30,7 @@ pub fn find(graph: Forest, pieces: [Piece], limit: Size?) -> List<Match> fails U
     return [Match { character, remaining: 0 }]
   }
 
-  var found = Best(limit)
+  var found = Best(limit, proof_only(graph.labels))
   match wants.size {
     0 => find_all(graph, edit found)
     1 => one_piece.find(graph, wants[0].node, wants[0].position, edit found)

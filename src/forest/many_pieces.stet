@@ -10,7 +10,7 @@ import ./forest { Forest, Node }
 pub fn find(graph: Forest, wants: [Want], edit found: Best) {
   proved require graph.is_sound()
 
-  var likely = Best(none)
+  var likely = Best(none, proof_only(graph.labels))
   few_pieces.find(graph, wants.last_items(max_wants), edit likely)
   labels = likely.sorted()
   if labels.is_empty() { return }

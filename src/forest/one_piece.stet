@@ -193,6 +193,8 @@ simd fn Climber.offer_runs(
     follow_copies(graph, @rule.in_stem, room, at_first, edit @copies, edit @needed)
     keep_on_sides(graph.labels, bound, @needed[..count], edit room[..count])
   })
+
+  found.tighten()
 }
 
 // Passes the copies in each stem up to the parts on it, and says what sides each node needs. The
