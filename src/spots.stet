@@ -39,6 +39,34 @@ pub fn enter(spot: Spot, side: Side) -> Spot {
   if spot / unit % 3 == 0 { spot + unit * digit } else { spot }
 }
 
+// Returns the spot of a piece, given its spot in a part, and that part's own.
+pub fn within(outer: Spot, inner: Spot) -> Spot {
+  decided(outer % 3, inner % 3)
+    + 3 * decided(outer / 3 % 3, inner / 3 % 3)
+    + 9 * decided(outer / 9, inner / 9)
+}
+
+fn decided(outer: Int, inner: Int) -> Int {
+  if outer != 0 { outer } else { inner }
+}
+
+const is_within_right: Bool = every outer in 0..spot_count {
+  within(outer, 0) == outer and every inner in 0..spot_count {
+    Side.all.all(
+      side => within(enter(outer, side), inner) == within(outer, within(enter(0, side), inner))
+    )
+  }
+}
+
+// It doesn't matter whether a spot is worked out from the top down or from the bottom up.
+pub proof fn within_follows_enter(outer: Spot, side: Side, inner: Spot) {
+  claim within(outer, 0) == outer
+  claim within(enter(outer, side), inner) == within(outer, within(enter(0, side), inner))
+
+  prove is_within_right
+  prove Side.all[Int(side)] == side
+}
+
 // Whether a split could still put a piece on this side.
 spec fn is_open(spot: Spot, side: Side) -> Bool {
   match side {

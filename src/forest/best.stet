@@ -87,14 +87,10 @@ pub inline fn Best.add_by(edit self, room: Size, fill: fn(edit [Label]) -> Size)
   @labels.truncate(start + count)
 }
 
-pub spec fn Best.is_sum(self, earlier: Best, more: [Label]) -> Bool {
-  @labels == earlier.labels + more and identical(self, Best { ..earlier, labels: @labels })
-}
-
 pub proof fn Best.was_added_to(self, earlier: Best, more: [Label]) {
-  require earlier.is_valid(),
-    @is_sum(earlier, more),
-    every label in more { earlier.may_take(label) }
+  require earlier.is_valid(), @labels == earlier.labels + more
+  require identical(self, Best { ..earlier, labels: @labels })
+  require every label in more { earlier.may_take(label) }
   claim @follows(earlier), every label in more { @covers(label) }
 
   unfold earlier.is_valid()

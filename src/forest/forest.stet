@@ -18,7 +18,7 @@ part soundness
 import masks
 import ../layout { Side }
 import ../nodes
-import ../spots { Spot }
+import ../spots { Position, Spot }
 
 pub const version: u8 = 2
 

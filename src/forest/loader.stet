@@ -652,7 +652,9 @@ fn find_holders(graph: Forest) -> List<Holder> fails LoadError {
   }
 
   claim if succeeds {
-    every holder in result { graph.whole_count <= holder.radical < graph.radicals.size }
+    every holder in result {
+      graph.whole_count <= holder.radical < graph.radicals.size and holder.has_a_spot()
+    }
   }
 
   split = graph.radicals[graph.whole_count..]
@@ -663,7 +665,9 @@ fn find_holders(graph: Forest) -> List<Holder> fails LoadError {
   var copies = List<Holder>(), due = List<(u16, Spot)>()
   for row in graph.whole_count..graph.radicals.size {
     invariant due.is_empty() and graph.holders_are_known(copies, row)
-    invariant every each in copies { graph.whole_count <= each.radical < row }
+    invariant every each in copies {
+      graph.whole_count <= each.radical < row and each.has_a_spot()
+    }
 
     unfold_radical(graph, u16(row), edit due, edit copies)
   }
@@ -684,7 +688,10 @@ inline fn unfold_radical(
   claim terminates
   claim due.is_empty()
   claim (old copies).is_prefix_of(copies),
-    every at in old copies.size..copies.size { copies[at].radical == row }
+    every at in old copies.size..copies.size {
+      copies[at].radical == row and copies[at].has_a_spot()
+    }
+
   claim every piece: u16 {
     every to: Spot {
       forest.is_held(copies, row, piece, to)
@@ -696,7 +703,10 @@ inline fn unfold_radical(
   while due.pop() is some((node, spot)) {
     invariant every each in due { graph.whole_count <= each.0 < graph.runs.size }
     invariant (old copies).is_prefix_of(copies),
-      every at in old copies.size..copies.size { copies[at].radical == row }
+      every at in old copies.size..copies.size {
+        copies[at].radical == row and copies[at].has_a_spot()
+      }
+
     invariant every piece: u16 {
       every to: Spot {
         is_known(graph, row, due, copies, piece, to)
@@ -749,8 +759,9 @@ inline fn add_copy(
 
 // Sorts copies by their pieces, and makes one holder of those that are in the same radical.
 fn merge(take copies: List<Holder>) -> List<Holder> {
+  proved require every each in copies { each.has_a_spot() }
   claim never panics
-  claim forest.is_by_piece(result)
+  claim forest.is_by_piece(result), every holder in result { holder.has_a_spot() }
   claim every holder in result {
     any each in old copies { each.radical == holder.radical }
   }
@@ -766,6 +777,7 @@ fn merge(take copies: List<Holder>) -> List<Holder> {
   copies.sort_by_int(each => each.piece)
   var holders = List<Holder>()
   for at, each in copies {
+    invariant every holder in holders { holder.has_a_spot() }
     invariant forest.is_by_piece(holders), holders.last()?.piece == copies[..at].last()?.piece
     invariant every holder in holders {
       any other in copies { other.radical == holder.radical }

@@ -63,6 +63,11 @@ pub spec fn Span.has(self, at: Int) -> Bool { @start <= at < @end }
 
 pub spec fn Radical.has(self, node: Int) -> Bool { @parts.has(node) or @tips.has(node) }
 
+// Whether these are a part's lists as a radical, or else empty ones.
+pub spec fn Forest.is_radical(self, radical: Radical) -> Bool {
+  @radicals.has(radical) or radical == Radical { node: radical.node }
+}
+
 // The index of the radical whose rows have a node.
 pub spec fn Forest.row(self, node: Int) -> Int { row_in(@radicals, node) }
 
@@ -320,7 +325,9 @@ pub spec fn bucket_at(labels: [Label], size: Int, node: Int) -> Int {
 // The holders are in order, and say just where each piece is inside each radical.
 pub spec fn Forest.has_holders(self) -> Bool {
   is_by_piece(@holders)
-    and (every holder in @holders { @whole_count <= holder.radical < @radicals.size })
+    and (every holder in @holders {
+      @whole_count <= holder.radical < @radicals.size and holder.has_a_spot()
+    })
     and @holders_are_known(@holders, @radicals.size)
 }
 
@@ -344,6 +351,8 @@ pub spec fn is_held(holders: [Holder], row: Int, piece: Int, spot: Spot) -> Bool
   any holder in holders { holder.says(row, piece, spot) }
 }
 
+pub spec fn Holder.has_a_spot(self) -> Bool { 0 < @spots < 1 << spots.spot_count }
+
 pub spec fn Holder.says(self, row: Int, piece: Int, spot: Spot) -> Bool {
   @radical == row and @piece == piece and (@spots >> spot) & 1 == 1
 }
@@ -362,7 +371,8 @@ pub spec fn Forest.side(self, node: Int) -> Side {
 
 pub proof fn Forest.halves_are_parts(self, node: Int) {
   require @has_graph(), 0 <= node < @labels.size
-  claim @is_split(node) == (node >= @whole_count), @strokes(node) > 0
+  claim @is_split(node) == (node >= @whole_count), is_label(@label(node))
+  claim Int(@side(node)) == side_of(@label(node))
   claim if node >= @whole_count {
     @radical(node) < @runs.size
       and @stem(node) < @runs.size
@@ -385,4 +395,72 @@ pub spec fn Forest.is_inside(self, node: Int, from: Spot, piece: Int, to: Spot) 
   @is_split(node)
     and (@has_copy(@radical(node), spots.enter(from, @side(node)), piece, to)
       or @has_copy(@stem(node), spots.enter(from, @side(node).opposite()), piece, to))
+}
+
+// Whether a node in some spot has a copy of a piece in a position.
+pub spec fn Forest.has_piece(self, node: Int, from: Spot, piece: Int, position: Position) -> Bool {
+  any to: Spot {
+    @has_copy(node, from, piece, to) and spots.fits(to, position)
+  }
+}
+
+// A node's copies move with it.
+pub proof fn Forest.copies_move(self, node: Int, from: Spot, piece: Int) {
+  claim every spot: Spot {
+    if @has_copy(node, 0, piece, spot) { @has_copy(node, from, piece, spots.within(from, spot)) }
+  }
+
+  claim every to: Spot {
+    if @has_copy(node, from, piece, to) {
+      any spot: Spot {
+        @has_copy(node, 0, piece, spot) and to == spots.within(from, spot)
+      }
+    }
+  }
+
+  decreases @strokes(node)
+
+  spots.within_follows_enter(from, :left, 0)
+  if @is_split(node) {
+    (side, other) = (@side(node), @side(node).opposite())
+    @copies_move(@radical(node), spots.enter(from, side), piece)
+    @copies_move(@radical(node), spots.enter(0, side), piece)
+    @copies_move(@stem(node), spots.enter(from, other), piece)
+    @copies_move(@stem(node), spots.enter(0, other), piece)
+    prove every spot: Spot {
+      spots.within(spots.enter(from, side), spot)
+        == spots.within(from, spots.within(spots.enter(0, side), spot))
+    } by {
+      spots.within_follows_enter(from, side, spot)
+    }
+
+    prove every spot: Spot {
+      spots.within(spots.enter(from, other), spot)
+        == spots.within(from, spots.within(spots.enter(0, other), spot))
+    } by {
+      spots.within_follows_enter(from, other, spot)
+    }
+  }
+}
+
+// What's built on a part has more strokes than it.
+pub proof fn Forest.runs_grow(self, base: Int, node: Int) {
+  require @has_graph(), 0 <= node < @labels.size, @is_on(node, base)
+  claim node == base or (node >= @whole_count and @strokes(node) > @strokes(base))
+  decreases @place(node)
+
+  if node != base {
+    @halves_are_parts(node)
+    @runs_grow(base, @stem(node))
+  }
+}
+
+// In a list that's in order, no named node comes after a higher label.
+pub proof fn Forest.names_rise(self, start: Int, end: Int) {
+  require @has_graph(), is_in_order(@labels, start, end)
+  claim every j in start..end {
+    every i in start..j {
+      @strokes(i) <= @strokes(j) and (@labels[i] <= @labels[j] or not is_named(@labels[j]))
+    }
+  }
 }
