@@ -133,18 +133,26 @@ inline fn Forest.unpack_row(self, at: Size, edit row: [u32]) {
 
 // Returns the stem of the node that a link leads to.
 pub inline fn Forest.stem_at(self, at: Size) -> Node {
+  proved require @has_graph(), at < @labels.size
+  claim never panics
+  claim terminates
+  claim result == @stem(@link_at(at))
+
   node = @link(at)
   if @is_part(node) { return @stems[node] }
 
   // A tip's stem is the last part before it.
   last_high = u16((@runs.size - 1) / 4)
+  proof @stem_of_tip(node)
   var end = at
   loop {
+    invariant @last_part(at) < end <= at
     decreases end
 
     start = max(end - window, 0)
     highs = @link_highs[start..start + window]
     near = u64(masks.bitmask_x32(k => highs[k] <= last_high)) & ((u64(1) << (end - start)) - 1)
+    prove @last_part(at) < start or (near >> (@last_part(at) - start)) & 1 == 1
     end = start + max(near.bit_width() - 1, 0)
     if @is_part(@link(end)) { return @link(end) }
   }
