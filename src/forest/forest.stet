@@ -89,6 +89,8 @@ pub data Forest {
 pub inline fn Forest.is_part(self, node: Node) -> Bool { node < @runs.size }
 
 pub inline fn Forest.link(self, at: Size) -> Node {
+  proved require at < @link_highs.size, at / 4 < @link_lows.size
+  claim never panics
   claim result == @link_at(at)
 
   4 * Int(@link_highs[at]) + ((Int(@link_lows[at / 4]) >> (2 * (at % 4))) & 3)

@@ -11,6 +11,7 @@ const only_nothing: Supply = 1
 inline fn Request.is_met(self, supply: Supply) -> Bool { (supply >> @all) & 1 == 1 }
 
 // Returns what the halves of a part add to a supply, which is nothing if it's unsplit.
+// allow(deep-input): each level has fewer strokes, and a node has at most 255
 inline fn Request.supply_inside(
   self,
   graph: Forest,
@@ -24,7 +25,8 @@ inline fn Request.supply_inside(
     offers(result, set) == with_halves(graph, @wants, outside, node, spot, set)
   }
 
-  decreases (graph.strokes(node), 1)
+  claim terminates
+  decreases 2 * graph.strokes(node) + 1
 
   if node < graph.whole_count {
     proof adds_nothing(graph, @wants, outside, node, spot)
@@ -53,7 +55,7 @@ simd fn Request.supply_of(
     offers(result, set) == with_halves(graph, @wants, outside, top, its_spot, set)
   }
 
-  decreases (graph.strokes(top), 0)
+  decreases 2 * graph.strokes(top)
 
   var node = top, stem = its_stem, spot = its_spot
   var of_radicals = outside, with_a_stem: Supply = 0
