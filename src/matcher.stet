@@ -4,9 +4,13 @@
 // So its state has a supply for each spot. Tens of thousands of nodes share a few dozen states, so
 // each step from one state to another is worked out once, and looked up after that.
 
+part proofs/matcher
+
 import ./layout { Side }
-import ./spots { Position, spot_count }
-import ./tallies { Supplies, Supply }
+import ./meaning { Node, Shares }
+import ./search { Piece }
+import ./spots { Position, Spot, spot_count }
+import ./tallies { Supplies, Supply, Tally }
 
 pub type State = u32
 
@@ -24,52 +28,220 @@ pub type Matcher {
   joins: Map<(State, State), State>,
 }
 
+pub spec fn Matcher.count(self) -> Int { @states.size }
+
+pub spec fn Matcher.wanted(self) -> [Size] { @supplies.wanted }
+
+// What a state stands for, which is the tallies that it reaches in each spot.
+pub spec fn Matcher.reach(self, state: Int) -> Reach {
+  opaque
+
+  if 0 <= state < @states.size {
+    reach_of(@supplies, @states.entry_list()[state].key)
+  } else {
+    Reach { by_spot: [] }
+  }
+}
+
+pub spec fn Matcher.is_valid(self) -> Bool {
+  opaque
+
+  @supplies.is_valid()
+    and @count() > 0
+    and @reach(empty).is_nothing()
+    and (every state in 0..@count() { @is_valid_at(state) })
+    and every (a, b), joined in @joins {
+      max(a, max(b, joined)) < @count() and @reach(joined).is_sum(@reach(a), @reach(b), @wanted())
+    }
+}
+
+spec fn Matcher.is_valid_at(self, state: Int) -> Bool {
+  entry = @states.entry_list().get(state) else return false
+  (every supply in entry.key { supply < @supplies.count() })
+    and entry.value.is_match == @reach(state).at(spots.whole_character).has(@wanted())
+    and every side: Side {
+      if entry.value.on_side[Int(side)] is some(moved) {
+        moved < @count() and @reach(moved).is_moved(@reach(state), side)
+      }
+    }
+}
+
+// Whether the states that there were before still stand for the same.
+pub spec fn Matcher.follows(self, earlier: Matcher) -> Bool {
+  @is_valid()
+    and @wanted() == earlier.wanted()
+    and @count() >= earlier.count()
+    and every state in 0..earlier.count() { @reach(state) == earlier.reach(state) }
+}
+
 // `wanted` has the number of copies that are asked for of each piece.
 pub fn Matcher.new(take wanted: List<Size>) -> Matcher {
+  claim never panics
+  claim result.is_valid(), result.wanted() == old wanted
+
   var matcher = Matcher { supplies: Supplies(wanted), states: Map(), joins: Map() }
-  _ = matcher.number([tallies.nothing; spot_count])
+  is_match = matcher.supplies.is_complete(tallies.nothing)
+  matcher.states[[tallies.nothing; spot_count]] = Known { is_match, on_side: [none; side_count] }
+  proof matcher.reads(0)
+  proof unfold matcher.is_valid()
   matcher
 }
 
 // Whether a node in this state, as a whole character, meets the request.
-pub fn Matcher.is_match(self, state: State) -> Bool { @states.value_at(state).is_match }
+pub fn Matcher.is_match(self, state: State) -> Bool {
+  proved require @is_valid(), state < @count()
+  claim never panics
+  claim result == @reach(state).at(spots.whole_character).has(@wanted())
+
+  proof unfold @is_valid()
+  prove @is_valid_at(state)
+  @states.value_at(state).is_match
+}
 
 // Returns the state of a node that is one of the wanted pieces, given the state from its parts.
 pub fn Matcher.or_whole(edit self, of_parts: State, piece: Size, position: Position) -> State {
+  proved require @is_valid(), of_parts < @count(), (@wanted().get(piece) else 0) > 0
+  claim never panics
+  claim @follows(old self),
+    result < @count(),
+    @reach(result).is_or_whole(@reach(of_parts), piece, position)
+
+  proof @opens(of_parts)
   var by_spot: BySpot = copy @states.key_at(of_parts)
-  for spot, edit supply in by_spot {
-    if spots.fits(spot, position) { supply = @supplies.or_whole(supply, piece) }
+  for spot in 0..spot_count {
+    invariant @supplies.follows(old @supplies)
+      and every supply in by_spot { supply < @supplies.count() }
+    invariant every each: Spot {
+      before = (old self).reach(of_parts).at(each)
+      if each < spot and spots.fits(each, position) {
+        tallies.is_or_whole(@supplies.tallies(by_spot[each]), before, piece)
+      } else {
+        @supplies.tallies(by_spot[each]) == before
+      }
+    }
+
+    if spots.fits(spot, position) { by_spot[spot] = @supplies.or_whole(by_spot[spot], piece) }
   }
 
+  proof @keeps_states(old self)
   @number(by_spot)
 }
 
+// Returns a node's state, given the state from its earlier parts, and one more part.
+pub inline fn Matcher.add_part(edit self, earlier: State, of_part: State, side: Side) -> State {
+  proved require @is_valid(), earlier < @count(), of_part < @count()
+  claim never panics
+  claim @follows(old self),
+    result < @count(),
+    @reach(result).is_step(@reach(earlier), @reach(of_part), side, @wanted())
+
+  moved = @on_side(of_part, side)
+  @join(earlier, moved)
+}
+
 // Returns what a part on one side of a node adds to that node's state.
-pub fn Matcher.on_side(edit self, state: State, side: Side) -> State {
+fn Matcher.on_side(edit self, state: State, side: Side) -> State {
+  proved require @is_valid(), state < @count()
+  claim never panics
+  claim @follows(old self), result < @count(), @reach(result).is_moved(@reach(state), side)
+
+  proof @opens(state)
   if @states.value_at(state).on_side[Int(side)] is some(known) { return known }
 
   of_part = @states.key_at(state)
   var by_spot = [tallies.nothing; spot_count]
-  for spot, edit supply in by_spot { supply = of_part[spots.enter(spot, side)] }
+  for spot in 0..spot_count {
+    invariant every each: Spot {
+      by_spot[each] == if each < spot { of_part[spots.enter(each, side)] } else { tallies.nothing }
+    }
+
+    by_spot[spot] = of_part[spots.enter(spot, side)]
+  }
+
   moved = @number(by_spot)
+  spec before = self
   @states.value_at(state).on_side[Int(side)] = moved
+  proof {
+    @keeps_reach(before)
+    unfold before.is_valid()
+    prove every each in 0..@count() { @is_valid_at(each) } by { prove before.is_valid_at(each) }
+    unfold @is_valid()
+  }
+
   moved
 }
 
 // Returns a node's state, given what each of its two parts adds.
-pub fn Matcher.join(edit self, a: State, b: State) -> State {
+fn Matcher.join(edit self, a: State, b: State) -> State {
+  proved require @is_valid(), a < @count(), b < @count()
+  claim never panics
+  claim @follows(old self),
+    result < @count(),
+    @reach(result).is_sum(@reach(a), @reach(b), @wanted())
+
+  proof @opens(a)
+  proof @opens(b)
+  proof @empty_adds_nothing(b)
   if a == empty { return b }
+  proof unfold @is_valid()
   if @joins.get((a, b)) is some(known) { return known }
 
   var by_spot: BySpot = copy @states.key_at(a)
   other = @states.key_at(b)
-  for spot, edit supply in by_spot { supply = @supplies.sum(supply, other[spot]) }
+  for spot in 0..spot_count {
+    invariant @supplies.follows(old @supplies)
+      and every supply in by_spot { supply < @supplies.count() }
+    invariant every each: Spot {
+      before = (old self).reach(a).at(each)
+      if each < spot {
+        tallies.is_sum(
+          @supplies.tallies(by_spot[each]),
+          before,
+          (old self).reach(b).at(each),
+          @wanted(),
+        )
+      } else {
+        @supplies.tallies(by_spot[each]) == before
+      }
+    }
+
+    by_spot[spot] = @supplies.sum(by_spot[spot], other[spot])
+  }
+
+  proof @keeps_states(old self)
   joined = @number(by_spot)
+  spec before = self
   @joins[(a, b)] = joined
+  proof {
+    @keeps_reach(before)
+    unfold before.is_valid()
+    prove every each in 0..@count() { @is_valid_at(each) } by { prove before.is_valid_at(each) }
+    unfold @is_valid()
+  }
+
   joined
 }
 
 fn Matcher.number(edit self, by_spot: BySpot) -> State {
+  proved require @is_valid(), every supply in by_spot { supply < @supplies.count() }
+  claim never panics
+  claim @follows(old self), result < @count()
+  claim every spot: Spot {
+    @reach(result).at(spot) == (old @supplies).tallies(by_spot[spot])
+  }
+
+  proof unfold @is_valid()
   is_match = @supplies.is_complete(by_spot[spots.whole_character])
-  u32(@states.position_or_insert(by_spot, Known { is_match, on_side: [none; side_count] }))
+  state = u32(@states.position_or_insert(by_spot, Known { is_match, on_side: [none; side_count] }))
+  proof {
+    @keeps_reach(old self)
+    @reads(state)
+    prove every each in 0..@count() { @is_valid_at(each) } by {
+      prove each >= (old self).count() or (old self).is_valid_at(each)
+    }
+
+    unfold @is_valid()
+  }
+
+  state
 }

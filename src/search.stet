@@ -79,7 +79,7 @@ inline fn sweep(graph: Packed, wants: [Want], found: fn(Size) -> Bool) {
 
       if states.is_match(state) and not found(node) { return }
       graph.each_parent(node, (parent, side) => {
-        from_parts[parent] = states.join(from_parts[parent], states.on_side(state, side))
+        from_parts[parent] = states.add_part(from_parts[parent], state, side)
         mark(edit due, parent)
       })
     }

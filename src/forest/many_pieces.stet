@@ -38,7 +38,7 @@ type Judge { wants: List<Want>, states: Matcher, known: Map<Node, State> = Map()
 fn Judge.of_halves(edit self, graph: Forest, node: Node, stem: Node) -> State {
   side = Side.all[forest.side_of(graph.labels[node])]
   (of_radical, of_stem) = (@of_part(graph, graph.radical_of(node)), @of_part(graph, stem))
-  @states.join(@states.on_side(of_radical, side), @states.on_side(of_stem, side.opposite()))
+  @states.add_part(@states.add_part(matcher.empty, of_radical, side), of_stem, side.opposite())
 }
 
 fn Judge.of_part(edit self, graph: Forest, node: Node) -> State {
