@@ -74,6 +74,24 @@ pub spec fn Matcher.follows(self, earlier: Matcher) -> Bool {
     and every state in 0..earlier.count() { @reach(state) == earlier.reach(state) }
 }
 
+// Returns the pieces without their repeats, and the number of copies that are asked for of each.
+pub fn kinds_of(pieces: [Piece]) -> (List<Piece>, List<Size>) {
+  claim never panics
+  claim Request { pieces, kinds: result.0, copies: result.1 }.is_valid()
+
+  var copies = Map<Piece, Size>()
+  for at, piece in pieces {
+    invariant every kind: Piece {
+      copies.get(kind)
+        == if pieces[..at].has(kind) { some(Size(pieces[..at].count_of(kind))) } else { none }
+    }
+
+    copies[piece] = (copies.get(piece) else 0) + 1
+  }
+
+  (copies.keys(), copies.values())
+}
+
 // `wanted` has the number of copies that are asked for of each piece.
 pub fn Matcher.new(take wanted: List<Size>) -> Matcher {
   claim never panics
@@ -127,16 +145,69 @@ pub fn Matcher.or_whole(edit self, of_parts: State, piece: Size, position: Posit
   @number(by_spot)
 }
 
-// Returns a node's state, given the state from its earlier parts, and one more part.
-pub inline fn Matcher.add_part(edit self, earlier: State, of_part: State, side: Side) -> State {
-  proved require @is_valid(), earlier < @count(), of_part < @count()
+// Returns a node's state, given the state from its first few parts, and that of the next one.
+pub inline fn Matcher.take_part(
+  edit self,
+  request: ProofOnly<Request>,
+  table: ProofOnly<List<Node>>,
+  scope: ProofOnly<Scope>,
+  earlier: State,
+  of_part: State,
+  side: Side,
+) -> State {
+  proved require @is_for(request),
+    @means(request, table, scope, earlier),
+    scope.kinds == 0,
+    0 <= scope.parts < meaning.part_count(table, scope.node)
+  proved require table[scope.node].parts[scope.parts].side == side,
+    meaning.is_smaller(table, table[scope.node].parts[scope.parts].node, scope.node)
+  proved require @means(
+    request,
+    table,
+    request.all_of(table, table[scope.node].parts[scope.parts].node),
+    of_part,
+  )
   claim never panics
   claim @follows(old self),
-    result < @count(),
-    @reach(result).is_step(@reach(earlier), @reach(of_part), side, @wanted())
+    @means(request, table, Scope { ..scope, parts: scope.parts + 1 }, result)
 
   moved = @on_side(of_part, side)
-  @join(earlier, moved)
+  state = @join(earlier, moved)
+  proof @opens(state)
+  proof request.takes_part(
+    @reach(state),
+    @reach(earlier),
+    @reach(of_part),
+    table,
+    scope.node,
+    scope.parts,
+  )
+  state
+}
+
+// Returns a node's state, given its state so far, if it is the next kind of piece.
+pub inline fn Matcher.take_whole(
+  edit self,
+  request: ProofOnly<Request>,
+  table: ProofOnly<List<Node>>,
+  scope: ProofOnly<Scope>,
+  earlier: State,
+  kind: Size,
+  position: Position,
+) -> State {
+  proved require @is_for(request),
+    @means(request, table, scope, earlier),
+    scope.kinds == kind,
+    kind < request.kinds.size
+  proved require table.get(scope.node)?.name == request.kinds[kind].character,
+    position == request.kinds[kind].position
+  claim never panics
+  claim @follows(old self), @means(request, table, Scope { ..scope, kinds: kind + 1 }, result)
+
+  state = @or_whole(earlier, kind, position)
+  proof @opens(state)
+  proof request.takes_whole(@reach(state), @reach(earlier), table, scope)
+  state
 }
 
 // Returns what a part on one side of a node adds to that node's state.
@@ -244,4 +315,8 @@ fn Matcher.number(edit self, by_spot: BySpot) -> State {
   }
 
   state
+}
+
+pub fn Matcher.add_part(edit self, earlier: State, of_part: State, side: Side) -> State {
+  @join(earlier, @on_side(of_part, side))
 }

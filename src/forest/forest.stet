@@ -44,6 +44,9 @@ pub inline fn side_of(label: Label) -> u32 { label & 7 }
 pub inline fn is_named(label: Label) -> Bool { rank_of(label) != group_rank }
 
 pub inline fn name_of(label: Label) -> Char {
+  // The quick form recovers a character from its rank, as `nodes.character_at` does.
+  claim if rank_of(label) < group_rank { nodes.rank_of(result) == rank_of(label) }
+
   code = rank_of(label) + u32('一')
   Char(min(code, code -% u32(group_rank)))
 }
@@ -198,6 +201,9 @@ pub inline fn Forest.find_part(self, character: Char) -> u16? {
 
 // A tip is seldom asked for as a piece, so the tips have no hash table.
 pub simd fn Forest.has_tip(self, character: Char) -> Bool {
+  claim result
+    == any node in @runs.size..@labels.size { rank_of(@labels[node]) == nodes.rank_of(character) }
+
   rank = u32(nodes.rank_of(character))
   @labels[@runs.size..].any(label => rank_of(label) == rank)
 }

@@ -2,57 +2,207 @@
 // characters or none, and the general matcher decides on those.
 
 import ../layout { Side }
-import ../matcher { Matcher, State }
+import ../matcher { Matcher, Request, Scope, State }
+import ../meaning
+import ../nodes
+import ../search { Piece }
 import ./best { Best }
 import ./few_pieces { Want, max_wants }
-import ./forest { Forest, Node }
+import ./forest { Forest, Label, Node }
+import ./tables { table_of }
 
-pub fn find(graph: Forest, wants: [Want], edit found: Best) {
-  proved require graph.is_sound()
+pub fn find(graph: Forest, pieces: [Piece], wants: [Want], edit found: Best) {
+  spec table = table_of(graph)
+  proved require graph.is_sound(),
+    wants.size > max_wants,
+    tables.stand_for(graph, wants, pieces),
+    tables.is_after(graph, pieces, found)
+  claim never panics except ["deep recursion"]
+  claim terminates
+  claim found.follows(old found), tables.has_offered_all(graph, pieces, found)
 
-  var likely = Best(none, proof_only(graph.labels))
-  few_pieces.find(graph, wants.last_items(max_wants), edit likely)
-  labels = likely.sorted()
+  labels = likely_labels(graph, pieces, wants)
   if labels.is_empty() { return }
 
   var may_match = List.filled(1 << 15, false)
-  for label in labels { may_match[forest.bucket_of(label, may_match.size)] = true }
+  for at, label in labels {
+    invariant every each in labels[..at] { may_match[bucket_of(each)] }
 
-  var copies = Map<Want, Int>()
-  for want in wants { copies.increment(want) }
-  var judge = Judge { wants: copies.keys(), states: Matcher(copies.map((_, count) => Size(count))) }
+    may_match[bucket_of(label)] = true
+  }
+
+  var judge = Judge(pieces)
   for at in 0..graph.labels.size {
+    invariant found.follows(old found) and judge.is_for(graph, pieces)
+    invariant every link in 0..at {
+      if meaning.has(table, graph.link_at(link), 0, pieces) {
+        found.covers(graph.label(graph.link_at(link)))
+      }
+    }
+
     node = graph.link(at)
     label = graph.labels[node]
-    if not may_match[forest.bucket_of(label, may_match.size)] { continue }
-    if node < graph.whole_count or not found.wants(label) { continue }
-    state = judge.of_halves(graph, node, graph.stem_at(at))
+    if not may_match[bucket_of(label)] or not found.wants(label) { continue }
+    proof graph.halves_are_parts(node)
+    state = judge.of_node(graph, proof_only(pieces), node, graph.stem_at(at))
+    proof judge.request.decides(judge.states.reach(state), table, node)
     if judge.states.is_match(state) { found.add(label) }
     found.tighten()
   }
+
+  prove every node in 0..graph.labels.size { graph.link_at(graph.place(node)) == node }
 }
 
-type Judge { wants: List<Want>, states: Matcher, known: Map<Node, State> = Map() }
+inline fn bucket_of(label: Label) -> Size {
+  claim result < 1 << 15
 
-// allow(may-not-terminate): each half has fewer strokes than its node
-fn Judge.of_halves(edit self, graph: Forest, node: Node, stem: Node) -> State {
-  side = Side.all[forest.side_of(graph.labels[node])]
-  (of_radical, of_stem) = (@of_part(graph, graph.radical_of(node)), @of_part(graph, stem))
-  @states.add_part(@states.add_part(matcher.empty, of_radical, side), of_stem, side.opposite())
+  forest.bucket_of(label, 1 << 15)
 }
 
-fn Judge.of_part(edit self, graph: Forest, node: Node) -> State {
-  if @known.get(node) is some(state) { return state }
-  var state = if node < graph.whole_count {
-    matcher.empty
+// Returns the labels of the characters that have the last six pieces.
+fn likely_labels(graph: Forest, pieces: [Piece], wants: [Want]) -> List<Label> {
+  spec table = table_of(graph)
+  proved require graph.is_sound(), wants.size > max_wants, tables.stand_for(graph, wants, pieces)
+  claim never panics except ["deep recursion"]
+  claim every node, label in graph.labels {
+    if meaning.has(table, node, 0, pieces) and forest.is_named(label) { result.has(label) }
+  }
+
+  start = wants.size - max_wants
+  prove pieces[..start] + pieces[start..] == pieces
+  prove every node in 0..table.size {
+    if meaning.has(table, node, 0, pieces) { few_pieces.is_match(graph, wants[start..], node) }
+  } by {
+    tables.has_few(graph, wants[start..], pieces[start..], pieces[..start], node)
+  }
+
+  var likely = Best(none, proof_only(graph.labels))
+  prove every node in 0..table.size { likely.may_take(graph.label(node)) } by {
+    graph.halves_are_parts(node)
+  }
+
+  few_pieces.find(graph, wants[start..], edit likely)
+  likely.sorted()
+}
+
+type Judge {
+  request: ProofOnly<Request>,
+  kinds: List<Piece>,
+  states: Matcher,
+  known: Map<Node, State> = Map(),
+}
+
+spec fn Judge.is_for(self, graph: Forest, pieces: [Piece]) -> Bool {
+  @request.is_valid()
+    and @request.pieces == pieces
+    and @request.kinds == @kinds
+    and @states.is_valid()
+    and @states.wanted() == @request.copies
+    and every node, state in @known { @knows(graph, node, state) }
+}
+
+spec fn Judge.knows(self, graph: Forest, node: Int, state: State) -> Bool {
+  state < @states.count()
+    and @request.means(
+      @states.reach(state),
+      table_of(graph),
+      @request.all_of(table_of(graph), node),
+    )
+}
+
+fn Judge.new(pieces: [Piece]) -> Judge {
+  claim never panics
+  claim every graph: Forest { result.is_for(graph, pieces) }
+
+  (kinds, copies) = matcher.kinds_of(pieces)
+  Judge { request: proof_only(Request { pieces, kinds, copies }), kinds, states: Matcher(copies) }
+}
+
+// Returns a node's state. An unsplit one has no stem, so any will do.
+fn Judge.of_node(
+  edit self,
+  graph: Forest,
+  pieces: ProofOnly<List<Piece>>,
+  node: Node,
+  stem: Node,
+) -> State {
+  spec table = table_of(graph)
+  proved require graph.has_graph(),
+    @is_for(graph, pieces),
+    node < graph.labels.size,
+    stem == graph.stem(node)
+  claim never panics except ["deep recursion"]
+  claim terminates
+  claim @is_for(graph, pieces),
+    @request == old @request,
+    @states.follows(old @states),
+    @knows(graph, node, result)
+  decreases 2 * graph.strokes(node)
+
+  proof graph.halves_are_parts(node)
+  var state = matcher.empty
+  if node >= graph.whole_count {
+    side = Side.all[forest.side_of(graph.labels[node])]
+    of_radical = @of_part(graph, pieces, graph.radical_of(node))
+    of_stem = @of_part(graph, pieces, stem)
+    proof @states.starts(@request, table, node)
+    state = @states.take_part(
+      @request,
+      proof_only(table),
+      proof_only(Scope { node, parts: 0, kinds: 0 }),
+      state,
+      of_radical,
+      side,
+    )
+    state = @states.take_part(
+      @request,
+      proof_only(table),
+      proof_only(Scope { node, parts: 1, kinds: 0 }),
+      state,
+      of_stem,
+      side.opposite(),
+    )
   } else {
-    @of_halves(graph, node, graph.stems[node])
+    proof @states.starts(@request, table, node)
   }
 
-  for at, want in @wants {
-    if want.node == node { state = @states.or_whole(state, at, want.position) }
+  spec before = @states
+  spec parts = meaning.part_count(table, node)
+  for at, kind in @kinds {
+    invariant @states.follows(before)
+      and state < @states.count()
+      and @request.means(@states.reach(state), table, Scope { node, parts, kinds: at })
+
+    if nodes.rank_of(kind.character) == forest.rank_of(graph.labels[node]) {
+      state = @states.take_whole(
+        @request,
+        proof_only(table),
+        proof_only(Scope { node, parts, kinds: at }),
+        state,
+        at,
+        kind.position,
+      )
+    } else {
+      proof @request.skips(@states.reach(state), table, Scope { node, parts, kinds: at }, at + 1)
+    }
   }
 
+  state
+}
+
+// allow(deep-input): each level has fewer strokes, and a node has at most 255
+fn Judge.of_part(edit self, graph: Forest, pieces: ProofOnly<List<Piece>>, node: Node) -> State {
+  proved require graph.has_graph(), @is_for(graph, pieces), node < graph.runs.size
+  claim never panics except ["deep recursion"]
+  claim terminates
+  claim @is_for(graph, pieces),
+    @request == old @request,
+    @states.follows(old @states),
+    @knows(graph, node, result)
+  decreases 2 * graph.strokes(node) + 1
+
+  if @known.get(node) is some(state) { return state }
+  state = @of_node(graph, pieces, node, graph.stems[node])
   @known[node] = state
   state
 }

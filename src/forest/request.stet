@@ -8,7 +8,7 @@ pub const max_wants = 6
 pub data Want { node: u16, position: Position }
 
 // A set of the wanted pieces, with a bit for each.
-type Wants = u8 where it < 1 << max_wants
+pub type Wants = u8 where it < 1 << max_wants
 
 type Request {
   wants: ProofOnly<List<Want>>,

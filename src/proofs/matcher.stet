@@ -489,3 +489,25 @@ pub proof fn Request.skips(self, reach: Reach, table: [Node], scope: Scope, end:
   unfold @means(reach, table, scope)
   unfold @means(reach, table, Scope { ..scope, kinds: end })
 }
+
+pub spec fn Matcher.is_for(self, request: Request) -> Bool {
+  @is_valid() and request.is_valid() and @wanted() == request.copies
+}
+
+pub spec fn Matcher.means(
+  self,
+  request: Request,
+  table: [Node],
+  scope: Scope,
+  state: State,
+) -> Bool {
+  state < @count() and request.means(@reach(state), table, scope)
+}
+
+pub proof fn Matcher.starts(self, request: Request, table: [Node], node: Int) {
+  require @is_for(request)
+  claim @means(request, table, Scope { node, parts: 0, kinds: 0 }, empty)
+
+  @has_empty()
+  request.starts(@reach(empty), table, node)
+}

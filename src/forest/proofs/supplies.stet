@@ -2,9 +2,9 @@
 
 part of few_pieces
 
-spec fn has(set: u8, k: Int) -> Bool { 0 <= k < 8 and (set >> k) & 1 == 1 }
+pub spec fn has(set: u8, k: Int) -> Bool { 0 <= k < 8 and (set >> k) & 1 == 1 }
 
-spec fn only(k: Int) -> Wants {
+pub spec fn only(k: Int) -> Wants {
   if 0 <= k < max_wants { u8(1) << k } else { 0 }
 }
 
@@ -28,7 +28,7 @@ pub spec fn are_parts(graph: Forest, wants: [Want]) -> Bool {
 }
 
 // Whether a node in some spot will do as one of the pieces.
-spec fn is_piece(wants: [Want], k: Int, node: Int, spot: Spot) -> Bool {
+pub spec fn is_piece(wants: [Want], k: Int, node: Int, spot: Spot) -> Bool {
   0 <= k < min(wants.size, max_wants)
     and wants[k].node == node
     and spots.fits(spot, wants[k].position)
@@ -42,7 +42,7 @@ pub spec fn has_set(graph: Forest, wants: [Want], node: Int, spot: Spot, set: Wa
     or halves_have(graph, wants, node, spot, set)
 }
 
-spec fn halves_have(graph: Forest, wants: [Want], node: Int, spot: Spot, set: Wants) -> Bool {
+pub spec fn halves_have(graph: Forest, wants: [Want], node: Int, spot: Spot, set: Wants) -> Bool {
   opaque
 
   claim set != 0 or result
@@ -67,7 +67,13 @@ spec fn stem_spot(graph: Forest, node: Int, spot: Spot) -> Spot {
 }
 
 // The pieces that a node's radical takes, in some way of sharing out a set between its halves.
-spec fn radical_share(graph: Forest, wants: [Want], node: Int, spot: Spot, set: Wants) -> Wants {
+pub spec fn radical_share(
+  graph: Forest,
+  wants: [Want],
+  node: Int,
+  spot: Spot,
+  set: Wants,
+) -> Wants {
   opaque
 
   u8(
@@ -90,7 +96,7 @@ spec fn is_share(
     and has_set(graph, wants, graph.stem(node), stem_spot(graph, node, spot), set & ~a)
 }
 
-proof fn take_apart(graph: Forest, wants: [Want], node: Int, spot: Spot, set: Wants) {
+pub proof fn take_apart(graph: Forest, wants: [Want], node: Int, spot: Spot, set: Wants) {
   require halves_have(graph, wants, node, spot, set), set != 0 or graph.is_split(node)
   claim graph.is_split(node),
     is_share(graph, wants, node, spot, set, radical_share(graph, wants, node, spot, set))
@@ -109,7 +115,7 @@ proof fn take_apart(graph: Forest, wants: [Want], node: Int, spot: Spot, set: Wa
   prove any a in range_list(0, 64) { is_share(graph, wants, node, spot, set, u8(a)) }
 }
 
-proof fn put_together(graph: Forest, wants: [Want], node: Int, spot: Spot, a: Wants, b: Wants) {
+pub proof fn put_together(graph: Forest, wants: [Want], node: Int, spot: Spot, a: Wants, b: Wants) {
   require graph.is_split(node), a & b == 0
   require has_set(graph, wants, graph.radical(node), radical_spot(graph, node, spot), a)
   require has_set(graph, wants, graph.stem(node), stem_spot(graph, node, spot), b)
