@@ -9,7 +9,9 @@ import ./src/envelope
 import ./src/forest/finder
 import ./src/forest/forest { Forest }
 import ./src/forest/loader
+import ./src/forest/tables
 import ./src/forest/writer
+import ./src/meaning
 import ./src/nodes
 import ./src/packed { Packed }
 import ./src/search
@@ -37,7 +39,18 @@ pub fn pack(text: Str) -> List<u8> fails BadLine | Loop | TooManyStrokes {
 
 // A table that's ready to search. A search doesn't change it, so tasks can share one.
 pub type Index { graph: Graph }
-  claim if @graph is :ordinary(graph) { graph.is_sound() }
+  claim match @graph {
+    :ordinary(graph) => graph.is_sound()
+    :general(graph) => graph.is_sound()
+  }
+
+// The characters that an index holds, and how they split.
+spec fn Index.table(self) -> [meaning.Node] {
+  match @graph {
+    :ordinary(graph) => tables.table_of(graph)
+    :general(graph) => graph.table()
+  }
+}
 
 type Graph = ordinary(Forest) | general(Packed)
 
@@ -57,8 +70,51 @@ pub fn Index.load(bytes: [u8]) -> Index fails LoadError {
 // Returns the characters that have a separate copy of each piece, with the fewest remaining strokes
 // first. With a limit, it returns the start of that list, and does less work.
 pub fn Index.find(self, pieces: [Piece], limit: Size? = none) -> List<Match> fails UnknownPiece {
+  // No search crashes or hangs, whatever file was loaded.
+  claim never panics except ["deep recursion"]
+  claim terminates
+
+  // A search is refused just when one of its pieces isn't in the table.
+  claim succeeds == every piece in pieces { meaning.is_listed(@table(), piece.character) }
+
+  // It keeps to its limit.
+  claim if succeeds and limit is some(most) { result.size <= most }
+
+  // It shows just the characters that have the pieces, in order. These are rules 1 to 4.
+  claim if succeeds { meaning.is_answer(@table(), pieces, limit, result) }
+
   match @graph {
     :ordinary(graph) => finder.find(graph, pieces, limit)
     :general(graph) => search.find(graph, pieces, limit)
   }
+}
+
+// No character is listed twice.
+pub proof fn each_is_listed_once(index: Index, pieces: [Piece], limit: Size?) {
+  claim if index.find(pieces, limit) returns list { list.all_distinct(found => found.character) }
+
+  index.has_a_table()
+  if index.find(pieces, limit) returns list {
+    meaning.each_is_shown_once(index.table(), pieces, list)
+  }
+}
+
+// A short list is the start of the full one.
+pub proof fn short_list_is_the_start(index: Index, pieces: [Piece], limit: Size) {
+  claim if index.find(pieces, limit) returns short and index.find(pieces, none) returns full {
+    short == full[..min(limit, full.size)]
+  }
+
+  if index.find(pieces, limit) returns short and index.find(pieces, none) returns full {
+    meaning.short_is_start(index.table(), pieces, limit, short, full)
+  }
+}
+
+// Whatever file was loaded, no character has two nodes or is inside itself, and each has the
+// strokes of its parts.
+proof fn Index.has_a_table(self) {
+  claim meaning.is_table(@table())
+
+  if @graph is :ordinary(graph) { tables.is_a_table(graph) }
+  if @graph is :general(graph) { packed.is_a_table(graph.entries) }
 }

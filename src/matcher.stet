@@ -117,7 +117,7 @@ pub fn Matcher.is_match(self, state: State) -> Bool {
 }
 
 // Returns the state of a node that is one of the wanted pieces, given the state from its parts.
-pub fn Matcher.or_whole(edit self, of_parts: State, piece: Size, position: Position) -> State {
+fn Matcher.or_whole(edit self, of_parts: State, piece: Size, position: Position) -> State {
   proved require @is_valid(), of_parts < @count(), (@wanted().get(piece) else 0) > 0
   claim never panics
   claim @follows(old self),
@@ -315,8 +315,4 @@ fn Matcher.number(edit self, by_spot: BySpot) -> State {
   }
 
   state
-}
-
-pub fn Matcher.add_part(edit self, earlier: State, of_part: State, side: Side) -> State {
-  @join(earlier, @on_side(of_part, side))
 }

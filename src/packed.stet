@@ -13,10 +13,13 @@
 //         for each link:  8 times the step from the node or its last parent, plus the Side
 //   a CRC-32 of all that, in four bytes with the lowest first
 
+part proofs/packed
+
 import cursor { Cursor }
 import leb128
 import ./envelope { LoadError }
 import ./layout { Side }
+import ./meaning { Part }
 import ./nodes { Node, Rank }
 import ./ranks { Ranks }
 import ./source { Strokes }
@@ -38,6 +41,7 @@ pub type Packed {
   blocks: List<Block> = [],
   list_ends: List<u32> = [0],  // 0, and then where each upward list ends in `links`
   links: List<u8> = [],
+  pub readonly entries: ProofOnly<List<Entry>> = proof_only([]),  // what the lists above stand for
 }
   claim @blocks.size == (@low_ranks.size + block_size - 1) / block_size
 
@@ -46,13 +50,45 @@ type Block { has_links: u64, lists_before: Size }
 
 const block_size = 64
 
+type Lane = Int where 0 <= it < block_size
+
+inline fn Block.has(self, at: Lane) -> Bool { @has_links & (u64(1) << at) != 0 }
+
+// Returns the number of a node's list, if it has one.
+inline fn Block.number(self, at: Lane) -> Int {
+  @lists_before + (@has_links & ((u64(1) << at) - 1)).count_ones()
+}
+
 pub fn Packed.node_count(self) -> Size { @low_ranks.size }
 
 // Returns a character's node and its strokes.
 pub fn Packed.find(self, character: Char) -> (Size, Strokes)? {
+  proved require @is_sound()
+  claim never panics
+  claim terminates
+  claim if result is some((node, strokes)) {
+    node < @entries.size
+      and @entries[node].name() == character
+      and @entries[node].strokes == strokes
+  }
+
+  claim if result is none {
+    every entry in @entries { entry.name() != character }
+  }
+
   rank = nodes.rank_of(character)
   low = u16(rank % page_size)
-  for run in @runs {
+  for at, run in @runs {
+    invariant every node in 0..(if at == 0 { 0 } else { @runs[at - 1].end }) {
+      @entries[node].rank != rank
+    }
+
+    prove every j in run.start..run.end {
+      every i in run.start..j { @low_ranks[i] <= @low_ranks[j] }
+    } by {
+      prove is_before(@entries[i], @entries[j])
+    }
+
     if run.page != rank / page_size { continue }
     node = run.start + @low_ranks[run.start..run.end].partition_point(other => other < low)
     if node < run.end and @low_ranks[node] == low { return (node, run.strokes) }
@@ -63,25 +99,49 @@ pub fn Packed.find(self, character: Char) -> (Size, Strokes)? {
 
 // Returns a node's character and its strokes, or none for a group.
 pub fn Packed.describe(self, node: Size) -> (Char, Strokes)? {
+  proved require @is_sound(), node < @entries.size
+  claim never panics
+  claim result?.0 == @entries[node].name(),
+    if result is some((_, strokes)) { strokes == @entries[node].strokes }
+
   run = @runs[@runs.partition_point(other => other.end <= node)]
   if run.page == group_page { return none }
   (character_on(run.page, @low_ranks[node]) else panic("load checked each name"), run.strokes)
 }
 
-// Calls `visit` for each place where a node is a part, in the order of the parents.
-pub inline fn Packed.each_parent(self, node: Size, visit: fn(Size, Side)) {
-  block = @blocks[node / block_size]
-  bit = u64(1) << (node % block_size)
-  if block.has_links & bit == 0 { return }
+// Returns the places where a node is a part, in the order of the parents.
+pub inline fn Packed.parents(self, node: Size) -> Parents {
+  proved require @is_sound(), node < @entries.size
+  claim never panics
+  claim result.are(@entries[node].links)
 
-  number = block.lists_before + (block.has_links & (bit - 1)).count_ones()
-  list = @links[@list_ends[number]..@list_ends[number + 1]]
-  var at = 0, parent = node
-  while at < list.size {
-    (step, side) = read_link(list, edit at) else panic("load checked each link")
-    parent += step
-    visit(parent, side)
+  block = @blocks[node / block_size]
+  prove @holds_list(node, @entries[node].list)
+  if not block.has(node % block_size) { return Parents { list: [], parent: node } }
+  number = block.number(node % block_size)
+  Parents { list: @links[@list_ends[number]..@list_ends[number + 1]], parent: node }
+}
+
+pub type Parents { list: [u8], at: Int = 0, parent: Size }
+
+pub spec fn Parents.are(self, links: [Link]) -> Bool {
+  spells(@list, @at, @parent, links) and every link in links { link.parent <= 1 << 48 }
+}
+
+// Returns the next parent, and the side that the node is on there.
+pub inline fn Parents.next(edit self, left: ProofOnly<List<Link>>) -> (Size, Side)? {
+  proved require @are(left)
+  claim never panics
+  claim if result is some((parent, side)) {
+    left.first() == Link { parent, side } and @are(left[1..])
+  } else {
+    left.is_empty()
   }
+
+  if @at >= @list.size { return none }
+  (step, side) = read_link(@list, edit @at) else panic("load checked each link")
+  @parent += step
+  (@parent, side)
 }
 
 fn character_on(page: Page, low_rank: u16) -> Char? {
@@ -140,11 +200,14 @@ fn upward_lists(graph: [Node]) -> List<List<u8>> {
 // cover all that a search relies on.
 pub fn load(file: [u8]) -> Packed fails LoadError {
   claim never panics
+  claim if succeeds { result.is_sound() }
 
   read_graph(envelope.open(file, version)) catch cursor.Error(_) { fail :damaged }
 }
 
 fn read_graph(body: [u8]) -> Packed fails LoadError | cursor.Error {
+  claim if succeeds { result.is_sound() }
+
   var input = cursor.new(body), graph = Packed {}, seen = Ranks()
   node_count = input.varint_size()
   if node_count > input.remaining() { fail LoadError.damaged }
@@ -154,6 +217,13 @@ fn read_graph(body: [u8]) -> Packed fails LoadError | cursor.Error {
   graph.low_ranks.reserve_exact(node_count)
   while graph.node_count() < node_count {
     invariant graph.node_count() == (graph.runs.last()?.end else 0)
+      and graph.is_loading(node_count, part_strokes, seen)
+    invariant if graph.runs.last() is some(last) {
+      every entry in graph.entries {
+        (entry.strokes, entry.rank / page_size) <= (Int(last.strokes), Int(last.page))
+      }
+    }
+
     decreases node_count - graph.node_count()
 
     run = read_run(edit input, graph.runs.last(), node_count)
@@ -161,16 +231,17 @@ fn read_graph(body: [u8]) -> Packed fails LoadError | cursor.Error {
 
     var low_rank = u16(0)
     for node in run.start..run.end {
-      invariant graph.node_count() == node and graph.runs.last() == run
+      invariant graph.node_count() == node
+        and graph.runs.last() == run
+        and graph.is_loading(node_count, part_strokes, seen)
+      invariant every entry in graph.entries {
+        (entry.strokes, entry.rank) <= (Int(run.strokes), run.page * page_size + low_rank)
+      }
 
       code = input.varint_size()
       low_rank = u16.of(Int(low_rank) + code / 2) else fail LoadError.damaged
-      if run.page != group_page { check_name(run.page, low_rank, edit seen) }
-
-      if part_strokes[node] != 0 and part_strokes[node] != run.strokes { fail LoadError.damaged }
       list = input.bytes(if code % 2 == 1 { input.varint_size() } else { 0 })
-      check_links(list, node, run, edit part_strokes)
-      graph.add_node(low_rank, list)
+      graph.load_node(run, low_rank, list, edit part_strokes, edit seen)
     }
   }
 
@@ -192,6 +263,39 @@ fn read_run(edit input: Cursor, last: Run?, node_count: Size) -> Run
   Run { start, end: start + size, strokes, page }
 }
 
+// Checks a node against the earlier ones, and adds it.
+inline fn Packed.load_node(
+  edit self,
+  run: Run,
+  low_rank: u16,
+  list: [u8],
+  edit part_strokes: [u32],
+  edit seen: Ranks,
+) fails LoadError {
+  spec rank = run.page * page_size + low_rank
+  proved require @is_loading(part_strokes.size, part_strokes, seen),
+    @runs.last() == run,
+    run.start <= @entries.size < run.end <= part_strokes.size
+  proved require every entry in @entries { (entry.strokes, entry.rank) <= (Int(run.strokes), rank) }
+  claim never panics
+  claim @runs == old @runs
+  claim if succeeds {
+    @is_loading(part_strokes.size, part_strokes, seen) and @entries.size == (old @entries).size + 1
+  }
+
+  claim if succeeds {
+    every entry in @entries { (entry.strokes, entry.rank) <= (Int(run.strokes), rank) }
+  }
+
+  node = @node_count()
+  spec entry = Entry { strokes: run.strokes, rank, list, links: links_in(list, 0, node) }
+  if run.page != group_page { check_name(run.page, low_rank, edit seen) }
+  if part_strokes[node] != 0 and part_strokes[node] != run.strokes { fail :damaged }
+  check_links(list, node, run, edit part_strokes)
+  proof one_more_entry(@entries, entry, part_strokes.size)
+  @add_node(low_rank, list, proof_only(entry))
+}
+
 // Checks that a name is a character's, and that no other node has it.
 inline fn check_name(page: Page, low_rank: u16, edit seen: Ranks) fails LoadError {
   rank = u32(page * page_size + low_rank)
@@ -201,24 +305,66 @@ inline fn check_name(page: Page, low_rank: u16, edit seen: Ranks) fails LoadErro
 
 // Checks that a node's parents are in later runs, and adds its strokes to each of theirs.
 fn check_links(list: [u8], node: Size, run: Run, edit part_strokes: [u32]) fails LoadError {
+  spec links = links_in(list, 0, node)
+  claim never panics
+  claim if succeeds {
+    spells(list, 0, node, links)
+      and every link in links { run.end <= link.parent < part_strokes.size }
+  }
+
+  claim if succeeds {
+    every at, strokes in part_strokes {
+      strokes == (old part_strokes)[at] + run.strokes * links_to(links, at)
+    }
+  }
+
   var at = 0, parent: Int = node
+  spec var done = List<Link>()
   while at < list.size {
-    (step, _) = read_link(list, edit at) else fail :damaged
+    invariant 0 <= at <= list.size
+      and 0 <= parent <= max(node, part_strokes.size)
+      and links == done + links_in(list, at, parent)
+    invariant spells(list, 0, node, links) == spells(list, at, parent, links_in(list, at, parent))
+    invariant every link in done { run.end <= link.parent < part_strokes.size }
+    invariant every each, strokes in part_strokes {
+      strokes == (old part_strokes)[each] + run.strokes * links_to(done, each)
+    }
+
+    (step, _side) = read_link(list, edit at) else fail :damaged
     parent += step
     if not run.end <= parent < part_strokes.size { fail :damaged }
     part_strokes[parent] = u32.of(Int(part_strokes[parent]) + run.strokes) else fail :damaged
+    spec done = done + [Link { parent, side: _side }]
   }
 }
 
-fn Packed.add_node(edit self, low_rank: u16, list: [u8]) fails LoadError {
+fn Packed.add_node(edit self, low_rank: u16, list: [u8], entry: ProofOnly<Entry>) fails LoadError {
+  proved require @has_lists(), entry.list == list, spells(list, 0, @entries.size, entry.links)
+  claim never panics
+  claim @runs == old @runs
+  claim if succeeds {
+    @has_lists()
+      and @entries == old @entries + [entry]
+      and @low_ranks == old @low_ranks + [low_rank]
+  }
+
   node = @node_count()
   @low_ranks.push(low_rank)
+  @entries = proof_only(@entries + [entry])
   if node % block_size == 0 {
     @blocks.push(Block { has_links: 0, lists_before: @list_ends.size - 1 })
   }
 
-  if list.is_empty() { return }
-  @blocks[node / block_size].has_links |= u64(1) << (node % block_size)
-  @list_ends.push(u32.of(@links.size + list.size) else fail :too_large)
-  @links.extend(list)
+  proof later_bits_change_nothing(@blocks[node / block_size], node % block_size)
+  if not list.is_empty() {
+    @blocks[node / block_size].has_links |= u64(1) << (node % block_size)
+    @list_ends.push(u32.of(@links.size + list.size) else fail :too_large)
+    @links.extend(list)
+  }
+
+  prove every each in 0..node { @holds_list(each, @entries[each].list) } by {
+    prove (old self).holds_list(each, @entries[each].list)
+  }
+
+  prove @holds_list(node, list)
 }

@@ -16,9 +16,9 @@ fn sealed(body: [u8]) -> List<u8> {
 
 fn numbered(rank: Rank) -> Char { nodes.character_at(rank) else panic("not a character") }
 
-fn Packed.parents(self, node: Size) -> List<(Int, Side)> {
-  var found = List<(Int, Side)>()
-  @each_parent(node, (parent, side) => found.push((parent, side)))
+fn Packed.parent_list(self, node: Size) -> List<(Int, Side)> {
+  var found = List<(Int, Side)>(), parents = @parents(node)
+  while parents.next(proof_only([])) is some((parent, side)) { found.push((parent, side)) }
   found
 }
 
@@ -33,9 +33,9 @@ test "names, strokes and links are read back" {
   expect graph.node_count() == 5
   expect graph.find('林') == (1, 8) and graph.find('𣡕') == (4, 20) and graph.find('口') is none
   expect graph.describe(2) == ('森', 12) and graph.describe(3) is none
-  expect graph.parents(0) == [(1, :left), (1, :right), (2, :top), (3, :overlaid)]
-  expect graph.parents(1) == [(2, :bottom), (3, :overlaid), (4, :top)]
-  expect graph.parents(2).is_empty()
+  expect graph.parent_list(0) == [(1, :left), (1, :right), (2, :top), (3, :overlaid)]
+  expect graph.parent_list(1) == [(2, :bottom), (3, :overlaid), (4, :top)]
+  expect graph.parent_list(2).is_empty()
 }
 
 test "links are read back across many blocks" {
@@ -52,7 +52,7 @@ test "links are read back across many blocks" {
   for at in 0..400 {
     parent = 300 + at / 3
     is_part = at < 300 and at % 3 == 0
-    expect graph.parents(at) == if is_part { [(parent, :outer), (parent, :inner)] } else { [] }
+    expect graph.parent_list(at) == if is_part { [(parent, :outer), (parent, :inner)] } else { [] }
   }
 }
 
