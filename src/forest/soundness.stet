@@ -406,40 +406,68 @@ pub spec fn Forest.has_piece(self, node: Int, from: Spot, piece: Int, position: 
 
 // A node's copies move with it.
 pub proof fn Forest.copies_move(self, node: Int, from: Spot, piece: Int) {
-  claim every spot: Spot {
-    if @has_copy(node, 0, piece, spot) { @has_copy(node, from, piece, spots.within(from, spot)) }
-  }
-
-  claim every to: Spot {
-    if @has_copy(node, from, piece, to) {
-      any spot: Spot {
-        @has_copy(node, 0, piece, spot) and to == spots.within(from, spot)
-      }
-    }
-  }
-
+  claim @moves(node, 0, from, piece, from)
   decreases @strokes(node)
 
   spots.within_follows_enter(from, :left, 0)
+  prove moved(from, 0) == from by { unfold moved(from, 0) }
   if @is_split(node) {
     (side, other) = (@side(node), @side(node).opposite())
     @copies_move(@radical(node), spots.enter(from, side), piece)
     @copies_move(@radical(node), spots.enter(0, side), piece)
+    @half_moves(@radical(node), from, side, piece)
     @copies_move(@stem(node), spots.enter(from, other), piece)
     @copies_move(@stem(node), spots.enter(0, other), piece)
+    @half_moves(@stem(node), from, other, piece)
     prove every spot: Spot {
-      spots.within(spots.enter(from, side), spot)
-        == spots.within(from, spots.within(spots.enter(0, side), spot))
-    } by {
-      spots.within_follows_enter(from, side, spot)
+      @has_copy(node, 0, piece, spot)
+        == ((node == piece and spot == 0)
+          or @has_copy(@radical(node), spots.enter(0, side), piece, spot)
+          or @has_copy(@stem(node), spots.enter(0, other), piece, spot))
     }
 
     prove every spot: Spot {
-      spots.within(spots.enter(from, other), spot)
-        == spots.within(from, spots.within(spots.enter(0, other), spot))
-    } by {
-      spots.within_follows_enter(from, other, spot)
+      @has_copy(node, from, piece, spot)
+        == ((node == piece and spot == from)
+          or @has_copy(@radical(node), spots.enter(from, side), piece, spot)
+          or @has_copy(@stem(node), spots.enter(from, other), piece, spot))
     }
+  }
+}
+
+// Whether a node's copies when it's in a new spot are those in its old one, put within `outer`.
+pub spec fn Forest.moves(self, node: Int, was: Spot, now: Spot, piece: Int, outer: Spot) -> Bool {
+  (every spot: Spot {
+    if @has_copy(node, was, piece, spot) { @has_copy(node, now, piece, moved(outer, spot)) }
+  })
+    and every to: Spot {
+      if @has_copy(node, now, piece, to) {
+        any spot: Spot {
+          @has_copy(node, was, piece, spot) and to == moved(outer, spot)
+        }
+      }
+    }
+}
+
+pub spec fn moved(outer: Spot, inner: Spot) -> Spot {
+  opaque
+
+  spots.within(outer, inner)
+}
+
+proof fn Forest.half_moves(self, half: Int, from: Spot, side: Side, piece: Int) {
+  spec was = spots.enter(0, side)
+  spec now = spots.enter(from, side)
+
+  require @moves(half, 0, was, piece, was), @moves(half, 0, now, piece, now)
+
+  claim @moves(half, was, now, piece, from)
+
+  prove every spot: Spot { moved(now, spot) == moved(from, moved(was, spot)) } by {
+    spots.within_follows_enter(from, side, spot)
+    unfold moved(now, spot)
+    unfold moved(was, spot)
+    unfold moved(from, moved(was, spot))
   }
 }
 

@@ -209,6 +209,10 @@ proof fn Goal.in_a_half(self, graph: Forest, is_radical: Bool, node: Int, progre
   }
 
   graph.copies_move(half, from, @piece)
+  prove every spot: Spot { forest.moved(from, spot) == spots.within(from, spot) } by {
+    unfold forest.moved(from, spot)
+  }
+
   prove every spot: Spot {
     if graph.has_copy(half, 0, @piece, spot) { @is_in(graph, half, @progress(spot)) }
   } by {
