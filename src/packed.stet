@@ -155,26 +155,52 @@ inline fn read_link(list: [u8], edit at: Int) -> (Size, Side)? {
 
 // Writes a file, given nodes in the order that `nodes.build` returns.
 pub fn write(graph: [Node]) -> List<u8> {
+  proved require nodes.is_in_order(graph), nodes.have_their_parts(graph)
+  claim never panics
+  claim terminates
+
   lists = upward_lists(graph)
   var out = envelope.begin(version), at = 0
   leb128.put(edit out, u64(graph.size))
-  for run in graph.chunks_by(node => (node.strokes, place_of(node).0)) {
-    for number in [run[0].strokes, place_of(run[0]).0, run.size] {
+  while at < graph.size {
+    invariant 0 <= at <= graph.size
+    decreases graph.size - at
+
+    end = run_end(graph, at)
+    for number in [graph[at].strokes, place_of(graph[at]).0, end - at] {
       leb128.put(edit out, u64(number))
     }
 
     var previous = 0
-    for node in run {
-      low_rank = place_of(node).1
-      has_links = not lists[at].is_empty()
+    for node in at..end {
+      invariant previous == if node == at { 0 } else { place_of(graph[node - 1]).1 }
+
+      low_rank = place_of(graph[node]).1
+      has_links = not lists[node].is_empty()
       leb128.put(edit out, u64(2 * (low_rank - previous) + Int(has_links)))
-      if has_links { cursor.put_length_prefixed(edit out, lists[at]) }
+      if has_links { cursor.put_length_prefixed(edit out, lists[node]) }
       previous = low_rank
-      at += 1
     }
+
+    at = end
   }
 
   envelope.seal(out)
+}
+
+// Returns where the nodes end that have the same strokes and page as one.
+fn run_end(graph: [Node], start: Size) -> Size {
+  require start < graph.size
+  claim start < result <= graph.size
+  claim every node in start..result {
+    graph[node].strokes == graph[start].strokes
+      and place_of(graph[node]).0 == place_of(graph[start]).0
+  }
+
+  run = (graph[start].strokes, place_of(graph[start]).0)
+  start
+    + (graph[start..].find_where(node => (node.strokes, place_of(node).0) != run)
+      else graph.size - start)
 }
 
 // Returns a node's page, and its rank within that page.
@@ -184,8 +210,14 @@ fn place_of(node: Node) -> (Int, Int) {
 }
 
 fn upward_lists(graph: [Node]) -> List<List<u8>> {
+  proved require nodes.have_their_parts(graph)
+  claim never panics
+  claim result.size == graph.size
+
   var lists = List.filled(graph.size, List<u8>()), last = List.filled_by(graph.size, at => at)
   for parent, node in graph {
+    invariant every at, each in last { 0 <= each <= max(at, parent) }
+
     split = node.split else continue
     for (inner, side) in [(split.first, split.layout.first), (split.second, split.layout.second)] {
       leb128.put(edit lists[inner], u64(8 * (parent - last[inner]) + Int(side)))

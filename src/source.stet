@@ -45,8 +45,33 @@ BadLine is Shown {
   }
 }
 
+pub spec fn Shape.has_part(self, inner: Int) -> Bool {
+  self is :split(split) and (split.first == inner or split.second == inner)
+}
+
+pub spec fn Shape.is_below(self, end: Int) -> Bool {
+  if self is :split(split) { split.first < end and split.second < end }
+}
+
+// Each part has an entry, and a group only holds characters and earlier groups.
+pub spec fn are_entries(entries: [Entry]) -> Bool {
+  every at, entry in entries {
+    entry.shape.is_below(if entry.name is none { at } else { entries.size })
+  }
+}
+
+spec fn are_groups(groups: [Entry], start: Int) -> Bool {
+  every at, group in groups {
+    group.name is none and group.shape is :split(_) and group.shape.is_below(start + at)
+  }
+}
+
 // Returns the characters in the table's order, and then the groups.
 pub fn parse(text: Str) -> List<Entry> fails BadLine {
+  claim never panics
+  claim terminates
+  claim if succeeds { are_entries(result) }
+
   // A Chinese keyboard types a wide space, and some editors begin a file with a byte order mark.
   plain = text.trim_prefix("\u{feff}").replace("\u{3000}", " ")
 
@@ -61,6 +86,11 @@ pub fn parse(text: Str) -> List<Entry> fails BadLine {
 
   var characters = List<Entry>(), groups = List<Entry>()
   for name, row in rows {
+    invariant characters.size + _rest.size() == rows.size and are_groups(groups, rows.size)
+    invariant every entry in characters {
+      entry.name is not none and entry.shape.is_below(rows.size + groups.size)
+    }
+
     characters.push(Entry { name, line: row.line, shape: read_shape(row, rows, edit groups) })
   }
 
@@ -81,6 +111,14 @@ fn read_line(content: Str, line: Int) -> (Char, Str)? fails BadLine {
 }
 
 fn read_shape(row: Row, rows: Map<Char, Row>, edit groups: List<Entry>) -> Shape fails BadLine {
+  proved require are_groups(groups, rows.size)
+  claim never panics
+  claim if succeeds {
+    are_groups(groups, rows.size)
+      and groups.size >= old groups.size
+      and result.is_below(rows.size + groups.size)
+  }
+
   symbols = row.description.char_list()
   match symbols.first() {
     some(first) if layout.is_mark(first) => :split(read_split(symbols, row.line, rows, edit groups))
@@ -97,8 +135,21 @@ fn read_strokes(row: Row) -> Strokes fails BadLine {
 // Reads a split from its end, with a stack in place of recursion, so that any depth is safe.
 fn read_split(symbols: [Char], line: Int, rows: Map<Char, Row>, edit groups: List<Entry>) -> Split
     fails BadLine {
+  proved require are_groups(groups, rows.size),
+    symbols.first() is some(first) and layout.is_mark(first)
+  claim never panics
+  claim if succeeds {
+    are_groups(groups, rows.size)
+      and groups.size >= old groups.size
+      and max(result.first, result.second) < rows.size + groups.size
+  }
+
   var parts = List<Size>()
-  for symbol in reverse symbols {
+  for at, symbol in reverse symbols {
+    invariant are_groups(groups, rows.size)
+      and every each in parts { each < rows.size + groups.size }
+    invariant groups.size >= old groups.size + Int(at == 0)
+
     if not layout.is_mark(symbol) {
       parts.push(rows.position(symbol) else fail BadLine { line, mistake: :unlisted(symbol) })
       continue
@@ -111,7 +162,11 @@ fn read_split(symbols: [Char], line: Int, rows: Map<Char, Row>, edit groups: Lis
     // Three parts in a row are stored as the first, beside a group of the other two.
     start = parts.size - count
     var second = parts[start]
-    for first in parts[start + 1..] {
+    for index, first in parts[start + 1..] {
+      invariant are_groups(groups, rows.size)
+        and every each in parts { each < rows.size + groups.size }
+      invariant second < rows.size + groups.size and groups.size >= old groups.size + index
+
       groups.push(Entry { name: none, line, shape: :split(Split { layout: kind, first, second }) })
       second = rows.size + groups.size - 1
     }
