@@ -9,6 +9,7 @@ import ./src/envelope
 import ./src/forest/finder
 import ./src/forest/forest { Forest }
 import ./src/forest/loader
+import ./src/forest/rows
 import ./src/forest/tables
 import ./src/forest/writer
 import ./src/meaning
@@ -34,6 +35,21 @@ pub type UnknownPiece = search.UnknownPiece
 
 // Checks a table, and returns it packed, as bytes to save or embed.
 pub fn pack(text: Str) -> List<u8> fails BadLine | Loop | TooManyStrokes {
+  // No table crashes or hangs the packing.
+  claim never panics except ["deep recursion"]
+  claim terminates
+
+  // A loop that's shown is really there.
+  claim if fails Loop(found) {
+    source.parse(text) returns entries and nodes.spells_a_loop(entries, found)
+  }
+
+  // A table with a loop is refused by whichever reader has the last word. `rows.no_loop_is_taken`
+  // says that there's none in what the quick reader takes.
+  claim if rows.read(text) returns none and source.parse(text) returns entries {
+    nodes.has_a_loop(entries) == fails Loop
+  }
+
   writer.pack(text) else packed.write(nodes.build(source.parse(text)))
 }
 

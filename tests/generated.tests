@@ -1,6 +1,6 @@
 // Compares the package with the plain version, on small tables in which pieces repeat and nest.
 
-import hanparts { Index, Piece, Position }
+import hanparts { Index, Loop, Piece, Position }
 import random { Rng }
 import ./plain { Part, Table }
 
@@ -77,4 +77,51 @@ test "a search finds just what the plain version does, in its order" {
 
   // The comparison would show little if requests for several pieces seldom found anything.
   expect answered > 2000
+}
+
+// Returns the characters that a split names, at any depth of nesting.
+fn named_in(parts: [Part]) -> List<Char> {
+  parts.flat_map(piece => match piece {
+    :named(name) => [name]
+    :group(_, inner) => named_in(inner)
+  })
+}
+
+fn parts_of(rows: Table, character: Char) -> List<Char> {
+  if rows[character] is :split(_, parts) { named_in(parts) } else { [] }
+}
+
+// With no loop, repeatedly setting aside the characters whose parts are all aside leaves none.
+fn has_a_loop(rows: Table) -> Bool {
+  var left = rows.keys()
+  for _ in 0..rows.size {
+    left = left.filter(name => parts_of(rows, name).any(inner => left.has(inner)))
+  }
+
+  not left.is_empty()
+}
+
+test "a table is refused just when it has a loop, and the loop that's shown is in it" {
+  set_time_limit(120s)
+  is_general = each(false, true)
+  var rng = random.new(2), refused = 0
+  for _ in 0..1000 {
+    var rows = random_table(edit rng)
+    (mark, parts) = random_split(edit rng, [pick(edit rng, names), pick(edit rng, names)])
+    rows[pick(edit rng, names)] = :split(mark, parts)
+    if is_general { rows['龘'] = :whole(256) }
+
+    _ = hanparts.pack(plain.text_of(rows)) catch Loop(found) {
+      shown = found.characters
+      expect shown.size >= 2 and shown.first() == shown.last()
+      expect shown[1..].all(character => shown[1..].count(other => other == character) == 1)
+      for at in 1..shown.size { expect parts_of(rows, shown[at - 1]).has(shown[at]) }
+      refused += 1
+      continue
+    }
+
+    expect not has_a_loop(rows)
+  }
+
+  expect 200 < refused < 800
 }

@@ -11,6 +11,7 @@ import ./rows { Row, Table }
 pub fn pack(text: Str) -> List<u8>? {
   claim never panics except ["deep recursion"]
   claim terminates
+  claim if rows.read(text) returns none { result is none }
 
   var file = envelope.begin(forest.version)
   if write(try rows.read(text), edit file) { envelope.seal(file) } else { none }
