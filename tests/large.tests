@@ -1,4 +1,5 @@
 import hanparts { Index, Loop, Match, Piece, Position }
+import sim
 import ../bench/made_up
 
 fn numbered(n: Int) -> Char { Char.of(u32(0x2_0000 + n)) else panic("not a character") }
@@ -30,6 +31,21 @@ test "a table the size of Unicode packs small, and is searched in full" {
     expect matches.map(each => each.character).sorted()
       == copies.filter((_, found) => found >= count).keys().sorted()
   }
+}
+
+test "its index takes under a megabyte, in either form" {
+  set_time_limit(120s)
+  is_general = each(false, true)
+  bytes = hanparts.pack(made_up.sample().text + if is_general { "\u{10ffff} 256" } else { "" })
+  expect bytes[8] == if is_general { 1 } else { 2 }
+
+  index = Index.load(bytes)
+  var copies = List<Index>()
+  expect 500_000 < sim.bytes_allocated(() => { copies.push(copy index) }) < 900_000
+
+  // A copy has no spare room. This counts that too, and all that loading uses and frees.
+  expect sim.bytes_allocated(() => { _ = Index.load(bytes) })
+    < if is_general { 2_000_000 } else { 1_300_000 }
 }
 
 test "a piece is found under 100,000 characters" {
