@@ -35,6 +35,7 @@
 - An overlay gives its parts no position.
 - A line with both a stroke count and a split is refused, as is a second line for a character. So
   are the marks ⿾, ⿿ and ㇯, since they name a piece that can't be seen as it is.
+- A file in which one character is listed twice is refused as damaged, even if its checksum is right.
 - If a table has several loops, one is reported.
 - A character may have up to 2^32 - 1 strokes.
 - A table is packed as the slower version 1, and not refused, if it has any of these: a character of

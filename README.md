@@ -69,18 +69,18 @@ table of that size has been tried, and nor has a tablet.
 | | |
 |-|-|
 | The table as text, and packed | 1.7 MB, and 0.56 MB |
-| Memory | About 0.87 MB for an index, and 4 MB to pack. Besides its results, a search adds up to 30 KB, and a few bytes for each character that it looks at |
-| Packing, and loading | 9 ms, and 0.25 ms |
+| Memory | About 0.87 MB for an index, up to 0.4 MB more while it loads, and 4 MB to pack. Besides its results, a search adds up to 30 KB, and a few bytes for each character that it looks at |
+| Packing, and loading | 9 ms, and 0.35 ms |
 | The first 20 matches for one or two pieces | 1 to 4 µs |
 | All the matches for one of the commonest pieces | 0.08 ms |
 | A search for twelve radicals, with positions | 0.02 ms |
-| Packing once, and 200 lessons that each load and make 250 searches | 0.21 s |
+| Packing once, and 200 lessons that each load and make 250 searches | 0.23 s |
 
 bench/lessons.stet times the lessons, bench/main.stet single calls, and bench/odd.stet unusual tables.
 
 There are two packed forms, which give the same answers, and `pack` chooses between them. An ordinary
 table gets version 2 of the format, which src/forest/forest.stet explains. One that's beyond its
-bounds, such as 255 strokes in a character, gets version 1 (NOTES.md has them all). That's about 6
+bounds, such as 255 strokes in a character, gets version 1 (NOTES.md has them all). That's about 5
 times slower to load, and 30 times slower to search. Files from the first release are version 1 and
 still open, but pack the table again to get the speed. The first release can't open version 2.
 
@@ -89,16 +89,48 @@ number of different pieces asked for, if they overlap each other within one char
 far more pieces than a student would give, but limit their number if requests come from strangers.
 
 ## What's proved, and what's tested
-Proved:
-- Checking a file's header and checksum never panics, whatever the bytes are.
-- For version 1 only: the rest of loading never panics, and a search returns no more than its limit.
-- Three small steps: a split can't overrule the position that one further out has decided, adding
-  two parts' counts never makes up a copy, and a character can be recovered from its sorting rank.
-  Version 2's searches mostly use quicker forms of these, which are only tested.
+The rules are numbered in NOTES.md. The claims are in hanparts.stet, and src/meaning.stet says what
+a right answer is. All of this is for both versions of the format.
 
-Everything else is only tested. That includes that loading version 2 never panics, that its searches
-keep to their limit, and that a search finds the right characters in the right order. For each
-version, 12,000 generated searches are compared with a plain version that tries every assignment of
-copies. The two are also compared with each other, on larger generated tables, everyday characters
-and a class's searches at full size. Other tests cover loops and how they're spelled out, sharing,
-damaged and forged files, each of version 2's bounds, and nesting 100,000 deep.
+Proved:
+- **Nothing crashes or hangs** (rule 7): not packing any text, loading any bytes, or any search of
+  an index that loaded.
+- **A file that loads holds a proper table**, even if it was forged. No character is in it twice or
+  inside itself, and each split has the strokes of its parts.
+- **A search of that table shows just the characters that have the pieces** (rules 1 to 3): at any
+  depth, in the positions asked for, and with a separate copy of each. It gives the right number of
+  remaining strokes, and is refused just when a piece isn't in the table. That covers the quick
+  forms of positions, counts and ranks that version 2 runs.
+- **Each character is listed once, with the fewest strokes left first** (rule 4). A list keeps to its
+  limit, and is the start of the full one.
+- **A table with a loop is refused** (rule 5). The quick reader takes no table in which it has read a
+  loop. It leaves that to the general reader, which reports a `Loop` just when it has read one, and
+  then names the characters on one that's there, in order.
+
+Where the proofs stop:
+- Running out of memory or stack isn't covered. Packing and searching version 2 recurse once for
+  each level of a character, of which there are at most 255. "Never hangs" sets no bound on time.
+- The searches are proved against the table that the loaded file holds. That this is the table in
+  your text is only tested. So is that `Index.load` accepts what `pack` wrote.
+- Loops are proved against the splits that each reader took from the text. That those are what the
+  text says, and that the readers agree, is only tested.
+- The claims share some small definitions with the code, so a slip there would change both: which
+  side is opposite which, what each position asks for, the order of ties, and how the bits of a
+  version 2 node are read. The tests compare with a plain version that shares none of them.
+- The proofs rely on the claims of Stet's libraries, some of which are assumed.
+
+Only tested:
+- Reading a table and writing it. For each version, 12,000 generated searches go from the text to
+  the answer, and are compared with a plain version that tries every assignment of copies. The
+  versions are also compared with each other, on larger generated tables, everyday characters and a
+  class's searches at full size. For each, 1,000 tables are checked for loops by a plain version too.
+- Rule 6: that a shared piece is stored once, and that a made-up table the size of Unicode takes
+  under 0.6 MB packed and under 0.9 MB loaded. Loading it asks for under 1.3 MB in all, or 2 MB in
+  version 1. The other sizes and times above were measured by hand.
+- That a bad line, too many strokes or a file with a wrong checksum is refused, and with which
+  reason. The same goes for which piece an `UnknownPiece` names.
+- Which version a table gets, at each of version 2's bounds, and nesting 100,000 deep.
+
+Checked at run time: `Index.load` checks a file's checksum and its structure, and fails with
+`:damaged` if either is wrong. It's proved that those checks are enough for every search. A forged
+file that passes them is a proper table, but may not be yours.
