@@ -100,8 +100,6 @@ pub fn Matcher.new(take wanted: List<Size>) -> Matcher {
   var matcher = Matcher { supplies: Supplies(wanted), states: Map(), joins: Map() }
   is_match = matcher.supplies.is_complete(tallies.nothing)
   matcher.states[[tallies.nothing; spot_count]] = Known { is_match, on_side: [none; side_count] }
-  proof matcher.reads(0)
-  proof unfold matcher.is_valid()
   matcher
 }
 
@@ -111,8 +109,6 @@ pub fn Matcher.is_match(self, state: State) -> Bool {
   claim never panics
   claim result == @reach(state).at(spots.whole_character).has(@wanted())
 
-  proof unfold @is_valid()
-  prove @is_valid_at(state)
   @states.value_at(state).is_match
 }
 
@@ -124,7 +120,6 @@ fn Matcher.or_whole(edit self, of_parts: State, piece: Size, position: Position)
     result < @count(),
     @reach(result).is_or_whole(@reach(of_parts), piece, position)
 
-  proof @opens(of_parts)
   var by_spot: BySpot = copy @states.key_at(of_parts)
   for spot in 0..spot_count {
     invariant @supplies.follows(old @supplies)
@@ -234,9 +229,7 @@ fn Matcher.on_side(edit self, state: State, side: Side) -> State {
   @states.value_at(state).on_side[Int(side)] = moved
   proof {
     @keeps_reach(before)
-    unfold before.is_valid()
     prove every each in 0..@count() { @is_valid_at(each) } by { prove before.is_valid_at(each) }
-    unfold @is_valid()
   }
 
   moved
@@ -307,11 +300,6 @@ fn Matcher.number(edit self, by_spot: BySpot) -> State {
   proof {
     @keeps_reach(old self)
     @reads(state)
-    prove every each in 0..@count() { @is_valid_at(each) } by {
-      prove each >= (old self).count() or (old self).is_valid_at(each)
-    }
-
-    unfold @is_valid()
   }
 
   state

@@ -60,9 +60,7 @@ pub fn build(entries: [Entry]) -> List<Node> fails Loop | TooManyStrokes {
 
   strokes = count_strokes(entries)
   var order = List.filled_by(entries.size, at => at)
-  spec unsorted = order
   order.sort_by_int(at => key_of(strokes[at], entries[at].name))
-  prove every at in 0..entries.size { order.has(at) } by { prove unsorted[at] == at }
   share(entries, strokes, order)
 }
 
@@ -145,7 +143,6 @@ fn count_strokes(entries: [Entry]) -> List<Strokes> fails Loop | TooManyStrokes 
     }
   }
 
-  prove every at in 0..entries.size { is_counted(entries, strokes, at) } by { prove order.has(at) }
   strokes
 }
 
@@ -207,7 +204,5 @@ fn spell(entries: [Entry], cycle: [Size]) -> Loop {
   // Groups only nest inside one line, so a cycle always passes through a character.
   proof loop_has_a_character(entries, cycle)
   characters = cycle.filter_map(at => entries[at].name)
-  found = Loop { characters: characters + characters.first_items(1) }
-  proof is_spelled(entries, cycle, found)
-  found
+  Loop { characters: characters + characters.first_items(1) }
 }

@@ -85,8 +85,6 @@ pub fn Packed.find(self, character: Char) -> (Size, Strokes)? {
 
     prove every j in run.start..run.end {
       every i in run.start..j { @low_ranks[i] <= @low_ranks[j] }
-    } by {
-      prove is_before(@entries[i], @entries[j])
     }
 
     if run.page != rank / page_size { continue }
@@ -163,7 +161,6 @@ pub fn write(graph: [Node]) -> List<u8> {
   var out = envelope.begin(version), at = 0
   leb128.put(edit out, u64(graph.size))
   while at < graph.size {
-    invariant 0 <= at <= graph.size
     decreases graph.size - at
 
     end = run_end(graph, at)
@@ -266,9 +263,6 @@ fn read_graph(body: [u8]) -> Packed fails LoadError | cursor.Error {
       invariant graph.node_count() == node
         and graph.runs.last() == run
         and graph.is_loading(node_count, part_strokes, seen)
-      invariant every entry in graph.entries {
-        (entry.strokes, entry.rank) <= (Int(run.strokes), run.page * page_size + low_rank)
-      }
 
       code = input.varint_size()
       low_rank = u16.of(Int(low_rank) + code / 2) else fail LoadError.damaged
@@ -394,9 +388,7 @@ fn Packed.add_node(edit self, low_rank: u16, list: [u8], entry: ProofOnly<Entry>
     @links.extend(list)
   }
 
-  prove every each in 0..node { @holds_list(each, @entries[each].list) } by {
-    prove (old self).holds_list(each, @entries[each].list)
-  }
+  prove every each in 0..node { @holds_list(each, @entries[each].list) }
 
   prove @holds_list(node, list)
 }

@@ -44,6 +44,8 @@ pub fn find(graph: Packed, pieces: [Piece], limit: Size?) -> List<Match> fails U
   var sweep = Sweep(graph, proof_only(pieces), wants)
   loop {
     invariant sweep.is_for(graph, pieces) and matches.size < (limit else matches.size + 1)
+
+    // The list is the full answer, as far as the sweep has come.
     invariant are_matches_before(table, pieces, sweep.passed, matches)
     decreases table.size - sweep.passed
 
@@ -271,8 +273,6 @@ inline fn Sweep.state_of(
   while @wants.get(@next_want) is some(want) and want.node == node {
     invariant @states.follows(old @states)
       and @states.means(request, table, Scope { node, parts, kinds: @next_want }, state)
-    invariant old @next_want <= @next_want <= @wants.size
-      and every at in 0..@next_want { @wants[at].node <= node }
 
     state = @states.take_whole(
       proof_only(request),

@@ -86,7 +86,6 @@ pub fn parse(text: Str) -> List<Entry> fails BadLine {
 
   var characters = List<Entry>(), groups = List<Entry>()
   for name, row in rows {
-    invariant characters.size + _rest.size() == rows.size and are_groups(groups, rows.size)
     invariant every entry in characters {
       entry.name is not none and entry.shape.is_below(rows.size + groups.size)
     }
@@ -162,11 +161,7 @@ fn read_split(symbols: [Char], line: Int, rows: Map<Char, Row>, edit groups: Lis
     // Three parts in a row are stored as the first, beside a group of the other two.
     start = parts.size - count
     var second = parts[start]
-    for index, first in parts[start + 1..] {
-      invariant are_groups(groups, rows.size)
-        and every each in parts { each < rows.size + groups.size }
-      invariant second < rows.size + groups.size and groups.size >= old groups.size + index
-
+    for first in parts[start + 1..] {
       groups.push(Entry { name: none, line, shape: :split(Split { layout: kind, first, second }) })
       second = rows.size + groups.size - 1
     }

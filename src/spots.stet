@@ -64,7 +64,6 @@ pub proof fn within_follows_enter(outer: Spot, side: Side, inner: Spot) {
   claim within(enter(outer, side), inner) == within(outer, within(enter(0, side), inner))
 
   prove is_within_right
-  prove Side.all[Int(side)] == side
 }
 
 // Whether a split could still put a piece on this side.

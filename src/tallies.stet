@@ -132,8 +132,6 @@ pub fn Supplies.sum(edit self, a: Supply, b: Supply) -> Supply {
     result < @count(),
     is_sum(@tallies(result), @tallies(a), @tallies(b), @wanted)
 
-  proof sum_either_way(@tallies(b), @tallies(a), @tallies(b), @wanted)
-  proof sum_either_way(@tallies(a), @tallies(a), @tallies(b), @wanted)
   if a == nothing { return b }
   if b == nothing { return a }
   pair = (min(a, b), max(a, b))
@@ -153,26 +151,6 @@ pub proof fn sum_either_way(total: [Tally], a: [Tally], b: [Tally], wanted: [Siz
   claim is_sum(total, a, b, wanted) == is_sum(total, b, a, wanted)
   claim if (is_nothing(a) and total == b) or (is_nothing(b) and total == a) {
     is_sum(total, a, b, wanted)
-  }
-
-  unfold is_sum(total, a, b, wanted)
-  unfold is_sum(total, b, a, wanted)
-  prove every x in a {
-    every y in b {
-      reaches_sum(total, x, y, wanted) == reaches_sum(total, y, x, wanted)
-    }
-  }
-
-  prove every tally in total {
-    is_some_sum(tally, a, b, wanted) == is_some_sum(tally, b, a, wanted)
-  }
-
-  if is_nothing(a) {
-    prove every y in b { is_added(y, a[0], y, wanted) }
-  }
-
-  if is_nothing(b) {
-    prove every x in a { is_added(x, x, b[0], wanted) }
   }
 }
 
@@ -203,7 +181,6 @@ fn best_sums(a: [Tally], b: [Tally], wanted: [Size]) -> List<Tally> {
   }
 
   best.sort()
-  proof unfold is_sum(best, a, b, wanted)
   best
 }
 

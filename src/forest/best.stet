@@ -92,9 +92,6 @@ pub proof fn Best.was_added_to(self, earlier: Best, more: [Label]) {
   require identical(self, Best { ..earlier, labels: @labels })
   require every label in more { earlier.may_take(label) }
   claim @follows(earlier), every label in more { @covers(label) }
-
-  unfold earlier.is_valid()
-  unfold @is_valid()
 }
 
 // Whether the named labels are in order. Groups may be in any order among themselves.
@@ -117,8 +114,6 @@ pub inline fn Best.offer_sorted(edit self, labels: [Label], sides: Sides) {
 
   var at: Size = 0, batch = @limit
   while at < labels.size and labels[at] < @bound {
-    invariant @follows(old self), at <= labels.size
-    invariant every i in 0..at { is_on(labels[i], sides) == 0 or @covers(labels[i]) }
     decreases labels.size - at
 
     next = labels[at..].first_items(batch)
@@ -153,9 +148,7 @@ inline fn copy_on(labels: [Label], sides: Sides, edit room: [Label]) -> Size {
   claim room[..result] == labels.filter(label => is_on(label, sides) == 1)
 
   var kept: Size = 0
-  for at, label in labels {
-    invariant kept <= at and room[..kept] == labels[..at].filter(each => is_on(each, sides) == 1)
-
+  for label in labels {
     room[kept] = label
     kept += is_on(label, sides)
   }
@@ -185,7 +178,6 @@ fn Best.trim(edit self) {
   claim terminates
   claim @follows(old self), @trimmed == @labels.size
 
-  proof unfold @is_valid()
   numbers.sort_u32s(edit @labels)
   kept = drop_extras(edit @labels)
   spec tidy = @labels[..kept]
@@ -199,7 +191,6 @@ fn Best.trim(edit self) {
   if kept >= @limit { @bound = @labels[@limit - 1] }
   @trim_at = if kept >= @limit { @limit + @limit / 2 + 1 } else { @limit + @limit / 8 }
   prove every label in tidy { @covers(label) }
-  proof unfold @is_valid()
 }
 
 pub fn Best.sorted(take self) -> List<Label> {
@@ -222,7 +213,6 @@ pub fn Best.sorted(take self) -> List<Label> {
   }
 
   if @labels.size > @trimmed { @trim() }
-  proof unfold @is_valid()
   proof pigeonhole(@labels, label => label, @right)
   take @labels
 }
@@ -236,15 +226,12 @@ simd fn drop_extras(edit labels: [Label]) -> Size {
 
   var kept: Size = 0, done: Size = 0, squeezed = [Label(0); 64]
   while done + 64 <= labels.size {
+    // What's kept is written over labels that have been read, so the rest are as they were.
     invariant kept <= done <= labels.size and labels[done..] == (old labels)[done..]
-    invariant is_tidy(labels[..kept], old labels, (old labels).get(done) else no_label)
 
     proof survivors_are_tidy(labels[..kept], old labels, done, 32)
-    spec before = labels[..kept]
-    prove labels[done..done + 64] == (old labels)[done..done + 64]
     count = squeeze(labels[done..done + 64], edit squeezed)
     labels[kept..kept + 32].copy_from(squeezed[..32])
-    prove labels[..kept + count] == before + squeezed[..count]
     (kept, done) = (kept + count, done + 32)
   }
 
@@ -259,11 +246,8 @@ simd fn drop_extras(edit labels: [Label]) -> Size {
     )
 
     label = labels[at]
-    spec before = labels[..kept]
     labels[kept] = label
     kept += Int((label != last) & forest.is_named(label))
-    prove labels[..kept]
-      == before + if label != last and forest.is_named(label) { [label] } else { [] }
     last = label
   }
 

@@ -72,8 +72,6 @@ inline fn Request.climb_from(self, graph: Forest, at: Size, piece: u16, edit fou
   }
 
   own = graph.as_radical(piece)
-  proof lists_are_exact(graph, own)
-  prove every spot: Spot { not @is_plain or is_piece(@wants, at, piece, spot) }
   prove every base in Int(own.parts.start)..own.parts.end {
     not @is_plain or has_anywhere(graph, @wants, base, only(at))
   } by {
@@ -103,13 +101,6 @@ fn Request.climb_from_holders(self, graph: Forest, wants: [Want], edit found: Be
 
     holders = graph.holders_of(want.node)
     for index, holder in holders {
-      invariant found.follows(old found) and are_rows_due(graph, wants, found, inside)
-      invariant every row, radical in graph.radicals {
-        every k in 0..at {
-          if is_held(graph, radical.node, wants[k].node) { inside[row] == 0 }
-        }
-      }
-
       invariant every each in holders[..index] { inside.get(each.radical) == 0 }
 
       held = replace(edit inside[holder.radical], 0)
@@ -148,10 +139,6 @@ inline fn pieces_inside(graph: Forest, wants: [Want]) -> List<u8> {
 
     holders = graph.holders_of(want.node)
     for index, holder in holders {
-      invariant every row, radical in graph.radicals {
-        includes(graph, wants, inside[row], radical.node, at)
-      }
-
       invariant every each in holders[..index] { has(inside.get(each.radical) else 0, at) }
 
       inside[holder.radical] |= u8(1) << at
@@ -184,10 +171,6 @@ inline fn Request.climb_from_holder(
 
   missing = @all & ~held
   spec fewest = @all & ~held_in(graph, @wants, radical.node)
-  prove missing & fewest == missing by {
-    k = (missing & ~fewest).trailing_zeros()
-    if missing & ~fewest != 0 { prove has(missing & ~fewest, k) and k < @wants.size }
-  }
 
   @climb_each(graph, radical.parts, missing, edit found)
   prove every base in Int(radical.parts.start)..radical.parts.end {
@@ -227,12 +210,6 @@ inline fn Request.offer_held(self, graph: Forest, radical: Radical, edit found: 
   }
 
   proof graph.names_rise(radical.tips.start, radical.tips.end)
-  prove every tip in Int(radical.tips.start)..radical.tips.end {
-    (best.is_on(graph.labels[tip], sides) == 1)
-      == halves_have(graph, @wants, radical.node, radical_spot(graph, tip, 0), @all)
-  } by {
-    graph.halves_are_parts(tip)
-  }
 
   prove every tip in Int(radical.tips.start)..radical.tips.end {
     if best.is_on(graph.labels[tip], sides) == 1 { is_match(graph, @wants, tip) }
@@ -258,13 +235,11 @@ inline fn Request.climb_each(self, graph: Forest, list: Span, missing: Wants, ed
   for at in 0..max_wants {
     invariant strokes == weight_of_first(graph, @wants, missing, at)
 
-    prove not has(missing, at) or at < @wants.size
     strokes += Int(@strokes[at]) * ((missing >> at) & 1)
   }
 
   proof graph.names_rise(list.start, list.end)
   for start in list.start..list.end by batch_size {
-    invariant found.follows(old found)
     invariant every base in Int(list.start)..min(start, list.end) {
       is_topped(graph, @wants, found, base, missing)
     }
@@ -310,6 +285,8 @@ simd fn Request.climb(self, graph: Forest, bases: Span, missing: Wants, edit fou
     invariant found.follows(old found)
       and scan.resume < forest.max_nodes
       and scan.done.end <= graph.labels.size
+
+    // The links that the scan skips were dealt with by a climb from further down.
     invariant are_dealt_with(graph, @wants, found, scan.done, missing)
     invariant every link in 0..graph.labels.size {
       is_scanned(graph, @wants, found, runs, missing, scan, link)
@@ -340,7 +317,6 @@ simd fn Request.climb(self, graph: Forest, bases: Span, missing: Wants, edit fou
   prove every base in Int(bases.start)..bases.end {
     is_climbed(graph, @wants, found, base, missing)
   } by {
-    prove runs[base - bases.start] == graph.runs[base]
     prove every link in graph.runs[base].start + 1..graph.runs[base].end {
       is_settled(graph, @wants, found, link, missing)
     } by {
@@ -398,9 +374,6 @@ inline fn Request.follow(
 
   var links = sighting.links
   while links != 0 {
-    invariant links & sighting.links == links
-      and keeps_settled(graph, @wants, found, old found, missing)
-    invariant done.end <= graph.labels.size and are_dealt_with(graph, @wants, found, done, missing)
     invariant every link in 0..graph.labels.size {
       if sighting.has(link) {
         Sighting { ..sighting, links }.has(link) or is_settled(graph, @wants, found, link, missing)
@@ -410,7 +383,6 @@ inline fn Request.follow(
     decreases links
 
     at = Int(sighting.start) + links.trailing_zeros()
-    prove sighting.has(at)
     prove every k in 0..32 {
       (((links & (links - 1)) >> k) & 1 == 1)
         == ((links >> k) & 1 == 1 and k != links.trailing_zeros())
@@ -447,7 +419,6 @@ inline fn Request.follow_link(
   }
 
   left = @left_after(proof_only(graph), node, missing)
-  proof if left == missing { no_help(graph, @wants, node, missing) }
   if left == missing or (done.start <= at) & (at < done.end) { return }
   if graph.is_part(node) {
     done = graph.runs[node]
@@ -482,8 +453,6 @@ inline fn Request.left_after(self, graph: ProofOnly<Forest>, node: Node, missing
   left = missing & ~(own & (0 -% own)) & ~@held_by(node)
   prove every k in 0..8 {
     has(own, k) == (has(missing, k) and node_of(@wants, k) == graph.radical(node))
-  } by {
-    prove not has(missing, k) or k < @wants.size
   }
 
   prove every k in 0..8 {
@@ -560,7 +529,6 @@ simd fn Request.offer(self, graph: Forest, base: Size, edit found: Best) {
   run = graph.runs[base]
   var last_part: Node = 0
   for at in Int(run.start)..run.end {
-    invariant found.follows(old found)
     invariant @is_plain or at == run.start or last_part == graph.link_at(graph.last_part(at - 1))
     invariant every link in Int(run.start)..at {
       if is_match(graph, @wants, graph.link_at(link)) {
@@ -602,8 +570,6 @@ inline fn Request.offer_tip(self, graph: Forest, at: Size, tip: Node, edit found
 
   label = graph.labels[tip]
   if not @is_plain {
-    proof graph.halves_are_parts(tip)
-    proof tables_are_right(0, :anywhere, graph.side(tip))
     spot = inner_spots[forest.side_of(label)].0
     if @held.is_empty() and @radical_choices(proof_only(graph), tip, spot) == 0 {
       proof @is_idle_tip(graph, tip)

@@ -34,7 +34,6 @@ pub fn find(graph: Forest, pieces: [Piece], limit: Size?) -> List<Match> fails U
   var found = Best(limit, proof_only(tables.labels_with(graph, pieces)))
   offer_matches(graph, pieces, wants, edit found)
   labels = found.sorted()
-  prove tables.are_first(graph, pieces, limit, labels)
   prove every label in labels {
     forest.is_label(label) and forest.strokes_of(label) >= strokes
   } by {
@@ -63,18 +62,12 @@ inline fn look_up(graph: Forest, pieces: [Piece]) -> (List<Want>, Size) fails Un
   proof tables.is_a_table(graph)
   var wants = List<Want>(), strokes: Size = 0
   for at, piece in pieces {
-    invariant wants.size <= at and strokes <= forest.max_strokes * at
     invariant every each in pieces[..at] { meaning.is_listed(table, each.character) }
     invariant if wants.size < at {
       any each in pieces { tables.is_tip(graph, each.character) }
     } else {
       tables.stand_for(graph, wants, pieces[..at])
         and strokes == meaning.strokes_asked(table, pieces[..at])
-    }
-
-    prove every node, label in graph.labels {
-      (table[node].name == piece.character)
-        == (forest.rank_of(label) == nodes.rank_of(piece.character))
     }
 
     if graph.find_part(piece.character) is some(node) {
@@ -127,12 +120,6 @@ inline fn offer_matches(graph: Forest, pieces: [Piece], wants: [Want], edit foun
   claim never panics except ["deep recursion"]
   claim found.follows(old found), tables.has_offered_all(graph, pieces, found)
 
-  prove every node in 0..table.size {
-    if meaning.has(table, node, 0, pieces) { found.may_take(graph.label(node)) }
-  } by {
-    graph.halves_are_parts(node)
-  }
-
   match wants.size {
     0 => find_all(graph, edit found)
     1 => {
@@ -182,7 +169,6 @@ fn find_all(graph: Forest, edit found: Best) {
 
   offer_list(graph, 0, graph.whole_count, edit found)
   for at, radical in graph.radicals {
-    invariant found.follows(old found)
     invariant every node in 0..forest.parts_end(graph.radicals, at, graph.whole_count) {
       found.covers(graph.labels[node])
     }
@@ -204,7 +190,5 @@ fn offer_list(graph: Forest, start: Size, end: Size, edit found: Best) {
   claim never panics
   claim found.follows(old found), every node in start..end { found.covers(graph.labels[node]) }
 
-  proof graph.names_rise(start, end)
-  prove every label in graph.labels { best.is_on(label, best.all_sides) == 1 }
   found.offer_sorted(graph.labels[start..end], best.all_sides)
 }

@@ -179,11 +179,6 @@ pub inline fn Forest.find_part(self, character: Char) -> u16? {
 
   rank = u32(nodes.rank_of(character))
   spec bucket = bucket_of(rank, @buckets.size)
-  prove every other in 0..@runs.size {
-    rank_of(@labels[other]) != rank or bucket_at(@labels, @buckets.size, other) == bucket
-  } by {
-    unfold bucket_at(@labels, @buckets.size, other)
-  }
 
   var node = @buckets[bucket_of(rank, @buckets.size)]
   while node != no_part {

@@ -112,15 +112,12 @@ fn follow_links(
   part_strokes = find_stems(heights, parts.nodes, of_radical, edit graph.stems)
   var strokes = spread_strokes(graph, parts, part_strokes)
   spec spread = strokes
-  prove parts.nodes.all_distinct(node => node)
-  prove is_laid_out(graph, node_count, parts, heights)
   prove every node in graph.whole_count..node_count {
     0 <= graph.stem(node) < graph.runs.size
       and spread[node]
         == spread[graph.stem(node)] + if node < graph.runs.size { of_radical[node] } else { 0 }
   } by {
     owner_is_last_part(graph, node_count, parts, node)
-    stem_comes_first(graph, node_count, parts, heights, node)
   }
 
   add_radicals(graph, radical_strokes, edit strokes)
@@ -149,7 +146,6 @@ inline fn add_radicals(graph: Forest, radical_strokes: [u8], edit strokes: [u8])
   for at, radical in graph.radicals {
     spec done = forest.tips_end(graph.radicals, at, graph.runs.size)
 
-    invariant every i in 0..at { (old strokes)[graph.radicals[i].node] == radical_strokes[i] }
     invariant every node, count in strokes {
       count
         == (old strokes)[node]
@@ -190,7 +186,6 @@ fn read_radicals(
   radicals.reserve_exact(count)
   for at in 0..count {
     invariant radicals.size == at and forest.are_rows(radicals, whole_count, part_count, node_count)
-    invariant strokes.size == at
     invariant parts.end == forest.parts_end(radicals, at, whole_count)
     invariant tips.end == forest.tips_end(radicals, at, part_count)
 
@@ -289,19 +284,10 @@ simd fn check_heights(heights: [u8], parts: [u16], whole_count: u16) fails LoadE
 
   var faults = heights.first() else 0
   for at in 1..heights.size {
-    invariant if faults == 0 {
-      (heights.first() else 0) == 0 and every i in 1..at { heights[i] <= heights[i - 1] + 1 }
-    }
-
     faults |= if heights[at] > Int(heights[at - 1]) + 1 { 1 } else { 0 }
   }
 
   for at, height in heights {
-    invariant if faults == 0 { are_steps(heights) }
-    invariant if faults == 0 {
-      every i in 0..at { (heights[i] == 0) == (parts[i] < whole_count) }
-    }
-
     faults |= if (height > max_height) | ((height == 0) != (parts[at] < whole_count)) {
       1
     } else {
@@ -326,19 +312,9 @@ fn find_runs(heights: [u8], parts: [u16], links: [u32], edit runs: [Span]) {
   var last_end = [u32(0); 257]  // by height
   for at, height in reverse heights {
     invariant every level, each in last_end { each == level_end(heights, links, at, level) }
-    invariant if parts.all_distinct(node => node) {
-      every i in at..parts.size { is_run(heights, links, i, runs[parts[i]]) }
-    }
 
     end = max(replace(edit last_end[Int(height) + 1], 0), links[at + 1])
-    prove end == links[run_end(heights, at)]
     last_end[height] = max(last_end[height], end)
-    prove every level, each in last_end { each == level_end(heights, links, at, level) } by {
-      prove next_down(heights, at, level)
-        == if height <= level { at } else { next_down(heights, at + 1, level) }
-      prove next_down(heights, at, level - 1)
-        == if height < level { at } else { next_down(heights, at + 1, level - 1) }
-    }
 
     runs[parts[at]] = Span { start: links[at], end }
   }
@@ -362,12 +338,6 @@ fn of_radicals(graph: Forest, radical_strokes: [u8]) -> List<u8> {
   for at, radical in graph.radicals {
     invariant strokes.size
       == if at == 0 { graph.whole_count } else { graph.radicals[at - 1].parts.end }
-    invariant every count in strokes { count > 0 }
-    invariant every i in 0..at {
-      every node in Int(graph.radicals[i].parts.start)..graph.radicals[i].parts.end {
-        node < strokes.size and strokes[node] == radical_strokes[i]
-      }
-    }
 
     strokes.grow_to(radical.parts.end, radical_strokes[at])
   }
@@ -397,20 +367,10 @@ fn find_stems(heights: [u8], parts: [u16], of_radical: [u8], edit stems: [u16]) 
       i >= 0 and below[level] == parts[i] and strokes_below[level] == strokes[i]
     }
 
-    invariant if parts.all_distinct(each => each) {
-      every i in 0..at {
-        is_stacked(heights, parts, strokes, i, stems[parts[i]], of_radical[parts[i]])
-      }
-    }
-
     node = parts[at]
     total = of_radical[node].checked_add(strokes_below[height]) else fail :damaged
     (stems[node], strokes[at]) = (below[height], total)
     (below[Int(height) + 1], strokes_below[Int(height) + 1]) = (node, total)
-    prove every level in 1..height + 2 {
-      last_below(heights, at + 1, level)
-        == if height < level { at } else { last_below(heights, at, level) }
-    }
   }
 
   strokes
@@ -633,8 +593,6 @@ fn hash_names(labels: [Label], edit buckets: [u16], edit next_in_bucket: [u16]) 
   claim forest.are_chains(labels, buckets, next_in_bucket, 0)
 
   for node, label in reverse labels[..next_in_bucket.size] {
-    invariant forest.are_chains(labels, buckets, next_in_bucket, node)
-
     proof unfold forest.bucket_at(labels, buckets.size, node)
     if not forest.is_named(label) { continue }
     bucket = forest.bucket_of(forest.rank_of(label), buckets.size)
@@ -702,10 +660,6 @@ inline fn unfold_radical(
   due.push((graph.radicals[row].node, spots.whole_character))
   while due.pop() is some((node, spot)) {
     invariant every each in due { graph.whole_count <= each.0 < graph.runs.size }
-    invariant (old copies).is_prefix_of(copies),
-      every at in old copies.size..copies.size {
-        copies[at].radical == row and copies[at].has_a_spot()
-      }
 
     invariant every piece: u16 {
       every to: Spot {
@@ -717,8 +671,6 @@ inline fn unfold_radical(
     decreases due.sum(each => steps_left(graph, each.0))
 
     proof graph.halves_are_parts(node)
-    prove steps_left(graph, node)
-      > steps_left(graph, graph.radical(node)) + steps_left(graph, graph.stem(node))
     side = Side.all[forest.side_of(graph.labels[node])]
     add_copy(graph, row, graph.radical_of(node), spots.enter(spot, side), edit due, edit copies)
     add_copy(
@@ -777,11 +729,7 @@ fn merge(take copies: List<Holder>) -> List<Holder> {
   copies.sort_by_int(each => each.piece)
   var holders = List<Holder>()
   for at, each in copies {
-    invariant every holder in holders { holder.has_a_spot() }
     invariant forest.is_by_piece(holders), holders.last()?.piece == copies[..at].last()?.piece
-    invariant every holder in holders {
-      any other in copies { other.radical == holder.radical }
-    }
 
     invariant every row: u16 {
       every piece: u16 {

@@ -43,7 +43,6 @@ pub fn find(graph: Forest, pieces: [Piece], wants: [Want], edit found: Best) {
     node = graph.link(at)
     label = graph.labels[node]
     if not may_match[bucket_of(label)] or not found.wants(label) { continue }
-    proof graph.halves_are_parts(node)
     state = judge.of_node(graph, proof_only(pieces), node, graph.stem_at(at))
     proof judge.request.decides(judge.states.reach(state), table, node)
     if judge.states.is_match(state) { found.add(label) }
@@ -69,7 +68,6 @@ fn likely_labels(graph: Forest, pieces: [Piece], wants: [Want]) -> List<Label> {
   }
 
   start = wants.size - max_wants
-  prove pieces[..start] + pieces[start..] == pieces
   prove every node in 0..table.size {
     if meaning.has(table, node, 0, pieces) { few_pieces.is_match(graph, wants[start..], node) }
   } by {
@@ -77,9 +75,6 @@ fn likely_labels(graph: Forest, pieces: [Piece], wants: [Want]) -> List<Label> {
   }
 
   var likely = Best(none, proof_only(graph.labels))
-  prove every node in 0..table.size { likely.may_take(graph.label(node)) } by {
-    graph.halves_are_parts(node)
-  }
 
   few_pieces.find(graph, wants[start..], edit likely)
   likely.sorted()

@@ -160,7 +160,6 @@ pub simd fn find(graph: Forest, piece: u16, position: Position, edit found: Best
   climber.offer_runs(graph, Span { start: piece, end: u32(piece) + 1 }, Span {}, edit found)
   holders = graph.holders_of(piece)
   for at, holder in holders {
-    invariant found.follows(old found) and climber.is_valid(graph) and climber.goal == goal
     invariant goal.is_done(graph, found, piece, goal.progress(0))
       and goal.is_radical_done(graph, found, own, itself)
     invariant every each in holders[..at] {
@@ -212,13 +211,6 @@ simd fn Climber.from_radical(
   proof graph.names_rise(radical.parts.start, radical.parts.end)
   var start = radical.parts.start, batch: u32 = 32
   while start < radical.parts.end and graph.labels[start] < found.bound {
-    invariant @is_valid(graph),
-      @goal == old @goal,
-      found.follows(old found),
-      start >= radical.parts.start,
-      0 < batch <= 256
-    invariant every node, each in old @copies { @copies[node] & each == each }
-    invariant @goal.is_list_done(graph, found, radical.tips.start, radical.tips.end, copies)
     invariant @goal.is_list_done(
       graph,
       found,
@@ -270,7 +262,6 @@ inline fn Climber.offer_tips(
       }
     }
   } by {
-    graph.halves_are_parts(tip)
     @goal.takes_steps(true, @rule.in_radical, copies, graph.side(tip))
     @goal.steps_are_real(graph, true, @rule.in_radical, copies, tip)
   }
@@ -318,16 +309,6 @@ inline fn Climber.enter_parts(edit self, graph: Forest, parts: Span, copies: Cop
 
   if @copies.is_empty() { return }
   for k, label in graph.labels[parts.start..parts.end] {
-    invariant every node, each in @copies {
-      each
-        == (old @copies)[node]
-          | if parts.start <= node < parts.start + k {
-            steps.next[copies][forest.side_of(graph.labels[node])]
-          } else {
-            0
-          }
-    }
-
     @copies[k + parts.start] |= steps.next[copies][forest.side_of(label)]
   }
 }
@@ -354,7 +335,6 @@ inline fn Climber.offer_parts(edit self, graph: Forest, parts: Span, edit found:
   (bound, fewer_strokes) = (found.bound, found.bound & 0xff00_0000)
   stems_end = parts.start + u32(labels.count(label => label < fewer_strokes))
   end = parts.start + u32(labels.count(label => label < bound))
-  proof graph.names_rise(parts.start, parts.end)
   prove every base in Int(stems_end)..parts.end {
     graph.strokes(base) >= forest.strokes_of(bound)
   } by {
@@ -504,14 +484,7 @@ inline fn Climber.fill(
       @goal.is_kept(graph, base, node)
     }
 
-    prove every at in 0..count { @goal.is_in(graph, nodes[at], 3) }
     return keep_below(graph.labels, bound, edit room[..count])
-  }
-
-  prove every at in 0..count {
-    if has_bit(@copies.get(nodes[at]) else 0, 3) { @goal.is_owed(graph, nodes, @copies, at, 3) }
-  } by {
-    unfold @goal.is_owed(graph, nodes, @copies, at, 3)
   }
 
   @needed.grow_to(count + 128, 0)
@@ -597,11 +570,9 @@ simd fn follow_copies(
   part_count = u32(copies.size)
   var for_tips = Sides(0)
   for start in 0..count by 64 {
+    // The parts so far have their stems' copies, and each node so far has the sides that it needs.
     invariant goal.has_grown(graph, nodes, old copies, copies, min(start, count))
-    invariant every i in 0..min(start, count) {
-      goal.is_judged(graph, nodes, old copies, i, needed[i])
-    }
-
+      and every i in 0..min(start, count) { goal.is_judged(graph, nodes, old copies, i, needed[i]) }
     invariant every i in start..count {
       if 0 <= last_part(graph, nodes, i) < start {
         goal.is_judged(graph, nodes, old copies, i, for_tips)
@@ -629,7 +600,6 @@ simd fn follow_copies(
       }
 
       at = start + parts.trailing_zeros()
-      prove every i in done..at { nodes[i] >= part_count } by { prove block[i - start] == nodes[i] }
       prove every i in done..at { 0 <= last_part(graph, nodes, i) < done } by {
         tip_follows_stem(graph, nodes, count, i)
       }
@@ -654,10 +624,6 @@ simd fn follow_copies(
       }
 
       spec done = at + 1
-    }
-
-    prove every i in done..min(start + 64, count) { nodes[i] >= part_count } by {
-      prove block[i - start] == nodes[i]
     }
 
     prove every i in done..min(start + 64, count) { 0 <= last_part(graph, nodes, i) < done } by {
@@ -691,8 +657,6 @@ inline fn pass_up(
   here = copies[node] | steps.next[below][forest.side_of(graph.labels[node])]
   prove every progress in 0..4 {
     has_bit(here, progress) or not goal.is_owed(graph, nodes, at_first, at, progress)
-  } by {
-    unfold goal.is_owed(graph, nodes, at_first, at, progress)
   }
 
   copies[node] = here
@@ -712,15 +676,6 @@ fn keep_below(labels: [Label], bound: Label, edit nodes: [u32]) -> Size {
 
   var kept: Size = 0
   for at in 0..nodes.size {
-    invariant kept <= at and nodes[at..] == (old nodes)[at..]
-    invariant every i in 0..kept {
-      any node in old nodes { labels[node] == nodes[i] }
-    }
-
-    invariant every i in 0..at {
-      labels[(old nodes)[i]] >= bound or nodes[..kept].has(labels[(old nodes)[i]])
-    }
-
     label = labels[nodes[at]]
     nodes[kept] = label
     kept += Int(label < bound)
@@ -748,16 +703,6 @@ simd fn keep_on_sides(labels: [Label], bound: Label, needed: [Sides], edit nodes
   var kept: Size = 0
   for at in 0..nodes.size {
     invariant kept <= at and nodes[at..] == (old nodes)[at..]
-    invariant every i in 0..kept {
-      any j, node in old nodes {
-        labels[node] == nodes[i] and best.is_on(nodes[i], needed[j]) == 1
-      }
-    }
-
-    invariant every i in 0..at {
-      each = labels[(old nodes)[i]]
-      each >= bound or best.is_on(each, needed[i]) == 0 or nodes[..kept].has(each)
-    }
 
     label = labels[nodes[at]]
     nodes[kept] = label

@@ -110,14 +110,10 @@ const inner_spots = List.filled_by(spot_count * 8, at => {
 
 // The quick tables for positions agree with `spots.fits` and `spots.enter`.
 pub proof fn tables_are_right(spot: Spot, position: Position, side: Side) {
-  claim fitting_spots[Int(position)][spot] == if spots.fits(spot, position) { 0xff } else { 0 } by {
-    cases position
-  }
+  claim fitting_spots[Int(position)][spot] == if spots.fits(spot, position) { 0xff } else { 0 }
 
   claim inner_spots[8 * spot + Int(side)].0 == spots.enter(spot, side) by { cases spot, side }
-  claim inner_spots[8 * spot + Int(side)].1 == spots.enter(spot, side.opposite()) by {
-    cases spot, side
-  }
+  claim inner_spots[8 * spot + Int(side)].1 == spots.enter(spot, side.opposite())
 }
 
 inline fn Request.new(graph: Forest, wants: [Want]) -> Request {
@@ -127,14 +123,7 @@ inline fn Request.new(graph: Forest, wants: [Want]) -> Request {
   claim result.is_for(graph), result.wants == wants
 
   var request = Request { wants: proof_only(wants), all: u8((1 << wants.size) - 1) }
-  for at, want in wants {
-    invariant request.describes(graph, at)
-      and request.wants == wants
-      and request.all == all_of(wants)
-      and request.held.is_empty()
-
-    request.add(graph, at, want)
-  }
+  for at, want in wants { request.add(graph, at, want) }
 
   if wants.any(want => not graph.holders_of(want.node).is_empty()) {
     request.held = paint_holders(graph, wants)
@@ -167,8 +156,6 @@ inline fn Request.add(edit self, graph: Forest, at: Size, want: Want) {
   fits = fitting_spots[Int(want.position)]
   prove every spot: Spot {
     fits[spot] == if spots.fits(spot, want.position) { 0xff } else { 0 }
-  } by {
-    tables_are_right(spot, want.position, :left)
   }
 
   for spot in 0..32 {
@@ -194,7 +181,6 @@ fn paint_holders(graph: Forest, wants: [Want]) -> List<u8> {
 
     spec before = held
     own = graph.as_radical(want.node)
-    proof lists_are_exact(graph, own)
     paint_radical(edit held, own, is_wanted)
     holders = graph.holders_of(want.node)
     for index, holder in holders {
@@ -261,8 +247,6 @@ inline fn Request.with_node(self, node: Node) -> u8 {
 
   var wants = u8(0)
   for k in 0..8 {
-    invariant every i in 0..8 { has(wants, i) == (i < k and @nodes[i] == node) }
-
     wants |= if @nodes[k] == u32(node) { u8(1) << k } else { 0 }
   }
 

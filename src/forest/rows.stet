@@ -32,11 +32,7 @@ pub fn read(text: Str) -> Table? {
 
   // Like `source.parse`, this drops up to two byte order marks.
   if not reader.read_lines(text.trim_prefix("\u{feff}").trim_prefix("\u{feff}")) { return none }
-  spec uncounted = reader.rows
   for at in 0..reader.rows.size {
-    invariant has_more_counts(reader.rows, uncounted)
-      and every each in 0..at { reader.rows[each].strokes > 0 }
-
     if strokes_of(edit reader.rows, u32(at), max_strokes) == 0 { return none }
   }
 
@@ -85,10 +81,8 @@ inline fn Reader.add_page(edit self, page: Size) {
   claim never panics
   claim @is_valid(), @pages[page] != 0, @rows == old @rows, @open == old @open
 
-  proof @is_small()
   @pages[page] = u32(@by_rank.size)
   @by_rank.grow_by(page_size, 0)
-  prove every rank in 0..group_rank { @row_at(rank) == (old self).row_at(rank) }
 }
 
 inline fn Reader.add_group(edit self, layout: Layout) -> u32? {
@@ -114,7 +108,6 @@ fn Reader.read_lines(edit self, text: [u8]) -> Bool {
 
   var at: Size = 0
   while at < text.size {
-    invariant @is_valid()
     decreases text.size - at
 
     at = skip_blanks(text, at)
@@ -281,15 +274,7 @@ fn Reader.by_ranks(self) -> List<u32> {
   var order = List<u32>()
   order.reserve_exact(@rows.size)
   for number, page in @pages {
-    invariant are_ranked(@rows, order, number * page_size)
-
-    if page == 0 {
-      prove every at, row in @rows { row.rank / page_size != number } by {
-        prove @row_at(row.rank) == at + 1
-      }
-
-      continue
-    }
+    if page == 0 { continue }
 
     for low, known in @by_rank[page..page + page_size] {
       invariant are_ranked(@rows, order, number * page_size + low)
@@ -318,6 +303,7 @@ fn sort_by_strokes(rows: [Row], ranked: [u32]) -> List<u32> {
       next[count] == fewer(strokes, count) + strokes[..index].count(each => each == count)
     }
 
+    // No row is overwritten, since each has a place of its own.
     invariant every i in 0..index { order.get(place_of(strokes, i)) == ranked[i] }
 
     proof places_rise(strokes, index)
@@ -325,7 +311,6 @@ fn sort_by_strokes(rows: [Row], ranked: [u32]) -> List<u32> {
       places_are_apart(strokes, i, index)
     }
 
-    prove next[strokes[index]] == place_of(strokes, index) by { unfold place_of(strokes, index) }
     order[next[strokes[index]]] = at
     next[strokes[index]] += 1
   }
@@ -340,15 +325,8 @@ inline fn starts_of(strokes: [u8]) -> [Int; max_strokes + 2] {
   claim every count in 0..max_strokes + 1 { result[count] == fewer(strokes, count) }
 
   var starts = [0; max_strokes + 2]
-  for at, count in strokes {
-    invariant every each in 0..starts.size {
-      starts[each] == strokes[..at].count(other => other == each - 1)
-    }
+  for count in strokes { starts[Int(count) + 1] += 1 }
 
-    starts[Int(count) + 1] += 1
-  }
-
-  proof one_more_count(strokes, 0)
   for count in 1..starts.size {
     invariant every each in 0..starts.size {
       starts[each]
@@ -434,16 +412,7 @@ inline fn use_shared(edit rows: [Row], level: [u32], same: [u32]) {
       }
   }
 
-  for index, at in level {
-    invariant every each, row in old rows {
-      rows[each]
-        == if level[..index].has(u32(each)) {
-          Row { ..row, first: same[row.first], second: same[row.second] }
-        } else {
-          row
-        }
-    }
-
+  for at in level {
     edit row = rows[at]
     (row.first, row.second) = (same[row.first], same[row.second])
   }
@@ -501,10 +470,6 @@ inline fn Slots.share(edit self, rows: [Row], level: [u32], groups: [u32], edit 
 
     same[at] = @first_rows[find_slot(@splits, split_of(rows[at]))]
   }
-
-  prove every at in groups {
-    is_claimed(rows, level, @splits, @first_rows, slot_of(rows, @splits, at))
-  }
 }
 
 // Returns a row's split as one number, or 0 if it has none. No table has 2^24 rows.
@@ -523,9 +488,8 @@ inline fn find_slot(splits: [u64], split: u64) -> Size {
   var at = home_of(split, splits.size)
   spec empty = splits.find_where(each => each == 0) else 0
   spec var left = splits.size
-  proof unfold slot_for(splits, split)
   while (splits[at] != 0) & (splits[at] != split) {
-    invariant at < splits.size and probe(splits, split, at, left) == slot_for(splits, split)
+    // There's an empty slot, and the search gets to it before it has been all the way round.
     invariant left > if at <= empty { empty - at } else { empty + splits.size - at }
     decreases left
 

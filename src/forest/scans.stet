@@ -186,21 +186,10 @@ inline fn Scan.advance(edit self, highs: [u16], runs: [Span], filter: Filter) {
     invariant 0 <= count <= max_sightings,
       index > @run or count == 0,
       resume == if index == @run { @resume } else { 0 }
-    invariant every at in 0..count { is_in_runs(@sightings[at], runs) }
-    invariant every i in 0..index {
-      every link, high in highs {
-        if is_inside(runs[i], link) and filter.passes(high) {
-          (old self).is_past(i, link) or has_link(@sightings, count, link)
-        }
-      }
-    }
 
     end: Int = runs[index].end
     var start = max(Int(runs[index].start) + 1, replace(edit resume, 0))
     while start < end {
-      invariant 0 <= count <= max_sightings,
-        start > runs[index].start,
-        index > @run or start >= @resume + count
       invariant every at in 0..count { is_in_runs(@sightings[at], runs) }
       invariant every i in 0..index + 1 {
         every link, high in highs {
@@ -217,15 +206,7 @@ inline fn Scan.advance(edit self, highs: [u16], runs: [Span], filter: Filter) {
 
       size = min(end - start, window)
       sighting = sighting_at(filter, highs, start, size)
-      spec before = @sightings
       @sightings[count] = sighting
-      prove every link, _ in highs {
-        if has_link(before, count, link) or sighting.has(link) {
-          has_link(@sightings, count + Int(sighting.links != 0), link)
-        }
-      } by {
-        prove @sightings[count] == sighting
-      }
 
       count += Int(sighting.links != 0)
       start += window

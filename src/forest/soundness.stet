@@ -156,14 +156,7 @@ pub proof fn Forest.links_are_apart(self, node_count: Int) {
   claim every node in 0..node_count { @place(node) < node_count and @link_at(@place(node)) == node }
   claim every at in 0..node_count { @place(@link_at(at)) == at }
 
-  prove every node in 0..node_count {
-    @place(node) < node_count and @link_at(@place(node)) == node
-  } by {
-    unfold place_in(@link_highs, @link_lows, node)
-    prove every at in 0..node_count {
-      range_list(0, @link_highs.size)[at] == at and (@link_at(at) != node or @place(node) <= at)
-    }
-  }
+  prove every node in 0..node_count { @place(node) < node_count and @link_at(@place(node)) == node }
 
   pigeonhole_in_range(range_list(0, node_count), node => @place(node), 0, node_count)
 }
@@ -184,8 +177,6 @@ pub spec fn stem_in(highs: [u16], lows: [u8], stems: [u16], node: Int) -> Int {
 pub proof fn Forest.stem_of_tip(self, node: Int) {
   require node >= @runs.size, @stems.size == @runs.size
   claim @stem(node) == @link_at(@last_part(@place(node)))
-
-  unfold stem_in(@link_highs, @link_lows, @stems, node)
 }
 
 // Where the last link to a part is, up to and including one link.
@@ -409,8 +400,8 @@ pub proof fn Forest.copies_move(self, node: Int, from: Spot, piece: Int) {
   claim @moves(node, 0, from, piece, from)
   decreases @strokes(node)
 
-  spots.within_follows_enter(from, :left, 0)
-  prove moved(from, 0) == from by { unfold moved(from, 0) }
+  prove moved(from, 0) == from
+
   if @is_split(node) {
     (side, other) = (@side(node), @side(node).opposite())
     @copies_move(@radical(node), spots.enter(from, side), piece)
@@ -424,13 +415,6 @@ pub proof fn Forest.copies_move(self, node: Int, from: Spot, piece: Int) {
         == ((node == piece and spot == 0)
           or @has_copy(@radical(node), spots.enter(0, side), piece, spot)
           or @has_copy(@stem(node), spots.enter(0, other), piece, spot))
-    }
-
-    prove every spot: Spot {
-      @has_copy(node, from, piece, spot)
-        == ((node == piece and spot == from)
-          or @has_copy(@radical(node), spots.enter(from, side), piece, spot)
-          or @has_copy(@stem(node), spots.enter(from, other), piece, spot))
     }
   }
 }
@@ -463,12 +447,7 @@ proof fn Forest.half_moves(self, half: Int, from: Spot, side: Side, piece: Int) 
 
   claim @moves(half, was, now, piece, from)
 
-  prove every spot: Spot { moved(now, spot) == moved(from, moved(was, spot)) } by {
-    spots.within_follows_enter(from, side, spot)
-    unfold moved(now, spot)
-    unfold moved(was, spot)
-    unfold moved(from, moved(was, spot))
-  }
+  prove every spot: Spot { moved(now, spot) == moved(from, moved(was, spot)) }
 }
 
 // What's built on a part has more strokes than it.
@@ -477,10 +456,7 @@ pub proof fn Forest.runs_grow(self, base: Int, node: Int) {
   claim node == base or (node >= @whole_count and @strokes(node) > @strokes(base))
   decreases @place(node)
 
-  if node != base {
-    @halves_are_parts(node)
-    @runs_grow(base, @stem(node))
-  }
+  if node != base { @runs_grow(base, @stem(node)) }
 }
 
 // In a list that's in order, no named node comes after a higher label.

@@ -166,8 +166,6 @@ inline fn one_more(supply: Supply, choices: u8) -> Supply {
 inline fn with_lowest(supply: Supply, choices: u8) -> Supply {
   claim every set: Wants {
     offers(result, set) == needs_only(supply, set, choices.trailing_zeros())
-  } by {
-    cases choices.trailing_zeros()
   }
 
   (supply & lacking[choices.trailing_zeros()]) <<% (choices & (0 -% choices) & 63)

@@ -83,9 +83,6 @@ proof fn is_the_piece(graph: Forest, want: Want, piece: Piece, node: Int, spot: 
   require graph.has_graph(), stands_for(graph, want, piece), 0 <= node < graph.labels.size
   claim meaning.is_piece(table_of(graph), node, spot, piece)
     == (want.node == node and spots.fits(spot, want.position))
-
-  is_a_table(graph)
-  prove table_of(graph)[want.node].name == piece.character
 }
 
 // Whether a node's radical and its stem each have their share of some pieces.
@@ -111,7 +108,6 @@ proof fn halves_are_enough(graph: Forest, node: Int, spot: Spot, pieces: [Piece]
   spec table = table_of(graph)
   claim meaning.has(table, node, spot, pieces)
 
-  graph.halves_are_parts(node)
   meaning.is_a_way(table, node, 1, spot, shares.earlier, Shares {
     earlier: [],
     last: shares.earlier,
@@ -140,7 +136,6 @@ proof fn halves_are_needed(graph: Forest, node: Int, spot: Spot, pieces: [Piece]
     }
   } by {
     meaning.has_a_way(table, node, 1, spot, shares.earlier)
-    prove not shares.earlier.is_empty() or halves_take(graph, node, spot, shares)
     prove every first: Shares {
       if meaning.is_way(table, node, 1, spot, shares.earlier, first) {
         any other: Shares {
@@ -148,7 +143,6 @@ proof fn halves_are_needed(graph: Forest, node: Int, spot: Spot, pieces: [Piece]
         }
       }
     } by {
-      meaning.has_a_way(table, node, 0, spot, first.earlier)
       both = Shares { earlier: first.last, last: shares.last }
       prove both.add_up_to(pieces) and halves_take(graph, node, spot, both)
     }
@@ -176,9 +170,6 @@ pub proof fn has_one(
 
   decreases graph.strokes(node)
 
-  graph.halves_are_parts(node)
-  is_the_piece(graph, want, piece, node, spot)
-  prove graph.has_copy(node, spot, node, spot)
   (of_radical, of_stem) =
     (spots.enter(spot, graph.side(node)), spots.enter(spot, graph.side(node).opposite()))
   if graph.is_split(node) {
@@ -206,7 +197,6 @@ pub proof fn has_one(
       if shares.add_up_to(pieces) { shares.earlier == pieces or shares.last == pieces }
     } by {
       meaning.shares_are_a_permutation(shares, pieces)
-      prove shares.earlier.count_of(piece) + shares.last.count_of(piece) == 1
     }
   }
 }
@@ -275,9 +265,7 @@ proof fn set_is_enough(
   k = set.trailing_zeros()
   if not few_pieces.halves_have(graph, wants, node, spot, set) {
     prove set == few_pieces.only(k) and few_pieces.is_piece(wants, k, node, spot)
-    is_the_piece(graph, wants[k], pieces[k], node, spot)
   } else if set != 0 {
-    graph.halves_are_parts(node)
     few_pieces.take_apart(graph, wants, node, spot, set)
     a = few_pieces.radical_share(graph, wants, node, spot, set)
     set_is_enough(graph, wants, pieces, graph.radical(node), spots.enter(spot, graph.side(node)), a)
@@ -367,15 +355,11 @@ proof fn set_is_needed(
 
   if set == 0 { return }
   k = set.trailing_zeros()
-  prove k < pieces.size
   chosen_few(pieces, set, pieces.size)
   prove few.count_of(pieces[k]) > 0 and all.has(pieces[k])
   if not meaning.parts_have(table, node, meaning.part_count(table, node), spot, all) {
     prove all == [pieces[k]]
     prove every piece in few { piece == pieces[k] } by { prove few.count_of(piece) > 0 }
-    prove few.count_of(pieces[k]) == few.size and few.size == 1
-    second = (set & ~few_pieces.only(k)).trailing_zeros()
-    prove second == 8 or (k < second < pieces.size and few_pieces.has(set, second))
     prove set == few_pieces.only(k)
     is_the_piece(graph, wants[k], pieces[k], node, spot)
     return
@@ -429,7 +413,6 @@ pub proof fn has_few(graph: Forest, wants: [Want], pieces: [Piece], first: [Piec
 
   all = few_pieces.all_of(wants)
   chosen_few(pieces, all, pieces.size)
-  prove chosen(pieces, all, pieces.size) == pieces
   if few_pieces.is_match(graph, wants, node) {
     set_is_enough(graph, wants, pieces, node, 0, all)
   } else if meaning.has(table_of(graph), node, 0, first + pieces) {
@@ -512,10 +495,6 @@ pub proof fn labels_are_in_order(graph: Forest, a: Int, b: Int, pieces: [Piece])
     forest.is_named(graph.label(b)),
     graph.label(a) < graph.label(b)
   claim meaning.order_at(table_of(graph), pieces, a) < meaning.order_at(table_of(graph), pieces, b)
-
-  (x, y) = (graph.labels[a], graph.labels[b])
-  prove forest.is_label(x) and forest.is_label(y) and forest.rank_of(x) != forest.rank_of(y)
-  prove (forest.strokes_of(x), forest.rank_of(x)) < (forest.strokes_of(y), forest.rank_of(y))
 }
 
 // The node that a label of an answer is for.
@@ -530,8 +509,6 @@ pub proof fn label_is_a_match(graph: Forest, pieces: [Piece], label: Label) {
     meaning.is_match(table_of(graph), pieces, node)
   claim meaning.strokes_asked(table_of(graph), pieces) <= forest.strokes_of(label)
 
-  prove graph.labels.has(label)
-  prove every other in 0..graph.labels.size { graph.label(other) != label or other == node }
   is_a_table(graph)
   meaning.no_stroke_counts_twice(table_of(graph), node, 0, pieces)
 }
@@ -573,19 +550,7 @@ pub proof fn first_labels_answer(
         meaning.order_of(found) < meaning.order_at(table, pieces, node)
       }
     }
-  } by {
-    labels_are_in_order(graph, node_with(graph, labels[at]), node, pieces)
   }
-
-  prove every node in 0..table.size {
-    every at, found in list {
-      if meaning.is_match(table, pieces, node) and labels[at] == graph.label(node) {
-        meaning.shows(table, pieces, node, found)
-      }
-    }
-  }
-
-  prove meaning.misses_none(table, pieces, limit, list)
 }
 
 // Whether a character's node is a tip.
@@ -610,16 +575,6 @@ pub proof fn tip_is_alone(graph: Forest, pieces: [Piece], piece: Piece, node: In
     every half in each.parts { 0 <= half.node < graph.runs.size }
   } by {
     graph.halves_are_parts(at)
-  }
-
-  prove every at in 0..graph.runs.size { table[at].name != piece.character } by {
-    prove every tip in graph.runs.size..graph.labels.size {
-      table[tip].name == name_in(graph.label(tip))
-    }
-  }
-
-  prove not meaning.is_a_part(table, piece.character) by {
-    unfold meaning.is_a_part(table, piece.character)
   }
 
   if meaning.parts_have(table, node, meaning.part_count(table, node), 0, pieces) {

@@ -210,12 +210,10 @@ fn Plan.count(edit self, all: [Row], part_rows: [u32], tip_rows: [u32]) {
       and runs_on(stems, [], stem, stem + 1, stems.size) == 0
   } by {
     unfold runs_on(stems, tips, stem, stem + 1, stems.size)
-    unfold runs_on(stems, [], stem, stem + 1, stems.size)
   }
 
   for index, at in reverse part_rows {
     invariant @is_numbered(all, part_rows) and @node_of == old @node_of
-    invariant @has_tips(radicals) and every each in @parts { each.height == 0 }
     invariant @has_runs(part_rows, stems, tips, index)
 
     proof one_more_run(stems, tips, index)
@@ -230,8 +228,6 @@ fn Plan.count(edit self, all: [Row], part_rows: [u32], tip_rows: [u32]) {
   }
 
   for at in part_rows {
-    invariant @is_numbered(all, part_rows) and @node_of == old @node_of
-    invariant @has_tips(radicals) and @has_runs(part_rows, stems, tips, 0)
     invariant every each in @parts { each.height < all[each.row].strokes }
 
     if all[at].kind != :split { continue }

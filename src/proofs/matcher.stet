@@ -55,8 +55,6 @@ proof fn Matcher.reads(self, state: Int) {
   claim every spot: Spot {
     @reach(state).at(spot) == @supplies.tallies(@states.entry_list()[state].key[spot])
   }
-
-  unfold @reach(state)
 }
 
 proof fn Matcher.opens(self, state: Int) {
@@ -65,24 +63,16 @@ proof fn Matcher.opens(self, state: Int) {
   claim every spot: Spot {
     @reach(state).at(spot) == @supplies.tallies(@states.entry_list()[state].key[spot])
   }
-
-  unfold @is_valid()
-  @reads(state)
 }
 
 pub proof fn Matcher.is_within(self, state: Int) {
   require @is_valid(), 0 <= state < @count()
   claim @reach(state).is_within(@wanted())
-
-  @opens(state)
 }
 
 pub proof fn Matcher.has_empty(self) {
   require @is_valid()
   claim @count() > 0, @reach(empty).is_nothing(), @reach(empty).is_within(@wanted())
-
-  unfold @is_valid()
-  @opens(empty)
 }
 
 proof fn Matcher.empty_adds_nothing(self, state: Int) {
@@ -98,13 +88,6 @@ proof fn Matcher.empty_adds_nothing(self, state: Int) {
       @reach(state).at(spot),
       @wanted(),
     )
-  } by {
-    tallies.sum_either_way(
-      @reach(state).at(spot),
-      @reach(empty).at(spot),
-      @reach(state).at(spot),
-      @wanted(),
-    )
   }
 }
 
@@ -114,14 +97,7 @@ proof fn Matcher.keeps_reach(self, earlier: Matcher) {
     @states.entry_list()[state].key == earlier.states.entry_list()[state].key
   }
 
-  claim every state in 0..earlier.count() { @reach(state) == earlier.reach(state) } by {
-    earlier.opens(state)
-    unfold @reach(state)
-    unfold earlier.reach(state)
-    prove every spot: Spot {
-      @reach(state).by_spot[spot] == earlier.reach(state).by_spot[spot]
-    }
-  }
+  claim every state in 0..earlier.count() { @reach(state) == earlier.reach(state) }
 }
 
 proof fn Matcher.keeps_states(self, earlier: Matcher) {
@@ -132,9 +108,6 @@ proof fn Matcher.keeps_states(self, earlier: Matcher) {
   claim @follows(earlier)
 
   @keeps_reach(earlier)
-  unfold earlier.is_valid()
-  prove every state in 0..@count() { @is_valid_at(state) } by { prove earlier.is_valid_at(state) }
-  unfold @is_valid()
 }
 
 // Some pieces, and the same without repeats.
@@ -188,23 +161,6 @@ pub spec fn Request.all_of(self, table: [Node], node: Int) -> Scope {
   Scope { node, parts: meaning.part_count(table, node), kinds: @kinds.size }
 }
 
-proof fn Request.means_at(
-  self,
-  reach: Reach,
-  table: [Node],
-  scope: Scope,
-  spot: Spot,
-  pieces: [Piece],
-) {
-  require @means(reach, table, scope), @includes(pieces)
-  claim @supplies(reach.at(spot), pieces) == @is_in(table, scope, spot, pieces),
-    tallies.are_within(reach.at(spot), @copies)
-
-  unfold @means(reach, table, scope)
-  bag = Bag { pieces }
-  prove @supplies(reach.at(spot), bag.pieces) == @is_in(table, scope, spot, bag.pieces)
-}
-
 proof fn Request.means_all(
   self,
   reach: Reach,
@@ -216,16 +172,11 @@ proof fn Request.means_all(
   require @is_valid(), @means(reach, table, @all_of(table, node)), @includes(pieces)
   claim @supplies(reach.at(spot), pieces) == meaning.has(table, node, spot, pieces),
     tallies.are_within(reach.at(spot), @copies)
-
-  @means_at(reach, table, @all_of(table, node), spot, pieces)
-  if pieces.size == 1 { @is_a_kind(pieces, pieces[0]) }
 }
 
 proof fn Request.is_a_kind(self, pieces: [Piece], piece: Piece) {
   require @is_valid(), @includes(pieces), pieces.has(piece)
   claim @kinds.has(piece), pieces.count_of(piece) > 0
-
-  prove pieces.count_of(piece) > 0 and @pieces.count_of(piece) > 0
 }
 
 pub proof fn Request.starts(self, reach: Reach, table: [Node], node: Int) {
@@ -241,26 +192,13 @@ pub proof fn Request.starts(self, reach: Reach, table: [Node], node: Int) {
       }
     }
   } by {
-    meaning.has_a_way(table, node, 0, spot, bag.pieces)
-    prove tallies.is_nothing(reach.at(spot))
-    if bag.pieces.is_empty() {
-      prove @is_enough(reach.at(spot)[0], bag.pieces)
-    } else {
-      @is_a_kind(bag.pieces, bag.pieces[0])
-    }
+    if not bag.pieces.is_empty() { @is_a_kind(bag.pieces, bag.pieces[0]) }
   }
-
-  unfold @means(reach, table, scope)
 }
 
 pub proof fn Request.decides(self, reach: Reach, table: [Node], node: Int) {
   require @is_valid(), @means(reach, table, @all_of(table, node))
   claim reach.at(0).has(@copies) == meaning.has(table, node, 0, @pieces)
-
-  @means_all(reach, table, node, 0, @pieces)
-  prove every tally in reach.at(0) { @is_enough(tally, @pieces) == (tally == @copies) } by {
-    prove tallies.is_over(@copies, tally)
-  }
 }
 
 // The copies of a piece that a tally has.
@@ -306,11 +244,9 @@ proof fn Request.sum_supplies(
   require @supplies(a, shares.earlier), @supplies(b, shares.last)
   claim @supplies(total, pieces)
 
-  unfold tallies.is_sum(total, a, b, @copies)
   x = a.first_where(each => @is_enough(each, shares.earlier)) else []
   y = b.first_where(each => @is_enough(each, shares.last)) else []
   prove every at, kind in @kinds { pieces.count_of(kind) <= min(x[at] + y[at], @copies[at]) }
-  prove tallies.reaches_sum(total, x, y, @copies)
 }
 
 proof fn Request.sum_is_shared(self, total: [Tally], a: [Tally], b: [Tally], pieces: [Piece]) {
@@ -319,15 +255,12 @@ proof fn Request.sum_is_shared(self, total: [Tally], a: [Tally], b: [Tally], pie
     shares.add_up_to(pieces) and @supplies(a, shares.earlier) and @supplies(b, shares.last)
   }
 
-  unfold tallies.is_sum(total, a, b, @copies)
   tally = total.first_where(each => @is_enough(each, pieces)) else []
-  prove tallies.is_some_sum(tally, a, b, @copies)
   x = a.first_where(each => any y in b { tallies.is_added(tally, each, y, @copies) }) else []
   y = b.first_where(each => tallies.is_added(tally, x, each, @copies)) else []
   shares = @share_out(x, pieces)
   prove every at, kind in @kinds { @allows(x, kind) == x[at] }
   prove @is_enough(x, shares.earlier) and @is_enough(y, shares.last)
-  prove @supplies(a, shares.earlier) and @supplies(b, shares.last)
 }
 
 pub proof fn Request.takes_part(
@@ -366,7 +299,6 @@ pub proof fn Request.takes_part(
             and @supplies(of_part.at(inner), shares.last))
       }
     } by {
-      @means_at(earlier, table, Scope { node, parts: count, kinds: 0 }, spot, shares.earlier)
       @means_all(of_part, table, next.node, inner, shares.last)
     }
 
@@ -380,30 +312,15 @@ pub proof fn Request.takes_part(
         @sum_supplies(reach.at(spot), earlier.at(spot), of_part.at(inner), bag.pieces, shares)
       }
 
-      prove not bag.pieces.is_empty() by {
-        if bag.pieces.is_empty() {
-          prove meaning.is_way(table, node, count + 1, spot, bag.pieces, Shares {
-            earlier: [],
-            last: [],
-          })
-        }
-      }
+      prove not bag.pieces.is_empty()
     }
   }
-
-  unfold @means(reach, table, scope)
 }
 
 // A part that holds nothing leaves a node's state as it is.
 pub proof fn Reach.stays(self, of_part: Reach, side: Side, wanted: [Size]) {
   require @is_within(wanted), of_part.is_nothing(), of_part.is_within(wanted)
   claim @is_step(self, of_part, side, wanted)
-
-  prove every spot: Spot {
-    tallies.is_sum(@at(spot), @at(spot), of_part.at(spots.enter(spot, side)), wanted)
-  } by {
-    tallies.sum_either_way(@at(spot), @at(spot), of_part.at(spots.enter(spot, side)), wanted)
-  }
 }
 
 proof fn Request.has_just_one(self, tally: [Size], pieces: [Piece], at: Int) {
@@ -414,8 +331,7 @@ proof fn Request.has_just_one(self, tally: [Size], pieces: [Piece], at: Int) {
     tallies.is_one_of(tally, at)
   claim pieces.is_empty() or pieces == [@kinds[at]]
 
-  prove every piece in pieces { piece == @kinds[at] } by { @is_a_kind(pieces, piece) }
-  prove pieces.count_of(@kinds[at]) == pieces.size
+  prove every piece in pieces { piece == @kinds[at] }
 }
 
 proof fn Request.whole_supplies(self, total: [Tally], of_parts: [Tally], at: Int, pieces: [Piece]) {
@@ -433,18 +349,6 @@ proof fn Request.whole_supplies(self, total: [Tally], of_parts: [Tally], at: Int
     }
   } by {
     @has_just_one(tally, pieces, at)
-  }
-
-  prove every tally in of_parts {
-    if @is_enough(tally, pieces) { @supplies(total, pieces) }
-  } by {
-    prove tallies.reaches(total, tally)
-  }
-
-  prove every tally in total {
-    if (tally.get(at) else 0) > 0 and (pieces.is_empty() or pieces == [@kinds[at]]) {
-      @is_enough(tally, pieces)
-    }
   }
 }
 
@@ -467,15 +371,10 @@ pub proof fn Request.takes_whole(self, reach: Reach, of_parts: Reach, table: [No
       }
     }
   } by {
-    @means_at(of_parts, table, scope, spot, bag.pieces)
-    prove (bag.pieces == [@kinds[scope.kinds]])
-      == (bag.pieces.size == 1 and bag.pieces[0] == @kinds[scope.kinds])
     if spots.fits(spot, @kinds[scope.kinds].position) {
       @whole_supplies(reach.at(spot), of_parts.at(spot), scope.kinds, bag.pieces)
     }
   }
-
-  unfold @means(reach, table, wider)
 }
 
 // Kinds of piece that a node isn't make no difference to it.
@@ -485,9 +384,6 @@ pub proof fn Request.skips(self, reach: Reach, table: [Node], scope: Scope, end:
     0 <= scope.node < table.size
   require every at in scope.kinds..end { table[scope.node].name != @kinds[at].character }
   claim @means(reach, table, Scope { ..scope, kinds: end })
-
-  unfold @means(reach, table, scope)
-  unfold @means(reach, table, Scope { ..scope, kinds: end })
 }
 
 pub spec fn Matcher.is_for(self, request: Request) -> Bool {
@@ -508,6 +404,5 @@ pub proof fn Matcher.starts(self, request: Request, table: [Node], node: Int) {
   require @is_for(request)
   claim @means(request, table, Scope { node, parts: 0, kinds: 0 }, empty)
 
-  @has_empty()
   request.starts(@reach(empty), table, node)
 }

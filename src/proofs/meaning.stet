@@ -23,7 +23,6 @@ pub proof fn has_a_way(table: [Node], at: Int, count: Int, spot: Spot, pieces: [
   claim parts_have(table, at, count, spot, pieces)
     == (pieces.is_empty() or any shares: Shares { is_way(table, at, count, spot, pieces, shares) })
 
-  unfold parts_have(table, at, count, spot, pieces)
   prove every shares: Shares {
     ways_to_share(pieces).has(shares) == shares.add_up_to(pieces)
   } by {
@@ -34,7 +33,6 @@ pub proof fn has_a_way(table: [Node], at: Int, count: Int, spot: Spot, pieces: [
 proof fn no_way_is_left_out(pieces: [Piece], shares: Shares) {
   claim ways_to_share(pieces).has(shares) == shares.add_up_to(pieces)
 
-  unfold ways_to_share(pieces)
   if shares.add_up_to(pieces) {
     shares_are_a_permutation(shares, pieces)
     no_list_is_left_out(pieces, pieces.size, shares.earlier)
@@ -81,8 +79,6 @@ pub proof fn shares_are_a_permutation(shares: Shares, pieces: [Piece]) {
 pub proof fn has_its_strokes(table: [Node], at: Int) {
   require is_table(table), 0 <= at < table.size
   claim if table[at].name is some(name) { strokes_of(table, name) == table[at].strokes }
-
-  if table[at].name is some(name) { unfold strokes_of(table, name) }
 }
 
 // Rule 3: no stroke counts twice, so a node has as many as all of its pieces.
@@ -91,7 +87,6 @@ pub proof fn no_stroke_counts_twice(table: [Node], at: Int, spot: Spot, pieces: 
   claim strokes_asked(table, pieces) <= table[at].strokes
   decreases (table[at].strokes, at, part_count(table, at) + 1)
 
-  has_its_strokes(table, at)
   if parts_have(table, at, part_count(table, at), spot, pieces) {
     parts_have_strokes(table, at, part_count(table, at), spot, pieces)
   }
@@ -106,7 +101,6 @@ proof fn parts_have_strokes(table: [Node], at: Int, count: Int, spot: Spot, piec
   decreases (table[at].strokes, at, count)
 
   has_a_way(table, at, count, spot, pieces)
-  prove every each in table[at].parts[..count] { strokes_at(table, each.node) > 0 }
   prove every shares: Shares {
     if is_way(table, at, count, spot, pieces, shares) {
       strokes_asked(table, pieces) <= strokes_in(table, table[at].parts[..count])
@@ -116,11 +110,6 @@ proof fn parts_have_strokes(table: [Node], at: Int, count: Int, spot: Spot, piec
     parts_have_strokes(table, at, count - 1, spot, shares.earlier)
     no_stroke_counts_twice(table, last.node, spots.enter(spot, last.side), shares.last)
     shares_are_a_permutation(shares, pieces)
-    permutation_sum(
-      shares.earlier + shares.last,
-      pieces,
-      piece => strokes_of(table, piece.character),
-    )
   }
 }
 
@@ -145,20 +134,15 @@ pub proof fn parts_have_parts(
   claim is_a_part(table, piece.character)
   decreases (max(strokes_at(table, at), 0), max(at, 0), max(count, 0))
 
-  has_a_way(table, at, count, spot, pieces)
   prove every shares: Shares {
     if is_way(table, at, count, spot, pieces, shares) { is_a_part(table, piece.character) }
   } by {
     last = table[at].parts[count - 1]
     inner = spots.enter(spot, last.side)
-    prove pieces.count_of(piece) > 0
     if shares.earlier.has(piece) {
       parts_have_parts(table, at, count - 1, spot, shares.earlier, piece)
     } else if parts_have(table, last.node, part_count(table, last.node), inner, shares.last) {
       parts_have_parts(table, last.node, part_count(table, last.node), inner, shares.last, piece)
-    } else {
-      prove table[last.node].name == piece.character
-      unfold is_a_part(table, piece.character)
     }
   }
 }
@@ -167,18 +151,6 @@ pub proof fn parts_have_parts(
 pub proof fn each_is_shown_once(table: [Node], pieces: [Piece], list: [Match]) {
   require is_table(table), has_only_matches(table, pieces, list), is_in_order(list)
   claim list.all_distinct(found => found.character)
-
-  prove every found in list {
-    found.remaining == strokes_of(table, found.character) - strokes_asked(table, pieces)
-  } by {
-    prove every at in 0..table.size {
-      if table[at].name == found.character {
-        strokes_of(table, found.character) == table[at].strokes
-      }
-    } by {
-      has_its_strokes(table, at)
-    }
-  }
 }
 
 // Rule 4: a short list is the start of the full one.
@@ -192,14 +164,7 @@ pub proof fn short_is_start(
   require is_answer(table, pieces, limit, short), is_answer(table, pieces, none, full)
   claim short.size == min(limit, full.size), short == full[..short.size]
 
-  prove every found in short { full.has(found) }
-  prove every found in full {
-    short.has(found)
-      or (short.size == limit and every each in short { order_of(each) < order_of(found) })
-  }
-
   same_start(short, full, short.size)
-  if short.size < full.size { prove not short.has(full[short.size]) }
 }
 
 proof fn same_start(short: [Match], full: [Match], count: Int) {
@@ -214,10 +179,5 @@ proof fn same_start(short: [Match], full: [Match], count: Int) {
   claim count <= full.size, every at in 0..count { short[at] == full[at] }
   decreases count
 
-  if count > 0 {
-    same_start(short, full, count - 1)
-    prove full.has(short[count - 1]) and count <= full.size
-    prove order_of(full[count - 1]) <= order_of(short[count - 1])
-    prove short.has(full[count - 1])
-  }
+  if count > 0 { same_start(short, full, count - 1) }
 }

@@ -37,16 +37,6 @@ spec fn spells(entries: [Entry], cycle: [Size], found: Loop) -> Bool {
   names.size > 0 and found.characters == names + [names[0]]
 }
 
-proof fn is_spelled(entries: [Entry], cycle: [Size], found: Loop) {
-  require is_loop(entries, cycle), spells(entries, cycle, found)
-  claim has_a_loop(entries), spells_a_loop(entries, found)
-
-  witness = Cycle { entries: cycle }
-  prove is_loop(entries, witness.entries) and spells(entries, witness.entries, found)
-  unfold has_a_loop(entries)
-  unfold spells_a_loop(entries, found)
-}
-
 proof fn loop_has_a_character(entries: [Entry], cycle: [Size]) {
   require source.are_entries(entries), is_loop(entries, cycle)
   claim any at in cycle { entries[at].name is not none }
@@ -88,8 +78,6 @@ proof fn order_rules_out_loops(entries: [Entry], order: [Size]) {
       turn_of(order, split.first) < turn_of(order, at)
         and turn_of(order, split.second) < turn_of(order, at)
     }
-  } by {
-    prove order.has(at) and order[turn_of(order, at)] == at
   }
 
   prove every cycle: Cycle { not is_loop(entries, cycle.entries) } by {
@@ -97,8 +85,6 @@ proof fn order_rules_out_loops(entries: [Entry], order: [Size]) {
       turn_of(order, cycle.entries[i]) <= turn_of(order, cycle.entries[0])
     }
   }
-
-  unfold has_a_loop(entries)
 }
 
 spec fn is_counted(entries: [Entry], strokes: [Strokes], at: Int) -> Bool {

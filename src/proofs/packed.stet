@@ -69,17 +69,6 @@ spec fn strokes_among(entries: [Entry], count: Int, parent: Int) -> Int {
     + entries[count - 1].strokes * links_to(entries[count - 1].links, parent)
 }
 
-proof fn later_nodes_add_nothing(entries: [Entry], more: [Entry], count: Int) {
-  require entries.is_prefix_of(more), count <= entries.size
-  claim every parent: Int {
-    strokes_among(more, count, parent) == strokes_among(entries, count, parent)
-  }
-
-  decreases count
-
-  if count > 0 { later_nodes_add_nothing(entries, more, count - 1) }
-}
-
 // Whether these are the first of some number of nodes. They're in the order of results, their links
 // go forward, and each has the strokes of its parts.
 pub spec fn are_entries(entries: [Entry], node_count: Int) -> Bool {
@@ -112,13 +101,6 @@ proof fn one_more_entry(entries: [Entry], next: Entry, node_count: Int) {
   claim every parent: Int {
     strokes_among(entries + [next], at + 1, parent)
       == strokes_among(entries, at, parent) + next.strokes * links_to(next.links, parent)
-  }
-
-  later_nodes_add_nothing(entries, entries + [next], at)
-  prove every node in 0..at {
-    strokes_among(entries + [next], node, node) == strokes_among(entries, node, node)
-  } by {
-    later_nodes_add_nothing(entries, entries + [next], node)
   }
 }
 
@@ -251,15 +233,6 @@ pub proof fn is_a_table(entries: [Entry]) {
   } by {
     strokes_add_up(entries, at, at)
     prove every each in node.parts { meaning.strokes_at(table, each.node) >= 1 }
-    prove meaning.strokes_in(table, node.parts) >= node.parts.size
-  }
-
-  prove every j in 0..table.size {
-    every i in 0..j { table[j].name is none or table[i].name != table[j].name }
-  } by {
-    if table[j].name is some(name) {
-      prove entries[i].rank == nodes.rank_of(name) == entries[j].rank
-    }
   }
 }
 
@@ -270,18 +243,7 @@ pub proof fn parts_come_in_turn(entries: [Entry], node: Int, count: Int, parent:
     parts_among(entries, node, parent) + parts_from(entries[node].links[..count], node, parent)
   ).is_prefix_of(parts_among(entries, parent, parent))
 
-  links_come_in_turn(entries[node].links, count, node, parent)
   nodes_come_in_turn(entries, node + 1, parent, parent)
-}
-
-proof fn links_come_in_turn(links: [Link], count: Int, node: Int, parent: Int) {
-  require 0 <= count <= links.size
-  claim parts_from(links[..count], node, parent).is_prefix_of(parts_from(links, node, parent))
-  decreases links.size
-
-  if count < links.size {
-    links_come_in_turn(links[..links.size - 1], count, node, parent)
-  }
 }
 
 pub proof fn nodes_come_in_turn(entries: [Entry], count: Int, more: Int, parent: Int) {

@@ -73,7 +73,6 @@ proof fn link_is_next_part(entries: [Entry], node: Int, done: Int) {
       == scope_at(entries, node, done, parent).parts + Int(parent == link.parent)
   }
 
-  prove entries[node].links[..done + 1][..done] == entries[node].links[..done]
   packed.parts_come_in_turn(entries, node, done + 1, link.parent)
 }
 
@@ -136,8 +135,6 @@ proof fn Sweep.takes_nothing(
   link = entries[node].links[done - 1]
   if link.parent == parent {
     (reach, nothing) = (@states.reach(state), @states.reach(matcher.empty))
-    @states.has_empty()
-    @states.is_within(state)
     reach.stays(nothing, link.side, request.copies)
     request.takes_part(
       reach,
@@ -173,10 +170,8 @@ proof fn Sweep.passes_over(self, graph: Packed, pieces: [Piece], end: Int) {
   packed.is_a_table(graph.entries)
   prove not is_marked(@due, last) and @from_parts[last] == matcher.empty and not @wants.is_empty()
   nothing = @states.reach(matcher.empty)
-  request.skips(nothing, table, scope_before(graph.entries, last, last), @wants.size)
   request.decides(nothing, table, last)
   @states.has_empty()
-  prove tallies.is_nothing(nothing.at(0)) and request.copies[0] > 0
   prove every node in end..table.size {
     @states.means(request, table, scope_before(graph.entries, end, node), @from_parts[node])
   } by {
@@ -226,13 +221,4 @@ proof fn comes_next(
     every at in passed..node { not meaning.has(table, at, 0, pieces) }
 
   claim are_matches_before(table, pieces, node + 1, list + [found])
-
-  prove meaning.order_of(found) == meaning.order_at(table, pieces, node)
-  prove every at in node + 1..table.size {
-    if table[at].name is not none {
-      meaning.order_of(found) < meaning.order_at(table, pieces, at)
-    }
-  } by {
-    prove packed.is_before(entries[node], entries[at])
-  }
 }

@@ -39,20 +39,7 @@ proof fn survivors_are_tidy(kept: [Label], labels: [Label], start: Int, end: Int
 
   decreases end
 
-  if end > 0 {
-    survivors_are_tidy(kept, labels, start, end - 1)
-    one_more_is_tidy(kept + survivors(block, end - 1), labels, start + end - 1)
-    prove is_extra(block, end - 1) == is_extra(labels, start + end - 1)
-    prove kept + survivors(block, end)
-      == kept
-        + survivors(block, end - 1)
-        + if is_extra(labels, start + end - 1) { [] } else { [labels[start + end - 1]] }
-  }
-}
-
-proof fn one_more_is_tidy(kept: [Label], labels: [Label], at: Int) {
-  require is_sorted(labels), 0 <= at < labels.size - 1, is_tidy(kept, labels, labels[at])
-  claim is_tidy(kept + if is_extra(labels, at) { [] } else { [labels[at]] }, labels, labels[at + 1])
+  if end > 0 { survivors_are_tidy(kept, labels, start, end - 1) }
 }
 
 // A rising list that has all of another's labels reaches each of its sizes no later.
@@ -61,8 +48,6 @@ proof fn more_come_sooner(few: [Label], more: [Label], at: Int) {
   require 0 <= at < few.size
   claim at < more.size and more[at] <= few[at]
   decreases at
-
-  prove more.has(few[at])
 
   if at > 0 { more_come_sooner(few, more, at - 1) }
 }

@@ -20,8 +20,6 @@ proof fn match_is_split(graph: Forest, wants: [Want], node: Int) {
   claim is_match(graph, wants, node) == halves_have(graph, wants, node, 0, all_of(wants))
   claim is_match(graph, wants, node)
     == with_halves(graph, wants, only_nothing, node, 0, all_of(wants))
-
-  from_nothing(graph, wants, node, 0, all_of(wants))
 }
 
 // Whether a node is a tip whose radical has no piece in position.
@@ -48,7 +46,6 @@ proof fn Request.is_idle_tip(self, graph: Forest, tip: Node) {
 
   claim is_idle(graph, @wants, tip)
 
-  graph.halves_are_parts(tip)
   prove every set: Wants {
     set == 0 or not halves_have(graph, @wants, graph.radical(tip), radical_spot(graph, tip, 0), set)
   } by {
@@ -61,8 +58,6 @@ proof fn Request.is_idle_tip(self, graph: Forest, tip: Node) {
       set.trailing_zeros(),
     )
   }
-
-  unfold is_idle(graph, @wants, tip)
 }
 
 // The copies of a piece in the radicals of a node and of all the stems under it.
@@ -136,9 +131,6 @@ proof fn stays_dealt_with(graph: Forest, wants: [Want], found: Best, earlier: Be
     if is_dealt_with(graph, wants, earlier, graph.link_at(link), set) {
       is_dealt_with(graph, wants, found, graph.link_at(link), set)
     }
-  } by {
-    unfold is_dealt_with(graph, wants, earlier, graph.link_at(link), set)
-    unfold is_dealt_with(graph, wants, found, graph.link_at(link), set)
   }
 }
 
@@ -171,8 +163,6 @@ proof fn could_supply_less(
   claim could_supply(graph, wants, lower, node, fewer),
     weight(graph, wants, fewer) <= weight(graph, wants, set)
 
-  unfold could_supply(graph, wants, base, node, set)
-  unfold could_supply(graph, wants, lower, node, fewer)
   weights_add(graph, wants, set, fewer, max_wants)
   prove every piece: u16 {
     stacked(graph, wants, node, piece) - stacked(graph, wants, lower, piece)
@@ -188,11 +178,6 @@ proof fn supplies_each(graph: Forest, wants: [Want], base: Int, node: Int, set: 
   require could_supply(graph, wants, base, node, set), has(set, k), set & all_of(wants) == set
   claim k < wants.size,
     stacked(graph, wants, node, wants[k].node) > stacked(graph, wants, base, wants[k].node)
-
-  prove has(all_of(wants), k) and k < wants.size
-
-  unfold could_supply(graph, wants, base, node, set)
-  needs_its_own(wants, set, k)
 }
 
 // Whether a node's radical has any of a set's pieces.
@@ -254,8 +239,6 @@ spec fn is_worth_a_look(graph: Forest, wants: [Want], node: Int, set: Wants) -> 
 proof fn needs_some(wants: [Want], set: Wants, piece: Int) {
   claim need(wants, set, piece) == 0
     or any k in 0..max_wants { has(set, k) and node_of(wants, k) == piece }
-
-  unfold need(wants, set, piece)
 }
 
 // It's enough to deal with the links in a run that are worth a look.
@@ -283,13 +266,10 @@ proof fn run_is_climbed(
   first = first_help(graph, wants, base, node, set)
   nothing_helps_before(graph, wants, base, node, set, set.trailing_zeros())
   supplies_each(graph, wants, base, node, set, set.trailing_zeros())
-  graph.halves_are_parts(first)
-  unfold could_supply(graph, wants, base, node, set)
   prove every piece: u16 {
     stacked(graph, wants, node, piece) - stacked(graph, wants, graph.stem(first), piece)
       >= need(wants, set, piece)
   } by {
-    needs_some(wants, set, piece)
     stacks_grow(graph, wants, graph.stem(first), node, piece)
     prove every k in 0..max_wants {
       if has(set, k) {
@@ -301,12 +281,9 @@ proof fn run_is_climbed(
     }
   }
 
-  prove could_supply(graph, wants, graph.stem(first), node, set) by {
-    unfold could_supply(graph, wants, graph.stem(first), node, set)
-  }
+  prove could_supply(graph, wants, graph.stem(first), node, set)
 
   prove graph.link_at(graph.place(first)) == first and is_worth_a_look(graph, wants, first, set)
-  unfold is_dealt_with(graph, wants, found, first, set)
 }
 
 // Whether `left` has no more of a set than would be missing after a node's radical.
@@ -365,29 +342,11 @@ proof fn supplies_what_is_left(
   require could_supply(graph, wants, graph.stem(first), node, set)
   claim could_supply(graph, wants, first, node, left)
 
-  graph.halves_are_parts(first)
-  unfold could_supply(graph, wants, graph.stem(first), node, set)
-  unfold could_supply(graph, wants, first, node, left)
   prove every piece: u16 {
     stacked(graph, wants, node, piece) - stacked(graph, wants, first, piece)
       >= need(wants, left, piece)
   } by {
     if node != first { stacks_grow(graph, wants, first, node, piece) }
-  }
-}
-
-// A radical that leaves as much missing as there was doesn't help.
-proof fn no_help(graph: Forest, wants: [Want], node: Int, set: Wants) {
-  require is_left(graph, wants, node, set, set), set & all_of(wants) == set
-  claim not helps(graph, wants, node, set)
-
-  prove every k in 0..max_wants {
-    if has(set, k) {
-      copies_in(graph, graph.radical(node), node_of(wants, k)) == 0
-    }
-  } by {
-    needs_its_own(wants, set, k)
-    prove has(all_of(wants), k) and k < wants.size and node_of(wants, k) == wants[k].node
   }
 }
 
@@ -409,7 +368,6 @@ proof fn run_is_dealt_with(
     graph.is_on(first, base)
   claim is_dealt_with(graph, wants, found, first, set)
 
-  unfold is_dealt_with(graph, wants, found, first, set)
   prove every node in 0..graph.labels.size {
     if (node == first or graph.is_on(node, first))
         and could_supply(graph, wants, graph.stem(first), node, set) {
@@ -443,8 +401,6 @@ proof fn tip_is_dealt_with(
       or found.covers(graph.label(tip))
   claim is_dealt_with(graph, wants, found, tip, set)
 
-  unfold is_dealt_with(graph, wants, found, tip, set)
-  graph.halves_are_parts(tip)
   if could_supply(graph, wants, graph.stem(tip), tip, set) {
     supplies_each(graph, wants, graph.stem(tip), tip, set, set.trailing_zeros())
     supplies_what_is_left(graph, wants, tip, set, left, tip)
@@ -458,7 +414,6 @@ proof fn too_late(graph: Forest, wants: [Want], found: Best, first: Int, set: Wa
   require graph.has_graph(), 0 <= first < graph.labels.size, graph.labels[first] >= found.bound
   claim is_dealt_with(graph, wants, found, first, set)
 
-  unfold is_dealt_with(graph, wants, found, first, set)
   prove every node in 0..graph.labels.size {
     if graph.is_on(node, first) { graph.label(node) >= found.bound }
   } by {
@@ -485,8 +440,6 @@ proof fn Request.is_hopeless(self, graph: Forest, set: Wants) {
     every node in 0..graph.labels.size { not could_supply(graph, @wants, base, node, set) }
   } by {
     k = (set & @never_radicals).trailing_zeros()
-    prove has(set, k) and has(@never_radicals, k)
-    supplies_each(graph, @wants, base, node, set, k)
     is_never_stacked(graph, @wants, node, @wants[k].node)
   }
 }
@@ -525,7 +478,6 @@ proof fn Request.is_above(self, graph: Forest, bases: Span, base: Int, link: Int
   claim @may_follow(graph, link, missing)
 
   node = graph.link_at(link)
-  prove graph.is_on(node, base) and node != base
   if @is_plain {
     stem_is_kept(graph, @wants, base, graph.stem(node), @all & ~missing)
   }
@@ -540,7 +492,6 @@ proof fn stem_is_kept(graph: Forest, wants: [Want], base: Int, node: Int, set: W
   decreases graph.place(node)
 
   if node != base {
-    graph.halves_are_parts(node)
     stem_is_kept(graph, wants, base, graph.stem(node), set)
     prove every spot: Spot { has_set(graph, wants, node, spot, set) } by {
       put_together(graph, wants, node, spot, 0, set)
@@ -557,7 +508,6 @@ proof fn radical_is_added(graph: Forest, wants: [Want], node: Int, set: Wants, k
   claim has_anywhere(graph, wants, node, only(k) | set)
 
   prove every spot: Spot { has_set(graph, wants, node, spot, only(k) | set) } by {
-    prove is_piece(wants, k, graph.radical(node), radical_spot(graph, node, spot))
     put_together(graph, wants, node, spot, only(k), set)
   }
 }
@@ -591,7 +541,6 @@ proof fn tip_has_one(graph: Forest, wants: [Want], tip: Int, set: Wants, k: Int)
     needs_add(wants, set, only(k), piece)
     of_one(graph, wants, k, piece)
     needs_its_own(wants, rest, other)
-    unfold could_supply(graph, wants, graph.stem(tip), tip, set)
   }
 }
 
@@ -607,7 +556,6 @@ proof fn Request.filter_passes(self, graph: Forest, node: Node, missing: Wants, 
     prove @held[node / 4] & only(k) != 0 or @held[node / 4] & is_wanted != 0
   } else if node >= graph.runs.size {
     tip_has_one(graph, @wants, node, missing, k)
-    prove @tips.describes(graph, k, false, graph.radical(node))
     prove rest == 0 and missing.trailing_zeros() == k
   } else {
     prove @parts.describes(graph, k, true, graph.radical(node))
@@ -670,15 +618,6 @@ spec fn has_a_start(graph: Forest, wants: [Want], node: Int, set: Wants) -> Bool
 proof fn starts_here(graph: Forest, wants: [Want], node: Int, set: Wants) {
   require graph.has_graph(), 0 <= node < graph.runs.size, set != 0, is_seed(graph, wants, node, set)
   claim has_a_start(graph, wants, node, set)
-
-  of_one(graph, wants, 0, 0)
-  prove every piece: u16 { need(wants, 0, piece) == 0 } by { of_one(graph, wants, 0, piece) }
-  prove could_supply(graph, wants, node, node, 0) by {
-    unfold could_supply(graph, wants, node, node, 0)
-  }
-
-  prove could_start(graph, wants, node, node, set, set)
-  unfold has_a_start(graph, wants, node, set)
 }
 
 proof fn starts_lower(
@@ -699,12 +638,9 @@ proof fn starts_lower(
     a == 0 or not is_idle(graph, wants, node)
   claim has_a_start(graph, wants, node, set)
 
-  graph.halves_are_parts(node)
   rest = set & ~taken
   prove taken & set == taken and a & rest == a and rest & ~a == set & ~a & ~taken by bits
-  has_enough(graph, wants, graph.radical(node), spot, a, 0)
   weights_add(graph, wants, rest, a, max_wants)
-  unfold could_supply(graph, wants, base, graph.stem(node), set & ~a & ~taken)
   prove every piece: u16 {
     stacked(graph, wants, node, piece) - stacked(graph, wants, base, piece)
       >= need(wants, rest, piece)
@@ -714,12 +650,7 @@ proof fn starts_lower(
     of_one(graph, wants, 0, piece)
   }
 
-  prove could_supply(graph, wants, base, node, rest) by {
-    unfold could_supply(graph, wants, base, node, rest)
-  }
-
-  prove could_start(graph, wants, base, node, set, taken)
-  unfold has_a_start(graph, wants, node, set)
+  prove could_supply(graph, wants, base, node, rest)
 }
 
 proof fn halves_are_held(graph: Forest, wants: [Want], node: Int, spot: Spot, set: Wants) {
@@ -746,19 +677,13 @@ proof fn pieces_start(graph: Forest, wants: [Want], node: Int, spot: Spot, set: 
   decreases graph.strokes(node)
 
   graph.halves_are_parts(node)
-  if not halves_have(graph, wants, node, spot, set) {
-    prove set == only(set.trailing_zeros()) and is_piece(wants, set.trailing_zeros(), node, spot)
-    starts_here(graph, wants, node, set)
-    return
-  }
+  if not halves_have(graph, wants, node, spot, set) { return }
 
   take_apart(graph, wants, node, spot, set)
   a = radical_share(graph, wants, node, spot, set)
   (radical, its_spot) = (graph.radical(node), radical_spot(graph, node, spot))
   if a != set {
-    unfold is_idle(graph, wants, node)
     pieces_start(graph, wants, graph.stem(node), stem_spot(graph, node, spot), set & ~a)
-    unfold has_a_start(graph, wants, graph.stem(node), set & ~a)
     prove every base in 0..graph.runs.size {
       every taken: Wants {
         if could_start(graph, wants, base, graph.stem(node), set & ~a, taken) {
@@ -797,11 +722,8 @@ proof fn twins(graph: Forest, wants: [Want], found: Best, earlier: Int, k: Int) 
   claim is_want_done(graph, wants, found, k)
 
   all = all_of(wants)
-  prove only(k) & all == only(k) and only(earlier) & all == only(earlier)
   weights_add(graph, wants, all, only(k), max_wants)
   weights_add(graph, wants, all, only(earlier), max_wants)
-  of_one(graph, wants, k, 0)
-  of_one(graph, wants, earlier, 0)
   prove every piece: u16 {
     need(wants, all & ~only(k), piece) == need(wants, all & ~only(earlier), piece)
   } by {
@@ -817,9 +739,6 @@ proof fn twins(graph: Forest, wants: [Want], found: Best, earlier: Int, k: Int) 
         could_supply(graph, wants, base, node, all & ~only(earlier))
       }
     }
-  } by {
-    unfold could_supply(graph, wants, base, node, all & ~only(k))
-    unfold could_supply(graph, wants, base, node, all & ~only(earlier))
   }
 }
 
@@ -862,10 +781,8 @@ proof fn is_finished(graph: Forest, wants: [Want], found: Best, node: Int) {
   claim found.covers(graph.label(node))
 
   all = all_of(wants)
-  graph.halves_are_parts(node)
   pieces_start(graph, wants, node, 0, all)
   if has_a_start(graph, wants, node, all) {
-    unfold has_a_start(graph, wants, node, all)
     prove every base in 0..graph.runs.size {
       every taken: Wants {
         if could_start(graph, wants, base, node, all, taken) {
@@ -876,7 +793,6 @@ proof fn is_finished(graph: Forest, wants: [Want], found: Best, node: Int) {
       seed_is_topped(graph, wants, found, base, taken)
     }
   } else {
-    prove halves_have(graph, wants, graph.radical(node), radical_spot(graph, node, 0), all)
     halves_are_held(graph, wants, graph.radical(node), radical_spot(graph, node, 0), all)
     prove is_radical_done(graph, wants, found, graph.radicals[graph.row(node)])
   }
@@ -894,9 +810,6 @@ proof fn seed_is_topped(graph: Forest, wants: [Want], found: Best, base: Int, ta
   if base >= graph.whole_count and taken & held == taken {
     prove is_radical_done(graph, wants, found, graph.radicals[graph.row(base)])
     tops_more(graph, wants, found, base, all_of(wants) & ~held, all_of(wants) & ~taken)
-  } else {
-    prove taken.trailing_zeros() < wants.size
-      and is_want_done(graph, wants, found, taken.trailing_zeros())
   }
 }
 
@@ -917,9 +830,7 @@ proof fn unheld_is_done(graph: Forest, wants: [Want], found: Best, radical: Radi
   require graph.has_graph(), is_never_held(graph, wants), graph.radicals.has(radical)
   claim is_radical_done(graph, wants, found, radical)
 
-  lists_are_exact(graph, radical)
   held = held_in(graph, wants, radical.node)
-  prove held == 0 or has(held, held.trailing_zeros())
   prove held == 0 or every node in 0..graph.labels.size { not radical.has(node) }
 }
 

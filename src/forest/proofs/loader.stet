@@ -154,12 +154,6 @@ proof fn owner_is_last_part(graph: Forest, node_count: Int, parts: Parts, node: 
   claim 0 <= at < parts.nodes.size, parts.links[at] <= graph.place(node) < parts.links[at + 1]
   claim parts.nodes[at] == if node < graph.runs.size { node } else { graph.stem(node) }
   claim graph.place(parts.nodes[at]) == parts.links[at]
-
-  last = graph.last_part(graph.place(node))
-  prove is_listed(parts.links, parts.nodes.size, last)
-  prove parts.nodes[at] == graph.link_at(parts.links[at])
-  prove last == parts.links[at]
-  if node >= graph.runs.size { graph.stem_of_tip(node) }
 }
 
 // A node is in a part's run if its index is from that part's to before the run's end.
@@ -177,10 +171,6 @@ proof fn run_by_index(
 
   spec at = parts.index(graph, base)
   claim graph.is_on(node, base) == (at <= parts.index(graph, node) < run_end(heights, at))
-
-  owner_is_last_part(graph, node_count, parts, base)
-  owner_is_last_part(graph, node_count, parts, node)
-  prove is_run(heights, parts.links, at, graph.runs[base])
 }
 
 proof fn stem_comes_first(graph: Forest, node_count: Int, parts: Parts, heights: [u8], node: Int) {
@@ -192,10 +182,6 @@ proof fn stem_comes_first(graph: Forest, node_count: Int, parts: Parts, heights:
     == if node < graph.runs.size { stem_index(heights, at) } else { at }
 
   owner_is_last_part(graph, node_count, parts, node)
-  below = if node < graph.runs.size { stem_index(heights, at) } else { at }
-  prove 0 <= below <= at and graph.stem(node) == parts.nodes[below]
-  prove graph.place(graph.stem(node)) == parts.links[below]
-  owner_is_last_part(graph, node_count, parts, graph.stem(node))
 }
 
 proof fn run_follows_stems(
@@ -215,20 +201,7 @@ proof fn run_follows_stems(
   owner_is_last_part(graph, node_count, parts, base)
   owner_is_last_part(graph, node_count, parts, node)
   run_by_index(graph, node_count, parts, heights, base, node)
-  if node >= graph.whole_count {
-    stem_comes_first(graph, node_count, parts, heights, node)
-    run_by_index(graph, node_count, parts, heights, base, graph.stem(node))
-    if node < graph.runs.size {
-      run_has_higher(heights, parts.index(graph, base), parts.index(graph, node))
-    }
-  }
-}
-
-proof fn run_has_higher(heights: [u8], base: Int, at: Int) {
-  require 0 <= base < heights.size, 0 <= at < heights.size
-  claim (base < at < run_end(heights, base))
-    == (base <= stem_index(heights, at) < run_end(heights, base))
-  claim if base <= at < run_end(heights, base) { run_end(heights, at) <= run_end(heights, base) }
+  if node >= graph.whole_count { stem_comes_first(graph, node_count, parts, heights, node) }
 }
 
 proof fn runs_are_nested(graph: Forest, node_count: Int, parts: Parts, heights: [u8]) {
@@ -239,7 +212,6 @@ proof fn runs_are_nested(graph: Forest, node_count: Int, parts: Parts, heights: 
     run.start == graph.place(base) and run.start < run.end <= node_count
   } by {
     owner_is_last_part(graph, node_count, parts, base)
-    prove is_run(heights, parts.links, parts.index(graph, base), run)
   }
 
   prove every node in graph.whole_count..node_count {
@@ -255,10 +227,7 @@ proof fn runs_are_nested(graph: Forest, node_count: Int, parts: Parts, heights: 
   } by {
     owner_is_last_part(graph, node_count, parts, base)
     owner_is_last_part(graph, node_count, parts, node)
-    run_by_index(graph, node_count, parts, heights, base, node)
-    run_has_higher(heights, parts.index(graph, base), parts.index(graph, node))
     prove is_run(heights, parts.links, parts.index(graph, base), graph.runs[base])
-    prove is_run(heights, parts.links, parts.index(graph, node), graph.runs[node])
   }
 
   prove every base in 0..graph.runs.size {

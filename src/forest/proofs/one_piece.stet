@@ -49,29 +49,18 @@ pub proof fn rules_are_right(position: Position, spot: Spot, side: Side) {
   spec rule = rules[Int(position)]
   claim rule.is_right_at(position, spot, side)
 
-  prove (rule.spots_with[0] | rule.spots_with[1] | rule.spots_with[2] | rule.spots_with[3])
-      < 1 << spots.spot_count by {
-    cases position
-  }
-
   prove Int(rule.gives(spot, 0))
-        + Int(rule.gives(spot, 1))
-        + Int(rule.gives(spot, 2))
-        + Int(rule.gives(spot, 3))
-      == 1 by {
-    cases position
-  }
+      + Int(rule.gives(spot, 1))
+      + Int(rule.gives(spot, 2))
+      + Int(rule.gives(spot, 3))
+    == 1
 
-  prove spots.fits(spot, position) == (rule.progress(spot) == 3) by { cases position }
+  prove spots.fits(spot, position) == (rule.progress(spot) == 3)
   prove rule.in_radical.step(u8(rule.progress(spot)), side)
-      == rule.progress(spots.within(spots.enter(0, side), spot)) by {
-    cases position, side
-  }
+    == rule.progress(spots.within(spots.enter(0, side), spot))
 
   prove rule.in_stem.step(u8(rule.progress(spot)), side)
-      == rule.progress(spots.within(spots.enter(0, side.opposite()), spot)) by {
-    cases position, side
-  }
+    == rule.progress(spots.within(spots.enter(0, side.opposite()), spot))
 }
 
 pub proof fn rules_are_bitwise(position: Position, copies: Copies, side: Side) {
@@ -138,12 +127,6 @@ proof fn Goal.follows_spots(self, spot: Spot, side: Side) {
     == @progress(spots.within(spots.enter(0, side.opposite()), spot))
 
   rules_are_right(@position, spot, side)
-  prove Side.all[Int(side)] == side
-  unfold @progress(spot)
-  unfold @progress(spots.within(spots.enter(0, side), spot))
-  unfold @progress(spots.within(spots.enter(0, side.opposite()), spot))
-  unfold @step(true, @progress(spot), side)
-  unfold @step(false, @progress(spot), side)
 }
 
 proof fn Goal.reads_spots(self, some_spots: u32, progress: Int) {
@@ -153,12 +136,10 @@ proof fn Goal.reads_spots(self, some_spots: u32, progress: Int) {
   claim has_bit(rule.copies_in(some_spots), progress)
     == any spot: Spot { has_bit(some_spots, spot) and @progress(spot) == progress }
 
-  rules_are_right(@position, 0, :left)
   prove every spot: Spot {
     has_bit(rule.spots_with[progress], spot) == (@progress(spot) == progress)
   } by {
     rules_are_right(@position, spot, :left)
-    unfold @progress(spot)
   }
 
   bits_meet(rule.spots_with[progress], some_spots)
@@ -167,11 +148,6 @@ proof fn Goal.reads_spots(self, some_spots: u32, progress: Int) {
 proof fn bits_meet(a: u32, b: u32) {
   require a < 1 << spots.spot_count
   claim (a & b != 0) == any spot: Spot { has_bit(a, spot) and has_bit(b, spot) }
-
-  lowest = (a & b).trailing_zeros()
-  prove if a & b != 0 {
-    lowest < spots.spot_count and has_bit(a, lowest) and has_bit(b, lowest)
-  }
 }
 
 // Whether a node has a copy of the piece with this progress.
@@ -232,6 +208,13 @@ proof fn Goal.in_a_half(self, graph: Forest, is_radical: Bool, node: Int, progre
   } by {
     unfold @is_in(graph, half, before)
   }
+
+  // Each copy in the half is one that it has by itself, moved to where the half is.
+  prove every spot: Spot {
+    if graph.has_copy(half, 0, @piece, spot) and @progress(spots.within(from, spot)) == progress {
+      @comes_from(graph, is_radical, node, progress)
+    }
+  }
 }
 
 proof fn Goal.in_halves(self, graph: Forest, node: Int, progress: Int) {
@@ -279,7 +262,6 @@ spec fn Goal.is_set(self, graph: Forest, found: Best) -> Bool {
 proof fn Goal.is_the_request(self, graph: Forest, node: Int) {
   claim @is_in(graph, node, 3) == graph.has_piece(node, 0, @piece, @position)
 
-  unfold @is_in(graph, node, 3)
   prove every spot: Spot { spots.fits(spot, @position) == (@progress(spot) == 3) } by {
     @follows_spots(spot, :left)
   }
@@ -295,7 +277,6 @@ proof fn Goal.is_kept(self, graph: Forest, base: Int, node: Int) {
   if node != base {
     graph.halves_are_parts(node)
     @is_kept(graph, base, graph.stem(node))
-    @is_everywhere(graph.side(node))
     @in_halves(graph, node, 3)
   }
 }
@@ -305,8 +286,6 @@ proof fn Goal.is_everywhere(self, side: Side) {
   claim @progress(0) == 3, @step(true, 3, side) == 3, @step(false, 3, side) == 3
 
   @follows_spots(0, side)
-  @follows_spots(spots.within(spots.enter(0, side), 0), side)
-  @follows_spots(spots.within(spots.enter(0, side.opposite()), 0), side)
 }
 
 // What a copy in one node has become, in another that's built on it.
@@ -374,9 +353,7 @@ proof fn Goal.has_a_source(self, graph: Forest, node: Int, progress: Int) {
 
   @in_halves(graph, node, progress)
   graph.halves_are_parts(node)
-  if @begins_at(graph, node, progress) {
-    prove @carried(graph, node, progress, node) == progress
-  } else {
+  if not @begins_at(graph, node, progress) {
     stem = graph.stem(node)
     before = range_list(0, 4).first_where(
       each => @is_in(graph, stem, each) and @step(false, each, graph.side(node)) == progress
@@ -436,16 +413,6 @@ proof fn Goal.is_finished(self, graph: Forest, found: Best, piece: u16, node: In
       prove forest.is_held(graph.holders, graph.row(base), piece, spot)
     }
   }
-
-  prove every base in 0..graph.labels.size {
-    every before in 0..4 {
-      if graph.is_split(base) and @is_in(graph, graph.radical(base), before) {
-        @is_done(graph, found, base, @step(true, before, graph.side(base)))
-      }
-    }
-  } by {
-    unfold @is_in(graph, graph.radical(base), before)
-  }
 }
 
 proof fn Goal.holder_is_real(self, graph: Forest, holder: Holder) {
@@ -455,14 +422,9 @@ proof fn Goal.holder_is_real(self, graph: Forest, holder: Holder) {
   spec copies = rules[Int(@position)].copies_in(holder.spots)
   claim @are_in(graph, node, copies), @position != :anywhere or has_bit(copies, 3)
 
-  first = holder.spots.trailing_zeros()
-  prove holder.has_a_spot() and first < spots.spot_count and has_bit(holder.spots, first)
-  @follows_spots(first, :left)
-  @reads_spots(holder.spots, 3)
   prove every spot: Spot {
     if has_bit(holder.spots, spot) { graph.has_copy(node, 0, @piece, spot) }
   } by {
-    prove holder.says(holder.radical, holder.piece, spot)
     prove forest.is_held(graph.holders, holder.radical, holder.piece, spot)
   }
 
@@ -470,7 +432,6 @@ proof fn Goal.holder_is_real(self, graph: Forest, holder: Holder) {
     not has_bit(copies, progress) or @is_in(graph, node, progress)
   } by {
     @reads_spots(holder.spots, progress)
-    unfold @is_in(graph, node, progress)
   }
 }
 
@@ -478,10 +439,7 @@ proof fn Goal.is_itself(self, graph: Forest) {
   spec copies = rules[Int(@position)].copies_in(1)
   claim @are_in(graph, @piece, copies), has_bit(copies, @progress(0))
 
-  @in_halves(graph, @piece, @progress(0))
-  prove every progress in 0..4 { has_bit(copies, progress) == (progress == @progress(0)) } by {
-    @reads_spots(1, progress)
-  }
+  prove every progress in 0..4 { has_bit(copies, progress) == (progress == @progress(0)) }
 }
 
 // Whether a list is of whole runs and lone parts, so that each tip follows the link before its own.
@@ -547,12 +505,7 @@ proof fn tip_follows_stem(graph: Forest, nodes: [u32], count: Int, at: Int) {
 
   decreases at
 
-  prove graph.link_at(graph.place(nodes[at])) == nodes[at]
-  if nodes[at] >= graph.runs.size {
-    tip_follows_stem(graph, nodes, count, at - 1)
-    graph.stem_of_tip(nodes[at])
-    unfold graph.last_part(graph.place(nodes[at])) 2
-  }
+  if nodes[at] >= graph.runs.size { tip_follows_stem(graph, nodes, count, at - 1) }
 }
 
 // Whether a copy is owed to the node at an index, as it had it at first or its stem is owed one.
@@ -652,10 +605,8 @@ proof fn Goal.judges_tip(
   claim @is_judged(graph, nodes, copies, at, steps.finishing[here])
 
   tip_follows_stem(graph, nodes, count, at)
-  graph.halves_are_parts(nodes[at])
   @takes_steps(false, steps, here, graph.side(nodes[at]))
   @steps_are_real(graph, false, steps, here, nodes[at])
-  unfold @is_owed(graph, nodes, copies, at, 3)
 }
 
 // All that a copy in a part becomes is owed, if the part's run is in the list.
@@ -686,8 +637,6 @@ proof fn Goal.run_is_owed(
 
   decreases graph.place(node)
 
-  prove nodes[index] == graph.link_at(graph.place(node))
-  unfold @is_owed(graph, nodes, copies, index, @carried(graph, base, progress, node))
   if node != base {
     graph.halves_are_parts(node)
     @run_is_owed(graph, nodes, count, copies, at, base, progress, graph.stem(node))
@@ -699,6 +648,4 @@ proof fn Goal.run_is_owed(
 proof fn count_reaches(labels: [Label], bound: Label, at: Int) {
   require 0 <= at < labels.size, every i in 0..at + 1 { labels[i] < bound }
   claim labels.count(label => label < bound) > at
-
-  prove labels[..at + 1].count(label => label < bound) == at + 1
 }

@@ -150,10 +150,6 @@ spec fn fewer(strokes: [u8], count: Int) -> Int {
 proof fn one_more_count(strokes: [u8], count: Int) {
   claim fewer(strokes, count + 1) == fewer(strokes, count) + strokes.count(each => each == count),
     fewer(strokes, 0) == 0
-
-  unfold fewer(strokes, count + 1)
-  unfold fewer(strokes, count)
-  unfold fewer(strokes, 0)
 }
 
 // Where the counting sort puts an item.
@@ -168,11 +164,7 @@ proof fn places_rise(strokes: [u8], at: Int) {
   require 0 <= at < strokes.size
   claim fewer(strokes, strokes[at]) <= place_of(strokes, at) < fewer(strokes, strokes[at] + 1)
 
-  unfold place_of(strokes, at)
   one_more_count(strokes, strokes[at])
-  prove strokes[..at].count(each => each == strokes[at])
-    < strokes[..at + 1].count(each => each == strokes[at])
-    <= strokes.count(each => each == strokes[at])
 }
 
 proof fn places_are_apart(strokes: [u8], a: Int, b: Int) {
@@ -184,17 +176,10 @@ proof fn places_are_apart(strokes: [u8], a: Int, b: Int) {
   }
 
   places_rise(strokes, a)
-  places_rise(strokes, b)
   if strokes[a] == strokes[b] {
-    unfold place_of(strokes, a)
-    unfold place_of(strokes, b)
     prove strokes[..a].count(each => each == strokes[a])
       < strokes[..a + 1].count(each => each == strokes[a])
       <= strokes[..b].count(each => each == strokes[a])
-  } else {
-    (low, high) = (min(strokes[a], strokes[b]), max(strokes[a], strokes[b]))
-    unfold fewer(strokes, low + 1)
-    unfold fewer(strokes, high)
   }
 }
 
@@ -216,10 +201,6 @@ proof fn placed_is_sorted(rows: [Row], ranked: [u32], strokes: [u8], order: [u32
     }
   } by {
     places_are_apart(strokes, a, b)
-  }
-
-  prove every i in 0..strokes.size { 0 <= place_of(strokes, i) < strokes.size } by {
-    places_rise(strokes, i)
   }
 
   pigeonhole_in_range(range_list(0, strokes.size), i => place_of(strokes, i), 0, strokes.size)

@@ -101,18 +101,13 @@ pub proof fn take_apart(graph: Forest, wants: [Want], node: Int, spot: Spot, set
   claim graph.is_split(node),
     is_share(graph, wants, node, spot, set, radical_share(graph, wants, node, spot, set))
 
-  unfold halves_have(graph, wants, node, spot, set)
-  unfold radical_share(graph, wants, node, spot, set)
   prove every a: Wants {
     every b: Wants {
       if splits(set, a, b) { a & set == a and b == set & ~a and range_list(0, 64)[a] == a }
     }
-  } by {
-    unfold splits(set, a, b)
   }
 
   prove set != 0 or (range_list(0, 64)[0] == 0 and is_share(graph, wants, node, spot, set, 0))
-  prove any a in range_list(0, 64) { is_share(graph, wants, node, spot, set, u8(a)) }
 }
 
 pub proof fn put_together(graph: Forest, wants: [Want], node: Int, spot: Spot, a: Wants, b: Wants) {
@@ -120,10 +115,6 @@ pub proof fn put_together(graph: Forest, wants: [Want], node: Int, spot: Spot, a
   require has_set(graph, wants, graph.radical(node), radical_spot(graph, node, spot), a)
   require has_set(graph, wants, graph.stem(node), stem_spot(graph, node, spot), b)
   claim halves_have(graph, wants, node, spot, a | b)
-
-  prove splits(a | b, a, b) by { unfold splits(a | b, a, b) }
-
-  unfold halves_have(graph, wants, node, spot, a | b)
 }
 
 // Whether a supply from elsewhere and a node's halves have a set between them.
@@ -166,9 +157,6 @@ spec fn leaves(outside: Supply, set: Wants, rest: Wants) -> Bool {
 proof fn leaves_twice(outside: Supply, set: Wants, a: Wants, b: Wants) {
   claim (b & set == b and leaves(outside, set & ~b, a))
     == (a & b == 0 and leaves(outside, set, a | b))
-
-  prove set & ~b & ~a == set & ~(a | b) by bits
-  prove (b & set == b and a & (set & ~b) == a) == (a & b == 0 and (a | b) & set == a | b) by bits
 }
 
 proof fn whole_or_halves(
@@ -189,10 +177,6 @@ proof fn whole_or_halves(
   prove every k in 0..max_wants { needs_only(outside, set, k) == leaves(outside, set, only(k)) }
   prove every k in 0..max_wants {
     if is_piece(wants, k, node, spot) { has_set(graph, wants, node, spot, only(k)) }
-  }
-
-  prove every b: Wants {
-    if halves_have(graph, wants, node, spot, b) { has_set(graph, wants, node, spot, b) }
   }
 }
 
@@ -216,8 +200,6 @@ proof fn radical_then_stem(
   claim with_halves(graph, wants, before, node, spot, set)
     == with_all_of(graph, wants, after, graph.stem(node), stem_spot(graph, node, spot), set)
 
-  unfold with_halves(graph, wants, before, node, spot, set)
-  unfold with_all_of(graph, wants, after, graph.stem(node), stem_spot(graph, node, spot), set)
   prove every both: Wants {
     if leaves(before, set, both) and halves_have(graph, wants, node, spot, both) {
       with_all_of(graph, wants, after, graph.stem(node), stem_spot(graph, node, spot), set)
@@ -228,7 +210,6 @@ proof fn radical_then_stem(
     leaves_twice(before, set, a, both & ~a)
     prove a & (both & ~a) == 0 and a | (both & ~a) == both
     prove leaves(before, set & ~(both & ~a), a)
-    unfold with_all_of(graph, wants, before, radical, its_spot, set & ~(both & ~a))
     prove leaves(after, set, both & ~a)
   }
 
@@ -246,7 +227,6 @@ proof fn radical_then_stem(
     } by {
       leaves_twice(before, set, a, b)
       put_together(graph, wants, node, spot, a, b)
-      prove leaves(before, set, a | b)
     }
   }
 }
@@ -255,9 +235,7 @@ proof fn from_nothing(graph: Forest, wants: [Want], node: Int, spot: Spot, set: 
   claim with_halves(graph, wants, only_nothing, node, spot, set)
     == halves_have(graph, wants, node, spot, set)
 
-  unfold with_halves(graph, wants, only_nothing, node, spot, set)
   prove every b: Wants { leaves(only_nothing, set, b) == (b == set) }
-  prove leaves(only_nothing, set, set)
 }
 
 // The copies of a piece that are in a node, which may be the piece itself.
@@ -317,8 +295,6 @@ proof fn needs_add(wants: [Want], set: Wants, some_of: Wants, piece: Int) {
   claim need(wants, set, piece) == need(wants, some_of, piece) + need(wants, set & ~some_of, piece)
 
   unfold need(wants, set, piece)
-  unfold need(wants, some_of, piece)
-  unfold need(wants, set & ~some_of, piece)
 }
 
 proof fn weights_add(graph: Forest, wants: [Want], set: Wants, some_of: Wants, count: Int) {
@@ -336,17 +312,10 @@ proof fn of_one(graph: Forest, wants: [Want], k: Int, piece: Int) {
   claim need(wants, only(k), piece) == Int(node_of(wants, k) == piece), need(wants, 0, piece) == 0
   claim weight(graph, wants, only(k)) == graph.strokes(node_of(wants, k)),
     weight(graph, wants, 0) == 0
-
-  unfold need(wants, only(k), piece)
-  unfold need(wants, 0, piece)
-  unfold weight_of_first(graph, wants, only(k), max_wants) 7
-  unfold weight_of_first(graph, wants, 0, max_wants) 7
 }
 
 proof fn needs_its_own(wants: [Want], set: Wants, k: Int) {
   claim if has(set, k) { need(wants, set, node_of(wants, k)) > 0 }
-
-  unfold need(wants, set, node_of(wants, k))
 }
 
 // A node that has a set has enough copies of each piece, and enough strokes.
@@ -366,7 +335,6 @@ proof fn has_enough(graph: Forest, wants: [Want], node: Int, spot: Spot, set: Wa
     of_one(graph, wants, set.trailing_zeros(), piece)
   } else if set != 0 {
     take_apart(graph, wants, node, spot, set)
-    graph.halves_are_parts(node)
     a = radical_share(graph, wants, node, spot, set)
     has_enough(graph, wants, graph.radical(node), radical_spot(graph, node, spot), a, piece)
     has_enough(graph, wants, graph.stem(node), stem_spot(graph, node, spot), set & ~a, piece)
@@ -384,7 +352,6 @@ proof fn halves_hold(graph: Forest, wants: [Want], node: Int, spot: Spot, set: W
   claim k < min(wants.size, max_wants), is_held(graph, node, wants[k].node)
 
   has_enough(graph, wants, node, spot, set, node_of(wants, k))
-  needs_its_own(wants, set, k)
 }
 
 proof fn adds_nothing(graph: Forest, wants: [Want], outside: Supply, node: Int, spot: Spot) {
@@ -402,7 +369,6 @@ proof fn adds_nothing(graph: Forest, wants: [Want], outside: Supply, node: Int, 
   prove every set: Wants {
     offers(outside, set) == with_halves(graph, wants, outside, node, spot, set)
   } by {
-    unfold with_halves(graph, wants, outside, node, spot, set)
     prove leaves(outside, set, 0) == offers(outside, set)
       and halves_have(graph, wants, node, spot, 0)
   }
@@ -504,6 +470,4 @@ proof fn no_holders(graph: Forest, wants: [Want]) {
 proof fn Request.holds_nothing(self, graph: Forest, node: Node) {
   require @is_for(graph), graph.whole_count <= node < graph.labels.size, @held_by(node) & @all == 0
   claim every want in @wants { not is_held(graph, graph.radical(node), want.node) }
-
-  prove every k in 0..@wants.size { @held_by(node) & only(k) == 0 }
 }

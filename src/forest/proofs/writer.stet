@@ -172,8 +172,6 @@ proof fn one_more_run(stems: [Int], tips: [Int], index: Int) {
     runs_on(stems, tips, stem, stem + 1, index)
       == runs_on(stems, tips, stem, stem + 1, index + 1)
         + if stems[index] == stem { run_of(stems, tips, index) } else { 0 }
-  } by {
-    unfold runs_on(stems, tips, stem, stem + 1, index)
   }
 }
 
@@ -184,9 +182,6 @@ proof fn runs_add_up(stems: [Int], tips: [Int], middle: Int, from: Int) {
 
   decreases stems.size - from
 
-  unfold runs_on(stems, tips, -1, middle + 1, from)
-  unfold runs_on(stems, tips, -1, middle, from)
-  unfold runs_on(stems, tips, middle, middle + 1, from)
   if 0 <= from < stems.size { runs_add_up(stems, tips, middle, from + 1) }
 }
 
@@ -198,12 +193,9 @@ proof fn runs_cover(stems: [Int], tips: [Int], from: Int) {
 
   decreases stems.size - from
 
-  unfold runs_on(stems, tips, -1, from, from)
   if from < stems.size {
     runs_cover(stems, tips, from + 1)
     runs_add_up(stems, tips, from, from + 1)
-    prove tips.count(stem => stem >= from)
-      == count_of(tips, from) + tips.count(stem => stem >= from + 1)
   }
 }
 
@@ -216,10 +208,8 @@ proof fn runs_shrink(stems: [Int], tips: [Int], stem: Int, from: Int) {
 
   if from == stem + 1 {
     runs_cover(stems, tips, stem)
-    unfold runs_on(stems, tips, -1, stem, stem)
   } else {
     runs_shrink(stems, tips, stem, from - 1)
-    unfold runs_on(stems, tips, stem, stem + 1, from - 1)
   }
 }
 
