@@ -215,6 +215,20 @@ proof fn Goal.in_a_half(self, graph: Forest, is_radical: Bool, node: Int, progre
       @comes_from(graph, is_radical, node, progress)
     }
   }
+
+  prove every to: Spot {
+    if graph.has_copy(half, from, @piece, to) {
+      any spot: Spot {
+        graph.has_copy(half, 0, @piece, spot) and to == spots.within(from, spot)
+      }
+    }
+  }
+
+  prove every to: Spot {
+    if graph.has_copy(half, from, @piece, to) and @progress(to) == progress {
+      @comes_from(graph, is_radical, node, progress)
+    }
+  }
 }
 
 proof fn Goal.in_halves(self, graph: Forest, node: Int, progress: Int) {
