@@ -80,7 +80,7 @@ bench/lessons.stet times the lessons, bench/main.stet single calls, and bench/od
 
 There are two packed forms, which give the same answers, and `pack` chooses between them. An ordinary
 table gets version 2 of the format, which src/forest/forest.stet explains. One that's beyond its
-bounds, such as 255 strokes in a character, gets version 1 (NOTES.md has them all). That's about 5
+bounds, such as 255 strokes in a character, gets version 1 (NOTES.md has them all). That's about 4
 times slower to load, and 30 times slower to search. Files from the first release are version 1 and
 still open, but pack the table again to get the speed. The first release can't open version 2.
 
