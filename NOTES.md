@@ -33,6 +33,7 @@
 - Three parts in a row are read as the first beside the other two. So the middle one is on the right
   or at the bottom, and the first two don't form a piece. To find 彬 by 林, write `⿰林彡`.
 - An overlay gives its parts no position.
+- A line ends with LF, CR LF or CR, or with Unicode's U+0085, U+2028 or U+2029, even in a comment.
 - A line with both a stroke count and a split is refused, as is a second line for a character. So
   are the marks ⿾, ⿿ and ㇯, since they name a piece that can't be seen as it is.
 - A file in which one character is listed twice is refused as damaged, even if its checksum is right.

@@ -72,8 +72,7 @@ pub fn parse(text: Str) -> List<Entry> fails BadLine {
   claim terminates
   claim if succeeds { are_entries(result) }
 
-  // A Chinese keyboard types a wide space, and some editors begin a file with a byte order mark.
-  plain = text.trim_prefix("\u{feff}").replace("\u{3000}", " ")
+  plain = plain_text(text)
 
   // A part may be listed after a character that uses it, so all of the names are read first.
   var rows = Map<Char, Row>()
@@ -95,6 +94,14 @@ pub fn parse(text: Str) -> List<Entry> fails BadLine {
 
   characters.append(groups)
   characters
+}
+
+// Returns a text with ASCII's spaces, and LF for each line ending. A Chinese keyboard types a wide
+// space, and some editors begin a file with a byte order mark.
+fn plain_text(text: Str) -> Text {
+  var plain = text.trim_prefix("\u{feff}").replace("\u{3000}", " ").replace("\r\n", "\n")
+  for ending in ["\r", "\u{85}", "\u{2028}", "\u{2029}"] { plain = plain.replace(ending, "\n") }
+  plain
 }
 
 type Row { line: Int, description: Str }

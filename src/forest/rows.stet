@@ -111,13 +111,13 @@ fn Reader.read_lines(edit self, text: [u8]) -> Bool {
     decreases text.size - at
 
     at = skip_blanks(text, at)
-    if at < text.size and text[at] != '\n' and text[at] != '#' {
+    if symbol_at(text, at) is not none {
       at = skip_blanks(text, @read_entry(text, at) else return false)
     }
 
-    if text.get(at) == '#' { at += text[at..].find_or_end('\n') }
-    if at < text.size and text[at] != '\n' { return false }
-    at += 1
+    if text.get(at) == '#' { at = skip_comment(text, at) }
+    if at >= text.size { break }
+    at += ending_at(text, at) else return false
   }
 
   true
@@ -215,8 +215,29 @@ inline fn symbol_at(text: [u8], at: Size) -> (Char, Size)? {
   claim if result is some((_, size)) { 0 < size <= text.size - at }
 
   (symbol, size) = try text.decode_char(at)
-  if symbol is ' ' | '\t' | '\n' | '\r' | '\u{c}' | '\u{3000}' | '#' { return none }
+  if symbol is ' ' | '\t' | '\u{c}' | '\u{3000}' | '#' or is_ending(symbol) { return none }
   (symbol, size)
+}
+
+// This reader doesn't count lines, so it can take CR LF as two endings.
+inline fn is_ending(symbol: Char) -> Bool {
+  symbol is '\n' | '\r' | '\u{85}' | '\u{2028}' | '\u{2029}'
+}
+
+// Returns the size of a line's ending, if there's one here.
+inline fn ending_at(text: [u8], at: Size) -> Size? {
+  claim if result is some(size) { 0 < size <= text.size - at }
+
+  (symbol, size) = try text.decode_char(at)
+  if is_ending(symbol) { size } else { none }
+}
+
+fn skip_comment(text: [u8], start: Size) -> Size {
+  claim start <= result <= max(start, text.size)
+
+  var at = start
+  while at < text.size and ending_at(text, at) is none { at += 1 }
+  at
 }
 
 inline fn skip_blanks(text: [u8], start: Size) -> Size {
@@ -224,7 +245,7 @@ inline fn skip_blanks(text: [u8], start: Size) -> Size {
 
   var at = start
   while at < text.size {
-    if text[at] is ' ' | '\t' | '\r' | 0x0c {
+    if text[at] is ' ' | '\t' | 0x0c {
       at += 1
     } else if text.le16(at) == 0x80e3 and text.get(at + 2) == 0x80 {  // a wide space
       at += 3

@@ -41,6 +41,7 @@ const sample = "\u{feff}# Trees\r\n\r\n 木\t4 # wood\n森\u{3000}⿱木⿰木�
 test "a table with slips is read just when the general reader takes it, and to the same graph" {
   symbols =
     " \t\n\r\u{b}\u{c}\u{3000}、#09-+_a木林森𣏟⿰⿱⿲⿳⿽⿾㇯\u{0}\u{feff}\u{10ffff}".char_list()
+      + "\u{85}\u{2028}\u{2029}".char_list()
   var rng = random.new(1), accepted = 0
   for _ in 0..5000 {
     var changed = sample.char_list()
