@@ -81,12 +81,23 @@ bench/lessons.stet times the lessons, bench/main.stet single calls, and bench/od
 There are two packed forms, which give the same answers, and `pack` chooses between them. An ordinary
 table gets version 2 of the format, which src/forest/forest.stet explains. One that's beyond its
 bounds, such as 255 strokes in a character, gets version 1 (NOTES.md has them all). That's about 4
-times slower to load, and 30 times slower to search. Files from the first release are version 1 and
-still open, but pack the table again to get the speed. The first release can't open version 2.
+times slower to load and 30 times slower to search, and each search takes 0.4 MB. Files from the
+first release are version 1 and still open, but pack the table again to get the speed. The first
+release can't open version 2.
 
-Choosing separate copies is a hard problem in general. The time can grow exponentially with the
-number of different pieces asked for, if they overlap each other within one character. That takes
-far more pieces than a student would give, but limit their number if requests come from strangers.
+**Limit the number of pieces if requests come from strangers.** Time and memory can grow
+exponentially with it, when the pieces compete for the same copies: one is inside another, or one
+is asked for in several positions. That's worst in a table that splits characters down to single
+strokes. These are for a made-up one in version 2, with 98,000 characters of up to 30 strokes, and
+five kinds of stroke:
+
+| Request | The first 20 matches |
+|-|-|
+| Up to 6 pieces | Up to 5 ms, or 60 ms for all the matches |
+| 7 to 12 strokes, as a student might give them | About 0.1 s, which a limit doesn't shorten |
+| One stroke in all 11 positions | 0.4 s |
+| Two strokes in 7 positions each | 7 s and 0.3 GB |
+| Two strokes in 8 positions each | 35 s and 1 GB |
 
 ## What's proved, and what's tested
 The rules are numbered in NOTES.md. The claims are in hanparts.stet, and src/meaning.stet says what
@@ -124,6 +135,7 @@ Only tested:
   the answer, and are compared with a plain version that tries every assignment of copies. The
   versions are also compared with each other, on larger generated tables, everyday characters and a
   class's searches at full size. For each, 1,000 tables are checked for loops by a plain version too.
+- That comments, spaces and line endings don't change what's packed.
 - Rule 6: that a shared piece is stored once, and that a made-up table the size of Unicode takes
   under 0.6 MB packed and under 0.9 MB loaded. Loading it asks for under 1.3 MB in all, or 2 MB in
   version 1. The other sizes and times above were measured by hand.

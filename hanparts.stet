@@ -84,7 +84,7 @@ pub fn Index.load(bytes: [u8]) -> Index fails LoadError {
 }
 
 // Returns the characters that have a separate copy of each piece, with the fewest remaining strokes
-// first. With a limit, it returns the start of that list, and does less work.
+// first. With a limit, it returns the start of that list, and usually does less work.
 pub fn Index.find(self, pieces: [Piece], limit: Size? = none) -> List<Match> fails UnknownPiece {
   // No search crashes or hangs, whatever file was loaded.
   claim never panics except ["deep recursion"]
