@@ -1,29 +1,12 @@
 # Notes
 
 ## Open questions about the spec
-- **What does a position mean for a nested piece?** Taken as where it is in the whole character. The
-  outermost left-right split around a piece decides left or right, and likewise for top or bottom,
-  and for outer or inner. So the 木 of 想 is at the top and on the left, and the 古 of 湖 is on the
-  right, although it's the left half of 胡.
-- **Where do stroke counts come from?** The table gives them for pieces that aren't split, and a
-  split character has the sum of its parts. The remaining strokes are then those of the parts that
-  the student didn't name. A dictionary's count can differ, where parts share a stroke.
-- **What does the supplied table look like?** The spec gives no format, so it's lines of Unicode's
-  Ideographic Description Sequences, with one split for each character.
-- **How should three parts in a row be read?** The spec only has splits in two. Taken as the first
-  beside the other two, which strains rules 1 and 2: 林 doesn't find `彬 ⿲木木彡`, and 圭 on the right
-  finds `街 ⿲彳圭亍`. Writing `⿰林彡` mends the first. The alternatives are a middle position, which
-  needs a new format, or refusing ⿲ and ⿳.
-- **Which character is a nested split, if several have that split?** Taken as the first in the order
-  of ties. So if 土 and 士 are both `⿱十一`, then `吉 ⿱⿱十一口` is found by 土 and not by 士. Writing
-  `⿱士口` mends it. The alternative is to refuse such a line, so that its author has to choose.
-- **Should a request have a most number of pieces?** The spec gives none, so there's none. But a
-  request for 16 can take most of a minute and a gigabyte (README.md has the figures), which is too
-  much for a tablet. A limit would also refuse some requests that are quick.
+None.
 
 ## Rules that must always hold
 1. If my pieces are in a character, I find it, however deeply they're nested.
 2. I'm never shown a character that lacks my pieces, or has them somewhere other than where I said.
+   In rules 1 to 3, a piece that isn't exact may be there as itself or as any of its forms.
 3. No stroke counts twice. Asking for a piece twice takes two copies, and a piece that's inside
    another one that I asked for isn't a second piece.
 4. The characters with the fewest strokes left come first, and a short list is the start of the
@@ -31,15 +14,27 @@
 5. A table in which a character contains itself is refused, and I'm shown a loop that's really there.
 6. A shared piece is stored once, and all of Unicode's characters fit in about a megabyte.
 7. A bad table or a damaged file is refused with a reason, and never crashes the tablet.
+8. I'm shown just the characters that I'd find by trying every form of each piece myself, each once,
+   with its fewest strokes left.
+9. If all my pieces are exact, I get the answer that the table would give without its forms.
 
 ## Other rules
+- A table is lines of Unicode's Ideographic Description Sequences, with one split for each character.
+- The table gives the strokes of pieces that aren't split, and a split character has the sum of its
+  parts. A dictionary's count can differ, where parts share a stroke.
+- A position is where a piece is in the whole character. The outermost left-right split around it
+  decides left or right, and likewise for top or bottom, and for outer or inner. So the 木 of 想 is
+  at the top and on the left, and the 古 of 湖 is on the right, although it's the left half of 胡.
+- Three parts in a row are the first beside the other two. So 林 doesn't find `彬 ⿲木木彡`, and 圭 on
+  the right finds `街 ⿲彳圭亍`.
+- A request may have any number of pieces.
 - A character matches itself, with no strokes left, but not in any position.
-- Ties are in Unicode's order, starting from 一, so Extension A and the radicals' blocks come last.
+- Among matches with as many strokes left, those that needed no other form come first. Then ties are
+  in Unicode's order, starting from 一, so Extension A and the radicals' blocks come last.
 - A search for no pieces returns every character. A piece that isn't in the table is an error.
 - A nested split that spells out a listed character counts as that character, so `⿱木⿰木木` has a
-  林.
-- Characters with the same split, such as 土 and 士, stay different pieces. So do a piece's variant
-  forms, such as 水 and 氵.
+  林. If several have that split, it counts as the first in the order of ties.
+- Characters with the same split, such as 土 and 士, stay different pieces.
 - An overlay gives its parts no position, and an enclosure only outer and inner. So the 辶 of 连 isn't
   on the left.
 - A line ends with LF, CR LF or CR, or with Unicode's U+0085, U+2028 or U+2029, even in a comment.
@@ -53,3 +48,18 @@
   splits (counting repeats), over 65,535 pieces that are unsplit or inside others, or over 262,144
   strokes in all of its radicals that are split. src/forest/forest.stet says what stems and radicals
   are.
+
+## Rules for other forms
+- A line such as `心 = 忄 ⺗` gives a piece's other forms. It may stand anywhere. A line is of this
+  kind just when its second word is `=`, so `=` can still be a character's name.
+- Forms work one way, and for one step. A character may be a form of several pieces, and two pieces
+  may be forms of each other.
+- Only a piece that's asked for changes form, and not its parts. So 呆 doesn't find 困.
+- A line of forms is refused if it has no forms, has a word of several characters, names a character
+  that has no ordinary line, names a form twice, gives a piece as its own form, or is the second for
+  its piece. A file whose forms break these rules is refused as damaged, even if its checksum is right.
+- The strokes left are the character's, less those of the copies that were found, in the way that
+  leaves fewest. A match needed another form if that few can't be left with every piece as itself.
+- A table without forms packs to the same bytes as it did before there were any.
+- A table the size of Unicode with 500 lines of forms keeps to rule 6. On it, a request for twelve
+  different radicals, each with three other forms, takes under a second.
