@@ -6,15 +6,12 @@
 pub module
 
 import ./src/envelope
-import ./src/forest/finder
-import ./src/forest/forest { Forest }
-import ./src/forest/loader
 import ./src/forest/rows
-import ./src/forest/tables
 import ./src/forest/writer
+import ./src/graphs { Graph }
 import ./src/meaning
 import ./src/nodes
-import ./src/packed { Packed }
+import ./src/packed
 import ./src/search
 import ./src/source
 import ./src/spots
@@ -55,20 +52,10 @@ pub fn pack(text: Str) -> List<u8> fails BadLine | Loop | TooManyStrokes {
 
 // A table that's ready to search. A search doesn't change it, so tasks can share one.
 pub type Index { graph: Graph }
-  claim match @graph {
-    :ordinary(graph) => graph.is_sound()
-    :general(graph) => graph.is_sound()
-  }
+  claim @graph.is_sound()
 
 // The characters that an index holds, and how they split.
-spec fn Index.table(self) -> [meaning.Node] {
-  match @graph {
-    :ordinary(graph) => tables.table_of(graph)
-    :general(graph) => graph.table()
-  }
-}
-
-type Graph = ordinary(Forest) | general(Packed)
+spec fn Index.table(self) -> [meaning.Node] { @graph.table() }
 
 // Reads what `pack` returned. The index doesn't need the bytes afterward.
 pub fn Index.load(bytes: [u8]) -> Index fails LoadError {
@@ -76,11 +63,7 @@ pub fn Index.load(bytes: [u8]) -> Index fails LoadError {
   claim never panics
   claim terminates
 
-  if envelope.has_version(bytes, forest.version) {
-    Index { graph: :ordinary(loader.load(bytes)) }
-  } else {
-    Index { graph: :general(packed.load(bytes)) }
-  }
+  Index { graph: graphs.load(bytes) }
 }
 
 // Returns the characters that have a separate copy of each piece, with the fewest remaining strokes
@@ -99,10 +82,7 @@ pub fn Index.find(self, pieces: [Piece], limit: Size? = none) -> List<Match> fai
   // It shows just the characters that have the pieces, in order. These are rules 1 to 4.
   claim if succeeds { meaning.is_answer(@table(), pieces, limit, result) }
 
-  match @graph {
-    :ordinary(graph) => finder.find(graph, pieces, limit)
-    :general(graph) => search.find(graph, pieces, limit)
-  }
+  @graph.find(pieces, limit)
 }
 
 // No character is listed twice.
@@ -131,6 +111,5 @@ pub proof fn short_list_is_the_start(index: Index, pieces: [Piece], limit: Size)
 proof fn Index.has_a_table(self) {
   claim meaning.is_table(@table())
 
-  if @graph is :ordinary(graph) { tables.is_a_table(graph) }
-  if @graph is :general(graph) { packed.is_a_table(graph.entries) }
+  @graph.has_a_table()
 }

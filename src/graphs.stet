@@ -1,0 +1,60 @@
+// A table's characters and their splits, whichever way they were packed.
+
+import ./envelope { LoadError }
+import ./forest/finder
+import ./forest/forest { Forest }
+import ./forest/loader
+import ./forest/tables
+import ./meaning
+import ./packed { Packed }
+import ./search { Match, Piece, UnknownPiece }
+
+pub type Graph = ordinary(Forest) | general(Packed)
+
+pub spec fn Graph.is_sound(self) -> Bool {
+  match self {
+    :ordinary(graph) => graph.is_sound()
+    :general(graph) => graph.is_sound()
+  }
+}
+
+pub spec fn Graph.table(self) -> [meaning.Node] {
+  match self {
+    :ordinary(graph) => tables.table_of(graph)
+    :general(graph) => graph.table()
+  }
+}
+
+pub fn load(file: [u8]) -> Graph fails LoadError {
+  claim never panics
+  claim terminates
+  claim if succeeds { result.is_sound() }
+
+  if envelope.has_version(file, forest.version) {
+    :ordinary(loader.load(file))
+  } else {
+    :general(packed.load(file))
+  }
+}
+
+// Returns the characters that have each piece as itself.
+pub fn Graph.find(self, pieces: [Piece], limit: Size?) -> List<Match> fails UnknownPiece {
+  proved require @is_sound()
+  claim never panics except ["deep recursion"]
+  claim terminates
+  claim succeeds == every piece in pieces { meaning.is_listed(@table(), piece.character) }
+  claim if succeeds { meaning.is_answer(@table(), pieces, limit, result) }
+
+  match self {
+    :ordinary(graph) => finder.find(graph, pieces, limit)
+    :general(graph) => search.find(graph, pieces, limit)
+  }
+}
+
+pub proof fn Graph.has_a_table(self) {
+  require @is_sound()
+  claim meaning.is_table(@table())
+
+  if self is :ordinary(graph) { tables.is_a_table(graph) }
+  if self is :general(graph) { packed.is_a_table(graph.entries) }
+}
