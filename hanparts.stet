@@ -8,6 +8,7 @@ pub module
 import ./src/envelope
 import ./src/forest/rows
 import ./src/forest/writer
+import ./src/forms { Forms }
 import ./src/graphs { Graph }
 import ./src/meaning
 import ./src/nodes
@@ -38,20 +39,27 @@ pub fn pack(text: Str) -> List<u8> fails BadLine | Loop | TooManyStrokes {
 
   // A loop that's shown is really there.
   claim if fails Loop(found) {
-    source.parse(text) returns entries and nodes.spells_a_loop(entries, found)
+    source.parse(text) returns parsed and nodes.spells_a_loop(parsed.entries, found)
   }
 
   // A table with a loop is refused by whichever reader has the last word. `rows.no_loop_is_taken`
   // says that there's none in what the quick reader takes.
-  claim if rows.read(text) returns none and source.parse(text) returns entries {
-    nodes.has_a_loop(entries) == fails Loop
+  claim if rows.read(text) returns none and source.parse(text) returns parsed {
+    nodes.has_a_loop(parsed.entries) == fails Loop
   }
 
-  writer.pack(text) else packed.write(nodes.build(source.parse(text)))
+  if writer.pack(text) is some(file) { return file }
+
+  parsed = source.parse(text)
+  graph = nodes.build(parsed.entries)
+  if parsed.forms.is_empty() { return packed.write(graph) }
+
+  // The quick reader gives up on a line of forms, but the rest may still fit a forest.
+  parsed.forms.write(writer.pack(source.without_forms(text)) else packed.write(graph))
 }
 
 // A table that's ready to search. A search doesn't change it, so tasks can share one.
-pub type Index { graph: Graph }
+pub type Index { graph: Graph, forms: Forms }
   claim @graph.is_sound()
 
 // The characters that an index holds, and how they split.
@@ -63,7 +71,12 @@ pub fn Index.load(bytes: [u8]) -> Index fails LoadError {
   claim never panics
   claim terminates
 
-  Index { graph: graphs.load(bytes) }
+  if not envelope.has_version(bytes, forms.version) {
+    return Index { graph: graphs.load(bytes), forms: Forms() }
+  }
+
+  (graph, all) = forms.load(bytes)
+  Index { graph, forms: all }
 }
 
 // Returns the characters that have a separate copy of each piece, with the fewest remaining strokes

@@ -11,7 +11,7 @@ LoadError is Shown {
   fn text(self) -> Text {
     match self {
       :not_an_index => "these bytes aren't a packed table of characters"
-      :other_version(found) => "the packed table has version {found} of the format, not 1 or 2"
+      :other_version(found) => "the packed table has version {found} of the format, not 1 to 3"
       :damaged => "the packed table is damaged or incomplete"
       :too_large => "the packed table's links take 4 GiB or more"
     }

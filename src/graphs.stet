@@ -6,7 +6,9 @@ import ./forest/forest { Forest }
 import ./forest/loader
 import ./forest/tables
 import ./meaning
+import ./nodes
 import ./packed { Packed }
+import ./ranks { Ranks }
 import ./search { Match, Piece, UnknownPiece }
 
 pub type Graph = ordinary(Forest) | general(Packed)
@@ -35,6 +37,25 @@ pub fn load(file: [u8]) -> Graph fails LoadError {
   } else {
     :general(packed.load(file))
   }
+}
+
+// Returns the ranks of the table's characters.
+pub fn Graph.names(self) -> Ranks {
+  proved require @is_sound()
+
+  var names = Ranks()
+  match self {
+    :ordinary(graph) => {
+      for label in graph.labels { names.add(forest.rank_of(label)) }
+    }
+    :general(graph) => {
+      for node in 0..graph.node_count() {
+        if graph.describe(node) is some((name, _)) { names.add(u32(nodes.rank_of(name))) }
+      }
+    }
+  }
+
+  names
 }
 
 // Returns the characters that have each piece as itself.

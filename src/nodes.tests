@@ -1,6 +1,6 @@
 import ./source
 
-fn nodes_of(text: Str) -> List<Node> { build(source.parse(text)) }
+fn nodes_of(text: Str) -> List<Node> { build(source.parse(text).entries) }
 
 // Returns the nodes' names in order, with ? for a group.
 fn names_of(text: Str) -> Text { nodes_of(text).map(node => "{node.name else '?'}").join("") }

@@ -5,7 +5,7 @@ import ./source
 
 const trees = "木 4\n林 ⿰木木\n森 ⿱木林\n𣡕 ⿱林⿻林木"
 
-fn file_of(text: Str) -> List<u8> { write(nodes.build(source.parse(text))) }
+fn file_of(text: Str) -> List<u8> { write(nodes.build(source.parse(text).entries)) }
 
 // Makes a file with a good checksum around any contents.
 fn sealed(body: [u8]) -> List<u8> {

@@ -1,9 +1,12 @@
-// Reads the text of a table. Each line has a character, and then its stroke count or its split:
+// Reads the text of a table. Each line has a character, and then its stroke count, its split
+// or its other forms:
 //
 //   木 4
 //   林 ⿰木木
 //   森 ⿱木⿰木木  # A split may be nested.
+//   心 = 忄 ⺗
 
+import ./forms { Forms }
 import ./layout { Layout }
 
 pub const max_strokes = 0xffff_ffff
@@ -17,6 +20,9 @@ pub type Shape = whole(Strokes) | split(Split)
 // An entry with no name is a group, which is a split nested in another.
 pub data Entry { name: Char?, line: Int, shape: Shape }
 
+// The entries are the characters in the table's order, and then the groups.
+pub data Source { entries: List<Entry>, forms: Forms }
+
 pub type Mistake =
   | malformed
   | bad_stroke_count
@@ -25,6 +31,12 @@ pub type Mistake =
   | unsupported_mark(Char)
   | too_few_parts
   | too_many_parts
+  | no_forms
+  | several_characters
+  | no_ordinary_line(Char)
+  | repeated_form(Char)
+  | own_form(Char)
+  | second_line_of_forms(Char)
 
 // Lines are numbered from 1.
 pub data BadLine { line: Int, mistake: Mistake }
@@ -39,6 +51,12 @@ BadLine is Shown {
       :unsupported_mark(mark) => "{mark} isn't supported, as it doesn't split a character"
       :too_few_parts => "the split has too few parts"
       :too_many_parts => "the split has too many parts"
+      :no_forms => "expected one or more forms after the ="
+      :several_characters => "a piece and each of its forms are one character, with spaces between"
+      :no_ordinary_line(character) => "{character} has no line that gives its strokes or its split"
+      :repeated_form(form) => "the form {form} is named twice"
+      :own_form(piece) => "{piece} can't be a form of itself"
+      :second_line_of_forms(piece) => "{piece} already has a line of forms"
     }
 
     "line {@line}: {reason}"
@@ -66,19 +84,24 @@ spec fn are_groups(groups: [Entry], start: Int) -> Bool {
   }
 }
 
-// Returns the characters in the table's order, and then the groups.
-pub fn parse(text: Str) -> List<Entry> fails BadLine {
+pub fn parse(text: Str) -> Source fails BadLine {
   claim never panics
   claim terminates
-  claim if succeeds { are_entries(result) }
+  claim if succeeds { are_entries(result.entries) }
 
   plain = plain_text(text)
 
   // A part may be listed after a character that uses it, so all of the names are read first.
-  var rows = Map<Char, Row>()
+  var rows = Map<Char, Row>(), lines_of_forms = List<FormsRow>()
   for index, content in plain.lines() {
     line = index + 1
-    (name, description) = read_line(content.cut('#').0, line) else continue
+    words = words_of(content)
+    if gives_forms(words) {
+      lines_of_forms.push(FormsRow { line, piece: words[0], others: copy words[2..] })
+      continue
+    }
+
+    (name, description) = read_line(words, line) else continue
     if rows.has(name) { fail BadLine { line, mistake: :repeated(name) } }
     rows[name] = Row { line, description }
   }
@@ -93,7 +116,44 @@ pub fn parse(text: Str) -> List<Entry> fails BadLine {
   }
 
   characters.append(groups)
-  characters
+  Source { entries: characters, forms: read_forms(lines_of_forms, rows) }
+}
+
+// Returns a table's text without its lines of forms.
+pub fn without_forms(text: Str) -> Text {
+  // The first line is left blank, or a name there could be taken for a byte order mark.
+  var rest = "\n"
+  for content in plain_text(text).lines() {
+    if not gives_forms(words_of(content)) { rest.add("{content}\n") }
+  }
+
+  rest
+}
+
+fn words_of(content: Str) -> List<Str> { content.cut('#').0.words().list() }
+
+fn gives_forms(words: [Str]) -> Bool { words.get(1) == "=" }
+
+type FormsRow { line: Int, piece: Str, others: List<Str> }
+
+fn read_forms(lines: [FormsRow], rows: Map<Char, Row>) -> Forms fails BadLine {
+  var all = Forms()
+  for FormsRow { line, piece, others } in lines {
+    all.add(
+      character_of(piece),
+      others.map(word => character_of(word)),
+      name => rows.has(name),
+    ) catch mistake {
+      fail BadLine { line, mistake }
+    }
+  }
+
+  all
+}
+
+fn character_of(word: Str) -> Char fails Mistake {
+  [character] = word.char_list() else fail :several_characters
+  character
 }
 
 // Returns a text with ASCII's spaces, and LF for each line ending. A Chinese keyboard types a wide
@@ -107,8 +167,7 @@ fn plain_text(text: Str) -> Text {
 type Row { line: Int, description: Str }
 
 // Returns a line's character and its description, or none if it's blank.
-fn read_line(content: Str, line: Int) -> (Char, Str)? fails BadLine {
-  words = content.words().list()
+fn read_line(words: [Str], line: Int) -> (Char, Str)? fails BadLine {
   if words.is_empty() { return none }
   [word, description] = words else fail BadLine { line, mistake: :malformed }
   [name] = word.char_list() else fail BadLine { line, mistake: :malformed }

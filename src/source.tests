@@ -3,7 +3,7 @@ fn split_of(layout: Layout, first: Size, second: Size) -> Shape {
 }
 
 test "a part may be listed after the character that uses it" {
-  expect parse("好 ⿰女子\n女 3\n子 3") == [
+  expect parse("好 ⿰女子\n女 3\n子 3").entries == [
     Entry { name: '好', line: 1, shape: split_of(:across, 1, 2) },
     Entry { name: '女', line: 2, shape: :whole(3) },
     Entry { name: '子', line: 3, shape: :whole(3) },
@@ -11,7 +11,7 @@ test "a part may be listed after the character that uses it" {
 }
 
 test "a nested split becomes a group" {
-  expect parse("木 4\n森 ⿱木⿰木木")[1..] == [
+  expect parse("木 4\n森 ⿱木⿰木木").entries[1..] == [
     Entry { name: '森', line: 2, shape: split_of(:down, 0, 2) },
     Entry { name: none, line: 2, shape: split_of(:across, 0, 0) },
   ]
@@ -23,11 +23,11 @@ test "three parts in a row are the first and a group of the other two" {
 }
 
 test "comments, blank lines, tabs, wide spaces and Windows files are accepted" {
-  expect parse("\u{feff}# Trees\r\n\r\n 木\t4 # wood\r\n𣏟\u{3000}⿰木木\r\n") == [
+  expect parse("\u{feff}# Trees\r\n\r\n 木\t4 # wood\r\n𣏟\u{3000}⿰木木\r\n").entries == [
     Entry { name: '木', line: 3, shape: :whole(4) },
     Entry { name: '𣏟', line: 4, shape: split_of(:across, 0, 0) },
   ]
-  expect parse("").is_empty()
+  expect parse("").entries.is_empty()
 }
 
 test "a bad line is refused, with its number" {

@@ -16,7 +16,7 @@ test "a file from the first release still opens" {
     codec.from_hex("68616e7061727473010201000101020a0302000198028aad0797") else panic("not hex")
   expect Index.load(file).find([Piece { character: '一', position: :top }])
     == [Match { character: '二', remaining: 1 }]
-  expect Index.load("hanparts\u{3}") fails :other_version(3)
+  expect Index.load("hanparts\u{4}") fails :other_version(4)
 }
 
 test "a table with too many strokes for a forest gets the general form" {

@@ -16,7 +16,7 @@ type Forms { ordinary: Forest, general: Packed }
 fn Forms.new(text: Str) -> Forms {
   Forms {
     ordinary: loader.load(writer.pack(text) else panic("the table should fit a forest")),
-    general: packed.load(packed.write(nodes.build(source.parse(text)))),
+    general: packed.load(packed.write(nodes.build(source.parse(text).entries))),
   }
 }
 

@@ -30,7 +30,7 @@ fn spelled(graph: [Node]) -> List<Text> {
 }
 
 fn plain_graph_of(text: Str) -> List<Node>? {
-  graph = nodes.build(source.parse(text)) catch _ { return none }
+  graph = nodes.build(source.parse(text).entries) catch _ { return none }
   if graph.any(node => node.strokes > max_strokes) { return none }
   graph
 }

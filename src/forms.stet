@@ -1,0 +1,92 @@
+// The other forms of a table's pieces, and the file that carries them.
+//
+// A table that has any is packed as version 3, whose body is, with each number in LEB128:
+//
+//   the number of pieces that have other forms
+//   for each of those:  its code point, the number of its forms, and their code points
+//   the whole file of the same table without its forms, which is version 1 or 2
+
+import cursor { Cursor }
+import leb128
+import ./envelope { LoadError }
+import ./graphs { Graph }
+import ./nodes
+import ./source { Mistake }
+
+pub const version: u8 = 3
+
+pub type Forms { by_piece: Map<Char, List<Char>> = Map() }
+
+pub fn Forms.new() -> Forms { Forms {} }
+
+pub fn Forms.is_empty(self) -> Bool { @by_piece.is_empty() }
+
+// Returns a piece's other forms.
+pub fn Forms.of(self, piece: Char) -> [Char] { @by_piece.get(piece) else [] }
+
+// Adds a line of forms, unless it breaks a rule. `is_listed` says what has an ordinary line.
+pub fn Forms.add(edit self, piece: Char, take others: List<Char>, is_listed: pure fn(Char) -> Bool)
+    fails Mistake {
+  if others.is_empty() { fail :no_forms }
+  if not is_listed(piece) { fail :no_ordinary_line(piece) }
+
+  var seen = Set<Char>()
+  for form in others {
+    if not is_listed(form) { fail :no_ordinary_line(form) }
+    if form == piece { fail :own_form(piece) }
+    if seen.has(form) { fail :repeated_form(form) }
+    seen.add(form)
+  }
+
+  if @by_piece.has(piece) { fail :second_line_of_forms(piece) }
+  @by_piece[piece] = others
+}
+
+// Writes a table's file, given the one that it would have without its forms.
+pub fn Forms.write(self, inner: [u8]) -> List<u8> {
+  var out = envelope.begin(version)
+  leb128.put(edit out, u64(@by_piece.size))
+  for piece, others in @by_piece {
+    leb128.put(edit out, u64(Int(piece)))
+    leb128.put(edit out, u64(others.size))
+    for form in others { leb128.put(edit out, u64(Int(form))) }
+  }
+
+  out.extend(inner)
+  envelope.seal(out)
+}
+
+// A file that was made to pass its checksum is held to the same rules as a table's text.
+pub fn load(file: [u8]) -> (Graph, Forms) fails LoadError {
+  (lines, inner) = read_lines(envelope.open(file, version)) catch cursor.Error(_) { fail :damaged }
+  graph = graphs.load(inner) catch e {
+    fail if e == :too_large { e } else { :damaged }
+  }
+
+  names = graph.names()
+
+  var all = Forms()
+  for (piece, others) in take lines {
+    all.add(piece, others, name => names.has(u32(nodes.rank_of(name)))) catch _ { fail :damaged }
+  }
+
+  (graph, all)
+}
+
+// Returns each piece with its forms, and the rest of the body.
+fn read_lines(body: [u8]) -> (List<(Char, List<Char>)>, [u8]) fails LoadError | cursor.Error {
+  var input = cursor.new(body), lines = List<(Char, List<Char>)>()
+  for _ in 0..input.varint_size() {
+    piece = read_character(edit input)
+    var others = List<Char>()
+    for _ in 0..input.varint_size() { others.push(read_character(edit input)) }
+    lines.push((piece, others))
+  }
+
+  (lines, input.rest)
+}
+
+fn read_character(edit input: Cursor) -> Char fails LoadError | cursor.Error {
+  code = u32.of(input.varint_size()) else fail LoadError.damaged
+  Char.of(code) else fail LoadError.damaged
+}
