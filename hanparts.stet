@@ -5,6 +5,7 @@
 
 pub module
 
+import ./src/any_form
 import ./src/envelope
 import ./src/forest/rows
 import ./src/forest/writer
@@ -79,8 +80,9 @@ pub fn Index.load(bytes: [u8]) -> Index fails LoadError {
   Index { graph, forms: all }
 }
 
-// Returns the characters that have a separate copy of each piece, with the fewest remaining strokes
-// first. With a limit, it returns the start of that list, and usually does less work.
+// Returns the characters that have a separate copy of each piece, as itself or in another of its
+// forms, with the fewest remaining strokes first. With a limit, it returns the start of that list,
+// and usually does less work.
 pub fn Index.find(self, pieces: [Piece], limit: Size? = none) -> List<Match> fails UnknownPiece {
   // No search crashes or hangs, whatever file was loaded.
   claim never panics except ["deep recursion"]
@@ -95,7 +97,7 @@ pub fn Index.find(self, pieces: [Piece], limit: Size? = none) -> List<Match> fai
   // It shows just the characters that have the pieces, in order. These are rules 1 to 4.
   claim if succeeds { meaning.is_answer(@table(), pieces, limit, result) }
 
-  @graph.find(pieces, limit)
+  any_form.find(@graph, @forms, pieces, limit)
 }
 
 // No character is listed twice.

@@ -11,6 +11,7 @@ import leb128
 import ./envelope { LoadError }
 import ./graphs { Graph }
 import ./nodes
+import ./search { Piece }
 import ./source { Mistake }
 
 pub const version: u8 = 3
@@ -23,6 +24,11 @@ pub fn Forms.is_empty(self) -> Bool { @by_piece.is_empty() }
 
 // Returns a piece's other forms.
 pub fn Forms.of(self, piece: Char) -> [Char] { @by_piece.get(piece) else [] }
+
+// Returns the other forms that a search may find a piece in.
+pub fn Forms.allowed_for(self, piece: Piece) -> [Char] {
+  if piece.is_exact { [] } else { @of(piece.character) }
+}
 
 // Adds a line of forms, unless it breaks a rule. `is_listed` says what has an ordinary line.
 pub fn Forms.add(edit self, piece: Char, take others: List<Char>, is_listed: pure fn(Char) -> Bool)

@@ -2,7 +2,7 @@
 
 import hanparts { Index, Loop, Piece, Position }
 import random { Rng }
-import ./plain { Part, Table }
+import ./plain { Forms, Part, Table }
 
 const names = "木一㐀𠀀口a林\u{10ffff}䷿十".char_list()
 const marks = "⿰⿱⿲⿳⿴⿵⿶⿷⿸⿹⿺⿻⿼⿽".char_list()
@@ -66,7 +66,7 @@ test "a search finds just what the plain version does, in its order" {
     index = Index.load(hanparts.pack(plain.text_of(rows)))
     for _ in 0..30 {
       pieces = random_pieces(edit rng, rows)
-      expected = plain.find(rows, pieces)
+      expected = plain.find(rows, Forms(), pieces)
       expect index.find(pieces) == expected
 
       limit = rng.below(4)
@@ -77,6 +77,46 @@ test "a search finds just what the plain version does, in its order" {
 
   // The comparison would show little if requests for several pieces seldom found anything.
   expect answered > 2000
+}
+
+// Gives most characters from one to four forms, so that many are shared or are each other's.
+fn random_forms(edit rng: Rng) -> Forms {
+  var forms = Forms()
+  for name in names {
+    var others = names.filter(other => other != name)
+    rng.shuffle(edit others)
+    if rng.chance(0.8) { forms[name] = others.first_items(1 + rng.below(4)) }
+  }
+
+  forms
+}
+
+test "so does a search of a table with forms, and an exact one ignores them" {
+  set_time_limit(120s)
+  is_general = each(false, true)
+  var rng = random.new(3), answered = 0
+  for _ in 0..200 {
+    var rows = random_table(edit rng)
+    if is_general { rows['龘'] = :whole(256) }
+    forms = random_forms(edit rng)
+    index = Index.load(hanparts.pack(plain.text_of_forms(forms) + plain.text_of(rows)))
+    without_forms = Index.load(hanparts.pack(plain.text_of(rows)))
+    for _ in 0..20 {
+      pieces =
+        random_pieces(edit rng, rows).map(piece => { Piece { ..piece, is_exact: rng.chance(0.2) } })
+
+      expected = plain.find(rows, forms, pieces)
+      expect index.find(pieces) == expected
+
+      limit = rng.below(6)
+      expect index.find(pieces, limit) == expected.first_items(limit)
+      expect index.find(pieces.map(piece => Piece { ..piece, is_exact: true }), limit)
+        == without_forms.find(pieces, limit)
+      if pieces.size >= 2 and expected.any(each => each.in_another_form) { answered += 1 }
+    }
+  }
+
+  expect answered > 700
 }
 
 // Returns the characters that a split names, at any depth of nesting.

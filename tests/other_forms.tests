@@ -1,7 +1,7 @@
 // A table can give a piece's other forms, and a search then finds those too.
 
 import codec
-import hanparts { BadLine, Index, Loop, Mistake }
+import hanparts { BadLine, Index, Loop, Mistake, Piece, UnknownPiece }
 
 // 囗 is the enclosure, and 口 is the mouth.
 const ordinary_lines = "人 2,亻 2,入 2,口 3,囗 3,氵 3,木 4,水 4,玉 5,白 5,"
@@ -64,4 +64,70 @@ test "= can still be a character's name" {
 
 test "forms don't hide a loop" {
   expect packed("甲 = 乙,甲 ⿰乙乙,乙 ⿰甲甲") fails Loop { characters: ['甲', '乙', '甲'] }
+}
+
+fn any_form(pieces: Str) -> List<Piece> { pieces.char_list().map(character => Piece { character }) }
+
+fn exact(pieces: Str) -> List<Piece> {
+  any_form(pieces).map(piece => Piece { ..piece, is_exact: true })
+}
+
+// Returns each match with its strokes left, and a * if it needed another form. The table is packed
+// both as a forest and with too many strokes for one.
+fn found(pieces: [Piece], limit: Size? = none, more: Str = "") -> Text {
+  answers = ["", "龘 256,"].map(large => {
+    Index.load(packed(large + ordinary_lines + lines_of_forms + more)).find(pieces, limit)
+  })
+
+  expect answers[0] == answers[1]
+  answers[0]
+    .map(each => "{each.character} {each.remaining}{if each.in_another_form { "*" } else { "" }}")
+    .join(", ")
+}
+
+test "a piece is found in its other forms, unless it's exact" {
+  expect found(any_form("人木")) == "休 0*, 保 3*"
+  expect found(exact("人") + any_form("木")) == "" and found(exact("人木")) == ""
+  expect found(any_form("口玉")) == "国 0*"
+}
+
+test "a piece's parts don't change form" { expect found(any_form("呆")) == "呆 0, 保 2" }
+
+test "the copy that's found sets the strokes left, and has to be in the position" {
+  expect found(any_form("水")) == "水 0, 氵 0*, 沐 4*, 泉 5, 泊 5*, 湶 8"
+  expect found([Piece { character: '水', position: :left }]) == "沐 4*, 泊 5*, 湶 9*"
+  expect found(any_form("水木")) == "沐 0*"
+}
+
+test "among equals, matches that needed no other form come first" {
+  expect found(any_form("口木")) == "呆 0, 杏 0, 困 0*, 保 2"
+  expect found(any_form("口木"), limit: 2) == "呆 0, 杏 0"
+  expect found(exact("口") + any_form("木")) == "呆 0, 杏 0, 保 2"
+}
+
+test "each piece takes a separate copy, whatever its form" {
+  expect found(any_form("水水")) == "湶 5*" and found(any_form("水氵")) == "湶 5"
+  expect found(any_form("氵氵")) == ""
+  expect found(any_form("泉水")) == "湶 0*" and found(any_form("泉") + exact("水")) == ""
+  expect found(exact("口") + any_form("口")) == "回 0*"
+}
+
+test "forms work one way, and for one step" {
+  expect found(any_form("氵")) == "氵 0, 沐 4, 泊 5, 湶 9"
+
+  more = "囗 = 口,亻 = 入"
+  expect found(any_form("囗木"), more: more) == "困 0, 呆 0*, 杏 0*, 保 2*"
+  expect found(any_form("亻"), more: more) == "亻 0, 入 0*, 休 4, 保 7"
+  expect found(any_form("人"), more: more) == "人 0, 亻 0*, 从 2, 休 4*, 保 7*"
+}
+
+test "another form counts if it leaves fewer strokes than the piece itself" {
+  expect found(any_form("氵白"), more: "氵 = 水") == "泊 0, 泉 0*, 湶 3*"
+  expect found(exact("氵") + any_form("白"), more: "氵 = 水") == "泊 0, 湶 4"
+}
+
+test "the first piece that isn't in the table is refused, whatever the others' forms" {
+  expect found(any_form("水龍口龜"), each(none, some(Size(0)))) fails UnknownPiece {
+    character: '龍',
+  }
 }

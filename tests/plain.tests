@@ -6,9 +6,10 @@ import hanparts { Match, Piece, Position }
 pub type Part = named(Char) | group(Char, List<Part>)
 pub type Row = whole(Int) | split(Char, List<Part>)
 pub type Table = Map<Char, Row>
+pub type Forms = Map<Char, List<Char>>
 
 // The path has a mark and a part's index for each split on the way down.
-type Occurrence { character: Char, path: List<(Char, Int)> }
+type Occurrence { character: Char, strokes: Int, path: List<(Char, Int)> }
 
 pub fn text_of(rows: Table) -> Text {
   rows
@@ -19,6 +20,10 @@ pub fn text_of(rows: Table) -> Text {
     .join("")
 }
 
+pub fn text_of_forms(forms: Forms) -> Text {
+  forms.map((piece, others) => "{piece} ={others.map(form => " {form}").join("")}\n").join("")
+}
+
 fn spelling(piece: Part) -> Text {
   match piece {
     :named(name) => "{name}"
@@ -26,18 +31,20 @@ fn spelling(piece: Part) -> Text {
   }
 }
 
-pub fn find(rows: Table, pieces: [Piece]) -> List<Match> {
-  asked = pieces.sum(piece => strokes_of(rows, :named(piece.character)))
+pub fn find(rows: Table, forms: Forms, pieces: [Piece]) -> List<Match> {
   var matches = List<Match>()
   for character, _ in rows {
     var copies = List<Occurrence>()
     unfold_into(edit copies, rows, :named(character), [])
-    if can_assign(pieces, copies) {
-      matches.push(Match { character, remaining: strokes_of(rows, :named(character)) - asked })
-    }
+    (taken, as_given) = best_way(forms, pieces, copies) else continue
+    matches.push(Match {
+      character,
+      remaining: strokes_of(rows, :named(character)) - taken,
+      in_another_form: not as_given,
+    })
   }
 
-  matches.sorted_by(each => (each.remaining, tie_order(each.character)))
+  matches.sorted_by(each => (each.remaining, each.in_another_form, tie_order(each.character)))
 }
 
 // Returns a character and each piece in it, with repeats.
@@ -88,26 +95,34 @@ fn recognized(rows: Table, piece: Part) -> Part {
 }
 
 fn unfold_into(edit copies: List<Occurrence>, rows: Table, piece: Part, path: List<(Char, Int)>) {
-  if piece is :named(character) { copies.push(Occurrence { character, path }) }
+  if piece is :named(character) {
+    copies.push(Occurrence { character, strokes: strokes_of(rows, piece), path })
+  }
+
   (mark, parts) = halves(rows, piece) else return
   for index, inner in parts {
     unfold_into(edit copies, rows, inner, path + [(mark, index)])
   }
 }
 
-fn can_assign(pieces: [Piece], copies: [Occurrence]) -> Bool {
-  piece = pieces.first() else return true
-  copies.any(chosen => {
-    if chosen.character != piece.character or not is_at(chosen.path, piece.position) {
-      return false
-    }
+// Returns the most strokes that separate copies of the pieces can have, and whether they can have
+// that many with each piece as itself. It's none if there are no such copies.
+fn best_way(forms: Forms, pieces: [Piece], copies: [Occurrence]) -> (Int, Bool)? {
+  piece = pieces.first() else return (0, true)
+  ways = copies.filter_map(chosen => {
+    is_form = not piece.is_exact and forms.get(piece.character)?.has(chosen.character) == true
+    if not (chosen.character == piece.character or is_form) { return none }
+    if not is_at(chosen.path, piece.position) { return none }
 
     apart = copies.filter(other => {
       not other.path.starts_with(chosen.path) and not chosen.path.starts_with(other.path)
     })
 
-    can_assign(pieces[1..], apart)
+    (taken, as_given) = try best_way(forms, pieces[1..], apart)
+    (taken + chosen.strokes, as_given and chosen.character == piece.character)
   })
+
+  ways.max()
 }
 
 fn is_at(path: [(Char, Int)], position: Position) -> Bool {

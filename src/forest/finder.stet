@@ -99,7 +99,7 @@ fn find_tip(graph: Forest, pieces: [Piece], limit: Size?) -> List<Match> {
     tables.tip_is_alone(graph, pieces, tip, node)
   }
 
-  [Piece { character, position: :anywhere }] = pieces else return []
+  [Piece { character, position: :anywhere, .. }] = pieces else return []
   prove every node, each in table {
     if each.name == character {
       meaning.shows(table, pieces, node, Match { character, remaining: 0 })
