@@ -43,6 +43,19 @@ pub fn sample() -> Sample {
   Sample { text, radicals: names[..radical_count], parts: names[..part_count], size: names.size }
 }
 
+// Returns 500 lines that each give three other forms to a piece, starting with the commonest. The
+// forms are drawn from `pool`.
+pub fn Sample.lines_of_forms(self, pool: [Char]) -> Text {
+  var rng = random.new(5), text = ""
+  for piece in @parts[..500] {
+    var others = pool.filter(form => form != piece)
+    rng.shuffle(edit others)
+    text.add("{piece} = {others[0]} {others[1]} {others[2]}\n")
+  }
+
+  text
+}
+
 // allow(may-not-terminate): it goes a level deeper only one time in ten
 fn random_split(edit rng: Rng, earlier: [Char]) -> Text {
   marks = if rng.chance(0.9) { common_marks } else { other_marks }

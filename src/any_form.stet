@@ -13,7 +13,7 @@ pub fn find(graph: Graph, forms: Forms, pieces: [Piece], limit: Size?) -> List<M
   if pieces.all(piece => forms.allowed_for(piece).is_empty()) { return matches }
 
   // A match that the limit cuts from one choice's list would be cut from the whole answer too.
-  for choice in choices.all(forms, pieces) {
+  for choice in choices.worth_trying(graph, forms, pieces) {
     if choice == pieces { continue }
     matches.append(graph.find(choice, limit).map(found => Match { ..found, in_another_form: true }))
   }

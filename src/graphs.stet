@@ -10,6 +10,7 @@ import ./nodes
 import ./packed { Packed }
 import ./ranks { Ranks }
 import ./search { Match, Piece, UnknownPiece }
+import ./source { Strokes }
 
 pub type Graph = ordinary(Forest) | general(Packed)
 
@@ -56,6 +57,18 @@ pub fn Graph.names(self) -> Ranks {
   }
 
   names
+}
+
+// Returns the strokes of a character that's in the table.
+pub fn Graph.strokes_of(self, character: Char) -> Strokes {
+  proved require @is_sound()
+
+  strokes: Int? = match self {
+    :ordinary(graph) => graph.label_of(character).map(label => Int(forest.strokes_of(label)))
+    :general(graph) => graph.find(character)?.1
+  }
+
+  strokes else panic("it's in the table")
 }
 
 // Returns the characters that have each piece as itself.

@@ -1,6 +1,6 @@
 // Compares the package with the plain version, on small tables in which pieces repeat and nest.
 
-import hanparts { Index, Loop, Piece, Position }
+import hanparts { Index, Loop, Match, Piece, Position }
 import random { Rng }
 import ./plain { Forms, Part, Table }
 
@@ -117,6 +117,59 @@ test "so does a search of a table with forms, and an exact one ignores them" {
   }
 
   expect answered > 700
+}
+
+// Returns each request for exact pieces that a student could try in place of this one.
+fn spelled_out(forms: Forms, pieces: [Piece]) -> List<List<Piece>> {
+  var requests: List<List<Piece>> = [[]]
+  for piece in pieces {
+    options = [piece.character] + (forms.get(piece.character) else [])
+    requests = requests.flat_map(start => {
+      options.map(character => start + [Piece { ..piece, character, is_exact: true }])
+    })
+  }
+
+  requests
+}
+
+test "a request for many pieces finds just what trying every form of each would" {
+  set_time_limit(120s)
+  is_general = each(false, true)
+  var rng = random.new(4), answered = 0
+  for _ in 0..100 {
+    var rows = random_table(edit rng), forms = random_forms(edit rng)
+    if is_general { rows['龘'] = :whole(256) }
+    for _, edit others in forms { others.truncate(1) }
+    index = Index.load(hanparts.pack(plain.text_of(rows) + plain.text_of_forms(forms)))
+
+    // Unsplit pieces never overlap, so many requests for them, or for what has them as forms, are
+    // met.
+    largest = names.max_by(name => plain.pieces_in(rows, name).size) else panic("there are names")
+    from = plain.pieces_in(rows, largest).filter(name => rows[name] is :whole(_))
+    stand_ins = forms.filter((_, others) => from.has(others[0])).keys() + from
+    pieces = List.filled_by(7 + rng.below(2), _ => Piece {
+      character: pick(edit rng, if rng.chance(0.5) { from[..] } else { stand_ins[..] }),
+      position: if rng.chance(0.9) { :anywhere } else { pick(edit rng, Position.all) },
+    })
+
+    var best = Map<Char, Match>()
+    for at, request in spelled_out(forms, pieces) {
+      for found in index.find(request) {
+        if best.get(found.character) is some(known) and known.remaining <= found.remaining {
+          continue
+        }
+
+        best[found.character] = Match { ..found, in_another_form: at > 0 }
+      }
+    }
+
+    matches = index.find(pieces)
+    expect matches.size == best.size and matches.all(each => best[each.character] == each)
+    expect index.find(pieces, 2) == matches.first_items(2)
+    answered += Int(matches.any(each => each.in_another_form))
+  }
+
+  expect answered > 15
 }
 
 // Returns the characters that a split names, at any depth of nesting.

@@ -9,6 +9,12 @@ fn tower(height: Int) -> Text {
   List.filled_by(height, n => "{numbered(n + 1)} ⿱{numbered(n)}一\n").join("") + "一 1\n"
 }
 
+// Returns a split that has some of the numbered characters.
+fn side_by_side(numbers: [Int]) -> Text {
+  if numbers.size == 1 { return "{numbered(numbers[0])}" }
+  "⿰{side_by_side(numbers[..numbers.size / 2])}{side_by_side(numbers[numbers.size / 2..])}"
+}
+
 test "a table the size of Unicode packs small, and is searched in full" {
   set_time_limit(120s)
   sample = made_up.sample()
@@ -46,6 +52,55 @@ test "its index takes under a megabyte, in either form" {
   // A copy has no spare room. This counts that too, and all that loading uses and frees.
   expect sim.bytes_allocated(() => { _ = Index.load(bytes) })
     < if is_general { 2_000_000 } else { 1_300_000 }
+}
+
+test "with 500 lines of forms, it still takes under a megabyte" {
+  set_time_limit(120s)
+  sample = made_up.sample()
+  bytes = hanparts.pack(sample.text + sample.lines_of_forms(sample.parts[..2000]))
+  expect bytes.size < 600_000
+
+  index = Index.load(bytes)
+  var copies = List<Index>()
+  expect 500_000 < sim.bytes_allocated(() => { copies.push(copy index) }) < 950_000
+  expect sim.bytes_allocated(() => { _ = Index.load(bytes) }) < 1_600_000
+}
+
+// These would run out of time if each of the 16 million choices of forms were tried.
+test "twelve pieces with three forms each are found in characters that have many of those" {
+  is_general = each(false, true)
+  var text = if is_general { "龘 256\n" } else { "" }
+  for n in 0..48 {
+    text.add("{numbered(n)} {1 + n / 12 % 3}\n")
+    if n < 12 {
+      text.add("{numbered(n)} = {numbered(n + 12)} {numbered(n + 24)} {numbered(n + 36)}\n")
+    }
+  }
+
+  text.add("甲 {side_by_side(List.filled_by(48, n => n))}\n")
+  text.add("乙 {side_by_side(List.filled_by(48, n => n).filter(n => n % 12 != 11))}\n")
+  text.add("丙 {side_by_side(List.filled_by(12, n => n) + List.filled_by(12, n => n + 36))}\n")
+  expect Index.load(hanparts.pack(text))
+      .find(List.filled_by(12, n => Piece { character: numbered(n) }))
+    == [
+      Match { character: '丙', remaining: 12 },
+      Match { character: '甲', remaining: 48, in_another_form: true },
+    ]
+}
+
+test "and in one that has many copies of three forms that they share" {
+  is_general = each(false, true)
+  var text = if is_general { "龘 256\n" } else { "" }
+  for n in 0..3 { text.add("{numbered(n)} {1 + n}\n") }
+  for n in 3..15 {
+    text.add("{numbered(n)} 1\n{numbered(n)} = {numbered(0)} {numbered(1)} {numbered(2)}\n")
+  }
+
+  // The twelve largest of its fifteen copies leave three of one stroke.
+  text.add("甲 {side_by_side(List.filled_by(15, n => n % 3))}\n")
+  expect Index.load(hanparts.pack(text))
+      .find(List.filled_by(12, n => Piece { character: numbered(n + 3) }))
+    == [Match { character: '甲', remaining: 3, in_another_form: true }]
 }
 
 test "a piece is found under 100,000 characters" {

@@ -203,6 +203,14 @@ pub simd fn Forest.has_tip(self, character: Char) -> Bool {
   @labels[@runs.size..].any(label => rank_of(label) == rank)
 }
 
+pub fn Forest.label_of(self, character: Char) -> Label? {
+  proved require @has_buckets()
+
+  if @find_part(character) is some(node) { return @labels[node] }
+  rank = u32(nodes.rank_of(character))
+  copy @labels[@runs.size..].first_where(label => rank_of(label) == rank)
+}
+
 // Returns a part's lists as a radical, which may be empty.
 pub inline fn Forest.as_radical(self, node: u16) -> Radical {
   proved require @has_graph()
