@@ -27,6 +27,7 @@
 月 4
 心 4
 火 4
+水 4
 车 4
 斤 4
 目 5
@@ -34,6 +35,7 @@
 禾 5
 玉 5
 耳 6
+言 7
 
 # Characters and their splits
 二 ⿱一一
@@ -117,3 +119,9 @@
 近 ⿺辶斤
 莲 ⿱艹连
 听 ⿰口斤
+
+# Pieces and their other forms
+人 = 亻
+水 = 氵
+言 = 讠
+口 = 囗

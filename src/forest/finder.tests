@@ -100,7 +100,7 @@ const everyday: Str = embed "../../demo/characters.txt"
 
 test "everyday characters give the same answers, for any two pieces" {
   set_time_limit(120s)
-  forms = Forms(everyday)
+  forms = Forms(source.without_forms(everyday))
   listed = find(forms.ordinary, [], none).map(each => Piece { character: each.character })
   for piece in listed {
     for position in Position.all { forms.compare([Piece { ..piece, position }], 2) }
