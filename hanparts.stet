@@ -61,7 +61,7 @@ pub fn pack(text: Str) -> List<u8> fails BadLine | Loop | TooManyStrokes {
 
 // A table that's ready to search. A search doesn't change it, so tasks can share one.
 pub type Index { graph: Graph, forms: Forms }
-  claim @graph.is_sound()
+  claim @graph.is_sound() and @forms.are_in(@graph.table())
 
 // The characters that an index holds, and how they split.
 spec fn Index.table(self) -> [meaning.Node] { @graph.table() }

@@ -10,6 +10,7 @@ import cursor { Cursor }
 import leb128
 import ./envelope { LoadError }
 import ./graphs { Graph }
+import ./meaning
 import ./nodes
 import ./search { Piece }
 import ./source { Mistake }
@@ -22,11 +23,30 @@ pub fn Forms.new() -> Forms { Forms {} }
 
 pub fn Forms.is_empty(self) -> Bool { @by_piece.is_empty() }
 
+// Whether a piece's line has a form.
+pub spec fn Forms.gives(self, piece: Char, form: Char) -> Bool {
+  @by_piece.get(piece) is some(others) and others.has(form)
+}
+
+pub spec fn Forms.are_in(self, table: [meaning.Node]) -> Bool {
+  every piece: Char {
+    every form: Char {
+      if @gives(piece, form) {
+        meaning.is_listed(table, piece) and meaning.is_listed(table, form)
+      }
+    }
+  }
+}
+
 // Returns a piece's other forms.
 pub fn Forms.of(self, piece: Char) -> [Char] { @by_piece.get(piece) else [] }
 
 // Returns the other forms that a search may find a piece in.
 pub fn Forms.allowed_for(self, piece: Piece) -> [Char] {
+  claim every form: Char {
+    result.has(form) == (not piece.is_exact and @gives(piece.character, form))
+  }
+
   if piece.is_exact { [] } else { @of(piece.character) }
 }
 
@@ -64,6 +84,10 @@ pub fn Forms.write(self, inner: [u8]) -> List<u8> {
 
 // A file that was made to pass its checksum is held to the same rules as a table's text.
 pub fn load(file: [u8]) -> (Graph, Forms) fails LoadError {
+  claim never panics
+  claim terminates
+  claim if succeeds { result.0.is_sound() and result.1.are_in(result.0.table()) }
+
   (lines, inner) = read_lines(envelope.open(file, version)) catch cursor.Error(_) { fail :damaged }
   graph = graphs.load(inner) catch e {
     fail if e == :too_large { e } else { :damaged }
@@ -73,6 +97,8 @@ pub fn load(file: [u8]) -> (Graph, Forms) fails LoadError {
 
   var all = Forms()
   for (piece, others) in take lines {
+    invariant all.are_in(graph.table())
+
     all.add(piece, others, name => names.has(u32(nodes.rank_of(name)))) catch _ { fail :damaged }
   }
 

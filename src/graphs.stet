@@ -43,14 +43,24 @@ pub fn load(file: [u8]) -> Graph fails LoadError {
 // Returns the ranks of the table's characters.
 pub fn Graph.names(self) -> Ranks {
   proved require @is_sound()
+  claim never panics
+  claim every name: Char {
+    result.has(u32(nodes.rank_of(name))) == meaning.is_listed(@table(), name)
+  }
 
   var names = Ranks()
   match self {
     :ordinary(graph) => {
-      for label in graph.labels { names.add(forest.rank_of(label)) }
+      for at, label in graph.labels {
+        invariant has_first_names(names, @table(), at)
+
+        names.add(forest.rank_of(label))
+      }
     }
     :general(graph) => {
       for node in 0..graph.node_count() {
+        invariant has_first_names(names, @table(), node)
+
         if graph.describe(node) is some((name, _)) { names.add(u32(nodes.rank_of(name))) }
       }
     }
@@ -59,9 +69,25 @@ pub fn Graph.names(self) -> Ranks {
   names
 }
 
+spec fn has_first_names(names: Ranks, table: [meaning.Node], count: Int) -> Bool {
+  every name: Char {
+    names.has(u32(nodes.rank_of(name)))
+      == any at in 0..min(count, table.size) { table[at].name == name }
+  }
+}
+
 // Returns the strokes of a character that's in the table.
 pub fn Graph.strokes_of(self, character: Char) -> Strokes {
-  proved require @is_sound()
+  proved require @is_sound(), meaning.is_listed(@table(), character)
+  claim never panics
+  claim result == meaning.strokes_of(@table(), character)
+
+  proof @has_a_table()
+  prove every at, node in @table() {
+    if node.name == character { meaning.strokes_of(@table(), character) == node.strokes }
+  } by {
+    meaning.has_its_strokes(@table(), at)
+  }
 
   strokes: Int? = match self {
     :ordinary(graph) => graph.label_of(character).map(label => Int(forest.strokes_of(label)))

@@ -1,5 +1,5 @@
-// What a search should return, in the words of NOTES.md. Both forms are proved against this, and
-// none of it is compiled.
+// What a search for exact pieces should return, in the words of NOTES.md. Both kinds of graph are
+// proved against this, and none of it is compiled.
 
 part proofs/meaning
 
@@ -121,6 +121,7 @@ pub spec fn shows(table: [Node], pieces: [Piece], at: Int, found: Match) -> Bool
   is_match(table, pieces, at)
     and table[at].name == found.character
     and found.remaining == table[at].strokes - strokes_asked(table, pieces)
+    and not found.in_another_form
 }
 
 // The fewest strokes left come first, and ties go by rank.

@@ -204,7 +204,14 @@ pub simd fn Forest.has_tip(self, character: Char) -> Bool {
 }
 
 pub fn Forest.label_of(self, character: Char) -> Label? {
+  spec wanted = nodes.rank_of(character)
   proved require @has_buckets()
+  claim never panics
+  claim if result is some(label) {
+    @labels.has(label) and rank_of(label) == wanted
+  } else {
+    every label in @labels { rank_of(label) != wanted }
+  }
 
   if @find_part(character) is some(node) { return @labels[node] }
   rank = u32(nodes.rank_of(character))

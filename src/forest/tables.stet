@@ -468,7 +468,9 @@ pub spec fn has_offered_all(graph: Forest, pieces: [Piece], found: Best) -> Bool
 }
 
 pub spec fn is_match_of(found: Match, label: Label, strokes: Int) -> Bool {
-  name_in(label) == found.character and found.remaining == forest.strokes_of(label) - strokes
+  name_in(label) == found.character
+    and found.remaining == forest.strokes_of(label) - strokes
+    and not found.in_another_form
 }
 
 // Whether some labels are the first of those that have the pieces, as `Best` returns them.
