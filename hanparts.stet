@@ -9,6 +9,7 @@ import ./src/any_form
 import ./src/envelope
 import ./src/forest/rows
 import ./src/forest/writer
+import ./src/form_meaning
 import ./src/forms { Forms }
 import ./src/graphs { Graph }
 import ./src/meaning
@@ -94,8 +95,17 @@ pub fn Index.find(self, pieces: [Piece], limit: Size? = none) -> List<Match> fai
   // It keeps to its limit.
   claim if succeeds and limit is some(most) { result.size <= most }
 
-  // It shows just the characters that have the pieces, in order. These are rules 1 to 4.
-  claim if succeeds { meaning.is_answer(@table(), pieces, limit, result) }
+  // It shows just the characters that have the pieces, in any of their forms, each once with its
+  // fewest strokes left, and in order. These are rules 1 to 4, and 8.
+  claim if succeeds {
+    form_meaning.is_answer(@table(), @forms, pieces, limit, result)
+  }
+
+  // If no piece may be in another form, the forms play no part in the answer. This is rule 9.
+  claim if succeeds
+      and every piece in pieces { piece.is_exact or @forms.of(piece.character).is_empty() } {
+    meaning.is_answer(@table(), pieces, limit, result)
+  }
 
   any_form.find(@graph, @forms, pieces, limit)
 }
@@ -103,11 +113,6 @@ pub fn Index.find(self, pieces: [Piece], limit: Size? = none) -> List<Match> fai
 // No character is listed twice.
 pub proof fn each_is_listed_once(index: Index, pieces: [Piece], limit: Size?) {
   claim if index.find(pieces, limit) returns list { list.all_distinct(found => found.character) }
-
-  index.has_a_table()
-  if index.find(pieces, limit) returns list {
-    meaning.each_is_shown_once(index.table(), pieces, list)
-  }
 }
 
 // A short list is the start of the full one.
@@ -117,14 +122,14 @@ pub proof fn short_list_is_the_start(index: Index, pieces: [Piece], limit: Size)
   }
 
   if index.find(pieces, limit) returns short and index.find(pieces, none) returns full {
-    meaning.short_is_start(index.table(), pieces, limit, short, full)
+    form_meaning.short_is_start(index.table(), index.forms, pieces, limit, short, full)
   }
 }
 
 // Whatever file was loaded, no character has two nodes or is inside itself, and each has the
 // strokes of its parts.
-proof fn Index.has_a_table(self) {
-  claim meaning.is_table(@table())
+pub proof fn index_has_a_table(index: Index) {
+  claim meaning.is_table(index.table())
 
-  @graph.has_a_table()
+  index.graph.has_a_table()
 }

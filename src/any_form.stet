@@ -1,35 +1,90 @@
 // Finds pieces in any of their forms, by searching for one choice of forms at a time and keeping
 // each character's best match.
 
+part proofs/any_form
+
 import ./choices
+import ./form_meaning { Choice, accounts_for, finds, is_choice, is_way, order_of }
 import ./forms { Forms }
 import ./graphs { Graph }
+import ./meaning { Node }
 import ./nodes
 import ./search { Match, Piece, UnknownPiece }
 
 pub fn find(graph: Graph, forms: Forms, pieces: [Piece], limit: Size?) -> List<Match>
     fails UnknownPiece {
-  var matches = graph.find(pieces, limit)
-  if pieces.all(piece => forms.allowed_for(piece).is_empty()) { return matches }
-
-  // A match that the limit cuts from one choice's list would be cut from the whole answer too.
-  for choice in choices.worth_trying(graph, forms, pieces) {
-    if choice == pieces { continue }
-    matches.append(graph.find(choice, limit).map(found => Match { ..found, in_another_form: true }))
+  spec table = graph.table()
+  proved require graph.is_sound(), forms.are_in(table)
+  claim never panics except ["deep recursion"]
+  claim terminates
+  claim succeeds == form_meaning.are_listed(table, pieces)
+  claim if succeeds { form_meaning.is_answer(table, forms, pieces, limit, result) }
+  claim if succeeds
+      and every piece in pieces { piece.is_exact or forms.of(piece.character).is_empty() } {
+    meaning.is_answer(table, pieces, limit, result)
   }
 
-  first_of(matches, limit)
+  proof graph.has_a_table()
+  var matches = graph.find(pieces, limit)
+  if pieces.all(piece => forms.allowed_for(piece).is_empty()) {
+    proof has_one_choice(table, forms, pieces, limit, matches)
+    return matches
+  }
+
+  proof starts_as_given(table, forms, pieces, limit, matches)
+  others = choices.worth_trying(graph, forms, pieces)
+  for at, choice in others {
+    invariant every found in matches { is_way(table, forms, pieces, found) }
+    invariant has_tried(table, pieces, limit, matches, pieces)
+    invariant every each in others[..at] { has_tried(table, pieces, limit, matches, each) }
+
+    if choice == pieces { continue }
+    list = graph.find(choice, limit)
+    marked = list.map(found => Match { ..found, in_another_form: true })
+    proof tries_one_more(table, forms, pieces, limit, matches, choice, list, marked)
+    matches.append(marked)
+  }
+
+  spec tried = matches
+  answer = first_of(matches, limit)
+  proof has_tried_enough(table, forms, pieces, limit, tried, others, answer)
+  answer
 }
 
 // Returns each character's first match, in order and up to a limit.
 fn first_of(take matches: List<Match>, limit: Size?) -> List<Match> {
+  claim never panics
+  claim are_first(result, limit, old matches)
+
   matches.sort_by(found => {
-    (found.remaining, found.in_another_form, nodes.rank_of(found.character))
+    (found.remaining, Int(found.in_another_form), nodes.rank_of(found.character))
   })
 
+  prove every j in 0..matches.size {
+    every i in 0..j { order_of(matches[i]) <= order_of(matches[j]) }
+  }
+
   var firsts = List<Match>(), seen = Set<Char>()
-  for found in matches {
-    if limit == firsts.size { break }
+  for at, found in matches {
+    invariant firsts.size <= (limit else firsts.size)
+    invariant firsts.all_distinct(each => each.character), form_meaning.is_in_order(firsts)
+    invariant every each in firsts { matches[..at].has(each) }
+    invariant every each in firsts {
+      every later in at..matches.size { order_of(each) <= order_of(matches[later]) }
+    }
+
+    invariant every character: Char {
+      seen.has(character) == any each in firsts { each.character == character }
+    }
+
+    invariant every other in matches[..at] { accounts_for(firsts, none, other) }
+
+    if limit == firsts.size {
+      prove every later in at..matches.size { accounts_for(firsts, limit, matches[later]) }
+      prove every other in matches { accounts_for(firsts, limit, other) }
+      return firsts
+    }
+
     if seen.has(found.character) { continue }
     seen.add(found.character)
     firsts.push(found)

@@ -5,8 +5,12 @@
 // up a piece at a time, and one is dropped as soon as no character that has its first pieces could
 // do better by it than by a choice that's been kept.
 
+part proofs/choices
+
+import ./form_meaning { Choice, holds, is_choice, is_option, strokes_left }
 import ./forms { Forms }
 import ./graphs { Graph }
+import ./meaning { Node }
 import ./search { Match, Piece, UnknownPiece }
 
 // Up to this many, it's quicker to try them all than to rule any out.
@@ -15,14 +19,23 @@ const few = 64
 // Returns some choices, among which is one that leaves fewest strokes for each character.
 pub fn worth_trying(graph: Graph, forms: Forms, pieces: [Piece]) -> List<List<Piece>>
     fails UnknownPiece {
+  spec table = graph.table()
+  proved require can_search(graph, forms, pieces)
+  claim never panics except ["deep recursion"]
+  claim terminates
+  claim succeeds and are_enough(table, forms, pieces, result)
+
   if are_few(forms, pieces) { return all(forms, pieces) }
 
   var hunt = Hunt { most_from: bounds(graph, forms, pieces) }
   hunt.complete(graph, forms, pieces, [])
+  proof hunt.has_enough(table, forms, pieces)
   take hunt.kept
 }
 
 fn are_few(forms: Forms, pieces: [Piece]) -> Bool {
+  claim never panics
+
   var count = 1
   for piece in pieces {
     count *= 1 + forms.allowed_for(piece).size
@@ -33,60 +46,131 @@ fn are_few(forms: Forms, pieces: [Piece]) -> Bool {
 }
 
 fn all(forms: Forms, pieces: [Piece]) -> List<List<Piece>> {
+  claim never panics
+  claim every each in result { is_choice(forms, pieces, each) }
+  claim every choice: Choice {
+    if is_choice(forms, pieces, choice.pieces) { result.has(choice.pieces) }
+  }
+
   var choices: List<List<Piece>> = [copy pieces]
   for at, piece in pieces {
-    count = choices.size
-    for form in forms.allowed_for(piece) {
-      for earlier in 0..count {
-        var choice = copy choices[earlier]
-        choice[at].character = form
-        choices.push(choice)
+    invariant every each in choices { is_choice(forms, pieces, each) }
+    invariant every choice: Choice {
+      if is_choice(forms, pieces, choice.pieces) and is_as_given(pieces, choice.pieces, at) {
+        choices.has(choice.pieces)
       }
     }
+
+    others = forms.allowed_for(piece)
+    changed = others.flat_map(form => choices.map(choice => in_form(choice, at, form)))
+    prove every choice: Choice {
+      if is_choice(forms, pieces, choice.pieces) and is_as_given(pieces, choice.pieces, at + 1) {
+        choices.has(choice.pieces) or changed.has(choice.pieces)
+      }
+    } by {
+      before = Choice { pieces: choice.pieces.with_item_at(at, piece) }
+      prove is_choice(forms, pieces, before.pieces) and is_as_given(pieces, before.pieces, at)
+      prove choices.has(before.pieces)
+      form = choice.pieces[at].character
+      prove choice.pieces == before.pieces.with_item_at(at, Piece { ..piece, character: form })
+      prove choices.map(each => in_form(each, at, form)).has(choice.pieces)
+    }
+
+    choices.append(changed)
   }
 
   choices
 }
 
+// Returns a choice with one of its pieces in some form.
+fn in_form(take choice: List<Piece>, at: Size, form: Char) -> List<Piece> {
+  require at < choice.size
+  claim result == (old choice).with_item_at(at, Piece { ..(old choice)[at], character: form })
+
+  choice[at].character = form
+  choice
+}
+
 // Returns a piece as itself and in each of its forms. Those with the most strokes come first, since
 // they make the best matches.
 fn options_for(graph: Graph, forms: Forms, piece: Piece) -> List<Piece> {
+  proved require can_search(graph, forms, [piece])
+  claim never panics
+  claim every option: Piece { result.has(option) == is_option(forms, piece, option) }
+
   var options = forms.allowed_for(piece).map(character => Piece { ..piece, character })
   options.insert(0, piece)
-  options.sort_by_int(option => -graph.strokes_of(option.character))
-  options
+  prove every option: Piece { options.has(option) == is_option(forms, piece, option) }
+  prove form_meaning.are_listed(graph.table(), options)
+  var weighed = options.map(option => (graph.strokes_of(option.character), option))
+  weighed.sort_by_int(((strokes, _)) => -strokes)
+  weighed.map(((_, option)) => option)
 }
 
 // The most strokes that some pieces could take from each character. One that's left out can't have
 // them. It's a bound, since it supposes that they never compete for a copy.
-type Bound = Map<Char, Int>
+type Bound = Map<Char, u64>
 
-// Returns a bound for the pieces from each one on.
+// Returns a bound for the pieces from each one on, and then an empty one.
 fn bounds(graph: Graph, forms: Forms, pieces: [Piece]) -> List<Bound> fails UnknownPiece {
-  var most_from = List.filled(pieces.size, Bound())
+  spec table = graph.table()
+  proved require can_search(graph, forms, pieces)
+  claim never panics except ["deep recursion"]
+  claim succeeds and are_bounds(table, forms, pieces, result)
+
+  proof graph.has_a_table()
+  var most_from = List.filled(pieces.size + 1, Bound())
   for at, piece in reverse pieces {
-    later_count = pieces.size - at - 1
-    var most = Bound()
-    for option in options_for(graph, forms, piece) {
-      strokes = graph.strokes_of(option.character)
-      for found in graph.find([option], none) {
-        later = if later_count == 0 {
-          0
-        } else {
-          most_from[at + 1].get(found.character) else continue
-        }
+    invariant most_from.size == pieces.size + 1
+    invariant every i in at..pieces.size + 1 { is_bound(table, forms, pieces[i..], most_from[i]) }
 
-        if found.remaining < later_count { continue }  // Each of those takes a stroke or more.
-        total = strokes + min(later, found.remaining)
-        most[found.character] = max(most.get(found.character) else 0, total)
-      }
-    }
-
-    if most.is_empty() { break }
+    most = bound_with(graph, forms, piece, most_from[at + 1], pieces.size - at - 1)
+    prove pieces[at..][1..] == pieces[at + 1..]
+    proof bound_grows(table, forms, pieces[at..], most_from[at + 1], most)
     most_from[at] = most
   }
 
   most_from
+}
+
+// Returns a bound for a piece and some later ones, given the bound for those and their count.
+fn bound_with(graph: Graph, forms: Forms, piece: Piece, later: Bound, count: Size) -> Bound
+    fails UnknownPiece {
+  spec table = graph.table()
+  proved require can_search(graph, forms, [piece])
+  claim never panics except ["deep recursion"]
+  claim succeeds and every option: Piece {
+    if is_option(forms, piece, option) { allows_option(table, result, later, count, option) }
+  }
+
+  proof graph.has_a_table()
+  var most = Bound()
+  if count > 0 and later.is_empty() { return most }
+
+  options = options_for(graph, forms, piece)
+  for index, option in options {
+    invariant every each in options[..index] { allows_option(table, most, later, count, each) }
+
+    strokes = graph.strokes_of(option.character)
+    matches = graph.find([option], none)
+    proof form_meaning.full_exact_answer(table, [option], matches)
+    spec before = most
+    for at, found in matches {
+      invariant is_higher(most, before)
+      invariant every each in matches[..at] {
+        allows_first(most, later, count, each.character, strokes, each.remaining)
+      }
+
+      if found.remaining < count { continue }  // Each later piece takes a stroke or more.
+      rest: u64 = if count == 0 { 0 } else { later.get(found.character) else continue }
+      total = u64(strokes) + min(rest, u64(found.remaining))
+      most[found.character] = max(most.get(found.character) else 0, total)
+    }
+
+    prove allows_option(table, most, later, count, option)
+  }
+
+  most
 }
 
 type Hunt {
@@ -103,39 +187,110 @@ type Hunt {
 // allow(deep-input): it only goes a level deeper if some character has a copy of each piece so far
 fn Hunt.complete(edit self, graph: Graph, forms: Forms, pieces: [Piece], start: [Piece])
     fails UnknownPiece {
+  spec table = graph.table()
+  proved require can_search(graph, forms, pieces), @is_for(table, forms, pieces)
+  proved require start.size <= pieces.size, is_choice(forms, pieces[..start.size], start)
+  claim never panics except ["deep recursion"]
   claim terminates
+  claim succeeds, @is_for(table, forms, pieces), identical(@most_from, old @most_from)
+  claim is_lower(@fewest, old @fewest), is_settled(table, forms, pieces, @fewest, start)
   decreases pieces.size - start.size
 
   sorted = start.sorted_by(piece => (piece.character, Int(piece.position)))
-  if @done.has(sorted) { return }
-
-  var matches = graph.find(start, none)
-  if start.size == pieces.size {
-    @offer(start, matches)
-  } else {
-    for option in options_for(graph, forms, pieces[start.size]) {
-      matches.retain(found => @could_improve(found, start.size))
-      if matches.is_empty() { break }
-      @complete(graph, forms, pieces, start + [option])
-    }
+  if @done.has(sorted) {
+    proof order_is_ignored(table, forms, pieces, @fewest, sorted, start)
+    return
   }
 
+  proof graph.has_a_table()
+  var matches = graph.find(start, none)
+  proof form_meaning.full_exact_answer(table, start, matches)
+  if start.size == pieces.size {
+    @offer(proof_only(table), start, matches)
+    prove every each in @done { is_settled(table, forms, pieces, @fewest, each) } by {
+      stays_settled(table, forms, pieces, @fewest, old @fewest, each)
+    }
+
+    prove every rest: Choice {
+      if rest.pieces.is_empty() { start + rest.pieces == start }
+    }
+
+    prove is_settled(table, forms, pieces, @fewest, start)
+  } else {
+    spec listed = matches
+    options = options_for(graph, forms, pieces[start.size])
+    for at, option in options {
+      invariant @is_for(table, forms, pieces), identical(@most_from, old @most_from)
+      invariant is_lower(@fewest, old @fewest)
+      invariant every each in options[..at] {
+        is_settled(table, forms, pieces, @fewest, start + [each])
+      }
+
+      invariant every found in listed {
+        matches.has(found)
+          or is_hopeless(@most_from[start.size], @fewest, found.character, found.remaining)
+      }
+
+      matches.retain(found => @could_improve(found, start.size))
+      if matches.is_empty() { break }
+      spec before = @fewest
+      @complete(graph, forms, pieces, start + [option])
+      prove every each in options[..at] {
+        is_settled(table, forms, pieces, @fewest, start + [each])
+      } by {
+        stays_settled(table, forms, pieces, @fewest, before, start + [each])
+      }
+    }
+
+    proof settles(table, forms, pieces, @most_from[start.size], @fewest, start)
+  }
+
+  proof order_is_ignored(table, forms, pieces, @fewest, start, sorted)
   @done.add(sorted)
 }
 
 // Whether a match for the first few pieces could lead to its character's best choice so far.
 fn Hunt.could_improve(self, found: Match, count: Size) -> Bool {
+  require count < @most_from.size
+  claim result == not is_hopeless(@most_from[count], @fewest, found.character, found.remaining)
+
   most = @most_from[count].get(found.character) else return false
-  @is_best(found.character, max(found.remaining - most, 0))
+  @is_best(found.character, found.remaining - Int(min(most, u64(found.remaining))))
 }
 
 fn Hunt.is_best(self, character: Char, remaining: Int) -> Bool {
   remaining < (@fewest.get(character) else return true)
 }
 
-fn Hunt.offer(edit self, choice: [Piece], matches: [Match]) {
-  better = matches.filter(found => @is_best(found.character, found.remaining))
-  if better.is_empty() { return }
-  @kept.push(copy choice)
-  for found in better { @fewest[found.character] = found.remaining }
+fn Hunt.offer(edit self, table: ProofOnly<List<Node>>, choice: [Piece], matches: [Match]) {
+  proved require every found in matches { form_meaning.finds(table, choice, found) }
+  claim never panics
+  claim identical(@most_from, old @most_from), identical(@done, old @done)
+  claim @kept == old @kept or @kept == old @kept + [choice]
+  claim is_lower(@fewest, old @fewest)
+  claim every found in matches { reaches(@fewest, found.character, found.remaining) }
+  claim every character: Char {
+    if @fewest.get(character) is some(remaining) {
+      (old @fewest).get(character) == remaining
+        or (@kept.has(choice) and is_as_good(table, choice, character, remaining))
+    }
+  }
+
+  var is_kept = false
+  for at, found in matches {
+    invariant is_lower(@fewest, old @fewest)
+    invariant every each in matches[..at] { reaches(@fewest, each.character, each.remaining) }
+    invariant every character: Char {
+      if @fewest.get(character) is some(remaining) {
+        (old @fewest).get(character) == remaining
+          or (is_kept and is_as_good(table, choice, character, remaining))
+      }
+    }
+
+    if not @is_best(found.character, found.remaining) { continue }
+    @fewest[found.character] = found.remaining
+    is_kept = true
+  }
+
+  if is_kept { @kept.push(copy choice) }
 }

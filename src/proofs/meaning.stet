@@ -152,32 +152,3 @@ pub proof fn each_is_shown_once(table: [Node], pieces: [Piece], list: [Match]) {
   require is_table(table), has_only_matches(table, pieces, list), is_in_order(list)
   claim list.all_distinct(found => found.character)
 }
-
-// Rule 4: a short list is the start of the full one.
-pub proof fn short_is_start(
-  table: [Node],
-  pieces: [Piece],
-  limit: Size,
-  short: [Match],
-  full: [Match],
-) {
-  require is_answer(table, pieces, limit, short), is_answer(table, pieces, none, full)
-  claim short.size == min(limit, full.size), short == full[..short.size]
-
-  same_start(short, full, short.size)
-}
-
-proof fn same_start(short: [Match], full: [Match], count: Int) {
-  require is_in_order(short),
-    is_in_order(full),
-    0 <= count <= short.size,
-    every found in short { full.has(found) }
-  require every found in full {
-    short.has(found) or every each in short { order_of(each) < order_of(found) }
-  }
-
-  claim count <= full.size, every at in 0..count { short[at] == full[at] }
-  decreases count
-
-  if count > 0 { same_start(short, full, count - 1) }
-}
