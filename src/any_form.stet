@@ -34,8 +34,6 @@ pub fn find(graph: Graph, forms: Forms, pieces: [Piece], limit: Size?) -> List<M
   proof starts_as_given(table, forms, pieces, limit, matches)
   others = choices.worth_trying(graph, forms, pieces)
   for at, choice in others {
-    invariant every found in matches { is_way(table, forms, pieces, found) }
-    invariant has_tried(table, pieces, limit, matches, pieces)
     invariant every each in others[..at] { has_tried(table, pieces, limit, matches, each) }
 
     if choice == pieces { continue }

@@ -29,7 +29,6 @@ pub fn worth_trying(graph: Graph, forms: Forms, pieces: [Piece]) -> List<List<Pi
 
   var hunt = Hunt { most_from: bounds(graph, forms, pieces) }
   hunt.complete(graph, forms, pieces, [])
-  proof hunt.has_enough(table, forms, pieces)
   take hunt.kept
 }
 
@@ -121,11 +120,10 @@ fn bounds(graph: Graph, forms: Forms, pieces: [Piece]) -> List<Bound> fails Unkn
   proof graph.has_a_table()
   var most_from = List.filled(pieces.size + 1, Bound())
   for at, piece in reverse pieces {
-    invariant most_from.size == pieces.size + 1
-    invariant every i in at..pieces.size + 1 { is_bound(table, forms, pieces[i..], most_from[i]) }
+    // The bounds are built from the last piece back, each on the one after it.
+    invariant every i in at..most_from.size { is_bound(table, forms, pieces[i..], most_from[i]) }
 
     most = bound_with(graph, forms, piece, most_from[at + 1], pieces.size - at - 1)
-    prove pieces[at..][1..] == pieces[at + 1..]
     proof bound_grows(table, forms, pieces[at..], most_from[at + 1], most)
     most_from[at] = most
   }
@@ -166,8 +164,6 @@ fn bound_with(graph: Graph, forms: Forms, piece: Piece, later: Bound, count: Siz
       total = u64(strokes) + min(rest, u64(found.remaining))
       most[found.character] = max(most.get(found.character) else 0, total)
     }
-
-    prove allows_option(table, most, later, count, option)
   }
 
   most

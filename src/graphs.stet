@@ -83,11 +83,6 @@ pub fn Graph.strokes_of(self, character: Char) -> Strokes {
   claim result == meaning.strokes_of(@table(), character)
 
   proof @has_a_table()
-  prove every at, node in @table() {
-    if node.name == character { meaning.strokes_of(@table(), character) == node.strokes }
-  } by {
-    meaning.has_its_strokes(@table(), at)
-  }
 
   strokes: Int? = match self {
     :ordinary(graph) => graph.label_of(character).map(label => Int(forest.strokes_of(label)))

@@ -38,12 +38,6 @@ spec fn has_tried(
   }
 }
 
-proof fn is_a_way(table: [Node], forms: Forms, pieces: [Piece], choice: Choice, found: Match) {
-  require is_choice(forms, pieces, choice.pieces), finds(table, choice.pieces, found)
-  require found.in_another_form == (choice.pieces != pieces)
-  claim is_way(table, forms, pieces, found)
-}
-
 proof fn starts_as_given(
   table: [Node],
   forms: Forms,
@@ -56,15 +50,6 @@ proof fn starts_as_given(
   claim has_tried(table, pieces, limit, list, pieces)
 
   form_meaning.exact_answer(table, pieces, limit, list)
-  prove every found in list { is_way(table, forms, pieces, found) } by {
-    is_a_way(table, forms, pieces, Choice { pieces }, found)
-  }
-
-  prove every other: Match {
-    if finds(table, pieces, other) and not other.in_another_form { is_outdone(list, limit, other) }
-  } by {
-    is_outdone_by(list, Listing { matches: list }, limit, other)
-  }
 }
 
 proof fn has_one_choice(table: [Node], forms: Forms, pieces: [Piece], limit: Size?, list: [Match]) {
@@ -74,12 +59,6 @@ proof fn has_one_choice(table: [Node], forms: Forms, pieces: [Piece], limit: Siz
   }
 
   claim form_meaning.is_answer(table, forms, pieces, limit, list)
-
-  form_meaning.exact_answer(table, pieces, limit, list)
-  starts_as_given(table, forms, pieces, limit, list)
-  prove every choice: Choice {
-    if is_choice(forms, pieces, choice.pieces) { choice.pieces == pieces }
-  }
 }
 
 proof fn tries_one_more(
@@ -102,11 +81,6 @@ proof fn tries_one_more(
     if is_outdone(matches, limit, other) { is_outdone(matches + marked, limit, other) }
   }
 
-  form_meaning.exact_answer(table, choice, limit, list)
-  prove every found in marked { is_way(table, forms, pieces, found) } by {
-    is_a_way(table, forms, pieces, Choice { pieces: choice }, found)
-  }
-
   prove every other: Match {
     if finds(table, choice, other) and other.in_another_form {
       is_outdone(matches + marked, limit, other)
@@ -114,16 +88,6 @@ proof fn tries_one_more(
   } by {
     prove accounts_for(list, limit, Match { ..other, in_another_form: false })
     is_outdone_by(matches + marked, Listing { matches: marked }, limit, other)
-  }
-
-  prove every other: Match {
-    every some_of: Listing {
-      if outdoes(matches, some_of.matches, limit, other) {
-        is_outdone(matches + marked, limit, other)
-      }
-    }
-  } by {
-    is_outdone_by(matches + marked, some_of, limit, other)
   }
 }
 
@@ -146,14 +110,11 @@ proof fn firsts_outdo(
   require are_first(answer, limit, matches), outdoes(matches, list, limit, other)
   claim accounts_for(answer, limit, other)
 
-  prove every found in list { accounts_for(answer, limit, found) }
-
   if limit == list.size
       and (every found in list { order_of(found) < order_of(other) })
       and every found in list { accounts_for(answer, none, found) } {
     ahead = answer.filter(found => order_of(found) < order_of(other))
     pigeonhole(list, found => found.character, ahead.map(found => found.character))
-    prove ahead.size == answer.size
   }
 }
 

@@ -48,19 +48,6 @@ spec fn allows(most: Bound, character: Char, strokes: Int) -> Bool {
   most.get(character) is some(bound) and strokes <= bound
 }
 
-proof fn bound_allows(
-  table: [Node],
-  forms: Forms,
-  pieces: [Piece],
-  most: Bound,
-  choice: Choice,
-  character: Char,
-) {
-  require is_bound(table, forms, pieces, most), not pieces.is_empty()
-  require is_choice(forms, pieces, choice.pieces), holds(table, character, choice.pieces)
-  claim allows(most, character, meaning.strokes_asked(table, choice.pieces))
-}
-
 // Whether a bound has as many strokes as a character's first piece and the rest could take.
 spec fn allows_first(
   most: Bound,
@@ -119,17 +106,11 @@ proof fn bound_grows(table: [Node], forms: Forms, pieces: [Piece], later: Bound,
     }
   } by {
     (first, rest) = (choice.pieces[0], choice.pieces[1..])
-    prove choice.pieces == [first] + rest
     prove is_choice(forms, pieces[1..], rest)
     form_meaning.holds_fewer(table, character, choice.pieces, [first])
     form_meaning.holds_fewer(table, character, choice.pieces, rest)
     form_meaning.strokes_are_left(table, character, choice.pieces)
     form_meaning.each_takes_a_stroke(table, rest)
-    if not rest.is_empty() {
-      bound_allows(table, forms, pieces[1..], later, Choice { pieces: rest }, character)
-    }
-
-    prove allows_option(table, most, later, pieces.size - 1, first)
   }
 }
 
@@ -227,8 +208,6 @@ proof fn order_is_ignored(
     }
   } by {
     form_meaning.holds_fewer(table, character, other + rest.pieces, start + rest.pieces)
-    settled_reaches(table, forms, pieces, fewest, start, rest, character)
-    prove meaning.strokes_asked(table, start) == meaning.strokes_asked(table, other)
   }
 }
 
@@ -277,10 +256,7 @@ proof fn settles(
     if is_hopeless(most, fewest, character, strokes_left(table, character, start)) {
       form_meaning.holds_fewer(table, character, all, rest.pieces)
       form_meaning.strokes_are_left(table, character, all)
-      bound_allows(table, forms, pieces[start.size..], most, rest, character)
     } else {
-      prove all == longer + rest.pieces[1..]
-      prove is_option(forms, pieces[start.size], rest.pieces[0])
       settled_reaches(
         table,
         forms,
@@ -291,21 +267,5 @@ proof fn settles(
         character,
       )
     }
-  }
-}
-
-proof fn Hunt.has_enough(self, table: [Node], forms: Forms, pieces: [Piece]) {
-  require @is_for(table, forms, pieces), is_settled(table, forms, pieces, @fewest, [])
-  claim are_enough(table, forms, pieces, @kept)
-
-  prove every choice: Choice {
-    every character: Char {
-      if is_choice(forms, pieces, choice.pieces) and holds(table, character, choice.pieces) {
-        reaches(@fewest, character, strokes_left(table, character, choice.pieces))
-      }
-    }
-  } by {
-    prove List<Piece>() + choice.pieces == choice.pieces
-    settled_reaches(table, forms, pieces, @fewest, [], choice, character)
   }
 }

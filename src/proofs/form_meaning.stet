@@ -36,9 +36,6 @@ proof fn node_has_fewer(table: [Node], at: Int, spot: Spot, all: [Piece], few: [
   if few.is_empty() { return }
   if meaning.parts_have(table, at, meaning.part_count(table, at), spot, all) {
     parts_have_fewer(table, at, meaning.part_count(table, at), spot, all, few)
-  } else {
-    prove every piece in few { piece == all[0] } by { prove few.count_of(piece) > 0 }
-    prove few.count_of(all[0]) == few.size
   }
 }
 
@@ -55,7 +52,6 @@ proof fn parts_have_fewer(
   decreases (max(meaning.strokes_at(table, at), 0), max(at, 0), max(count, 0))
 
   if few.is_empty() { return }
-  prove few.count_of(few[0]) > 0 and not all.is_empty()
   meaning.has_a_way(table, at, count, spot, all)
   prove every shares: Shares {
     if meaning.is_way(table, at, count, spot, all, shares) {
@@ -92,7 +88,6 @@ pub proof fn strokes_are_left(table: [Node], character: Char, pieces: [Piece]) {
     }
   } by {
     meaning.no_stroke_counts_twice(table, at, 0, pieces)
-    meaning.has_its_strokes(table, at)
   }
 }
 
@@ -103,8 +98,6 @@ pub spec fn are_listed(table: [Node], pieces: [Piece]) -> Bool {
 pub proof fn each_takes_a_stroke(table: [Node], pieces: [Piece]) {
   require meaning.is_table(table), are_listed(table, pieces)
   claim meaning.strokes_asked(table, pieces) >= pieces.size
-
-  prove every piece in pieces { meaning.strokes_of(table, piece.character) >= 1 }
 }
 
 // The answer to an exact search, in this module's words.
@@ -117,13 +110,6 @@ pub proof fn exact_answer(table: [Node], pieces: [Piece], limit: Size?, list: [M
       accounts_for(list, limit, other)
     }
   }
-
-  meaning.each_is_shown_once(table, pieces, list)
-  prove every at, node in table {
-    if node.name is some(name) { meaning.strokes_of(table, name) == node.strokes }
-  } by {
-    meaning.has_its_strokes(table, at)
-  }
 }
 
 pub proof fn full_exact_answer(table: [Node], pieces: [Piece], list: [Match]) {
@@ -135,8 +121,6 @@ pub proof fn full_exact_answer(table: [Node], pieces: [Piece], list: [Match]) {
       any found in list { found.character == character }
     }
   }
-
-  exact_answer(table, pieces, none, list)
 }
 
 // Rule 4: a short list is the start of the full one.
@@ -150,10 +134,6 @@ pub proof fn short_is_start(
 ) {
   require is_answer(table, forms, pieces, limit, short), is_answer(table, forms, pieces, none, full)
   claim short.size == min(limit, full.size), short == full[..short.size]
-
-  prove every found in short { accounts_for(full, none, found) }
-  prove every found in full { accounts_for(short, limit, found) }
-  prove every found in short { full.has(found) }
 
   same_start(short, full, short.size)
 }

@@ -146,9 +146,3 @@ pub proof fn parts_have_parts(
     }
   }
 }
-
-// No character is listed twice.
-pub proof fn each_is_shown_once(table: [Node], pieces: [Piece], list: [Match]) {
-  require is_table(table), has_only_matches(table, pieces, list), is_in_order(list)
-  claim list.all_distinct(found => found.character)
-}
