@@ -227,7 +227,9 @@ fn Hunt.complete(edit self, graph: Graph, forms: Forms, pieces: [Piece], start: 
           or is_hopeless(@most_from[start.size], @fewest, found.character, found.remaining)
       }
 
-      matches.retain(found => @could_improve(found, start.size))
+      // One hopeful match is enough to go on, so the others aren't looked at again for each form.
+      hopeful = matches.find_last_where(found => @could_improve(found, start.size))
+      matches.truncate((hopeful else -1) + 1)
       if matches.is_empty() { break }
       spec before = @fewest
       @complete(graph, forms, pieces, start + [option])

@@ -103,6 +103,16 @@ test "and in one that has many copies of three forms that they share" {
     == [Match { character: '甲', remaining: 3, in_another_form: true }]
 }
 
+test "a piece may have 30,000 forms" {
+  others = List.filled_by(30_000, n => numbered(n))
+  text =
+    others.map(form => "{form} 1\n").join("") + "一 1\n一 ={others.map(form => " {form}").join("")}"
+  matches = Index.load(hanparts.pack(text)).find([Piece { character: '一' }])
+  expect matches[0] == Match { character: '一', remaining: 0 }
+  expect matches[1..]
+    == others.map(character => Match { character, remaining: 0, in_another_form: true })
+}
+
 test "a piece is found under 100,000 characters" {
   set_time_limit(120s)
   index = Index.load(hanparts.pack(tower(100_000) + "{numbered(0)} 1"))
