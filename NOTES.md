@@ -1,7 +1,9 @@
 # Notes
 
 ## Open questions about the spec
-None.
+- **Does the second that twelve radicals may take hold for any table of that size?** Taken as for
+  one whose characters are like real ones. It can take longer if the twelve share forms with each
+  other, and one character has two dozen of those forms at once (README.md has the figures).
 
 ## Rules that must always hold
 1. If my pieces are in a character, I find it, however deeply they're nested.
@@ -11,7 +13,8 @@ None.
    another one that I asked for isn't a second piece.
 4. The characters with the fewest strokes left come first, and a short list is the start of the
    full one.
-5. A table in which a character contains itself is refused, and I'm shown a loop that's really there.
+5. A table in which a character contains itself is refused, and I'm shown a loop that's really
+   there.
 6. A shared piece is stored once, and all of Unicode's characters fit in about a megabyte.
 7. A bad table or a damaged file is refused with a reason, and never crashes the tablet.
 8. I'm shown just the characters that I'd find by trying every form of each piece myself, each once,
@@ -19,7 +22,8 @@ None.
 9. If all my pieces are exact, I get the answer that the table would give without its forms.
 
 ## Other rules
-- A table is lines of Unicode's Ideographic Description Sequences, with one split for each character.
+- A table is lines of Unicode's Ideographic Description Sequences, with one split for each
+  character.
 - The table gives the strokes of pieces that aren't split, and a split character has the sum of its
   parts. A dictionary's count can differ, where parts share a stroke.
 - A position is where a piece is in the whole character. The outermost left-right split around it
@@ -40,7 +44,8 @@ None.
 - A line ends with LF, CR LF or CR, or with Unicode's U+0085, U+2028 or U+2029, even in a comment.
 - A line with both a stroke count and a split is refused, as is a second line for a character. So
   are the marks ⿾, ⿿ and ㇯, since they name a piece that can't be seen as it is.
-- A file in which one character is listed twice is refused as damaged, even if its checksum is right.
+- A file in which one character is listed twice is refused as damaged, even if its checksum is
+  right.
 - If a table has several loops, one is reported.
 - A character may have up to 2^32 - 1 strokes.
 - A table is packed as the slower version 1, and not refused, if it has any of these: a character of
@@ -57,7 +62,8 @@ None.
 - Only a piece that's asked for changes form, and not its parts. So 呆 doesn't find 困.
 - A line of forms is refused if it has no forms, has a word of several characters, names a character
   that has no ordinary line, names a form twice, gives a piece as its own form, or is the second for
-  its piece. A file whose forms break these rules is refused as damaged, even if its checksum is right.
+  its piece. A file whose forms break these rules is refused as damaged, even if its checksum is
+  right.
 - The strokes left are the character's, less those of the copies that were found, in the way that
   leaves fewest. A match needed another form if that few can't be left with every piece as itself.
 - A table without forms packs to the same bytes as it did before there were any.

@@ -11,19 +11,21 @@ import school/hanparts { Index, Piece }
 const characters = """
   氵 3
   木 4
+  水 4
   目 5
   林 ⿰木木
   相 ⿰木目
   沐 ⿰氵木
   淋 ⿰氵林
   湘 ⿰氵相
+  水 = 氵
   """
 
 fn main() {
   bytes = hanparts.pack(characters)  // Do this once, and ship the bytes.
   index = Index.load(bytes)
 
-  pieces = [Piece { character: '氵', position: :left }, Piece { character: '木' }]
+  pieces = [Piece { character: '水', position: :left }, Piece { character: '木' }]
   for each in index.find(pieces, limit: 20) {
     Console.print("{each.character} {each.remaining}")  // 沐 0, 淋 4 and 湘 5
   }
@@ -39,7 +41,8 @@ fn main() {
 The demo has a table of everyday characters, which it packs as it's built:
 
     stet build demo/main.stet -o tmp/demo
-    tmp/demo left:氵 木木
+    tmp/demo left:水 木木    # 淋  0 strokes left, in another form
+    tmp/demo =outer:口 木    # An = makes an argument's pieces exact, so this doesn't find 困.
 
 ## The table
 Each line has one character, a space, and either its stroke count or its split. Every part needs a
@@ -53,12 +56,28 @@ Description Sequences, which is a mark and then its parts. It may be nested, as 
 | ⿴ ⿵ ⿶ ⿷ ⿸ ⿹ ⿺ ⿼ ⿽ | The outer and the inner |
 | ⿻ | Two that are drawn through each other |
 
+A line such as `心 = 忄 ⺗` gives a piece's other forms, with spaces between. It may stand anywhere,
+and a piece has at most one. The piece and each form still need an ordinary line.
+
+Two limits are worth knowing as you write a table:
+- **A character has one split.** A row of three is read as the first part beside the other two, so
+  it's found by its last two parts together and not by its first two. 林 doesn't find `彬 ⿲木木彡`,
+  though it does find `彬 ⿰林彡`.
+- **A nested split that several characters share counts as only one of them,** the first in the
+  order of ties. If 土 and 士 are both `⿱十一`, then `吉 ⿱⿱十一口` is found by 土 and not by 士. Write `⿱士口`
+  to choose.
+
 ## Searching
 - A piece is found at any depth, and each piece takes its own strokes. So 木 and 木 find 林, while 林
   and 木 find 森 but not 林.
 - A position is `:left`, `:right`, `:top`, `:bottom`, `:outer`, `:inner`, or a corner such as
   `:top_left`. It's where the piece is in the whole character, so the 古 of 湖 is on the right.
-- `remaining` is the number of strokes in the rest of the character.
+- A piece is found as itself or as any of its forms, so 人 and 木 find 休. With `is_exact: true`, it's
+  found only as itself. Forms work one way and for one step, and a piece's parts don't change form.
+- `remaining` is the number of strokes in the rest of the character. If the pieces fit in several
+  ways, the one that leaves fewest counts.
+- `in_another_form` is true if that few can't be left with every piece as itself. Among matches with
+  as many strokes left, those come last.
 
 NOTES.md has the finer points.
 
@@ -76,14 +95,29 @@ table of that size has been tried, and nor has a tablet.
 | A search for twelve radicals, with positions | 0.02 ms |
 | Packing once, and 200 lessons that each load and make 250 searches | 0.23 s |
 
-bench/lessons.stet times the lessons, bench/main.stet single calls, and bench/odd.stet unusual tables.
+These are for the same table with 500 lines that give three forms each. A search for pieces that are
+exact or have no forms is as fast as above. The others take longer the commoner their forms are.
 
-There are two packed forms, which give the same answers, and `pack` chooses between them. An ordinary
-table gets version 2 of the format, which src/forest/forest.stet explains. One that's beyond its
-bounds, such as 255 strokes in a character, gets version 1 (NOTES.md has them all). That's about 4
-times slower to load and 30 times slower to search, and each search takes 0.4 MB. Files from the
-first release are version 1 and still open, but pack the table again to get the speed. The first
-release can't open version 2.
+| | |
+|-|-|
+| Packed, and as an index | 0.57 MB, and under 0.95 MB |
+| Packing, and loading | 40 ms, and 0.45 ms |
+| The first 20 matches for one common piece, and all of them | 5 µs, and 1 to 2 ms |
+| Three common pieces | 0.2 to 1 ms |
+| From four to twelve common pieces | 2 to 35 ms, and for that time several MB |
+| Twelve, with a character added that has them all | 8 to 60 ms |
+
+bench/lessons.stet times the lessons, bench/main.stet single calls, bench/odd.stet unusual tables,
+and bench/other_forms.stet a table with forms.
+
+The graph is packed in one of two ways, which give the same answers, and `pack` chooses between
+them. An ordinary table gets version 2 of the format, which src/forest/forest.stet explains. One
+that's beyond its bounds, such as 255 strokes in a character, gets version 1 (NOTES.md has them
+all). That's about 4 times slower to load and 30 times slower to search, and each search takes 0.4
+MB. Files from the first release are version 1 and still open, but pack the table again to get the
+speed. The first release can't open version 2. A table with forms gets version 3, which is its forms
+and then one of the other two, and which earlier releases can't open. Around version 1, the twelve
+pieces take up to 0.3 s.
 
 **Limit the number of pieces if requests come from strangers.** Time and memory can grow
 exponentially with it, when the pieces compete for the same copies: one is inside another, or one
@@ -99,30 +133,42 @@ five kinds of stroke:
 | Two strokes in 7 positions each | 7 s and 0.3 GB |
 | Two strokes in 8 positions each | 35 s and 1 GB |
 
+Pieces that share a form compete in the same way. If one character has two dozen different radicals
+or more, and the forms of twelve pieces are all drawn from those, the request can take 10 s, or 40 s
+around version 1. If they share none, it takes 8 ms, even in a character that has all 48.
+
 ## What's proved, and what's tested
-The rules are numbered in NOTES.md. The claims are in hanparts.stet, and src/meaning.stet says what
-a right answer is. All of this is for both versions of the format.
+The rules are numbered in NOTES.md. The claims are in hanparts.stet, and src/meaning.stet and
+src/form_meaning.stet say what a right answer is. All of this is for every version of the format.
 
 Proved:
 - **Nothing crashes or hangs** (rule 7): not packing any text, loading any bytes, or any search of
   an index that loaded.
 - **A file that loads holds a proper table**, even if it was forged. No character is in it twice or
-  inside itself, and each split has the strokes of its parts.
+  inside itself, and each split has the strokes of its parts. Its forms name only characters that
+  are in it.
 - **A search of that table shows just the characters that have the pieces** (rules 1 to 3): at any
   depth, in the positions asked for, and with a separate copy of each. It gives the right number of
   remaining strokes, and is refused just when a piece isn't in the table. That covers the quick
   forms of positions, counts and ranks that version 2 runs.
-- **Each character is listed once, with the fewest strokes left first** (rule 4). A list keeps to its
-  limit, and is the start of the full one.
-- **A table with a loop is refused** (rule 5). The quick reader takes no table in which it has read a
-  loop. It leaves that to the general reader, which reports a `Loop` just when it has read one, and
-  then names the characters on one that's there, in order.
+- **With other forms, it shows just what trying every form of each piece would** (rule 8). Each
+  character has its fewest strokes left, and is marked as in another form just when the pieces as
+  themselves can't leave that few. That covers the choices of forms that a search skips.
+- **If all the pieces are exact, the forms play no part in the answer** (rule 9).
+- **Each character is listed once, with the fewest strokes left first** (rule 4), and then those
+  that needed no other form. A list keeps to its limit, and is the start of the full one.
+- **A table with a loop is refused** (rule 5). The quick reader takes no table in which it has read
+  a loop. It leaves that to the general reader, which reports a `Loop` just when it has read one,
+  and then names the characters on one that's there, in order.
 
 Where the proofs stop:
 - Running out of memory or stack isn't covered. Packing and searching version 2 recurse once for
-  each level of a character, of which there are at most 255. "Never hangs" sets no bound on time.
-- The searches are proved against the table that the loaded file holds. That this is the table in
-  your text is only tested. So is that `Index.load` accepts what `pack` wrote.
+  each level of a character, of which there are at most 255. A search with forms also recurses once
+  for each of its pieces, as far as one character has copies of them. "Never hangs" sets no bound on
+  time.
+- The searches are proved against the table and the forms that the loaded file holds. That these are
+  the ones in your text is only tested. So is that `Index.load` accepts what `pack` wrote, and that
+  lines of forms don't change how the rest of a table is packed, which rule 9 needs too.
 - Loops are proved against the splits that each reader took from the text. That those are what the
   text says, and that the readers agree, is only tested.
 - The claims share some small definitions with the code, so a slip there would change both: which
@@ -134,13 +180,18 @@ Only tested:
 - Reading a table and writing it. For each version, 12,000 generated searches go from the text to
   the answer, and are compared with a plain version that tries every assignment of copies. The
   versions are also compared with each other, on larger generated tables, everyday characters and a
-  class's searches at full size. For each, 1,000 tables are checked for loops by a plain version too.
+  class's searches at full size. For each, 1,000 tables are checked for loops by a plain version
+  too.
+- The same for tables with forms, with 4,000 generated searches for each of versions 1 and 2 inside.
+  Another 100 each, for seven or eight pieces, are compared with trying every form by hand.
 - That comments, spaces and line endings don't change what's packed.
 - Rule 6: that a shared piece is stored once, and that a made-up table the size of Unicode takes
   under 0.6 MB packed and under 0.9 MB loaded. Loading it asks for under 1.3 MB in all, or 2 MB in
-  version 1. The other sizes and times above were measured by hand.
-- That a bad line, too many strokes or a file with a wrong checksum is refused, and with which
-  reason. The same goes for which piece an `UnknownPiece` names.
+  version 1. With 500 lines of forms it's under 0.6 MB packed and 0.95 MB loaded, and a script
+  checks that twelve radicals take under a second. The other sizes and times above were measured by
+  hand.
+- That a bad line, a bad line of forms, too many strokes or a file with a wrong checksum is refused,
+  and with which reason. The same goes for which piece an `UnknownPiece` names.
 - Which version a table gets, at each of version 2's bounds, and nesting 100,000 deep.
 
 Checked at run time: `Index.load` checks a file's checksum and its structure, and fails with
