@@ -1,9 +1,11 @@
 # Notes
 
 ## Open questions about the spec
-- **Does the second that twelve radicals may take hold for any table of that size?** Taken as for
-  one whose characters are like real ones. It can take longer if the twelve share forms with each
-  other, and one character has two dozen of those forms at once (README.md has the figures).
+- **Are a circled number's strokes left even when it's inside a piece that I asked for?** The ticket
+  says "always", but its case 2 has `不 ⿱一③` find 不 with none left. Taken as in the case.
+- **Should a nested split with a circled number count as the character that it spells out?** Taken
+  as yes, since it's "read and searched like any other". But two ② needn't look alike. If 与 and 马
+  are both `⿹②一`, then `吗 ⿰口⿹②一` is found by 与 and not by 马, as with 土 and 士.
 
 ## Rules that must always hold
 1. If my pieces are in a character, I find it, however deeply they're nested.
@@ -20,6 +22,10 @@
 8. I'm shown just the characters that I'd find by trying every form of each piece myself, each once,
    with its fewest strokes left.
 9. If all my pieces are exact, I get the answer that the table would give without its forms.
+10. A circled number that has no line is never shown to me, and its strokes are always among those
+    left, unless it's inside a piece that I asked for.
+11. A table that could be packed before there were circled numbers packs to the same bytes, and is
+    as fast.
 
 ## Other rules
 - A table is lines of Unicode's Ideographic Description Sequences, with one split for each
@@ -51,8 +57,8 @@
 - A table is packed as the slower version 1, and not refused, if it has any of these: a character of
   over 255 strokes, a piece under more than 32 levels of stems, over 262,144 characters and nested
   splits (counting repeats), over 65,535 pieces that are unsplit or inside others, or over 262,144
-  strokes in all of its radicals that are split. src/forest/forest.stet says what stems and radicals
-  are.
+  strokes in all of its radicals that are split. Each circled number that it uses counts as one
+  unsplit character. src/forest/forest.stet says what stems and radicals are.
 
 ## Rules for other forms
 - A line such as `心 = 忄 ⺗` gives a piece's other forms. It may stand anywhere. A line is of this
@@ -67,5 +73,13 @@
 - The strokes left are the character's, less those of the copies that were found, in the way that
   leaves fewest. A match needed another form if that few can't be left with every piece as itself.
 - A table without forms packs to the same bytes as it did before there were any.
-- A table the size of Unicode with 500 lines of forms keeps to rule 6. On it, a request for twelve
-  different radicals, each with three other forms, takes under a second.
+- A table the size of Unicode with 500 lines of forms keeps to rule 6. If its characters are like
+  real ones, a request for twelve different radicals, each with three other forms, takes under a
+  second.
+
+## Rules for circled numbers
+- In a split, each of ① to ⑳ is an unsplit part with that many strokes, and needs no line. It may
+  stand wherever a part may, any number of times. Others, such as ⓪ and ㉑, aren't special.
+- It isn't a character, so asking for it is refused. So is a line of forms that names it, and a line
+  that has only it in place of a count or a split.
+- One that has an ordinary line, anywhere in the table, is an ordinary character throughout.
