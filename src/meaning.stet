@@ -8,7 +8,7 @@ import ./nodes
 import ./search { Match, Piece }
 import ./spots { Spot }
 
-// A character, or a group if it has no name. A table is a list of these.
+// A character, or else a group or a circled number, which has no name. A table is a list of these.
 pub spec data Node { name: Char?, strokes: Int, parts: List<Part> }
 
 pub spec data Part { node: Int, side: Side }

@@ -4,7 +4,7 @@ part proofs/nodes
 
 import ./source { Entry, Split, Strokes, max_strokes }
 
-// A group has no name, and a piece that's whole has no split.
+// A group or a circled number has no name, and a piece that's whole has no split.
 pub data Node { name: Char?, strokes: Strokes, split: Split? }
 
 // Each character has the next as a part, and the last is the first again.
@@ -39,8 +39,8 @@ pub fn rank_of(character: Char) -> Rank {
 
 pub fn character_at(rank: Rank) -> Char? { Char.of(u32((rank + first_everyday) % code_points)) }
 
-// Returns the nodes in order of strokes, and then of rank, with groups after characters. A part has
-// fewer strokes than what holds it, so it always comes earlier.
+// Returns the nodes in order of strokes, and then of rank, with the unnamed after characters. A
+// part has fewer strokes than what holds it, so it always comes earlier.
 pub fn build(entries: [Entry]) -> List<Node> fails Loop | TooManyStrokes {
   proved require source.are_entries(entries)
   claim never panics
@@ -69,7 +69,7 @@ pub fn key_of(strokes: Strokes, name: Char?) -> Int {
     + if name is some(character) { rank_of(character) } else { code_points }
 }
 
-// Makes a node of each entry in turn, unless it's a group that has one already.
+// Makes a node of each entry in turn, unless it's a group or a circled number that has one already.
 fn share(entries: [Entry], strokes: [Strokes], order: [Int]) -> List<Node> {
   proved require are_counted(entries, strokes), every at in order { 0 <= at < entries.size }
   proved require every at in 0..entries.size { order.has(at) }
@@ -84,7 +84,7 @@ fn share(entries: [Entry], strokes: [Strokes], order: [Int]) -> List<Node> {
   claim is_in_order(result), have_their_parts(result)
 
   var nodes = List<Node>(), node_of = List<Size>.filled(entries.size, 0)
-  var first_with = Map<Split, Size>()
+  var first_with = Map<Split, Size>(), circled_with = Map<Strokes, Size>()
   for index, at in order {
     invariant is_in_order(nodes) and have_their_parts(nodes)
     invariant every later in index..order.size {
@@ -95,6 +95,7 @@ fn share(entries: [Entry], strokes: [Strokes], order: [Int]) -> List<Node> {
 
     invariant every i in 0..index { nodes.get(node_of[order[i]])?.strokes == strokes[order[i]] }
     invariant every parts, node in first_with { nodes.get(node)?.split == parts }
+    invariant every count, node in circled_with { nodes.get(node)?.strokes == count }
 
     name = entries[at].name
     var split: Split? = none
@@ -114,6 +115,13 @@ fn share(entries: [Entry], strokes: [Strokes], order: [Int]) -> List<Node> {
       }
 
       split = shared
+    } else if name is none {
+      // Each circled number has one node, so that the splits that have it are shared like others.
+      first = circled_with.get_or_insert(strokes[at], nodes.size)
+      if first < nodes.size {
+        node_of[at] = first
+        continue
+      }
     }
 
     node_of[at] = nodes.size

@@ -2,7 +2,7 @@ import ./source
 
 fn nodes_of(text: Str) -> List<Node> { build(source.parse(text).entries) }
 
-// Returns the nodes' names in order, with ? for a group.
+// Returns the nodes' names in order, with ? for one that has none.
 fn names_of(text: Str) -> Text { nodes_of(text).map(node => "{node.name else '?'}").join("") }
 
 test "a character has the strokes of its parts" {
@@ -28,6 +28,10 @@ test "characters that split alike stay apart, and so do the groups that hold the
 
 test "different enclosures of the same parts are different pieces" {
   expect names_of("a 1\nb ⿸aa\nc ⿰a⿺aa") == "ab?c"
+}
+
+test "a circled number is stored once, apart from the characters that have as many strokes" {
+  expect names_of("一 1\n口 3\n不 ⿱一③\na ⿲③一③\nb ⿰③⿰一③") == "一口?不?ab"
 }
 
 test "a character that's its own part is refused" {

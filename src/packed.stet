@@ -26,7 +26,7 @@ import ./source { Strokes }
 
 const version: u8 = 1
 
-// A page is a block of ranks. Groups have no rank, and are on a page after the others.
+// A page is a block of ranks. Groups and circled numbers have none, and are on the last page.
 const page_size = 1 << 16
 const group_page = 17
 
@@ -95,7 +95,7 @@ pub fn Packed.find(self, character: Char) -> (Size, Strokes)? {
   none
 }
 
-// Returns a node's character and its strokes, or none for a group.
+// Returns a node's character and its strokes, or none if it has no name.
 pub fn Packed.describe(self, node: Size) -> (Char, Strokes)? {
   proved require @is_sound(), node < @entries.size
   claim never panics

@@ -4,8 +4,10 @@
 //   木 4
 //   林 ⿰木木
 //   森 ⿱木⿰木木  # A split may be nested.
+//   不 ⿱一③      # A circled number needs no line.
 //   心 = 忄 ⺗
 
+import ./circled
 import ./forms { Forms }
 import ./layout { Layout }
 
@@ -17,10 +19,10 @@ pub type Strokes = Int where 1 <= it <= max_strokes
 pub data Split { layout: Layout, first: Size, second: Size }
 pub type Shape = whole(Strokes) | split(Split)
 
-// An entry with no name is a group, which is a split nested in another.
+// An entry with no name is a group, which is a split nested in another, or else a circled number.
 pub data Entry { name: Char?, line: Int, shape: Shape }
 
-// The entries are the characters in the table's order, and then the groups.
+// The entries are the characters in the table's order, and then those with no name.
 pub data Source { entries: List<Entry>, forms: Forms }
 
 pub type Mistake =
@@ -71,17 +73,15 @@ pub spec fn Shape.is_below(self, end: Int) -> Bool {
   if self is :split(split) { split.first < end and split.second < end }
 }
 
-// Each part has an entry, and a group only holds characters and earlier groups.
+// Each part has an entry, and a group only holds earlier entries.
 pub spec fn are_entries(entries: [Entry]) -> Bool {
   every at, entry in entries {
     entry.shape.is_below(if entry.name is none { at } else { entries.size })
   }
 }
 
-spec fn are_groups(groups: [Entry], start: Int) -> Bool {
-  every at, group in groups {
-    group.name is none and group.shape is :split(_) and group.shape.is_below(start + at)
-  }
+spec fn are_unnamed(entries: [Entry], start: Int) -> Bool {
+  every at, entry in entries { entry.name is none and entry.shape.is_below(start + at) }
 }
 
 pub fn parse(text: Str) -> Source fails BadLine {
@@ -106,16 +106,16 @@ pub fn parse(text: Str) -> Source fails BadLine {
     rows[name] = Row { line, description }
   }
 
-  var characters = List<Entry>(), groups = List<Entry>()
+  var characters = List<Entry>(), unnamed = List<Entry>()
   for name, row in rows {
     invariant every entry in characters {
-      entry.name is not none and entry.shape.is_below(rows.size + groups.size)
+      entry.name is not none and entry.shape.is_below(rows.size + unnamed.size)
     }
 
-    characters.push(Entry { name, line: row.line, shape: read_shape(row, rows, edit groups) })
+    characters.push(Entry { name, line: row.line, shape: read_shape(row, rows, edit unnamed) })
   }
 
-  characters.append(groups)
+  characters.append(unnamed)
   Source { entries: characters, forms: read_forms(lines_of_forms, rows) }
 }
 
@@ -175,18 +175,19 @@ fn read_line(words: [Str], line: Int) -> (Char, Str)? fails BadLine {
   (name, description)
 }
 
-fn read_shape(row: Row, rows: Map<Char, Row>, edit groups: List<Entry>) -> Shape fails BadLine {
-  proved require are_groups(groups, rows.size)
+fn read_shape(row: Row, rows: Map<Char, Row>, edit unnamed: List<Entry>) -> Shape fails BadLine {
+  proved require are_unnamed(unnamed, rows.size)
   claim never panics
   claim if succeeds {
-    are_groups(groups, rows.size)
-      and groups.size >= old groups.size
-      and result.is_below(rows.size + groups.size)
+    are_unnamed(unnamed, rows.size)
+      and unnamed.size >= old unnamed.size
+      and result.is_below(rows.size + unnamed.size)
   }
 
   symbols = row.description.char_list()
   match symbols.first() {
-    some(first) if layout.is_mark(first) => :split(read_split(symbols, row.line, rows, edit groups))
+    some(first) if layout.is_mark(first) =>
+      :split(read_split(symbols, row.line, rows, edit unnamed))
     some('0'..='9' | '-') => :whole(read_strokes(row))
     else => fail BadLine { line: row.line, mistake: :malformed }
   }
@@ -198,25 +199,25 @@ fn read_strokes(row: Row) -> Strokes fails BadLine {
 }
 
 // Reads a split from its end, with a stack in place of recursion, so that any depth is safe.
-fn read_split(symbols: [Char], line: Int, rows: Map<Char, Row>, edit groups: List<Entry>) -> Split
+fn read_split(symbols: [Char], line: Int, rows: Map<Char, Row>, edit unnamed: List<Entry>) -> Split
     fails BadLine {
-  proved require are_groups(groups, rows.size),
+  proved require are_unnamed(unnamed, rows.size),
     symbols.first() is some(first) and layout.is_mark(first)
   claim never panics
   claim if succeeds {
-    are_groups(groups, rows.size)
-      and groups.size >= old groups.size
-      and max(result.first, result.second) < rows.size + groups.size
+    are_unnamed(unnamed, rows.size)
+      and unnamed.size >= old unnamed.size
+      and max(result.first, result.second) < rows.size + unnamed.size
   }
 
   var parts = List<Size>()
   for at, symbol in reverse symbols {
-    invariant are_groups(groups, rows.size)
-      and every each in parts { each < rows.size + groups.size }
-    invariant groups.size >= old groups.size + Int(at == 0)
+    invariant are_unnamed(unnamed, rows.size)
+      and every each in parts { each < rows.size + unnamed.size }
+    invariant unnamed.size >= old unnamed.size + Int(at == 0)
 
     if not layout.is_mark(symbol) {
-      parts.push(rows.position(symbol) else fail BadLine { line, mistake: :unlisted(symbol) })
+      parts.push(read_part(symbol, line, rows, edit unnamed))
       continue
     }
 
@@ -228,8 +229,8 @@ fn read_split(symbols: [Char], line: Int, rows: Map<Char, Row>, edit groups: Lis
     start = parts.size - count
     var second = parts[start]
     for first in parts[start + 1..] {
-      groups.push(Entry { name: none, line, shape: :split(Split { layout: kind, first, second }) })
-      second = rows.size + groups.size - 1
+      unnamed.push(Entry { name: none, line, shape: :split(Split { layout: kind, first, second }) })
+      second = rows.size + unnamed.size - 1
     }
 
     parts.truncate(start)
@@ -239,6 +240,15 @@ fn read_split(symbols: [Char], line: Int, rows: Map<Char, Row>, edit groups: Lis
   if parts.size > 1 { fail BadLine { line, mistake: :too_many_parts } }
 
   // The last group is the whole character.
-  some(Entry { shape: :split(split), .. }) = groups.pop() else panic("a split begins with a mark")
+  some(Entry { shape: :split(split), .. }) = unnamed.pop() else panic("a split begins with a mark")
   split
+}
+
+// Returns the position of a part's entry. A circled number that has no line is given a new one.
+fn read_part(symbol: Char, line: Int, rows: Map<Char, Row>, edit unnamed: List<Entry>) -> Size
+    fails BadLine {
+  if rows.position(symbol) is some(at) { return at }
+  strokes = circled.strokes_of(symbol) else fail BadLine { line, mistake: :unlisted(symbol) }
+  unnamed.push(Entry { name: none, line, shape: :whole(strokes) })
+  rows.size + unnamed.size - 1
 }

@@ -1,0 +1,10 @@
+// Published tables write a part that has no character of its own as a circled number, which gives
+// just its strokes. Unless the table has a line for it, it becomes an unsplit node with no name.
+// So, like a group, it can't be asked for and is never shown.
+
+pub const most_strokes = 20
+
+pub type Strokes = Int where 1 <= it <= most_strokes
+
+// Returns the strokes that a symbol stands for, if it's a circled number.
+pub fn strokes_of(symbol: Char) -> Strokes? { Strokes.of(Int(symbol) - Int('①') + 1) }

@@ -1,0 +1,104 @@
+// A split may give a part that can't be typed as a circled number.
+
+import codec
+import hanparts { BadLine, Index, Loop, Mistake, Piece, Position, TooManyStrokes, UnknownPiece }
+
+// 囗 is the enclosure, and 口 is the mouth.
+const lines = "一 1,冖 2,口 3,土 3,囗 3,木 4,"
+  + "不 ⿱一③,与 ⿹②一,马 ⿹②一,临 ⿰②⿱③④,"
+  + "写 ⿱冖与,吗 ⿰口马,否 ⿱不口,坏 ⿰土不,杯 ⿰木不,"
+
+fn packed(text: Str) -> List<u8> { hanparts.pack(text.replace(",", "\n")) }
+
+// Returns each match with its strokes left, and a * if it needed another form. The table is packed
+// both as it is, and with too many strokes for a forest.
+fn found(pieces: Str, position: Position = :anywhere, limit: Size? = none, more: Str = "") -> Text {
+  index = Index.load(packed(each("", "龘 256,") + lines + more))
+  index.find(pieces.char_list().map(character => Piece { character, position }), limit)
+    .filter(each => each.character != '龘')
+    .map(each => "{each.character} {each.remaining}{if each.in_another_form { "*" } else { "" }}")
+    .join(", ")
+}
+
+test "a circled number is never listed, and takes no place in a short list" {
+  expect found("")
+    == "一 1, 冖 2, 与 3, 口 3, 囗 3, 土 3, 马 3, 不 4, 木 4, 写 5, 吗 6, 否 7, 坏 7, 杯 8, 临 9"
+  expect found("", limit: 4) == "一 1, 冖 2, 与 3, 口 3"
+}
+
+test "a character that has one is a piece like any other" {
+  expect found("不") == "不 0, 否 3, 坏 3, 杯 4"
+  expect found("马") == "马 0, 吗 3"
+  expect found("临") == "临 0"
+  expect found("一不") == ""
+}
+
+test "the pieces beside one are found, and its strokes are left" {
+  expect found("一", :top) == "不 3, 否 6, 坏 6, 杯 7"
+  expect found("一", :inner) == "与 2, 马 2, 写 4, 吗 5"
+  expect found("一口") == "吗 2, 否 3"
+}
+
+test "asking for one is refused" {
+  expect found("③") fails UnknownPiece { character: '③' }
+  expect found("一②") fails UnknownPiece { character: '②' }
+}
+
+test "it may be in a row of three, and in a table with forms" {
+  more = "甲 ⿲①口⑳,囗 = 口"
+  expect found("口", more: more) == "口 0, 吗 3, 否 4, 甲 21"
+  expect found("囗不", more: more) == "否 0*"
+}
+
+test "each of the twenty has its own number of strokes" {
+  for at, number in "①②③④⑤⑥⑦⑧⑨⑩⑪⑫⑬⑭⑮⑯⑰⑱⑲⑳".char_list() {
+    index = Index.load(packed("甲 ⿰{number}{number}"))
+    expect index.find([]).map(each => (each.character, each.remaining)) == [('甲', 2 * at + 2)]
+  }
+}
+
+test "one that has a line is an ordinary character, and the others still aren't" {
+  expect found("③", more: "③ 5") == "③ 0, 不 1, 否 4, 坏 4, 杯 5, 临 6"
+  expect found("②", more: "③ 5") fails UnknownPiece { character: '②' }
+}
+
+test "its line may be a split, and it may then have forms" {
+  expect found("③", more: "③ ⿱②④,③ = 木") == "③ 0, 木 0*, 不 1, 否 4, 坏 4, 杯 5, 临 6"
+}
+
+test "a table in which each that's used has a line packs to the bytes that it did before" {
+  expect codec.hex(packed("不 ⿱一③ # ②,一 1,③ 5"))
+    == "68616e706172747302020202030001000101050000000010b36a00008600000000000000240000132f539b"
+  expect codec.hex(packed("不 ⿱一③ # ②,一 1,③ 255"))
+    == "68616e70617274730103010001010112ff011001c5d906010b800200011abf87b51f"
+}
+
+test "a nested split that has one counts as the character that it spells out" {
+  expect found("不", more: "甲 ⿰冖⿱一③,乙 ⿰冖⿱一口") == "不 0, 甲 2, 否 3, 坏 3, 杯 4"
+  expect found("与", more: "甲 ⿰木⿹②一") == "与 0, 写 2, 甲 4"
+}
+
+test "a line that misuses one is refused, with its number" {
+  cases: List<(Str, Mistake)> = [
+    ("甲 ③", :malformed),
+    ("甲 ⿱一㉑", :unlisted('㉑')),
+    ("甲 ⿱一⓪", :unlisted('⓪')),
+    ("一 = ②", :no_ordinary_line('②')),
+    ("② = 一", :no_ordinary_line('②')),
+    ("甲 ⿱一⑴", :unlisted('⑴')),                // just after ⑳
+    ("甲 ⿱一\u{245f}", :unlisted('\u{245f}')),  // just before ①
+    ("甲 ⿱③", :too_few_parts),
+    ("甲 ⿱一③③", :too_many_parts),
+    ("③ 0", :bad_stroke_count),
+  ]
+
+  for (content, mistake) in cases {
+    expect packed(lines + content) fails BadLine { line: 16, mistake }
+  }
+}
+
+test "it hides neither a loop nor too many strokes" {
+  expect packed(lines + "甲 ⿱①甲") fails Loop { characters: ['甲', '甲'] }
+  expect packed(lines + "③ ⿰②不") fails Loop { characters: ['不', '③', '不'] }
+  expect packed("甲 4294967295,乙 ⿱①甲") fails TooManyStrokes { line: 2 }
+}
