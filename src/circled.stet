@@ -8,3 +8,9 @@ pub type Strokes = Int where 1 <= it <= most_strokes
 
 // Returns the strokes that a symbol stands for, if it's a circled number.
 pub fn strokes_of(symbol: Char) -> Strokes? { Strokes.of(Int(symbol) - Int('①') + 1) }
+
+pub fn with_strokes(strokes: Strokes) -> Char {
+  claim strokes_of(result) == strokes
+
+  Char(u32(Int('①') + strokes - 1))
+}

@@ -1,7 +1,9 @@
 // A split may give a part that can't be typed as a circled number.
 
 import codec
-import hanparts { BadLine, Index, Loop, Mistake, Piece, Position, TooManyStrokes, UnknownPiece }
+import hanparts {
+  BadLine, Index, Loop, Match, Mistake, Piece, Position, TooManyStrokes, UnknownPiece,
+}
 
 // 囗 is the enclosure, and 口 is the mouth.
 const lines = "一 1,冖 2,口 3,土 3,囗 3,木 4,"
@@ -11,13 +13,18 @@ const lines = "一 1,冖 2,口 3,土 3,囗 3,木 4,"
 fn packed(text: Str) -> List<u8> { hanparts.pack(text.replace(",", "\n")) }
 
 // Returns each match with its strokes left, and a * if it needed another form. The table is packed
-// both as it is, and with too many strokes for a forest.
+// both as a forest and with too many strokes for one.
 fn found(pieces: Str, position: Position = :anywhere, limit: Size? = none, more: Str = "") -> Text {
   index = Index.load(packed(each("", "龘 256,") + lines + more))
   index.find(pieces.char_list().map(character => Piece { character, position }), limit)
     .filter(each => each.character != '龘')
     .map(each => "{each.character} {each.remaining}{if each.in_another_form { "*" } else { "" }}")
     .join(", ")
+}
+
+test "a table with circled numbers gets the quick form, unless they take it beyond its bounds" {
+  expect packed(lines)[8] == 2
+  expect packed("一 235,甲 ⿱一⑳")[8] == 2 and packed("一 236,甲 ⿱一⑳")[8] == 1
 }
 
 test "a circled number is never listed, and takes no place in a short list" {
@@ -52,8 +59,10 @@ test "it may be in a row of three, and in a table with forms" {
 
 test "each of the twenty has its own number of strokes" {
   for at, number in "①②③④⑤⑥⑦⑧⑨⑩⑪⑫⑬⑭⑮⑯⑰⑱⑲⑳".char_list() {
-    index = Index.load(packed("甲 ⿰{number}{number}"))
-    expect index.find([]).map(each => (each.character, each.remaining)) == [('甲', 2 * at + 2)]
+    for large in ["", "龘 256,"] {
+      index = Index.load(packed("{large}甲 ⿰{number}{number}"))
+      expect index.find([], 1) == [Match { character: '甲', remaining: 2 * at + 2 }]
+    }
   }
 }
 

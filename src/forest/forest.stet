@@ -35,7 +35,7 @@ pub type Node = Int where 0 <= it < max_nodes
 // sort in the order of results.
 pub type Label = u32
 
-pub const group_rank = 0x11_0000
+pub const group_rank = 0x11_0000  // for each node with no name, including a circled number's
 pub const first_surrogate = u32(nodes.rank_of('\u{d7ff}') + 1)
 
 pub inline fn strokes_of(label: Label) -> u32 { label >> 24 }

@@ -3,11 +3,12 @@
 
 part proofs/rows
 
+import ../circled
 import ../layout { Layout }
 import ../nodes
 import ./forest { group_rank, max_nodes, max_strokes }
 
-// A character or a group. Its parts are positions in the list of rows.
+// A character, a group or a circled number. Its parts are positions in the list of rows.
 pub data Row {
   rank: u32,
   first: u32 = 0,
@@ -18,6 +19,8 @@ pub data Row {
 }
 
 pub type Kind = unlisted | whole | split
+
+inline fn Row.is_group(self) -> Bool { @rank == group_rank and @kind == :split }
 
 // `order` has the rows that are distinct pieces, in the order of results. Only those are parts.
 pub data Table { rows: List<Row>, order: List<u32> }
@@ -32,13 +35,14 @@ pub fn read(text: Str) -> Table? {
 
   // Like `source.parse`, this drops up to two byte order marks.
   if not reader.read_lines(text.trim_prefix("\u{feff}").trim_prefix("\u{feff}")) { return none }
+  reader.take_circled()
   for at in 0..reader.rows.size {
     if strokes_of(edit reader.rows, u32(at), max_strokes) == 0 { return none }
   }
 
   order = sort_by_strokes(reader.rows, reader.by_ranks())
   var table = Table { rows: take reader.rows, order }
-  if not reader.groups.is_empty() { table.share_groups() }
+  if not reader.unnamed.is_empty() { table.share_groups() }
   table
 }
 
@@ -46,7 +50,7 @@ const page_size = 1024
 
 type Reader {
   rows: List<Row> = [],
-  groups: List<u32> = [],
+  unnamed: List<u32> = [],  // the rows of circled numbers, and then those of groups
 
   // For each rank, its row plus 1. Only the pages that are used take room, after an empty one.
   pages: [u32; group_rank / page_size] = [0; group_rank / page_size],
@@ -94,7 +98,7 @@ inline fn Reader.add_group(edit self, layout: Layout) -> u32? {
     @open == old @open
 
   if @rows.size >= max_nodes { return none }
-  @groups.push(u32(@rows.size))
+  @unnamed.push(u32(@rows.size))
   @rows.push(Row { rank: group_rank, layout, kind: :split })
   u32(@rows.size - 1)
 }
@@ -205,6 +209,24 @@ inline fn Reader.set_second(edit self, row: u32, inner: u32) {
   @rows[row].second = inner
 }
 
+// Makes an unsplit row with no name of each circled number that was used, and has had no line.
+fn Reader.take_circled(edit self) {
+  proved require @is_valid()
+  claim never panics
+  claim @is_valid()
+
+  for strokes in 1..circled.most_strokes + 1 {
+    rank = nodes.rank_of(circled.with_strokes(strokes))
+    slot = @pages[rank / page_size] + rank % page_size
+    row = @by_rank[slot].checked_sub(1) else continue
+    if @rows[row].kind != :unlisted { continue }
+
+    @rows[row] = Row { rank: group_rank, strokes: u8(strokes), kind: :whole }
+    @by_rank[slot] = 0
+    @unnamed.insert(0, row)
+  }
+}
+
 const digits = ascii_set("0123456789")
 const layouts = List.filled_by(16, at => layout.of_mark(Char(u32(Int('⿰') + at))))
 
@@ -286,7 +308,7 @@ fn count_strokes(edit rows: [Row], at: u32, depth: u8) {
   rows[at].strokes = first.checked_add(second) else return
 }
 
-// Returns the rows in order of rank, with groups after characters.
+// Returns the rows in order of rank, with the unnamed after characters.
 fn Reader.by_ranks(self) -> List<u32> {
   proved require @has_ranks()
   claim never panics
@@ -305,7 +327,7 @@ fn Reader.by_ranks(self) -> List<u32> {
     }
   }
 
-  order.extend(@groups)
+  order.extend(@unnamed)
   order
 }
 
@@ -389,7 +411,7 @@ fn Table.share_groups(edit self) {
     rest = @order[start..]
     strokes = @rows[rest[0]].strokes
     level = rest[..rest.partition_point(at => @rows[at].strokes == strokes)]
-    groups = level[level.partition_point(at => @rows[at].rank != group_rank)..]
+    groups = level[level.partition_point(at => not @rows[at].is_group())..]
     start += level.size
     prove every at, row in @rows { (row.strokes == strokes) == level.has(u32(at)) } by {
       prove @order.has(u32(at))

@@ -38,13 +38,17 @@ fn plain_graph_of(text: Str) -> List<Node>? {
 const sample = "\u{feff}# Trees\r\n\r\n 木\t4 # wood\n森\u{3000}⿱木⿰木木\n林 ⿰木木\n𣏟 ⿰木木#\n"
   + "é ⿲a⿳木a⿴aa⿰木木\na 02\n㐀 ⿰⿱木⿰木木⿴aa"
 
+// ② has a line, and ③ is in a group that spells 不. Each of the others has a character's strokes.
+const circled_sample = "不 ⿱一③ # ④\n甲 ⿲①⿱一③⿰①①\n一 1\n② 2\n口 3\n乙 ⿰⿰①①⿴②⑳\n木 20"
+
 test "a table with slips is read just when the general reader takes it, and to the same graph" {
+  (original, more) = each((sample, ""), (circled_sample, "①②③⑳⓪㉑"))
   symbols =
     " \t\n\r\u{b}\u{c}\u{3000}、#09-+_a木林森𣏟⿰⿱⿲⿳⿽⿾㇯\u{0}\u{feff}\u{10ffff}".char_list()
-      + "\u{85}\u{2028}\u{2029}".char_list()
+      + "\u{85}\u{2028}\u{2029}{more}".char_list()
   var rng = random.new(1), accepted = 0
   for _ in 0..5000 {
-    var changed = sample.char_list()
+    var changed = original.char_list()
     for _ in 0..rng.below(3) {
       at = rng.below(changed.size)
       if rng.chance(0.6) { changed.remove(at) }

@@ -85,23 +85,23 @@ spec fn Reader.is_valid(self) -> Bool {
     and every each in @open { each.row < @rows.size }
 }
 
-// Each character's row is found by its rank, and each group's is in the list of groups.
+// Each character's row is found by its rank, and each other row is in the list of the unnamed.
 spec fn Reader.has_ranks(self) -> Bool {
   @has_pages()
-    and @groups.size <= max_nodes
-    and @rows.size == @groups.size + @by_rank.count(known => known != 0)
+    and @unnamed.size <= max_nodes
+    and @rows.size == @unnamed.size + @by_rank.count(known => known != 0)
     and (every rank in 0..group_rank {
       @row_at(rank) == 0 or @rows.get(@row_at(rank) - 1)?.rank == u32(rank)
     })
     and (every at, row in @rows {
       if row.rank == group_rank {
-        @groups.has(u32(at))
+        @unnamed.has(u32(at))
       } else {
         row.rank < group_rank and @row_at(row.rank) == at + 1
       }
     })
-    and @groups.all_distinct(at => at)
-    and every at in @groups { @rows.get(at)?.rank == u32(group_rank) }
+    and @unnamed.all_distinct(at => at)
+    and every at in @unnamed { @rows.get(at)?.rank == u32(group_rank) }
 }
 
 spec fn Reader.has_pages(self) -> Bool {
