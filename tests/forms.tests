@@ -53,3 +53,10 @@ test "so does one with too many strokes in radicals that are split" {
   expect version_and_count(lines.join("") + "一 32")
     == (if count == 4096 { 2 } else { 1 }, 2 * count)
 }
+
+test "a circled number counts as one part, however often it's used" {
+  set_time_limit(120s)
+  count = each(65_535, 65_536)
+  text = List.filled_by(count - 2, n => "{numbered(n)} 1\n").join("") + "一 1\n二 ⿱一一\n八 ⿰①①"
+  expect version_and_count(text) == (if count == 65_535 { 2 } else { 1 }, 1)
+}

@@ -1,6 +1,6 @@
 // Compares the package with the plain version, on small tables in which pieces repeat and nest.
 
-import hanparts { Index, Loop, Match, Piece, Position }
+import hanparts { Index, Loop, Match, Piece, Position, UnknownPiece }
 import random { Rng }
 import ./plain { Forms, Part, Table }
 
@@ -28,13 +28,13 @@ fn random_split(edit rng: Rng, earlier: [Char]) -> (Char, List<Part>) {
   (mark, parts)
 }
 
-// Returns a table with no loop, whose lines are in any order.
-fn random_table(edit rng: Rng) -> Table {
+// Returns a table with no loop, whose lines are in any order. Its splits may also have `unlisted`.
+fn random_table(edit rng: Rng, unlisted: [Char] = []) -> Table {
   var order = copy names, rows = Table()
   rng.shuffle(edit order)
   for at, name in order {
     if at > 0 and rng.chance(0.85) {
-      (mark, parts) = random_split(edit rng, order[..at])
+      (mark, parts) = random_split(edit rng, order[..1] + unlisted + order[1..at])
       rows[name] = :split(mark, parts)
       if plain.pieces_in(rows, name).size <= max_pieces { continue }
     }
@@ -117,6 +117,42 @@ test "so does a search of a table with forms, and an exact one ignores them" {
   }
 
   expect answered > 700
+}
+
+test "so does a search of a table with circled numbers, whether or not they have lines" {
+  set_time_limit(120s)
+  is_general = each(false, true)
+  var rng = random.new(5), answered = 0
+  for _ in 0..200 {
+    var numbers = "①②③⑨".char_list()
+    rng.shuffle(edit numbers)
+    var rows = random_table(edit rng, numbers)
+    if rng.chance(0.3) { rows[pick(edit rng, numbers)] = :whole(1 + rng.below(3)) }
+    if is_general { rows['龘'] = :whole(256) }
+    forms = if rng.chance(0.3) { random_forms(edit rng) } else { Forms() }
+    file = hanparts.pack(plain.text_of_forms(forms) + plain.text_of(rows))
+    if forms.is_empty() {
+      expect file[8] == if is_general { 1 } else { 2 }
+    }
+
+    index = Index.load(file)
+    expect index.find([]) == plain.find(rows, forms, [])
+    for character in numbers.filter(number => not rows.has(number)) {
+      expect index.find([Piece { character }]) fails UnknownPiece { character }
+    }
+
+    for _ in 0..20 {
+      pieces = random_pieces(edit rng, rows)
+      expected = plain.find(rows, forms, pieces)
+      expect index.find(pieces) == expected
+
+      limit = rng.below(4)
+      expect index.find(pieces, limit) == expected.first_items(limit)
+      if pieces.size >= 2 and not expected.is_empty() { answered += 1 }
+    }
+  }
+
+  expect answered > 300
 }
 
 // Returns each request for exact pieces that a student could try in place of this one.

@@ -56,10 +56,18 @@ pub fn pieces_in(rows: Table, character: Char) -> List<Char> {
 
 fn tie_order(character: Char) -> (Bool, Int) { (character < '一', Int(character)) }
 
+const circled_numbers = "①②③④⑤⑥⑦⑧⑨⑩⑪⑫⑬⑭⑮⑯⑰⑱⑲⑳".char_list()
+
+// A part that has no line is a circled number.
+fn row_of(rows: Table, name: Char) -> Row {
+  if rows.get(name) is some(row) { return row }
+  :whole(1 + (circled_numbers.find(name) else panic("{name} has no line")))
+}
+
 fn strokes_of(rows: Table, piece: Part) -> Int {
   match piece {
     :group(_, parts) => parts.sum(inner => strokes_of(rows, inner))
-    :named(name) => match rows[name] {
+    :named(name) => match row_of(rows, name) {
       :whole(strokes) => strokes
       :split(_, parts) => parts.sum(inner => strokes_of(rows, inner))
     }
@@ -69,7 +77,7 @@ fn strokes_of(rows: Table, piece: Part) -> Int {
 // Returns a piece's mark and its two parts, with any group that spells a character named for it.
 fn halves(rows: Table, piece: Part) -> (Char, List<Part>)? {
   match piece {
-    :named(name) => match rows[name] {
+    :named(name) => match row_of(rows, name) {
       :whole(_) => none
       :split(mark, parts) => halves(rows, :group(mark, parts))
     }
@@ -95,7 +103,7 @@ fn recognized(rows: Table, piece: Part) -> Part {
 }
 
 fn unfold_into(edit copies: List<Occurrence>, rows: Table, piece: Part, path: List<(Char, Int)>) {
-  if piece is :named(character) {
+  if piece is :named(character) and rows.has(character) {
     copies.push(Occurrence { character, strokes: strokes_of(rows, piece), path })
   }
 
