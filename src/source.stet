@@ -215,6 +215,7 @@ fn read_split(symbols: [Char], line: Int, rows: Map<Char, Row>, edit unnamed: Li
     invariant are_unnamed(unnamed, rows.size)
       and every each in parts { each < rows.size + unnamed.size }
     invariant unnamed.size >= old unnamed.size + Int(at == 0)
+    invariant at > 0 or unnamed.last()?.shape is some(:split(_))
 
     if not layout.is_mark(symbol) {
       parts.push(read_part(symbol, line, rows, edit unnamed))
@@ -247,6 +248,16 @@ fn read_split(symbols: [Char], line: Int, rows: Map<Char, Row>, edit unnamed: Li
 // Returns the position of a part's entry. A circled number that has no line is given a new one.
 fn read_part(symbol: Char, line: Int, rows: Map<Char, Row>, edit unnamed: List<Entry>) -> Size
     fails BadLine {
+  claim succeeds == (rows.has(symbol) or symbol is '①'..='⑳')
+  claim if rows.has(symbol) {
+    unnamed == old unnamed and succeeds and result == rows.position(symbol)
+  }
+
+  claim if succeeds and not rows.has(symbol) {
+    result == rows.size + old unnamed.size
+      and unnamed == old unnamed + [Entry { name: none, line, shape: :whole(Int(symbol) - 0x245f) }]
+  }
+
   if rows.position(symbol) is some(at) { return at }
   strokes = circled.strokes_of(symbol) else fail BadLine { line, mistake: :unlisted(symbol) }
   unnamed.push(Entry { name: none, line, shape: :whole(strokes) })

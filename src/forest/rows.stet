@@ -213,9 +213,13 @@ inline fn Reader.set_second(edit self, row: u32, inner: u32) {
 fn Reader.take_circled(edit self) {
   proved require @is_valid()
   claim never panics
-  claim @is_valid()
+  claim @has_ranks(), are_uncounted(@rows)
+  claim have_circled(@rows, old @rows, 20)
 
   for strokes in 1..circled.most_strokes + 1 {
+    invariant @has_ranks() and are_uncounted(@rows) and have_circled(@rows, old @rows, strokes - 1)
+    invariant @unnamed.size < max_nodes + strokes
+
     rank = nodes.rank_of(circled.with_strokes(strokes))
     slot = @pages[rank / page_size] + rank % page_size
     row = @by_rank[slot].checked_sub(1) else continue

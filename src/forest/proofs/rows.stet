@@ -79,16 +79,35 @@ spec fn has_more_counts(rows: [Row], earlier: [Row]) -> Bool {
 
 spec fn Reader.is_valid(self) -> Bool {
   @has_ranks()
-    and (every row in @rows {
-      max(row.first, row.second) < @rows.size and (row.kind == :whole or row.strokes == 0)
-    })
+    and @unnamed.size <= max_nodes
+    and are_uncounted(@rows)
     and every each in @open { each.row < @rows.size }
+}
+
+spec fn are_uncounted(rows: [Row]) -> Bool {
+  every row in rows {
+    max(row.first, row.second) < rows.size and (row.kind == :whole or row.strokes == 0)
+  }
+}
+
+// Rule 10: of the first few circled numbers, each that had no line has lost its name and has its
+// strokes. Every other row is as it was.
+spec fn have_circled(rows: [Row], before: [Row], count: Int) -> Bool {
+  rows.size == before.size and every at, row in before {
+    number = Int(row.rank) - nodes.rank_of('①') + 1
+    rows[at]
+      == if row.kind == :unlisted and 1 <= number <= min(count, 20) {
+        Row { rank: group_rank, strokes: u8(number), kind: :whole }
+      } else {
+        row
+      }
+  }
 }
 
 // Each character's row is found by its rank, and each other row is in the list of the unnamed.
 spec fn Reader.has_ranks(self) -> Bool {
   @has_pages()
-    and @unnamed.size <= max_nodes
+    and @unnamed.size <= max_nodes + circled.most_strokes
     and @rows.size == @unnamed.size + @by_rank.count(known => known != 0)
     and (every rank in 0..group_rank {
       @row_at(rank) == 0 or @rows.get(@row_at(rank) - 1)?.rank == u32(rank)
