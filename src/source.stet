@@ -214,7 +214,6 @@ fn read_split(symbols: [Char], line: Int, rows: Map<Char, Row>, edit unnamed: Li
   for at, symbol in reverse symbols {
     invariant are_unnamed(unnamed, rows.size)
       and every each in parts { each < rows.size + unnamed.size }
-    invariant unnamed.size >= old unnamed.size + Int(at == 0)
     invariant at > 0 or unnamed.last()?.shape is some(:split(_))
 
     if not layout.is_mark(symbol) {
