@@ -45,9 +45,10 @@ The demo has a table of everyday characters, which it packs as it's built:
     tmp/demo =outer:口 木    # An = makes an argument's pieces exact, so this doesn't find 困.
 
 ## The table
-Each line has one character, a space, and either its stroke count or its split. Every part needs a
-line of its own, in any order, and `#` starts a comment. A split is one of Unicode's Ideographic
-Description Sequences, which is a mark and then its parts. It may be nested, as in `森 ⿱木⿰木木`.
+Each line has one character, a space, and either its stroke count or its split. Every part but a
+circled number needs a line of its own, in any order, and `#` starts a comment. A split is one of
+Unicode's Ideographic Description Sequences, which is a mark and then its parts. It may be nested,
+as in `森 ⿱木⿰木木`.
 
 | Marks | Parts |
 |-|-|
@@ -55,6 +56,15 @@ Description Sequences, which is a mark and then its parts. It may be nested, as 
 | ⿱ ⿳ | Two or three, from top to bottom |
 | ⿴ ⿵ ⿶ ⿷ ⿸ ⿹ ⿺ ⿼ ⿽ | The outer and the inner |
 | ⿻ | Two that are drawn through each other |
+
+Write a part that has no character of its own as a circled number, as in `不 ⿱一③`. Each of ① to ⑳
+stands for an unsplit part with that many strokes, and may be wherever a part may, any number of
+times.
+- Its strokes count in the character's, and so in those left. 一 finds 不 with 3 left.
+- It isn't a character. It's never listed, and asking for it fails with `UnknownPiece`. A line of
+  forms that names it is refused, and so is `甲 ③`.
+- If the table gives one an ordinary line, such as `③ 5`, that one is an ordinary character
+  throughout.
 
 A line such as `心 = 忄 ⺗` gives a piece's other forms, with spaces between. It may stand anywhere,
 and a piece has at most one. The piece and each form still need an ordinary line.
@@ -65,7 +75,8 @@ Two limits are worth knowing as you write a table:
   though it does find `彬 ⿰林彡`.
 - **A nested split that several characters share counts as only one of them,** the first in the
   order of ties. If 土 and 士 are both `⿱十一`, then `吉 ⿱⿱十一口` is found by 土 and not by 士. Write `⿱士口`
-  to choose.
+  to choose. That goes for circled numbers too: if 与 and 马 are both `⿹②一`, then `吗 ⿰口⿹②一` is
+  found by 与 and not by 马.
 
 ## Searching
 - A piece is found at any depth, and each piece takes its own strokes. So 木 and 木 find 林, while 林
@@ -117,7 +128,8 @@ all). That's about 4 times slower to load and 30 times slower to search, and eac
 MB. Files from the first release are version 1 and still open, but pack the table again to get the
 speed. The first release can't open version 2. A table with forms gets version 3, which is its forms
 and then one of the other two, and which earlier releases can't open. Around version 1, the twelve
-pieces take up to 0.3 s.
+pieces take up to 0.3 s. Circled numbers need no version of their own, and a table that has them is
+about as small and as fast as one that doesn't.
 
 **Limit the number of pieces if requests come from strangers.** Time and memory can grow
 exponentially with it, when the pieces compete for the same copies: one is inside another, or one
@@ -160,6 +172,10 @@ Proved:
 - **A table with a loop is refused** (rule 5). The quick reader takes no table in which it has read
   a loop. It leaves that to the general reader, which reports a `Loop` just when it has read one,
   and then names the characters on one that's there, in order.
+- **Each reader makes a circled number that has no line into an unsplit part with its strokes and no
+  name,** and leaves one that has a line as it is. A search shows only what has a name, and counts
+  all but the found pieces' strokes as left (rule 10). That the part reaches the file as it was read
+  is only tested.
 
 Where the proofs stop:
 - Running out of memory or stack isn't covered. Packing and searching version 2 recurse once for
@@ -184,6 +200,8 @@ Only tested:
   too.
 - The same for tables with forms, with 4,000 generated searches for each of versions 1 and 2 inside.
   Another 100 each, for seven or eight pieces, are compared with trying every form by hand.
+- The same for tables with circled numbers, with 4,000 generated searches for each version. Two
+  small tables that give theirs a line are checked against the bytes that they had before (rule 11).
 - That comments, spaces and line endings don't change what's packed.
 - Rule 6: that a shared piece is stored once, and that a made-up table the size of Unicode takes
   under 0.6 MB packed and under 0.9 MB loaded. Loading it asks for under 1.3 MB in all, or 2 MB in
