@@ -153,40 +153,37 @@ around version 1. If they share none, it takes 8 ms, even in a character that ha
 The rules are numbered in NOTES.md. The claims are in hanparts.stet, and src/meaning.stet and
 src/form_meaning.stet say what a right answer is. All of this is for every version of the format.
 
+**The proofs about searches start from the loaded index.** That it holds the characters, splits and
+forms of your text is only tested, and so is that `Index.load` accepts what `pack` wrote.
+
 Proved:
-- **Nothing crashes or hangs** (rule 7): not packing any text, loading any bytes, or any search of
-  an index that loaded.
-- **A file that loads holds a proper table**, even if it was forged. No character is in it twice or
+- **Nothing crashes or runs forever** (rule 7), whatever text is packed, bytes are loaded or pieces
+  are asked for. Time, memory and stack aren't covered, and a search can take minutes.
+- **An index holds a proper table**, even if its file was forged. No character is in it twice or
   inside itself, and each split has the strokes of its parts. Its forms name only characters that
   are in it.
-- **A search of that table shows just the characters that have the pieces** (rules 1 to 3): at any
-  depth, in the positions asked for, and with a separate copy of each. It gives the right number of
-  remaining strokes, and is refused just when a piece isn't in the table. That covers the quick
-  forms of positions, counts and ranks that version 2 runs.
+- **A search shows just the characters that have the pieces** (rules 1 to 3): at any depth, in the
+  positions asked for, and with a separate copy of each. It gives the right number of strokes left,
+  and is refused just when a piece isn't in the table. What a character has is subject to the two
+  limits under "The table", so 林 still doesn't find `彬 ⿲木木彡`.
 - **With other forms, it shows just what trying every form of each piece would** (rule 8). Each
   character has its fewest strokes left, and is marked as in another form just when the pieces as
-  themselves can't leave that few. That covers the choices of forms that a search skips.
-- **If all the pieces are exact, the forms play no part in the answer** (rule 9).
+  themselves can't leave that few.
+- **If all the pieces are exact, the forms play no part in the search** (rule 9). That lines of
+  forms don't change how the rest of a table is packed is only tested.
 - **Each character is listed once, with the fewest strokes left first** (rule 4), and then those
   that needed no other form. A list keeps to its limit, and is the start of the full one.
-- **A table with a loop is refused** (rule 5). The quick reader takes no table in which it has read
-  a loop. It leaves that to the general reader, which reports a `Loop` just when it has read one,
-  and then names the characters on one that's there, in order.
-- **Each reader makes a circled number that has no line into an unsplit part with its strokes and no
-  name,** and leaves one that has a line as it is. A search shows only what has a name, and counts
-  all but the found pieces' strokes as left (rule 10). That the part reaches the file as it was read
-  is only tested.
+- **A loop in the splits that `pack` has read is refused** (rule 5), and a `Loop` names the
+  characters on one that's there, in order. That it reads the splits as you wrote them is only
+  tested.
+- **A part that has no name is never shown,** and its strokes are left unless it's inside a piece
+  that was found (part of rule 10). That a circled number with no line ends up as such a part, with
+  the right strokes, is proved for one step of reading a table, and only tested from end to end.
 
 Where the proofs stop:
-- Running out of memory or stack isn't covered. Packing and searching version 2 recurse once for
-  each level of a character, of which there are at most 255. A search with forms also recurses once
-  for each of its pieces, as far as one character has copies of them. "Never hangs" sets no bound on
-  time.
-- The searches are proved against the table and the forms that the loaded file holds. That these are
-  the ones in your text is only tested. So is that `Index.load` accepts what `pack` wrote, and that
-  lines of forms don't change how the rest of a table is packed, which rule 9 needs too.
-- Loops are proved against the splits that each reader took from the text. That those are what the
-  text says, and that the readers agree, is only tested.
+- Packing and searching version 2 recurse once for each level of a character, of which there are at
+  most 255. A search with forms also recurses once for each of its pieces, as far as one character
+  has copies of them. That the stack has room for this isn't proved.
 - The claims share some small definitions with the code, so a slip there would change both: which
   side is opposite which, what each position asks for, the order of ties, and how the bits of a
   version 2 node are read. The tests compare with a plain version that shares none of them.
