@@ -74,3 +74,70 @@ All through a separate program that adds the package as README.md says.
   program is built.
 
 I didn't try a real table or a tablet, or forge any files.
+
+## 2027-01-08, a second review, at 2bab1d2
+One more bug, which is in shipping. I saw no wrong answer or panic. The code hasn't changed since
+the review above, so its bug is still open.
+
+### Bug: a program that imports the package can't be released
+**Input.** In a new folder, follow README.md:
+
+    stet new . tool
+    stet add PATH/TO/THIS/FOLDER school/hanparts
+    # Put README.md's first example in src/main.stet, and delete the starter's tests.
+    stet release
+
+**Right answer.** A release that prints 沐 0, 淋 4 and 湘 5. SPEC.md asks for "a package that other
+programs import", and `stet release` is how such a program is shipped. The same steps do give a
+release with the package as it was at 5892778, without the example's line of forms.
+
+**What it did.** After about 70 s it built nothing, and said:
+
+    release: FAILED: 2 claims aren't proved (deps/school.hanparts/src/any_form.stet:17,
+    deps/school.hanparts/src/forest/proofs/writer.stet:51).
+
+For both, "the search reached its limit", and it gave no counterexample. The program's own
+`stet prove` fails on the same two.
+- It does the same with `--fresh`, with `--thorough --fresh`, in a project that has only that one
+  source file, and after copying this package's proofs/found/ into the program's.
+- A program that only loads embedded bytes and searches them, as a tablet's would, fails on the
+  first of the two.
+- `stet build` works, and gives the right answer, but isn't for shipping. `stet prove deps` passes
+  in the program, but the release still fails afterward.
+- In this folder, `stet prove --fresh`, `stet release` and `stet release demo/main.stet` all pass,
+  so nothing here shows it.
+
+### For the owner to decide
+- **The middle of a row of three counts as right or bottom.** NOTES.md says so, but it goes against
+  rule 2 as a student would read it. 口 at the bottom finds `亨 ⿳亠口了`, and 氵 on the right finds
+  `衍 ⿲彳氵亍`. She can't ask for the middle. The last two also count as any character with that
+  split, so `不 ⿱一③` finds `甲 ⿳口一③`, whatever that ③ looks like.
+- **A piece is missed if a nested split draws it in another order,** with no warning from `pack`.
+  `早 ⿱日十` doesn't find `章 ⿱⿱立日十`, and `中 ⿻口丨` doesn't find `仲 ⿰亻⿻丨口`. The clash of 土 and 士
+  also spreads upward: `吉 ⿱士口` doesn't find `喆 ⿰⿱⿱十一口⿱⿱十一口`, though no other character has
+  吉's split.
+- **An index can take twice rule 6's megabyte.** README.md's 0.87 MB is for one shape of table. With
+  98,715 characters, of which 40% have a nested split or a row of three, I measured 1.4 MB. With a
+  quarter like that, and both halves drawn from 12,000 pieces, it was 2.1 MB. Version 1 holds either
+  in under 1.1 MB, and their files are under 0.85 MB. I don't know which shape a real table has.
+- **A true description of one character can take 10 s and 0.9 GB,** with no forms. README.md warns
+  of this only with contrived requests. I used the table above, with each form written as its plain
+  stroke, and asked for all of a character's strokes, each in a position that it really has. The
+  worst of 60 requests for 17 to 20 strokes took that long, and the next took 1.5 s. For 13 to 16
+  strokes the worst was 0.6 s, and for up to 12 it was 0.2 s.
+
+### What else I tried
+All through programs that I didn't commit.
+- Every truncation and every flipped bit of the demo's table, as versions 1 and 2 and as version 3
+  around each. All were refused. Of a million forgeries with right checksums, 117,000 loaded, and
+  none of those panicked or was slow to search.
+- Rule 11, on 400 generated tables, each with and without forms. A third gave a circled number a
+  line. All packed to the same bytes as at fc5541a.
+- The same tables packed by the first release (5892778). Its files opened, and 16,000 searches gave
+  the same answers from its code, from today's code with its files, and from today's files. A tenth
+  were repeated under valgrind, which offers no AVX-512.
+- 20,000 searches of one index from several threads, which agreed with the same made in turn.
+- Loops of 98,000 characters, and one through nested splits and rows of three. Also a table given
+  twice, a last line cut short, invisible characters, and odd arguments to the demo.
+
+The package builds for JavaScript and 64-bit ARM, but I ran neither. I had no real table or tablet.
