@@ -1,19 +1,20 @@
 #!/bin/sh
 # Checks that a program that imports the package can be released, with no proof work by its author.
 # It has to prove the package's claims again, and doesn't get proofs/found/, so nothing in this
-# folder shows that. Run it after any change to src/. It takes a few minutes.
+# folder shows that. Run it after any change to src/. It takes about five minutes.
 set -eu
 
 package=$(cd "$(dirname "$0")/.." && pwd)
 work=$(mktemp -d)
 trap 'rm -rf "$work"' EXIT
 
-# Makes a project whose only source is this function's input, and goes into it.
+# Makes a project whose only source is this function's input, and goes into it. It may give the
+# package another scope.
 new_project() {
   mkdir "$work/$1"
   cd "$work/$1"
   stet new . tool empty < /dev/null > /dev/null
-  stet add "$package" school/hanparts < /dev/null > /dev/null
+  stet add "$package" "${2:-school/hanparts}" < /dev/null > /dev/null
   cat > src/main.stet
 }
 
@@ -56,4 +57,26 @@ END
 cp ../table.bin src/
 release_prints "$answer"
 
-echo "All released."
+# How long a proof takes depends on the program around it, so this one is unlike those.
+echo "A program that takes its table as it runs, and has a claim that rests on the package's"
+new_project tool zoo/hanparts <<'END'
+import zoo/hanparts { Index, Piece }
+
+fn first_few(table: Str, pieces: Str) -> List<hanparts.Match> {
+  claim if succeeds { result.size <= 3 }
+
+  Index.load(hanparts.pack(table)).find(pieces.char_list().map(character => Piece { character }), 3)
+}
+
+fn main() {
+  for each in first_few(Env.get("TABLE") else "木 4\n林 ⿰木木", Env.get("PIECES") else "木木") {
+    Console.print("{each.character} {each.remaining}")
+  }
+}
+END
+release_prints "林 0"
+
+echo "Each of the package's claims, including those that no release needs"
+stet prove deps --fresh
+
+echo "All passed."
