@@ -26,6 +26,7 @@
     left, unless it's inside a piece that I asked for.
 11. A table that could be packed before there were circled numbers packs to the same bytes, and is
     as fast.
+12. My program that imports the package can be released, with no proof work of mine.
 
 ## Other rules
 - A table is lines of Unicode's Ideographic Description Sequences, with one split for each

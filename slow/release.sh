@@ -1,7 +1,7 @@
 #!/bin/sh
 # Checks that a program that imports the package can be released, with no proof work by its author.
 # It has to prove the package's claims again, and doesn't get proofs/found/, so nothing in this
-# folder shows that. Run it after any change to src/. It takes about five minutes.
+# folder shows that. Run it after any change to src/. It takes a few minutes.
 set -eu
 
 package=$(cd "$(dirname "$0")/.." && pwd)

@@ -53,6 +53,14 @@ pub fn Forms.allowed_for(self, piece: Piece) -> [Char] {
 // Adds a line of forms, unless it breaks a rule. `is_listed` says what has an ordinary line.
 pub fn Forms.add(edit self, piece: Char, take others: List<Char>, is_listed: pure fn(Char) -> Bool)
     fails Mistake {
+  claim every each: Char {
+    every form: Char {
+      if @gives(each, form) and not (old self).gives(each, form) {
+        is_listed(each) and is_listed(form)
+      }
+    }
+  }
+
   if others.is_empty() { fail :no_forms }
   if not is_listed(piece) { fail :no_ordinary_line(piece) }
 

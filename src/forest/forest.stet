@@ -159,7 +159,11 @@ pub inline fn Forest.stem_at(self, at: Size) -> Node {
     near = u64(masks.bitmask_x32(k => highs[k] <= last_high)) & ((u64(1) << (end - start)) - 1)
     prove @last_part(at) < start or (near >> (@last_part(at) - start)) & 1 == 1
     end = start + max(near.bit_width() - 1, 0)
-    if @is_part(@link(end)) { return @link(end) }
+    prove @last_part(at) <= end
+    if @is_part(@link(end)) {
+      prove end == @last_part(at)
+      return @link(end)
+    }
   }
 }
 

@@ -672,6 +672,21 @@ inline fn unfold_radical(
 
     proof graph.halves_are_parts(node)
     side = Side.all[forest.side_of(graph.labels[node])]
+    prove every piece: u16 {
+      every to: Spot {
+        (is_known(graph, row, due, copies, piece, to) or graph.is_inside(node, spot, piece, to))
+          == (forest.is_held(old copies, row, piece, to) or graph.is_inside(top, 0, piece, to))
+      }
+    }
+
+    prove every piece: u16 {
+      every to: Spot {
+        graph.is_inside(node, spot, piece, to)
+          == (graph.has_copy(graph.radical(node), spots.enter(spot, side), piece, to)
+            or graph.has_copy(graph.stems[node], spots.enter(spot, side.opposite()), piece, to))
+      }
+    }
+
     add_copy(graph, row, graph.radical_of(node), spots.enter(spot, side), edit due, edit copies)
     add_copy(
       graph,
@@ -729,6 +744,11 @@ fn merge(take copies: List<Holder>) -> List<Holder> {
   copies.sort_by_int(each => each.piece)
   var holders = List<Holder>()
   for at, each in copies {
+    invariant every holder in holders { holder.has_a_spot() }
+    invariant every holder in holders {
+      any other in copies { other.radical == holder.radical }
+    }
+
     invariant forest.is_by_piece(holders), holders.last()?.piece == copies[..at].last()?.piece
 
     invariant every row: u16 {
@@ -742,6 +762,13 @@ fn merge(take copies: List<Holder>) -> List<Holder> {
 
     if edit holders.last() is some(last)
         and (last.piece, last.radical) == (each.piece, each.radical) {
+      prove every spot: Spot {
+        (((last.spots | each.spots) >> spot) & 1 == 1)
+          == ((last.spots >> spot) & 1 == 1 or (each.spots >> spot) & 1 == 1)
+      }
+
+      prove last.has_a_spot() and each.has_a_spot()
+      prove 0 < (last.spots | each.spots) < 1 << spots.spot_count by bits
       last.spots |= each.spots
     } else {
       holders.push(each)

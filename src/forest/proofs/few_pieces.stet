@@ -809,8 +809,24 @@ proof fn seed_is_topped(graph: Forest, wants: [Want], found: Best, base: Int, ta
   held = held_in(graph, wants, graph.radical(base))
   if base >= graph.whole_count and taken & held == taken {
     prove is_radical_done(graph, wants, found, graph.radicals[graph.row(base)])
+
+    // Without this step, the prover reaches its limit in a program that imports the package.
+    row_is_topped(graph, wants, found, graph.radicals[graph.row(base)], base, held)
     tops_more(graph, wants, found, base, all_of(wants) & ~held, all_of(wants) & ~taken)
   }
+}
+
+proof fn row_is_topped(
+  graph: Forest,
+  wants: [Want],
+  found: Best,
+  radical: Radical,
+  base: Int,
+  held: Wants,
+) {
+  require is_radical_done(graph, wants, found, radical), radical.parts.has(base)
+  require held == held_in(graph, wants, radical.node), held != 0
+  claim is_topped(graph, wants, found, base, all_of(wants) & ~held)
 }
 
 // Whether some pieces include those of the first few that are inside a node.

@@ -50,8 +50,15 @@ proof fn uses_sort_out(table: Table, uses: [u32], all: [Row], part_rows: [u32], 
   require table.order.size <= max_nodes, part_rows.size <= max_parts
   claim are_sorted_out(all, part_rows, tip_rows)
 
+  // Without this step, the prover reaches its limit in a program that imports the package.
+  each_is_used_or_not(table.order, uses)
   prove rows.is_by_strokes(table.rows, part_rows)
   prove every at in table.order { all[at].kind == :whole or is_split_among(all, part_rows, at) }
+}
+
+proof fn each_is_used_or_not(order: [u32], uses: [u32]) {
+  require every at in order { at < uses.size }
+  claim order.filter(at => uses[at] > 0).size + order.filter(at => uses[at] == 0).size == order.size
 }
 
 // The radical of each part, or -1 if it's unsplit.
