@@ -1,11 +1,7 @@
 # Notes
 
 ## Open questions about the spec
-- **Are a circled number's strokes left even when it's inside a piece that I asked for?** The ticket
-  says "always", but its case 2 has `不 ⿱一③` find 不 with none left. Taken as in the case.
-- **Should a nested split with a circled number count as the character that it spells out?** Taken
-  as yes, since it's "read and searched like any other". But two ② needn't look alike. If 与 and 马
-  are both `⿹②一`, then `吗 ⿰口⿹②一` is found by 与 and not by 马, as with 土 and 士.
+None.
 
 ## Rules that must always hold
 1. If my pieces are in a character, I find it, however deeply they're nested.
@@ -27,6 +23,7 @@
 11. A table that could be packed before there were circled numbers packs to the same bytes, and is
     as fast.
 12. My program that imports the package can be released, with no proof work of mine.
+13. I'm never shown a character just because its circled numbers match those of my piece.
 
 ## Other rules
 - A table is lines of Unicode's Ideographic Description Sequences, with one split for each
@@ -44,7 +41,8 @@
   in Unicode's order, starting from 一, so Extension A and the radicals' blocks come last.
 - A search for no pieces returns every character. A piece that isn't in the table is an error.
 - A nested split that spells out a listed character counts as that character, so `⿱木⿰木木` has a
-  林. If several have that split, it counts as the first in the order of ties.
+  林. If several have that split, it counts as the first in the order of ties. The rules for circled
+  numbers make an exception.
 - Characters with the same split, such as 土 and 士, stay different pieces.
 - An overlay gives its parts no position, and an enclosure only outer and inner. So the 辶 of 连 isn't
   on the left.
@@ -84,3 +82,8 @@
 - It isn't a character, so asking for it is refused. So is a line of forms that names it, and a line
   that has only it in place of a count or a split.
 - One that has an ordinary line, anywhere in the table, is an ordinary character throughout.
+- A nested split counts as no character if one that has no line is written in it, at any depth. That
+  includes the last two parts of a row of three. Its other parts are still found. With `不 ⿱一③`, a
+  nested `⿱不口` has none written in it, and counts as 否.
+- A table that was packed before that rule still opens, and gives the answers that it did until it's
+  packed again.

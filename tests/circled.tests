@@ -12,10 +12,14 @@ const lines = "一 1,冖 2,口 3,土 3,囗 3,木 4,"
 
 fn packed(text: Str) -> List<u8> { hanparts.pack(text.replace(",", "\n")) }
 
+fn found(pieces: Str, position: Position = :anywhere, limit: Size? = none, more: Str = "") -> Text {
+  found_in(lines + more, pieces, position, limit)
+}
+
 // Returns each match with its strokes left, and a * if it needed another form. The table is packed
 // both as a forest and with too many strokes for one.
-fn found(pieces: Str, position: Position = :anywhere, limit: Size? = none, more: Str = "") -> Text {
-  index = Index.load(packed(each("", "龘 256,") + lines + more))
+fn found_in(rows: Str, pieces: Str, position: Position = :anywhere, limit: Size? = none) -> Text {
+  index = Index.load(packed(each("", "龘 256,") + rows))
   index.find(pieces.char_list().map(character => Piece { character, position }), limit)
     .filter(each => each.character != '龘')
     .map(each => "{each.character} {each.remaining}{if each.in_another_form { "*" } else { "" }}")
@@ -82,9 +86,32 @@ test "a table in which each that's used has a line packs to the bytes that it di
     == "68616e70617274730103010001010112ff011001c5d906010b800200011abf87b51f"
 }
 
-test "a nested split that has one counts as the character that it spells out" {
-  expect found("不", more: "甲 ⿰冖⿱一③,乙 ⿰冖⿱一口") == "不 0, 甲 2, 否 3, 坏 3, 杯 4"
-  expect found("与", more: "甲 ⿰木⿹②一") == "与 0, 写 2, 甲 4"
+const table_a = "一 1,口 3,木 4,不 ⿱一③,否 ⿱不口,吞 ⿱⿱一③口,甲 ⿳口一③,"
+
+test "a nested split that has one counts as no character, and nor does the end of a row of three" {
+  expect found_in(table_a, "不") == "不 0, 否 3"
+  expect found("不", more: "甲 ⿰冖⿱一③,乙 ⿰冖⿱一口") == "不 0, 否 3, 坏 3, 杯 4"
+  expect found("与", more: "甲 ⿰木⿹②一") == "与 0, 写 2"
+}
+
+test "its other parts are still found" { expect found_in(table_a, "一口") == "吞 3, 否 3, 甲 3" }
+
+test "that goes for one at any depth, but not for one in a character that the split names" {
+  rows = table_a + "乙 ⿰木⿱不口,丙 ⿰木⿱⿱一③口"
+  expect found_in(rows, "否") == "否 0, 乙 4"
+  expect found_in(rows, "吞") == "吞 0"
+  expect found_in(rows, "不") == "不 0, 否 3, 乙 7"
+}
+
+test "a nested split still counts as a character if its number has a line" {
+  expect found_in(table_a + "③ 3", "不") == "不 0, 吞 3, 否 3, 甲 3"
+}
+
+test "of two characters that are written alike, neither is found in a split that's like them" {
+  rows = "一 1,口 3,与 ⿹②一,马 ⿹②一,吗 ⿰口⿹②一"
+  expect found_in(rows, "与") == "与 0"
+  expect found_in(rows, "马") == "马 0"
+  expect found_in(rows, "一", :inner) == "与 2, 马 2, 吗 5"
 }
 
 test "a line that misuses one is refused, with its number" {
