@@ -155,6 +155,37 @@ test "so does a search of a table with circled numbers, whether or not they have
   expect answered > 300
 }
 
+// Rule 13. This doesn't use the plain version, or say which splits count as characters.
+test "the answers are the same as if no two circled numbers looked alike" {
+  set_time_limit(120s)
+  large = each("", "龘 256\n")
+  var rng = random.new(6)
+  for _ in 0..1000 {
+    rows = random_table(edit rng, ['②', '③'])
+    text = plain.text_of(rows) + large
+
+    // Each circled number becomes a character of its own, with as many strokes.
+    var unlike = "", lines = "", next = 0xe000
+    for symbol in text.chars {
+      if symbol is not '②' | '③' {
+        unlike.push_char(symbol)
+        continue
+      }
+
+      own = Char.of(u32(next)) else panic("not a character")
+      unlike.push_char(own)
+      lines.add("{own} {if symbol == '②' { 2 } else { 3 }}\n")
+      next += 1
+    }
+
+    index = Index.load(hanparts.pack(text))
+    expected = Index.load(hanparts.pack(unlike + lines))
+    for character in names {
+      expect index.find([Piece { character }]) == expected.find([Piece { character }])
+    }
+  }
+}
+
 // Returns each request for exact pieces that a student could try in place of this one.
 fn spelled_out(forms: Forms, pieces: [Piece]) -> List<List<Piece>> {
   var requests: List<List<Piece>> = [[]]

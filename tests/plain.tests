@@ -87,9 +87,18 @@ fn halves(rows: Table, piece: Part) -> (Char, List<Part>)? {
   }
 }
 
+// Whether a circled number that has no line is written in a piece, at any depth.
+fn has_a_number(rows: Table, piece: Part) -> Bool {
+  match piece {
+    :named(name) => not rows.has(name)
+    :group(_, parts) => parts.any(inner => has_a_number(rows, inner))
+  }
+}
+
 fn recognized(rows: Table, piece: Part) -> Part {
   if piece is :named(_) { return piece }
   (mark, parts) = halves(rows, piece) else panic("a group has parts")
+  if has_a_number(rows, piece) { return :group(mark, parts) }
   strokes = strokes_of(rows, piece)
   alike = rows.keys().filter(name => {
     strokes_of(rows, :named(name)) == strokes and halves(rows, :named(name)) == (mark, parts)
