@@ -63,6 +63,11 @@ times.
 - Its strokes count in the character's, and so in those left. 一 finds 不 with 3 left.
 - It isn't a character. It's never listed, and asking for it fails with `UnknownPiece`. A line of
   forms that names it is refused, and so is `甲 ③`.
+- **Name a part that is a character: write `吗 ⿰口马`, and not `吗 ⿰口⿹②一`, where you mean 马.** Two
+  parts with as many strokes needn't look alike. So a nested split counts as no character if a
+  circled number is written in it, at any depth, and nor do such last two parts of a row of three.
+  With `马 ⿹②一`, 马 doesn't find `吗 ⿰口⿹②一`, though 口 and 一 do. A nested `⿱不口` still counts as 否.
+  If an earlier release packed your table, the file still opens, but pack it again to get this.
 - If the table gives one an ordinary line, such as `③ 5`, that one is an ordinary character
   throughout.
 
@@ -75,8 +80,7 @@ Two limits are worth knowing as you write a table:
   though it does find `彬 ⿰林彡`.
 - **A nested split that several characters share counts as only one of them,** the first in the
   order of ties. If 土 and 士 are both `⿱十一`, then `吉 ⿱⿱十一口` is found by 土 and not by 士. Write `⿱士口`
-  to choose. That goes for circled numbers too: if 与 and 马 are both `⿹②一`, then `吗 ⿰口⿹②一` is
-  found by 与 and not by 马.
+  to choose.
 
 ## Searching
 - A piece is found at any depth, and each piece takes its own strokes. So 木 and 木 find 林, while 林
@@ -199,6 +203,8 @@ Only tested:
   Another 100 each, for seven or eight pieces, are compared with trying every form by hand.
 - The same for tables with circled numbers, with 4,000 generated searches for each version. Two
   small tables that give theirs a line are checked against the bytes that they had before (rule 11).
+- Rule 13: for each version, 1,000 generated tables give the same answers as they do with each
+  circled number made a character of its own.
 - That comments, spaces and line endings don't change what's packed.
 - Rule 6: that a shared piece is stored once, and that a made-up table the size of Unicode takes
   under 0.6 MB packed and under 0.9 MB loaded. Loading it asks for under 1.3 MB in all, or 2 MB in

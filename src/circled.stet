@@ -1,6 +1,10 @@
 // Published tables write a part that has no character of its own as a circled number, which gives
 // just its strokes. Unless the table has a line for it, it becomes an unsplit node with no name.
 // So, like a group, it can't be asked for and is never shown.
+//
+// Two parts with as many strokes needn't look alike. So such a node is called vague, as is a group
+// that has a vague part, and a vague group never counts as a character. A character isn't vague,
+// whatever its parts are.
 
 pub const most_strokes = 20
 

@@ -85,8 +85,9 @@ fn share(entries: [Entry], strokes: [Strokes], order: [Int]) -> List<Node> {
 
   var nodes = List<Node>(), node_of = List<Size>.filled(entries.size, 0)
   var first_with = Map<Split, Size>(), circled_with = Map<Strokes, Size>()
+  var is_vague = List<Bool>()  // for each node, as circled.stet explains
   for index, at in order {
-    invariant is_in_order(nodes) and have_their_parts(nodes)
+    invariant is_in_order(nodes) and have_their_parts(nodes) and is_vague.size == nodes.size
     invariant every later in index..order.size {
       every node in nodes {
         key_of(node.strokes, node.name) <= key_of(strokes[order[later]], entries[order[later]].name)
@@ -98,20 +99,23 @@ fn share(entries: [Entry], strokes: [Strokes], order: [Int]) -> List<Node> {
     invariant every count, node in circled_with { nodes.get(node)?.strokes == count }
 
     name = entries[at].name
-    var split: Split? = none
+    var split: Split? = none, has_vague_part = false
     if entries[at].shape is :split(parts) {
       prove order[..index].has(parts.first) and order[..index].has(parts.second) by {
         prove order.has(parts.first) and order.has(parts.second)
       }
 
       shared = Split { ..parts, first: node_of[parts.first], second: node_of[parts.second] }
-      first = first_with.get_or_insert(shared, nodes.size)
+      has_vague_part = is_vague[shared.first] or is_vague[shared.second]
 
-      // A group is the character or the earlier group that has its split. Two characters stay apart
-      // even if they split alike, as 土 and 士 do.
-      if name is none and first < nodes.size {
-        node_of[at] = first
-        continue
+      // A group is the character or the earlier group that has its split, but a vague one is never
+      // a character. Two characters stay apart even if they split alike, as 土 and 士 do.
+      if name is none or not has_vague_part {
+        first = first_with.get_or_insert(shared, nodes.size)
+        if name is none and first < nodes.size {
+          node_of[at] = first
+          continue
+        }
       }
 
       split = shared
@@ -125,6 +129,7 @@ fn share(entries: [Entry], strokes: [Strokes], order: [Int]) -> List<Node> {
     }
 
     node_of[at] = nodes.size
+    is_vague.push(name is none and (split is none or has_vague_part))
     nodes.push(Node { name, strokes: strokes[at], split })
   }
 

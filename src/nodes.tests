@@ -34,6 +34,10 @@ test "a circled number is stored once, apart from the characters that have as ma
   expect names_of("一 1\n口 3\n不 ⿱一③\na ⿲③一③\nb ⿰③⿰一③") == "一口?不?ab"
 }
 
+test "a group that has a circled number is stored once, apart from a character that splits alike" {
+  expect names_of("一 1\n不 ⿱一③\na ⿰一⿱一③\nb ⿳一一③") == "一?不?ab"
+}
+
 test "a character that's its own part is refused" {
   expect nodes_of("木 4\n林 ⿰木林") fails Loop { characters: ['林', '林'] }
 }

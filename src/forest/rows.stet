@@ -16,6 +16,7 @@ pub data Row {
   strokes: u8 = 0,  // 0 until they're counted
   layout: Layout = :across,
   kind: Kind = :unlisted,
+  is_vague: Bool = false,  // as circled.stet explains
 }
 
 pub type Kind = unlisted | whole | split
@@ -35,7 +36,7 @@ pub fn read(text: Str) -> Table? {
 
   // Like `source.parse`, this drops up to two byte order marks.
   if not reader.read_lines(text.trim_prefix("\u{feff}").trim_prefix("\u{feff}")) { return none }
-  reader.take_circled()
+  if reader.take_circled() { reader.mark_vague_groups() }
   for at in 0..reader.rows.size {
     if strokes_of(edit reader.rows, u32(at), max_strokes) == 0 { return none }
   }
@@ -210,12 +211,14 @@ inline fn Reader.set_second(edit self, row: u32, inner: u32) {
 }
 
 // Makes an unsplit row with no name of each circled number that was used, and has had no line.
-fn Reader.take_circled(edit self) {
+// Returns whether there were any.
+fn Reader.take_circled(edit self) -> Bool {
   proved require @is_valid()
   claim never panics
   claim @has_ranks(), are_uncounted(@rows)
   claim have_circled(@rows, old @rows, 20)
 
+  group_count = @unnamed.size
   for strokes in 1..circled.most_strokes + 1 {
     invariant @has_ranks() and are_uncounted(@rows) and have_circled(@rows, old @rows, strokes - 1)
     invariant @unnamed.size < max_nodes + strokes
@@ -225,9 +228,26 @@ fn Reader.take_circled(edit self) {
     row = @by_rank[slot].checked_sub(1) else continue
     if @rows[row].kind != :unlisted { continue }
 
-    @rows[row] = Row { rank: group_rank, strokes: u8(strokes), kind: :whole }
+    @rows[row] = Row { rank: group_rank, strokes: u8(strokes), kind: :whole, is_vague: true }
     @by_rank[slot] = 0
     @unnamed.insert(0, row)
+  }
+
+  @unnamed.size > group_count
+}
+
+// A group was added before those inside it, so this goes from the last to the first.
+fn Reader.mark_vague_groups(edit self) {
+  proved require @has_ranks(), are_uncounted(@rows)
+  claim never panics
+  claim @has_ranks(), are_uncounted(@rows)
+  claim every at, row in old @rows { @rows[at] == Row { ..row, is_vague: @rows[at].is_vague } }
+
+  for at in reverse @unnamed {
+    row = copy @rows[at]
+    if row.is_group() {
+      @rows[at].is_vague = @rows[row.first].is_vague or @rows[row.second].is_vague
+    }
   }
 }
 
@@ -519,10 +539,14 @@ inline fn Slots.share(edit self, rows: [Row], level: [u32], groups: [u32], edit 
   }
 }
 
-// Returns a row's split as one number, or 0 if it has none. No table has 2^24 rows.
+// Returns a row's split as one number, or 0 if it has none. No table has 2^24 rows. A vague group's
+// number is unlike any character's.
 inline fn split_of(row: Row) -> u64 {
   if row.kind != :split { return 0 }
-  (u64(Int(row.layout) + 1) << 48) | (u64(row.first) << 24) | u64(row.second)
+  (u64(Int(row.is_vague)) << 56)
+    | (u64(Int(row.layout) + 1) << 48)
+    | (u64(row.first) << 24)
+    | u64(row.second)
 }
 
 // Returns the slot that has a split, or else an empty one.

@@ -38,7 +38,8 @@ fn plain_graph_of(text: Str) -> List<Node>? {
 const sample = "\u{feff}# Trees\r\n\r\n 木\t4 # wood\n森\u{3000}⿱木⿰木木\n林 ⿰木木\n𣏟 ⿰木木#\n"
   + "é ⿲a⿳木a⿴aa⿰木木\na 02\n㐀 ⿰⿱木⿰木木⿴aa"
 
-// ② has a line, and ③ is in a group that spells 不. Each of the others has a character's strokes.
+// ② has a line, and ③ is in a group that's written like 不. Each of the others has a character's
+// strokes.
 const circled_sample = "不 ⿱一③ # ④\n甲 ⿲①⿱一③⿰①①\n一 1\n② 2\n口 3\n乙 ⿰⿰①①⿴②⑳\n木 20"
 
 test "a table with slips is read just when the general reader takes it, and to the same graph" {

@@ -97,7 +97,7 @@ spec fn have_circled(rows: [Row], before: [Row], count: Int) -> Bool {
     number = Int(row.rank) - nodes.rank_of('①') + 1
     rows[at]
       == if row.kind == :unlisted and 1 <= number <= min(count, 20) {
-        Row { rank: group_rank, strokes: u8(number), kind: :whole }
+        Row { rank: group_rank, strokes: u8(number), kind: :whole, is_vague: true }
       } else {
         row
       }
