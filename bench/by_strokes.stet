@@ -29,6 +29,21 @@ pub fn text(size: Size) -> Text {
   out
 }
 
+// Returns that table with each form in a split written as its plain stroke, and no lines of forms.
+pub fn in_plain_strokes(text: Str) -> Text {
+  var out = ""
+  for line in text.lines().filter(line => not line.contains("=")) {
+    for at, symbol in line.char_list() {
+      kind = forms.find_where(others => at > 0 and others.has(symbol))
+      out.push_char(if kind is some(number) { kinds[number] } else { symbol })
+    }
+
+    out.push('\n')
+  }
+
+  out
+}
+
 fn numbered(n: Int) -> Char { Char.of(u32(0x2_0000 + n)) else panic("not a character") }
 
 // Returns the next character's split and its strokes, given the strokes of those before it.

@@ -2,12 +2,15 @@
 // five strokes takes under two seconds, although each has other forms.
 
 import hanparts { Index, Match, Piece }
+import random
 import ../bench/by_strokes
 
 data Wrong { what: Text }
 
 fn main() {
-  index = Index.load(hanparts.pack(by_strokes.text(98_000)))
+  text = by_strokes.text(98_000)
+  index = Index.load(hanparts.pack(text))
+  try_each_size(index, Index.load(hanparts.pack(by_strokes.in_plain_strokes(text))))
 
   ten = found_in_time(index, any_form("丶乙一丨丿乙一一丨乙"))
   if counts_of(ten) != (30_779, 283) { fail Wrong { what: "ten found {counts_of(ten)}" } }
@@ -19,6 +22,31 @@ fn main() {
       != firsts.map(character => Match { character, remaining: 0, in_another_form: true }) {
     fail Wrong { what: "twelve began with {twelve[..3]}" }
   }
+}
+
+// Draws requests from a few of the strokes or from all, and with some of them exact. With none
+// exact, they find what they would if each form were written as its plain stroke.
+fn try_each_size(index: Index, plain: Index) {
+  var rng = random.new(1)
+  for size in 1..=12 {
+    for kind_count in [1, 2, 5] {
+      from = rng.sample(any_form("一丨丿丶乙"), kind_count)
+      pieces = List.filled_by(size, _ => from[rng.below(kind_count)])
+      if characters_of(found_in_time(index, pieces)) != characters_of(plain.find(pieces)) {
+        fail Wrong { what: "{pieces} found other characters than in the plain table" }
+      }
+
+      _ = found_in_time(index, pieces.map(piece => Piece { ..piece, is_exact: rng.chance(0.5) }))
+    }
+  }
+}
+
+// This leaves out the strokes, since a form only matches its piece in the table that has forms.
+fn characters_of(matches: [Match]) -> Map<Char, Size> {
+  Map.of(
+    matches.filter(each => each.character >= '\u{20000}'),
+    each => (each.character, each.remaining),
+  )
 }
 
 fn any_form(strokes: Str) -> List<Piece> {
