@@ -102,9 +102,21 @@ pub fn Packed.describe(self, node: Size) -> (Char, Strokes)? {
   claim result?.0 == @entries[node].name(),
     if result is some((_, strokes)) { strokes == @entries[node].strokes }
 
-  run = @runs[@runs.partition_point(other => other.end <= node)]
+  run = @run_of(node)
   if run.page == group_page { return none }
   (character_on(run.page, @low_ranks[node]) else panic("load checked each name"), run.strokes)
+}
+
+pub fn Packed.strokes_at(self, node: Size) -> Strokes {
+  proved require @is_sound(), node < @entries.size
+  claim never panics
+  claim result == @entries[node].strokes
+
+  @run_of(node).strokes
+}
+
+inline fn Packed.run_of(self, node: Size) -> Run {
+  @runs[@runs.partition_point(other => other.end <= node)]
 }
 
 // Returns the places where a node is a part, in the order of the parents.
