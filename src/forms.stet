@@ -50,6 +50,18 @@ pub fn Forms.allowed_for(self, piece: Piece) -> [Char] {
   if piece.is_exact { [] } else { @of(piece.character) }
 }
 
+// Whether a search may find a piece as some character.
+pub fn Forms.allows(self, piece: Piece, character: Char) -> Bool {
+  character == piece.character or @allowed_for(piece).has(character)
+}
+
+// Returns all that a search may find a piece as, starting with itself.
+pub fn Forms.options_for(self, piece: Piece) -> List<Char> {
+  claim every character: Char { result.has(character) == @allows(piece, character) }
+
+  [piece.character] + @allowed_for(piece)
+}
+
 // Adds a line of forms, unless it breaks a rule. `is_listed` says what has an ordinary line.
 pub fn Forms.add(edit self, piece: Char, take others: List<Char>, is_listed: pure fn(Char) -> Bool)
     fails Mistake {

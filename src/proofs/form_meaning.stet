@@ -28,7 +28,7 @@ spec fn share_like(pieces: [Piece], room: [Piece]) -> Shares {
   }
 }
 
-proof fn node_has_fewer(table: [Node], at: Int, spot: Spot, all: [Piece], few: [Piece]) {
+pub proof fn node_has_fewer(table: [Node], at: Int, spot: Spot, all: [Piece], few: [Piece]) {
   require meaning.has(table, at, spot, all), is_among(few, all)
   claim meaning.has(table, at, spot, few)
   decreases (max(meaning.strokes_at(table, at), 0), max(at, 0), meaning.part_count(table, at) + 1)

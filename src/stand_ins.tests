@@ -1,0 +1,30 @@
+import ../hanparts
+
+const rows = "一 1\n㇀ 1\n丨 1\n亅 1\n乙 1\n㇕ 1\n㇆ 2\n一 = ㇀\n丨 = 亅\n乙 = ㇕ ㇆ 亅"
+
+fn any_form(pieces: Str) -> List<Piece> { pieces.char_list().map(character => Piece { character }) }
+
+fn choices_for(pieces: [Piece], most: Size = 9) -> List<Text>? {
+  (graph, all) = forms.load(hanparts.pack(rows))
+  choices = try StandIns(graph, all, pieces).choices(all, pieces, most)
+  choices.map(choice => choice.map(piece => "{piece.character}").join("")).sorted()
+}
+
+test "strokes and their forms come down to one choice" {
+  expect choices_for(any_form("一丨一丨")) == ["一丨一丨"]
+}
+
+test "a form stays apart if it has other strokes" {
+  expect choices_for(any_form("乙")) == ["㇆", "乙"]
+}
+
+test "or if another piece may be found as only one of the two" {
+  expect choices_for([Piece { character: '一', is_exact: true }] + any_form("一"))
+    == ["一㇀", "一一"]
+  expect choices_for(any_form("丨乙")) == ["丨㇆", "丨乙", "丨亅", "亅㇆", "亅乙", "亅亅"]
+}
+
+test "too many choices aren't listed" {
+  expect choices_for(any_form("乙乙乙"), 8)?.size == 8
+    and choices_for(any_form("乙乙乙"), 7) is none
+}
