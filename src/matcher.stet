@@ -112,6 +112,16 @@ pub fn Matcher.is_match(self, state: State) -> Bool {
   @states.value_at(state).is_match
 }
 
+// Whether it has as many copies of each piece as a tally, which may be fewer than the request's.
+pub fn Matcher.has(self, state: State, tally: [Size]) -> Bool {
+  proved require @is_valid(), state < @count(), tally.size == @wanted().size
+  claim never panics
+  claim result == tallies.reaches(@reach(state).at(spots.whole_character), tally)
+
+  proof @opens(state)
+  @supplies.has(@states.key_at(state)[spots.whole_character], tally)
+}
+
 // Returns the state of a node that is one of the wanted pieces, given the state from its parts.
 fn Matcher.or_whole(edit self, of_parts: State, piece: Size, position: Position) -> State {
   proved require @is_valid(), of_parts < @count(), (@wanted().get(piece) else 0) > 0

@@ -124,6 +124,15 @@ pub fn Supplies.is_complete(self, supply: Supply) -> Bool {
   @known.value_at(supply)
 }
 
+// Whether a supply has all the copies of a tally at once.
+pub fn Supplies.has(self, supply: Supply, tally: [Size]) -> Bool {
+  proved require @is_valid(), supply < @count(), tally.size == @wanted.size
+  claim never panics
+  claim result == reaches(@tallies(supply), tally)
+
+  @known.key_at(supply).any(each => covers(each, tally))
+}
+
 // Returns what two pieces that don't overlap can supply together.
 pub fn Supplies.sum(edit self, a: Supply, b: Supply) -> Supply {
   proved require @is_valid(), a < @count(), b < @count()

@@ -201,6 +201,16 @@ pub proof fn Request.decides(self, reach: Reach, table: [Node], node: Int) {
   claim reach.at(0).has(@copies) == meaning.has(table, node, 0, @pieces)
 }
 
+// A state also decides on any few of the pieces, given their tally.
+pub proof fn Request.decides_few(self, reach: Reach, table: [Node], node: Int, few: [Piece], tally: [Size]) {
+  require @is_valid(), @means(reach, table, @all_of(table, node))
+  require every piece: Piece { few.count_of(piece) <= @pieces.count_of(piece) }
+  require tally.size == @kinds.size, every at, kind in @kinds { tally[at] == few.count_of(kind) }
+  claim tallies.reaches(reach.at(0), tally) == meaning.has(table, node, 0, few)
+
+  @means_all(reach, table, node, 0, few)
+}
+
 // The copies of a piece that a tally has.
 spec fn Request.allows(self, tally: [Size], piece: Piece) -> Int {
   claim result >= 0

@@ -33,7 +33,7 @@ pub spec fn StandIns.name_for(self, name: Char?) -> Char? { @of(try name) }
 
 pub spec fn StandIns.merged(self, pieces: [Piece]) -> [Piece] { pieces.map(piece => @merge(piece)) }
 
-spec fn StandIns.replaced(self, pieces: [Piece]) -> [Piece] {
+pub spec fn StandIns.replaced(self, pieces: [Piece]) -> [Piece] {
   pieces.map(piece => Piece { ..piece, character: @of(piece.character) })
 }
 
@@ -334,15 +334,11 @@ pub proof fn StandIns.lose_nothing(
   require @suit(table, forms, pieces),
     is_choice(forms, pieces, choice),
     meaning.has(table, at, 0, choice)
-  claim any other: Choice {
-    @make_up(forms, pieces, other.pieces)
-      and meaning.has(@put_in(table), at, 0, @merged(other.pieces))
-      and meaning.strokes_asked(table, other.pieces) == meaning.strokes_asked(table, choice)
-  }
+  spec other = @replaced(choice)
+  claim @make_up(forms, pieces, other), meaning.has(@put_in(table), at, 0, @merged(other))
+  claim meaning.strokes_asked(table, other) == meaning.strokes_asked(table, choice)
 
-  other = Choice { pieces: @replaced(choice) }
   @node_merges(table, at, 0, choice)
-  prove @replaced(other.pieces) == @replaced(choice), @merged(other.pieces) == @merged(choice)
-  @are_as_good(table, forms, pieces, choice, other.pieces)
-  prove @make_up(forms, pieces, other.pieces)
+  prove @replaced(other) == @replaced(choice), @merged(other) == @merged(choice)
+  @are_as_good(table, forms, pieces, choice, other)
 }

@@ -1,0 +1,38 @@
+import ../hanparts
+
+// ㇕ has as many strokes as 乙, and ㇆ has more.
+const rows =
+  "一 1,㇀ 1,乙 1,㇕ 1,㇆ 2,二 ⿱一一,冫 ⿱一㇀,刁 ⿹㇆㇀,甲 ⿰刁⿱㇕二,一 = ㇀,乙 = ㇕ ㇆,"
+
+fn any_form(pieces: Str) -> List<Piece> { pieces.char_list().map(character => Piece { character }) }
+
+// Returns each match with its strokes left. The table is packed both ways.
+fn found(pieces: [Piece]) -> Text? {
+  (graph, all) = forms.load(hanparts.pack((each("", "龘 256,") + rows).replace(",", "\n")))
+  (try find(graph, all, pieces))
+    .map(each => "{each.character} {each.remaining}")
+    .sorted()
+    .join(", ")
+}
+
+test "each piece takes a separate copy of any of its forms" {
+  expect found(any_form("一一")) == "二 0, 冫 0, 甲 4"
+  expect found(any_form("一一一")) == "甲 3" and found(any_form("一一一一")) == ""
+  expect found(any_form("二一一")) == ""
+}
+
+test "the form that leaves fewest strokes counts" {
+  expect found(any_form("乙一")) == "刁 0, 甲 3"
+  expect found(any_form("乙乙")) == "甲 3"
+}
+
+test "a piece may be exact, or have a position" {
+  exact = Piece { character: '一', is_exact: true }
+  expect found([exact] + any_form("一")) == "二 0, 冫 0, 甲 4"
+  expect found([exact, exact]) == "二 0, 甲 4"
+  expect found([Piece { character: '乙', position: :right }]) == "甲 5"
+}
+
+test "it gives up if there are too many choices" {
+  expect found(any_form("乙".repeat(12))) == "" and found(any_form("乙".repeat(13))) is none
+}
