@@ -149,6 +149,16 @@ five kinds of stroke:
 | Two strokes in 7 positions each | 7 s and 0.3 GB |
 | Two strokes in 8 positions each | 35 s and 1 GB |
 
+If those five strokes have other forms, as in bench/by_strokes.stet, any request for up to twelve of
+them with no positions takes under 0.4 s, with a limit or without. Most take 20 to 100 ms, in either
+version. Such a search looks at each character once, for all the forms together, which takes about
+20 MB for that time. Two kinds of request don't get that, and can still be very slow:
+- One for many strokes and a piece that's in under 1% of the table, if the strokes have positions or
+  no character with that piece has enough strokes.
+- One whose forms differ so much, in their stroke counts or in which pieces they're forms of, that
+  over 4,096 choices are left. That takes a stroke with forms of three different kinds, or over
+  twelve strokes.
+
 Pieces that share a form compete in the same way. If one character has two dozen different radicals
 or more, and the forms of twelve pieces are all drawn from those, the request can take 10 s, or 40 s
 around version 1. If they share none, it takes 8 ms, even in a character that has all 48.
@@ -200,7 +210,8 @@ Only tested:
   class's searches at full size. For each, 1,000 tables are checked for loops by a plain version
   too.
 - The same for tables with forms, with 4,000 generated searches for each of versions 1 and 2 inside.
-  Another 100 each, for seven or eight pieces, are compared with trying every form by hand.
+  Another 100 each, for seven or eight pieces, are compared with trying every form by hand, and
+  1,000 each are for strokes that most characters have.
 - The same for tables with circled numbers, with 4,000 generated searches for each version. Two
   small tables that give theirs a line are checked against the bytes that they had before (rule 11).
 - Rule 13: for each version, 1,000 generated tables give the same answers as they do with each
@@ -211,6 +222,8 @@ Only tested:
   version 1. With 500 lines of forms it's under 0.6 MB packed and 0.95 MB loaded, and a script
   checks that twelve radicals take under a second. The other sizes and times above were measured by
   hand.
+- That a search by strokes that have forms takes under two seconds, which a script checks for 75
+  requests at full size.
 - That a bad line, a bad line of forms, too many strokes or a file with a wrong checksum is refused,
   and with which reason. The same goes for which piece an `UnknownPiece` names.
 - Which version a table gets, at each of version 2's bounds, and nesting 100,000 deep.

@@ -1,14 +1,17 @@
 // Finds pieces in any of their forms, by searching for one choice of forms at a time and keeping
-// each character's best match.
+// each character's best match. If that would take long because they're common strokes, it leaves
+// them to `one_pass`.
 
 part proofs/any_form
 
 import ./choices
+import ./costs
 import ./form_meaning { Choice, accounts_for, finds, is_choice, is_way, order_of }
 import ./forms { Forms }
 import ./graphs { Graph }
 import ./meaning { Node }
 import ./nodes
+import ./one_pass
 import ./search { Match, Piece, UnknownPiece }
 
 pub fn find(graph: Graph, forms: Forms, pieces: [Piece], limit: Size?) -> List<Match>
@@ -29,6 +32,17 @@ pub fn find(graph: Graph, forms: Forms, pieces: [Piece], limit: Size?) -> List<M
   if pieces.all(piece => forms.allowed_for(piece).is_empty()) {
     proof has_one_choice(table, forms, pieces, limit, matches)
     return matches
+  }
+
+  if costs.is_one_pass_quicker(graph, forms, pieces, limit)
+      and one_pass.find(graph, forms, pieces) is some(fewest) {
+    if limit is not none { matches = graph.find(pieces, none) }
+    as_given = Set.of(matches)
+    marked = fewest.map(found => Match { ..found, in_another_form: not as_given.has(found) })
+    spec all = marked
+    answer = first_of(marked, limit)
+    proof fewest_are_enough(table, forms, pieces, limit, fewest, matches, all, answer)
+    return answer
   }
 
   proof starts_as_given(table, forms, pieces, limit, matches)

@@ -14,7 +14,7 @@ import ./meaning { Node }
 import ./search { Match, Piece, UnknownPiece }
 
 // Up to this many, it's quicker to try them all than to rule any out.
-const few = 64
+pub const few = 64
 
 // Returns some choices, among which is one that leaves fewest strokes for each character.
 pub fn worth_trying(graph: Graph, forms: Forms, pieces: [Piece]) -> List<List<Piece>>
@@ -25,23 +25,24 @@ pub fn worth_trying(graph: Graph, forms: Forms, pieces: [Piece]) -> List<List<Pi
   claim terminates
   claim succeeds and are_enough(table, forms, pieces, result)
 
-  if are_few(forms, pieces) { return all(forms, pieces) }
+  if count_for(forms, pieces, few + 1) <= few { return all(forms, pieces) }
 
   var hunt = Hunt { most_from: bounds(graph, forms, pieces) }
   hunt.complete(graph, forms, pieces, [])
   take hunt.kept
 }
 
-fn are_few(forms: Forms, pieces: [Piece]) -> Bool {
+// Counts the choices, but no further than some number.
+pub fn count_for(forms: Forms, pieces: [Piece], most: u8) -> u8 {
   claim never panics
 
-  var count = 1
+  var total = 1
   for piece in pieces {
-    count *= 1 + forms.allowed_for(piece).size
-    if count > few { return false }
+    total *= 1 + forms.allowed_for(piece).size
+    if total >= most { return most }
   }
 
-  true
+  u8(total)
 }
 
 fn all(forms: Forms, pieces: [Piece]) -> List<List<Piece>> {

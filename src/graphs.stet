@@ -92,6 +92,21 @@ pub fn Graph.strokes_of(self, character: Char) -> Strokes {
   strokes else panic("it's in the table")
 }
 
+// Returns roughly the percentage of the table that has a character, for guessing at a search's
+// time.
+pub fn Graph.percent_with(self, character: Char) -> Int fails UnknownPiece {
+  proved require @is_sound(), meaning.is_listed(@table(), character)
+  claim never panics
+  claim succeeds and 0 <= result <= 100
+
+  (count, total) = match self {
+    :ordinary(graph) => (graph.count_above(character), graph.labels.size)
+    :general(graph) => (search.find(graph, [Piece { character }], none).size, graph.node_count())
+  }
+
+  if count >= total { 100 } else { 100 * count / total }
+}
+
 // Returns the characters that have each piece as itself.
 pub fn Graph.find(self, pieces: [Piece], limit: Size?) -> List<Match> fails UnknownPiece {
   proved require @is_sound()

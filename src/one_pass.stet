@@ -210,9 +210,18 @@ fn parts_first(nodes: [unpacked.Node], table: ProofOnly<List<Node>>) -> List<Int
   claim never panics
   claim are_parts_first(table, result), every node in 0..nodes.size { result.has(node) }
 
-  var order = List.filled_by(nodes.size, node => node)
-  prove every node in 0..nodes.size { order[node] == node and order.has(node) }
-  order.sort_by(node => (nodes[node].strokes, node))
+  var keys = List.filled_by(nodes.size, node => (nodes[node].strokes, node))
+  prove every node in 0..nodes.size {
+    keys[node] == (table[node].strokes, node) and keys.has((table[node].strokes, node))
+  }
+
+  keys.sort()
+  order = keys.map(((_, node)) => node)
+  prove every (strokes, node) in keys { 0 <= node < table.size and strokes == table[node].strokes }
+  prove every node in 0..nodes.size { order.has(node) } by {
+    prove keys.has((table[node].strokes, node))
+  }
+
   proof smaller_come_first(table, order)
   order
 }

@@ -22,6 +22,12 @@ fn main() {
       != firsts.map(character => Match { character, remaining: 0, in_another_form: true }) {
     fail Wrong { what: "twelve began with {twelve[..3]}" }
   }
+
+  // The table is packed as version 1 if one character has too many strokes for a forest.
+  general = Index.load(hanparts.pack(text + "龘 256"))
+  if found_in_time(general, any_form("丶乙一丨丿乙一一丨乙丿丶")) != twelve {
+    fail Wrong { what: "version 1 found others" }
+  }
 }
 
 // Draws requests from a few of the strokes or from all, and with some of them exact. With none

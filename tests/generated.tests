@@ -119,6 +119,56 @@ test "so does a search of a table with forms, and an exact one ignores them" {
   expect answered > 700
 }
 
+// Returns a table whose characters are made of a few strokes, of which ㇕ counts as two.
+fn table_of_strokes(edit rng: Rng, strokes: [Char]) -> Table {
+  var rows =
+    Map.of(strokes, stroke => (stroke, plain.Row.whole(if stroke == '㇕' { 2 } else { 1 })))
+  for name in names {
+    while not rows.has(name) or plain.pieces_in(rows, name).size > 14 {
+      var earlier = rows.keys().filter(other => other != name)
+      rng.shuffle(edit earlier)
+      (mark, parts) = random_split(edit rng, earlier)
+      rows[name] = :split(mark, parts)
+    }
+  }
+
+  rows
+}
+
+// Over a quarter of these are answered by src/one_pass.stet.
+test "so does a search by strokes that most characters have, whatever their forms" {
+  set_time_limit(120s)
+  is_general = each(false, true)
+  strokes = "丨亅乙㇕".char_list()
+  var rng = random.new(7), answered = 0
+  for _ in 0..100 {
+    var rows = table_of_strokes(edit rng, strokes), forms = Forms()
+    if is_general { rows['龘'] = :whole(256) }
+    from = strokes + strokes + strokes + names.first_items(2)
+    for piece in strokes {
+      forms[piece] = Set.of(rng.sample(from.filter(form => form != piece), 1 + rng.below(3))).keys()
+    }
+
+    index = Index.load(hanparts.pack(plain.text_of(rows) + plain.text_of_forms(forms)))
+    for _ in 0..10 {
+      pieces = List.filled_by(3 + rng.below(3), _ => Piece {
+        character: pick(edit rng, from),
+        position: if rng.chance(0.8) { :anywhere } else { pick(edit rng, Position.all) },
+        is_exact: rng.chance(0.15),
+      })
+
+      expected = plain.find(rows, forms, pieces)
+      expect index.find(pieces) == expected
+
+      limit = rng.below(6)
+      expect index.find(pieces, limit) == expected.first_items(limit)
+      answered += Int(expected.any(each => each.in_another_form))
+    }
+  }
+
+  expect answered > 400
+}
+
 test "so does a search of a table with circled numbers, whether or not they have lines" {
   set_time_limit(120s)
   is_general = each(false, true)

@@ -59,6 +59,8 @@ pub inline fn Span.size(self) -> Int { Int(@end) - @start }
 // A part, and the nodes that have it as their radical.
 pub data Radical { node: u16, parts: Span = Span {}, tips: Span = Span {} }
 
+pub fn Radical.size(self) -> Int { @parts.size() + @tips.size() }
+
 // Says that a piece is inside the radical at some index, with a bit for each Spot that it's in.
 pub data Holder { piece: u16, radical: u16, spots: u32 }
 
@@ -249,6 +251,22 @@ pub fn Forest.radical_of(self, node: Node) -> u16 {
   is_part = @is_part(node)
   at = @radicals.partition_point(each => (if is_part { each.parts } else { each.tips }).end <= node)
   @radicals[at].node
+}
+
+// Returns roughly how many nodes have a character, from the sizes of its upward lists.
+pub fn Forest.count_above(self, character: Char) -> Int {
+  proved require @is_sound()
+  claim never panics
+  claim 0 <= result <= @labels.size
+
+  piece = @find_part(character) else return 0
+  var count = @runs[piece].size() + @as_radical(piece).size()
+  for holder in @holders_of(piece) {
+    if count >= @labels.size { break }
+    count += @radicals[holder.radical].size()
+  }
+
+  min(count, @labels.size)
 }
 
 // Returns the radicals that have a piece inside them.

@@ -165,3 +165,43 @@ proof fn has_tried_enough(
     prove is_outdone(matches, limit, better)
   }
 }
+
+// The fewest strokes left needed another form just when the pieces as themselves don't leave them.
+proof fn fewest_are_enough(
+  table: [Node],
+  forms: Forms,
+  pieces: [Piece],
+  limit: Size?,
+  fewest: [Match],
+  as_given: [Match],
+  marked: [Match],
+  answer: [Match],
+) {
+  require meaning.is_table(table), one_pass.are_fewest(table, forms, pieces, fewest)
+  require meaning.is_answer(table, pieces, none, as_given), are_first(answer, limit, marked)
+  require marked.size == fewest.size,
+    every at, found in fewest {
+      marked[at] == Match { ..found, in_another_form: not as_given.has(found) }
+    }
+
+  claim form_meaning.is_answer(table, forms, pieces, limit, answer)
+
+  form_meaning.full_exact_answer(table, pieces, as_given)
+  prove every found in fewest { as_given.has(found) == finds(table, pieces, found) }
+  prove is_choice(forms, pieces, Choice { pieces }.pieces)
+  prove every at in 0..fewest.size { is_way(table, forms, pieces, marked[at]) }
+  prove every other: Match {
+    if is_way(table, forms, pieces, other) { accounts_for(marked, none, other) }
+  } by {
+    prove one_pass.has_as_few(fewest, other.character, other.remaining)
+    prove every at, found in fewest {
+      if found.character == other.character and found.remaining <= other.remaining {
+        marked[at].character == other.character and order_of(marked[at]) <= order_of(other)
+      }
+    }
+  }
+
+  prove every other: Match {
+    if accounts_for(marked, none, other) { accounts_for(answer, limit, other) }
+  }
+}

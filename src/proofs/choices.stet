@@ -20,7 +20,7 @@ pub spec fn are_enough(table: [Node], forms: Forms, pieces: [Piece], kept: [List
   }
 }
 
-spec fn can_search(graph: Graph, forms: Forms, pieces: [Piece]) -> Bool {
+pub spec fn can_search(graph: Graph, forms: Forms, pieces: [Piece]) -> Bool {
   graph.is_sound()
     and forms.are_in(graph.table())
     and form_meaning.are_listed(graph.table(), pieces)

@@ -202,7 +202,14 @@ pub proof fn Request.decides(self, reach: Reach, table: [Node], node: Int) {
 }
 
 // A state also decides on any few of the pieces, given their tally.
-pub proof fn Request.decides_few(self, reach: Reach, table: [Node], node: Int, few: [Piece], tally: [Size]) {
+pub proof fn Request.decides_few(
+  self,
+  reach: Reach,
+  table: [Node],
+  node: Int,
+  few: [Piece],
+  tally: [Size],
+) {
   require @is_valid(), @means(reach, table, @all_of(table, node))
   require every piece: Piece { few.count_of(piece) <= @pieces.count_of(piece) }
   require tally.size == @kinds.size, every at, kind in @kinds { tally[at] == few.count_of(kind) }

@@ -334,6 +334,7 @@ pub proof fn StandIns.lose_nothing(
   require @suit(table, forms, pieces),
     is_choice(forms, pieces, choice),
     meaning.has(table, at, 0, choice)
+
   spec other = @replaced(choice)
   claim @make_up(forms, pieces, other), meaning.has(@put_in(table), at, 0, @merged(other))
   claim meaning.strokes_asked(table, other) == meaning.strokes_asked(table, choice)
