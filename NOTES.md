@@ -1,7 +1,10 @@
 # Notes
 
 ## Open questions about the spec
-None.
+- **Should rule 6's megabyte hold however much of a table is nested?** It holds for made-up tables
+  with up to 40% of their characters written with a nested split or a row of three, which is the most
+  that the owner tried. From about half they can pack to more, and with all written so, to 1.4 MB.
+  Taken as no, since that would need a new format.
 
 ## Rules that must always hold
 1. If my pieces are in a character, I find it, however deeply they're nested.
@@ -13,7 +16,8 @@ None.
    full one.
 5. A table in which a character contains itself is refused, and I'm shown a loop that's really
    there.
-6. A shared piece is stored once, and all of Unicode's characters fit in about a megabyte.
+6. A shared piece is stored once, and all of Unicode's characters pack to under a megabyte. An index
+   may take more, within the range that README.md gives.
 7. A bad table or a damaged file is refused with a reason, and never crashes the tablet.
 8. I'm shown just the characters that I'd find by trying every form of each piece myself, each once,
    with its fewest strokes left.

@@ -125,6 +125,27 @@ exact or have no forms is as fast as above. The others take longer the commoner 
 bench/lessons.stet times the lessons, bench/main.stet single calls, bench/odd.stet unusual tables,
 and bench/other_forms.stet a table with forms.
 
+**The megabyte is a promise about the packed table. An index of about 98,000 characters takes from
+0.7 to 4 MB,** by the table's shape, and up to about twice as much again while it loads. It grows with:
+- **Nested splits and rows of three.** Each different one that isn't a character takes a node of its
+  own, and so about 20 bytes.
+- **Having no common radicals.** Of each split's two parts, the one that more characters share gets
+  a list of all the pieces inside it, at 8 bytes each. So that's little if the same few hundred are
+  used throughout, and most if there are thousands that are each built of many pieces.
+
+These are for bench/shapes.stet's tables, which draw their parts from 12,000 pieces:
+
+| Characters with a nested split or a row of three | First parts | Packed | As an index |
+|-|-|-|-|
+| None | 214 radicals | 0.53 MB | 0.8 MB |
+| None | Any piece | 0.55 MB | 1.5 MB |
+| A quarter | 214 radicals | 0.72 MB | 2.1 MB |
+| A quarter | Any piece | 0.71 MB | 2.4 MB |
+| 40% | Any piece | 0.81 MB | 2.9 MB |
+
+If half of the characters or more are written that way, even the packed table can pass a megabyte. It
+took up to 1.4 MB with all of them.
+
 The graph is packed in one of two ways, which give the same answers, and `pack` chooses between
 them. An ordinary table gets version 2 of the format, which src/forest/forest.stet explains. One
 that's beyond its bounds, such as 255 strokes in a character, gets version 1 (NOTES.md has them
@@ -220,7 +241,8 @@ Only tested:
 - Rule 6: that a shared piece is stored once, and that a made-up table the size of Unicode takes
   under 0.6 MB packed and under 0.9 MB loaded. Loading it asks for under 1.3 MB in all, or 2 MB in
   version 1. With 500 lines of forms it's under 0.6 MB packed and 0.95 MB loaded, and a script
-  checks that twelve radicals take under a second. The other sizes and times above were measured by
+  checks that twelve radicals take under a second. The last four of the other shapes above pack to
+  under a megabyte in either version, and their indexes keep to the sizes given. The other sizes and times above were measured by
   hand.
 - That a search by strokes that have forms takes under two seconds, which a script checks for 75
   requests at full size.

@@ -1,6 +1,7 @@
 import hanparts { Index, Loop, Match, Piece, Position }
 import sim
 import ../bench/made_up
+import ../bench/shapes { Shape }
 
 fn numbered(n: Int) -> Char { Char.of(u32(0x2_0000 + n)) else panic("not a character") }
 
@@ -64,6 +65,28 @@ test "with 500 lines of forms, it still takes under a megabyte" {
   var copies = List<Index>()
   expect 500_000 < sim.bytes_allocated(() => { copies.push(copy index) }) < 950_000
   expect sim.bytes_allocated(() => { _ = Index.load(bytes) }) < 1_600_000
+}
+
+// Rule 6. Each index is held to the size that it has today, within README.md's range.
+test "one with many nested splits or no common radicals packs under a megabyte, in either form" {
+  set_time_limit(120s)
+  (shape, most_loaded) = each(
+    (Shape { nested_share: 0.0, radical_count: 12_000 }, 1_500_000),
+    (Shape { nested_share: 0.25, radical_count: 214 }, 2_100_000),
+    (Shape { nested_share: 0.25, radical_count: 12_000 }, 2_400_000),
+    (Shape { nested_share: 0.4, radical_count: 12_000 }, 2_900_000),
+  )
+
+  is_general = each(false, true)
+  bytes = hanparts.pack(shapes.text(shape) + if is_general { "龘 256" } else { "" })
+  expect bytes[8] == (if is_general { 1 } else { 2 }) and bytes.size < 1_000_000
+
+  index = Index.load(bytes)
+  expect index.find([]).size == 98_000 + Int(is_general)
+  var copies = List<Index>()
+  expect 700_000
+    < sim.bytes_allocated(() => { copies.push(copy index) })
+    < if is_general { 1_300_000 } else { most_loaded }
 }
 
 // These would run out of time if each of the 16 million choices of forms were tried.
