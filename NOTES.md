@@ -45,8 +45,8 @@
   in Unicode's order, starting from 一, so Extension A and the radicals' blocks come last.
 - A search for no pieces returns every character. A piece that isn't in the table is an error.
 - A nested split that spells out a listed character counts as that character, so `⿱木⿰木木` has a
-  林. If several have that split, it counts as the first in the order of ties. The rules for circled
-  numbers make an exception.
+  林, but only if it's grouped and ordered the same way. If several have that split, it counts as the
+  first in the order of ties. The rules for circled numbers make an exception.
 - Characters with the same split, such as 土 and 士, stay different pieces.
 - An overlay gives its parts no position, and an enclosure only outer and inner. So the 辶 of 连 isn't
   on the left.

@@ -74,10 +74,14 @@ times.
 A line such as `心 = 忄 ⺗` gives a piece's other forms, with spaces between. It may stand anywhere,
 and a piece has at most one. The piece and each form still need an ordinary line.
 
-Two limits are worth knowing as you write a table:
+Three limits are worth knowing as you write a table:
 - **A character has one split.** A row of three is read as the first part beside the other two, so
   it's found by its last two parts together and not by its first two. 林 doesn't find `彬 ⿲木木彡`,
   though it does find `彬 ⿰林彡`.
+- **A nested split counts as a character only if it's grouped and ordered the same way,** and `pack`
+  doesn't warn you. `早 ⿱日十` doesn't find `章 ⿱⿱立日十`, and `中 ⿻口丨` doesn't find `仲 ⿰亻⿻丨口`. To
+  have the piece found, name it, as in `章 ⿱立早` and `仲 ⿰亻中`, or write it just as its own line does, as
+  in `章 ⿱立⿱日十`.
 - **A nested split that several characters share counts as only one of them,** the first in the
   order of ties. If 土 and 士 are both `⿱十一`, then `吉 ⿱⿱十一口` is found by 土 and not by 士. Write `⿱士口`
   to choose.
@@ -199,7 +203,7 @@ Proved:
   are in it.
 - **A search shows just the characters that have the pieces** (rules 1 to 3): at any depth, in the
   positions asked for, and with a separate copy of each. It gives the right number of strokes left,
-  and is refused just when a piece isn't in the table. What a character has is subject to the two
+  and is refused just when a piece isn't in the table. What a character has is subject to the three
   limits under "The table", so 林 still doesn't find `彬 ⿲木木彡`.
 - **With other forms, it shows just what trying every form of each piece would** (rule 8). Each
   character has its fewest strokes left, and is marked as in another form just when the pieces as

@@ -113,3 +113,21 @@ test "a whole character, or an overlaid part, is in no position" {
     expect crossed.find([at(position, '丨')]).size == if position == :anywhere { 2 } else { 0 }
   }
 }
+
+test "a nested split counts as a character only if it's grouped and ordered the same way" {
+  rows = each("", "龘 256\n") + "立 5\n日 4\n十 2\n早 ⿱日十\n亻 2\n口 3\n丨 1\n中 ⿻口丨\n"
+  cases = [
+    ("章 ⿱⿱立日十", '早', "早 0"),
+    ("章 ⿱立⿱日十", '早', "早 0, 章 5"),
+    ("章 ⿳立日十", '早', "早 0, 章 5"),
+    ("章 ⿱立早", '早', "早 0, 章 5"),
+    ("仲 ⿰亻⿻丨口", '中', "中 0"),
+    ("仲 ⿰亻⿻口丨", '中', "中 0, 仲 2"),
+    ("仲 ⿰亻中", '中', "中 0, 仲 2"),
+  ]
+
+  for (line, character, expected) in cases {
+    matches = Index.load(hanparts.pack(rows + line)).find([Piece { character }])
+    expect matches.map(each => "{each.character} {each.remaining}").join(", ") == expected
+  }
+}
