@@ -48,4 +48,3 @@ fn random_split(edit rng: Rng, shape: Shape, is_nested: Bool, strokes: [Int]) ->
     return ("{mark}{names[0]}⿱{names[1]}{names[2]}", count)
   }
 }
-

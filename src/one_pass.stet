@@ -151,9 +151,7 @@ fn most_taken(states: Matcher, state: State, needs: [Need]) -> i128? {
   claim is_most(supply, needs, result)
 
   var most: i128? = none
-  for at, need in needs {
-    invariant is_most(supply, needs[..at], most)
-
+  for need in needs {
     if need.strokes >= (most else need.strokes) and states.has(state, need.tally) {
       most = need.strokes
     }
@@ -183,7 +181,6 @@ fn states_of(
   order = parts_first(nodes, table)
   var by_node = List.filled(nodes.size, matcher.empty)
   for index, node in order {
-    invariant states.is_for(request) and by_node.size == nodes.size
     invariant every each in order[..index] {
       states.means(request, merged, request.all_of(merged, each), by_node[each])
     }
@@ -211,17 +208,8 @@ fn parts_first(nodes: [unpacked.Node], table: ProofOnly<List<Node>>) -> List<Int
   claim are_parts_first(table, result), every node in 0..nodes.size { result.has(node) }
 
   var keys = List.filled_by(nodes.size, node => (nodes[node].strokes, node))
-  prove every node in 0..nodes.size {
-    keys[node] == (table[node].strokes, node) and keys.has((table[node].strokes, node))
-  }
-
   keys.sort()
   order = keys.map(((_, node)) => node)
-  prove every (strokes, node) in keys { 0 <= node < table.size and strokes == table[node].strokes }
-  prove every node in 0..nodes.size { order.has(node) } by {
-    prove keys.has((table[node].strokes, node))
-  }
-
   proof smaller_come_first(table, order)
   order
 }
@@ -255,6 +243,7 @@ fn state_of(
   for at, each in parts {
     spec scope = Scope { node, parts: at, kinds: 0 }
 
+    // The state covers the parts so far.
     invariant states.follows(old states) and states.means(request, table, scope, state)
 
     state =
@@ -264,6 +253,7 @@ fn state_of(
   for at, kind in kinds {
     spec scope = Scope { node, parts: parts.size, kinds: at }
 
+    // It covers them all, and the node itself as each kind so far.
     invariant states.follows(old states) and states.means(request, table, scope, state)
 
     if name == kind.character {

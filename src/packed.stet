@@ -333,13 +333,6 @@ inline fn Packed.load_node(
   proof one_more_entry(@entries, entry, part_strokes.size)
   @add_node(low_rank, list, proof_only(entry))
   prove @has_runs()
-  prove every each, strokes in part_strokes {
-    strokes == strokes_among(@entries, @entries.size, each)
-  }
-
-  prove every each in @entries {
-    each.rank >= nodes.code_points or (each.rank >= 0 and seen.has(u32(each.rank)))
-  }
 }
 
 // Checks that a name is a character's, and that no other node has it.

@@ -45,7 +45,6 @@ fn of_forest(graph: Forest) -> List<Node> {
 
   var nodes = List.filled(graph.labels.size, Node {})
   for at in 0..graph.labels.size {
-    invariant nodes.size == graph.labels.size
     invariant every link in 0..at {
       nodes[graph.link_at(link)].is_for(tables.node_at(graph, graph.link_at(link)))
     }
@@ -63,7 +62,6 @@ fn of_forest(graph: Forest) -> List<Node> {
       ]
     }
 
-    prove unpacked.is_for(tables.node_at(graph, node))
     nodes[node] = unpacked
   }
 

@@ -745,10 +745,6 @@ fn merge(take copies: List<Holder>) -> List<Holder> {
   var holders = List<Holder>()
   for at, each in copies {
     invariant every holder in holders { holder.has_a_spot() }
-    invariant every holder in holders {
-      any other in copies { other.radical == holder.radical }
-    }
-
     invariant forest.is_by_piece(holders), holders.last()?.piece == copies[..at].last()?.piece
 
     invariant every row: u16 {
@@ -768,7 +764,6 @@ fn merge(take copies: List<Holder>) -> List<Holder> {
       }
 
       prove last.has_a_spot() and each.has_a_spot()
-      prove 0 < (last.spots | each.spots) < 1 << spots.spot_count by bits
       last.spots |= each.spots
     } else {
       holders.push(each)

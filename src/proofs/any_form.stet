@@ -188,20 +188,7 @@ proof fn fewest_are_enough(
 
   form_meaning.full_exact_answer(table, pieces, as_given)
   prove every found in fewest { as_given.has(found) == finds(table, pieces, found) }
-  prove is_choice(forms, pieces, Choice { pieces }.pieces)
-  prove every at in 0..fewest.size { is_way(table, forms, pieces, marked[at]) }
   prove every other: Match {
     if is_way(table, forms, pieces, other) { accounts_for(marked, none, other) }
-  } by {
-    prove one_pass.has_as_few(fewest, other.character, other.remaining)
-    prove every at, found in fewest {
-      if found.character == other.character and found.remaining <= other.remaining {
-        marked[at].character == other.character and order_of(marked[at]) <= order_of(other)
-      }
-    }
-  }
-
-  prove every other: Match {
-    if accounts_for(marked, none, other) { accounts_for(answer, limit, other) }
   }
 }

@@ -174,7 +174,6 @@ proof fn is_found(
       and strokes_left(table, character, choice.pieces) == table[at].strokes - taken
   }
 
-  meaning.has_its_strokes(table, at)
   prove every choice: Choice {
     if is_choice(forms, pieces, choice.pieces) and meaning.has(table, at, 0, choice.pieces) {
       holds(table, character, choice.pieces)
@@ -205,7 +204,5 @@ proof fn smaller_come_first(table: [Node], order: [Int]) {
     every each in table[node].parts { order[..index].has(each.node) }
   } by {
     prove meaning.is_smaller(table, each.node, node) and order.has(each.node)
-    at = order.find(each.node) else 0
-    prove order[at] == each.node and at < index
   }
 }

@@ -46,7 +46,6 @@ proof fn StandIns.shares_merge(self, shares: Shares, pieces: [Piece]) {
   )
 
   meaning.shares_are_a_permutation(shares, pieces)
-  permutation_map(shares.earlier + shares.last, pieces, piece => @merge(piece))
   prove @merged(shares.earlier + shares.last) == @merged(shares.earlier) + @merged(shares.last)
 }
 
@@ -126,15 +125,10 @@ proof fn StandIns.halves_are_alike(self, a: [Piece], b: [Piece], shares: Shares,
   require shares.add_up_to(pieces), @are_alike(a, shares.earlier), @are_alike(b, shares.last)
   claim @are_alike(a + b, pieces)
 
-  meaning.shares_are_a_permutation(shares, pieces)
   permutation_map(shares.earlier + shares.last, pieces, piece => Piece {
     ..piece,
     character: @of(piece.character),
   })
-
-  prove @replaced(shares.earlier + shares.last)
-    == @replaced(shares.earlier) + @replaced(shares.last)
-  prove @replaced(a + b) == @replaced(a) + @replaced(b)
 }
 
 proof fn StandIns.node_unmerges(
@@ -156,10 +150,8 @@ proof fn StandIns.node_unmerges(
     @parts_unmerge(table, at, meaning.part_count(table, at), spot, merged, pieces)
   } else if table[at].name is some(character) {
     prove is_permutation(@merged(pieces), merged)
-    prove pieces.size == 1 and @merge(pieces[0]) == merged[0]
     found = Choice { pieces: [Piece { ..pieces[0], character }] }
     prove @replaced(found.pieces) == @replaced(pieces)
-    prove @are_alike(found.pieces, pieces) and meaning.has(table, at, spot, found.pieces)
   }
 }
 
@@ -179,13 +171,7 @@ proof fn StandIns.parts_unmerge(
 
   decreases (max(meaning.strokes_at(table, at), 0), max(at, 0), max(count, 0))
 
-  if merged.is_empty() {
-    prove is_permutation(@merged(pieces), merged)
-    found = Choice { pieces }
-    prove @are_alike(found.pieces, pieces)
-      and meaning.parts_have(table, at, count, spot, found.pieces)
-    return
-  }
+  if merged.is_empty() { return }
 
   meaning.has_a_way(@put_in(table), at, count, spot, merged)
   prove every way: Shares {
@@ -221,9 +207,6 @@ proof fn StandIns.parts_unmerge(
         earlier: a.pieces,
         last: b.pieces,
       })
-
-      prove @are_alike(found.pieces, pieces)
-        and meaning.parts_have(table, at, count, spot, found.pieces)
     }
   }
 }
@@ -246,7 +229,6 @@ proof fn StandIns.lines_up(self, found: [Piece], pieces: [Piece]) {
   decreases pieces.size
 
   last = @replaced(pieces).last() else return
-  prove @replaced(found).count_of(last) > 0
   at = @replaced(found).find(last) else return
   prove @replaced(found.without(at)) == @replaced(found).without(at)
   prove @replaced(pieces) == @replaced(pieces[..pieces.size - 1]) + [last]
@@ -269,14 +251,6 @@ proof fn StandIns.are_as_good(
     meaning.strokes_asked(table, a) == meaning.strokes_asked(table, b)
 
   prove a.size == b.size
-  prove every at in 0..a.size {
-    form_meaning.is_option(forms, pieces[at], b[at])
-      and meaning.strokes_of(table, a[at].character) == meaning.strokes_of(table, b[at].character)
-  } by {
-    prove @replaced(a)[at] == @replaced(b)[at]
-    prove @of(a[at].character) == @of(b[at].character)
-    prove forms.allows(pieces[at], @of(a[at].character))
-  }
 }
 
 // Whether a node has some choice of forms that takes a number of strokes.
