@@ -32,6 +32,9 @@ fn main() {
 }
 ```
 
+Your program's `stet release` proves the package's claims again. That takes a minute or two the first
+time, and no work of yours.
+
 | Call | Returns | Fails with |
 |-|-|-|
 | `pack(text)` | The packed table, as bytes | `BadLine`, `TooManyStrokes`, or a `Loop`, which prints as `a character contains itself: 甲 → 乙 → 甲` |
@@ -130,7 +133,8 @@ bench/lessons.stet times the lessons, bench/main.stet single calls, bench/odd.st
 and bench/other_forms.stet a table with forms.
 
 **The megabyte is a promise about the packed table. An index of about 98,000 characters takes from
-0.7 to 4 MB,** by the table's shape, and up to about twice as much again while it loads. It grows with:
+0.7 to 4 MB,** by the table's shape, and up to about twice as much again while it loads. It grows
+with:
 - **Nested splits and rows of three.** Each different one that isn't a character takes a node of its
   own, and so about 20 bytes.
 - **Having no common radicals.** Of each split's two parts, the one that more characters share gets
@@ -175,9 +179,9 @@ five kinds of stroke:
 | Two strokes in 8 positions each | 35 s and 1 GB |
 
 If those five strokes have other forms, as in bench/by_strokes.stet, any request for up to twelve of
-them with no positions takes under 0.4 s, with a limit or without. Most take 20 to 100 ms, in either
-version. Such a search looks at each character once, for all the forms together, which takes about
-20 MB for that time. Two kinds of request don't get that, and can still be very slow:
+them with no positions takes up to about 0.4 s, with a limit or without, and most take under 0.1 s.
+Such a search looks at each character once, for all the forms together, in either version. That takes
+about 20 MB for that time. Two kinds of request don't get that, and can still be very slow:
 - One for many strokes and a piece that's in under 1% of the table, if the strokes have positions or
   no character with that piece has enough strokes.
 - One whose forms differ so much, in their stroke counts or in which pieces they're forms of, that
@@ -246,12 +250,14 @@ Only tested:
   under 0.6 MB packed and under 0.9 MB loaded. Loading it asks for under 1.3 MB in all, or 2 MB in
   version 1. With 500 lines of forms it's under 0.6 MB packed and 0.95 MB loaded, and a script
   checks that twelve radicals take under a second. The last four of the other shapes above pack to
-  under a megabyte in either version, and their indexes keep to the sizes given. The other sizes and times above were measured by
-  hand.
+  under a megabyte in either version, and their indexes keep to the sizes given. The other sizes and
+  times above were measured by hand.
 - That a search by strokes that have forms takes under two seconds, which a script checks for 75
   requests at full size.
 - That a bad line, a bad line of forms, too many strokes or a file with a wrong checksum is refused,
   and with which reason. The same goes for which piece an `UnknownPiece` names.
+- Rule 12: slow/release.sh makes three programs that import the package, releases and runs each, and
+  proves all of the claims from one. It takes a few minutes, so `stet test` doesn't run it.
 - Which version a table gets, at each of version 2's bounds, and nesting 100,000 deep.
 
 Checked at run time: `Index.load` checks a file's checksum and its structure, and fails with
