@@ -114,6 +114,14 @@ test "of two characters that are written alike, neither is found in a split that
   expect found_in(rows, "一", :inner) == "与 2, 马 2, 吗 5"
 }
 
+test "a file from before that rule still opens, and has the answers that it had" {
+  // An earlier release packed 一 1, 口 3, 不 ⿱一③ and 甲 ⿳口一③.
+  hex = "68616e706172747302030304050001010001030001020300000000182f00"
+    + "006a009239000088000100000000000000000100e4000000000118f4bf0a"
+  index = Index.load(codec.from_hex(hex) else panic("it's hex"))
+  expect index.find([Piece { character: '不' }]).map(each => each.character) == ['不', '甲']
+}
+
 test "a line that misuses one is refused, with its number" {
   cases: List<(Str, Mistake)> = [
     ("甲 ③", :malformed),
