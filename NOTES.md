@@ -1,15 +1,14 @@
 # Notes
 
 ## Open questions about the spec
-- **Should rule 6's megabyte hold however much of a table is nested?** It holds for made-up tables
-  with up to 40% of their characters written with a nested split or a row of three, which is the most
-  that the owner tried. From about half they can pack to more, and with all written so, to 1.4 MB.
-  Taken as no, since that would need a new format.
+- **Should rule 6's megabyte hold however much of a table is nested?** Taken as no, since that would
+  need a new format. It isn't promised where over 40% of the characters have a nested split or a row
+  of three, which is the most that the owner tried. README.md gives that limit.
 
 ## Rules that must always hold
 1. If my pieces are in a character, I find it, however deeply they're nested.
 2. I'm never shown a character that lacks my pieces, or has them somewhere other than where I said.
-   In rules 1 to 3, a piece that isn't exact may be there as itself or as any of its forms.
+   Circled numbers that match those of my piece aren't enough to show that a character has it.
 3. No stroke counts twice. Asking for a piece twice takes two copies, and a piece that's inside
    another one that I asked for isn't a second piece.
 4. The characters with the fewest strokes left come first, and a short list is the start of the
@@ -19,15 +18,13 @@
 6. A shared piece is stored once, and all of Unicode's characters pack to under a megabyte. An index
    may take more, within the range that README.md gives.
 7. A bad table or a damaged file is refused with a reason, and never crashes the tablet.
-8. I'm shown just the characters that I'd find by trying every form of each piece myself, each once,
+8. In rules 1 to 3, a piece that isn't exact may be there as itself or as any of its forms. So I'm
+   shown just the characters that I'd find by trying every form of each piece myself, each once,
    with its fewest strokes left.
 9. If all my pieces are exact, I get the answer that the table would give without its forms.
 10. A circled number that has no line is never shown to me, and its strokes are always among those
     left, unless it's inside a piece that I asked for.
-11. A table that could be packed before there were circled numbers packs to the same bytes, and is
-    as fast.
-12. My program that imports the package can be released, with no proof work of mine.
-13. I'm never shown a character just because its circled numbers match those of my piece.
+11. My program that imports the package can be released, with no proof work of mine.
 
 ## Other rules
 - A table is lines of Unicode's Ideographic Description Sequences, with one split for each
@@ -75,7 +72,6 @@
   right.
 - The strokes left are the character's, less those of the copies that were found, in the way that
   leaves fewest. A match needed another form if that few can't be left with every piece as itself.
-- A table without forms packs to the same bytes as it did before there were any.
 - A table the size of Unicode with 500 lines of forms keeps to rule 6. If its characters are like
   real ones, a request for twelve different radicals, each with three other forms, takes under a
   second.

@@ -151,8 +151,8 @@ These are for bench/shapes.stet's tables, which draw their parts from 12,000 pie
 | A quarter | Any piece | 0.71 MB | 2.4 MB |
 | 40% | Any piece | 0.81 MB | 2.9 MB |
 
-If half of the characters or more are written that way, even the packed table can pass a megabyte. It
-took up to 1.4 MB with all of them.
+The megabyte isn't promised if over 40% of the characters are written that way. The packed table took
+up to 1.4 MB with all of them.
 
 The graph is packed in one of two ways, which give the same answers, and `pack` chooses between
 them. An ordinary table gets version 2 of the format, which src/forest/forest.stet explains. One
@@ -242,8 +242,8 @@ Only tested:
   Another 100 each, for seven or eight pieces, are compared with trying every form by hand, and
   1,000 each are for strokes that most characters have.
 - The same for tables with circled numbers, with 4,000 generated searches for each version. Two
-  small tables that give theirs a line are checked against the bytes that they had before (rule 11).
-- Rule 13: for each version, 1,000 generated tables give the same answers as they do with each
+  small tables that give theirs a line are checked against the bytes that they had before.
+- Rule 2: for each version, 1,000 generated tables give the same answers as they do with each
   circled number made a character of its own.
 - That comments, spaces and line endings don't change what's packed.
 - Rule 6: that a shared piece is stored once, and that a made-up table the size of Unicode takes
@@ -256,7 +256,7 @@ Only tested:
   requests at full size.
 - That a bad line, a bad line of forms, too many strokes or a file with a wrong checksum is refused,
   and with which reason. The same goes for which piece an `UnknownPiece` names.
-- Rule 12: slow/release.sh makes three programs that import the package, releases and runs each, and
+- Rule 11: slow/release.sh makes three programs that import the package, releases and runs each, and
   proves all of the claims from one. It takes a few minutes, so `stet test` doesn't run it.
 - Which version a table gets, at each of version 2's bounds, and nesting 100,000 deep.
 

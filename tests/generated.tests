@@ -205,7 +205,7 @@ test "so does a search of a table with circled numbers, whether or not they have
   expect answered > 300
 }
 
-// Rule 13. This doesn't use the plain version, or say which splits count as characters.
+// Rule 2. This doesn't use the plain version, or say which splits count as characters.
 test "the answers are the same as if no two circled numbers looked alike" {
   set_time_limit(120s)
   large = each("", "龘 256\n")
