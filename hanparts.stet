@@ -14,10 +14,10 @@ import ./src/forms { Forms }
 import ./src/graphs { Graph }
 import ./src/meaning
 import ./src/nodes
-import ./src/packed
 import ./src/search
 import ./src/source
 import ./src/spots
+import ./src/uplinks/uplinks
 
 pub type Piece = search.Piece
 pub type Position = spots.Position
@@ -54,10 +54,10 @@ pub fn pack(text: Str) -> List<u8> fails BadLine | Loop | TooManyStrokes {
 
   parsed = source.parse(text)
   graph = nodes.build(parsed.entries)
-  if parsed.forms.is_empty() { return packed.write(graph) }
+  if parsed.forms.is_empty() { return uplinks.write(graph) }
 
   // The quick reader gives up on a line of forms, but the rest may still fit a forest.
-  parsed.forms.write(writer.pack(source.without_forms(text)) else packed.write(graph))
+  parsed.forms.write(writer.pack(source.without_forms(text)) else uplinks.write(graph))
 }
 
 // A table that's ready to search. A search doesn't change it, so tasks can share one.

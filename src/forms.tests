@@ -1,12 +1,12 @@
 import ./forest/writer
-import ./packed
+import ./uplinks/uplinks
 
 const strokes = "a 1\nb 1\nc ⿰a⿰ab"
 
 // Returns the table's file in version 1 or 2.
 fn inner_file(inner_version: Int) -> List<u8> {
   if inner_version == 1 {
-    return packed.write(nodes.build(source.parse(strokes).entries))
+    return uplinks.write(nodes.build(source.parse(strokes).entries))
   }
 
   writer.pack(strokes) else panic("it fits")

@@ -7,12 +7,13 @@ import ./forest/loader
 import ./forest/tables
 import ./meaning
 import ./nodes
-import ./packed { Packed }
 import ./ranks { Ranks }
 import ./search { Match, Piece, UnknownPiece }
 import ./source { Strokes }
+import ./uplinks/sweep
+import ./uplinks/uplinks { Uplinks }
 
-pub type Graph = ordinary(Forest) | general(Packed)
+pub type Graph = ordinary(Forest) | general(Uplinks)
 
 pub spec fn Graph.is_sound(self) -> Bool {
   match self {
@@ -36,7 +37,7 @@ pub fn load(file: [u8]) -> Graph fails LoadError {
   if envelope.has_version(file, forest.version) {
     :ordinary(loader.load(file))
   } else {
-    :general(packed.load(file))
+    :general(uplinks.load(file))
   }
 }
 
@@ -101,7 +102,7 @@ pub fn Graph.percent_with(self, character: Char) -> Int fails UnknownPiece {
 
   (count, total) = match self {
     :ordinary(graph) => (graph.count_above(character), graph.labels.size)
-    :general(graph) => (search.find(graph, [Piece { character }], none).size, graph.node_count())
+    :general(graph) => (sweep.find(graph, [Piece { character }], none).size, graph.node_count())
   }
 
   if count >= total { 100 } else { 100 * count / total }
@@ -117,7 +118,7 @@ pub fn Graph.find(self, pieces: [Piece], limit: Size?) -> List<Match> fails Unkn
 
   match self {
     :ordinary(graph) => finder.find(graph, pieces, limit)
-    :general(graph) => search.find(graph, pieces, limit)
+    :general(graph) => sweep.find(graph, pieces, limit)
   }
 }
 
@@ -126,5 +127,5 @@ pub proof fn Graph.has_a_table(self) {
   claim meaning.is_table(@table())
 
   if self is :ordinary(graph) { tables.is_a_table(graph) }
-  if self is :general(graph) { packed.is_a_table(graph.entries) }
+  if self is :general(graph) { uplinks.is_a_table(graph.entries) }
 }

@@ -6,7 +6,7 @@ import ./forest/tables
 import ./graphs { Graph }
 import ./layout { Side }
 import ./meaning
-import ./packed { Packed }
+import ./uplinks/uplinks { Uplinks }
 
 pub data Node { name: Char? = none, strokes: Int = 0, parts: List<Part> = [] }
 
@@ -34,7 +34,7 @@ pub fn nodes_of(graph: Graph) -> List<Node> {
 
   match graph {
     :ordinary(inner) => of_forest(inner)
-    :general(inner) => of_packed(inner)
+    :general(inner) => of_uplinks(inner)
   }
 }
 
@@ -69,7 +69,7 @@ fn of_forest(graph: Forest) -> List<Node> {
   nodes
 }
 
-fn of_packed(graph: Packed) -> List<Node> {
+fn of_uplinks(graph: Uplinks) -> List<Node> {
   spec entries = graph.entries
   proved require graph.is_sound()
   claim never panics
@@ -80,7 +80,7 @@ fn of_packed(graph: Packed) -> List<Node> {
   for node in 0..graph.node_count() {
     invariant are_for(nodes, graph.table()[..node]) and parts.size == entries.size
     invariant every later in node..entries.size {
-      are_parts(parts[later], packed.parts_among(entries, node, later))
+      are_parts(parts[later], uplinks.parts_among(entries, node, later))
     }
 
     nodes.push(Node {
@@ -99,7 +99,8 @@ fn of_packed(graph: Packed) -> List<Node> {
       invariant every later in node + 1..entries.size {
         are_parts(
           parts[later],
-          packed.parts_among(entries, node, later) + packed.parts_from(links[..done], node, later),
+          uplinks.parts_among(entries, node, later)
+            + uplinks.parts_from(links[..done], node, later),
         )
       }
 

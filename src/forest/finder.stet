@@ -1,4 +1,4 @@
-// Answers a request from a forest, just as `search.find` does from the general form.
+// Answers a request from a forest, just as `sweep.find` does from the general form.
 
 import ../meaning
 import ../nodes

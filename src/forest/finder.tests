@@ -5,24 +5,25 @@ import random { Rng }
 import /bench/made_up
 import /bench/students { Students }
 import ../envelope
-import ../packed { Packed }
 import ../source
 import ../spots { Position }
+import ../uplinks/sweep
+import ../uplinks/uplinks { Uplinks }
 import ./loader
 import ./writer
 
-type Forms { ordinary: Forest, general: Packed }
+type Forms { ordinary: Forest, general: Uplinks }
 
 fn Forms.new(text: Str) -> Forms {
   Forms {
     ordinary: loader.load(writer.pack(text) else panic("the table should fit a forest")),
-    general: packed.load(packed.write(nodes.build(source.parse(text).entries))),
+    general: uplinks.load(uplinks.write(nodes.build(source.parse(text).entries))),
   }
 }
 
 // Returns the number of matches.
 fn Forms.compare(self, pieces: [Piece], limit: Size) -> ignorable Size {
-  expected = search.find(@general, pieces, none)
+  expected = sweep.find(@general, pieces, none)
   expect find(@ordinary, pieces, none) == expected
   expect find(@ordinary, pieces, limit) == expected.first_items(limit)
   expected.size

@@ -1,6 +1,6 @@
 // What a packed graph holds, as the loader proves it, and how that's read as a table.
 
-part of packed
+part of uplinks
 
 pub spec data Link { parent: Int, side: Side }
 
@@ -38,7 +38,7 @@ spec fn links_in(list: [u8], at: Int, parent: Int) -> [Link] {
   [link] + links_in(list, at + size, link.parent)
 }
 
-// The places where one node is a part of a parent.
+// The places where one node is a part of uplinks parent.
 pub spec fn parts_from(links: [Link], node: Int, parent: Int) -> [Part] {
   claim every each in result { each.node == node }
   claim result.is_empty() or any link in links { link.parent == parent }
@@ -104,7 +104,7 @@ proof fn one_more_entry(entries: [Entry], next: Entry, node_count: Int) {
   }
 }
 
-pub spec fn Packed.is_sound(self) -> Bool {
+pub spec fn Uplinks.is_sound(self) -> Bool {
   are_entries(@entries, @entries.size)
     and @has_runs()
     and @has_lists()
@@ -112,7 +112,7 @@ pub spec fn Packed.is_sound(self) -> Bool {
 }
 
 // Whether the nodes so far are sound, and the loader's own lists agree with them.
-spec fn Packed.is_loading(self, node_count: Int, part_strokes: [u32], seen: Ranks) -> Bool {
+spec fn Uplinks.is_loading(self, node_count: Int, part_strokes: [u32], seen: Ranks) -> Bool {
   are_entries(@entries, node_count)
     and @has_runs()
     and @has_lists()
@@ -127,7 +127,7 @@ spec fn Packed.is_loading(self, node_count: Int, part_strokes: [u32], seen: Rank
 }
 
 // The runs take up the nodes in turn, and give their strokes and ranks. The last may be unfinished.
-spec fn Packed.has_runs(self) -> Bool {
+spec fn Uplinks.has_runs(self) -> Bool {
   @low_ranks.size == @entries.size
     and (every at, run in @runs {
       run.start < run.end and run.start == if at == 0 { 0 } else { @runs[at - 1].end }
@@ -142,7 +142,7 @@ spec fn Packed.has_runs(self) -> Bool {
 }
 
 // Each node's bit and its block's count lead to its upward list.
-spec fn Packed.has_lists(self) -> Bool {
+spec fn Uplinks.has_lists(self) -> Bool {
   @low_ranks.size == @entries.size
     and @list_ends.last() == @links.size
     and (@entries.size % block_size == 0
@@ -154,7 +154,7 @@ spec fn Packed.has_lists(self) -> Bool {
     }
 }
 
-spec fn Packed.holds_list(self, node: Int, list: [u8]) -> Bool {
+spec fn Uplinks.holds_list(self, node: Int, list: [u8]) -> Bool {
   block = @blocks.get(node / block_size) else return false
   if node < 0 or not block.has(node % block_size) { return list.is_empty() }
   number = block.number(node % block_size)
@@ -182,7 +182,7 @@ proof fn later_bits_change_nothing(block: Block, at: Lane) {
   }
 }
 
-pub spec fn Packed.table(self) -> [meaning.Node] { table_of(@entries) }
+pub spec fn Uplinks.table(self) -> [meaning.Node] { table_of(@entries) }
 
 pub spec fn table_of(entries: [Entry]) -> [meaning.Node] {
   opaque

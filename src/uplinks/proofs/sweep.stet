@@ -1,6 +1,6 @@
 // Why a sweep that visits only the nodes above the wanted pieces meets every match, in order.
 
-part of search
+part of sweep
 
 spec fn is_want(table: [Node], pieces: [Piece], want: Want) -> Bool {
   want.node < table.size
@@ -47,23 +47,23 @@ spec fn scope_at(entries: [Entry], node: Int, done: Int, parent: Int) -> Scope {
   links = entries.get(node)?.links else []
   Scope {
     node: parent,
-    parts: packed.parts_among(entries, node, parent).size
-      + packed.parts_from(links[..done.clamp(0, links.size)], node, parent).size,
+    parts: uplinks.parts_among(entries, node, parent).size
+      + uplinks.parts_from(links[..done.clamp(0, links.size)], node, parent).size,
     kinds: 0,
   }
 }
 
 spec fn scope_before(entries: [Entry], node: Int, parent: Int) -> Scope {
-  Scope { node: parent, parts: packed.parts_among(entries, node, parent).size, kinds: 0 }
+  Scope { node: parent, parts: uplinks.parts_among(entries, node, parent).size, kinds: 0 }
 }
 
 proof fn link_is_next_part(entries: [Entry], node: Int, done: Int) {
-  require packed.are_entries(entries, entries.size),
+  require uplinks.are_entries(entries, entries.size),
     0 <= node < entries.size,
     0 <= done < entries[node].links.size
 
   spec link = entries[node].links[done]
-  spec table = packed.table_of(entries)
+  spec table = uplinks.table_of(entries)
   claim node < link.parent < entries.size
   claim table[link.parent].parts.get(scope_at(entries, node, done, link.parent).parts)
     == meaning.Part { node, side: link.side }
@@ -73,10 +73,10 @@ proof fn link_is_next_part(entries: [Entry], node: Int, done: Int) {
       == scope_at(entries, node, done, parent).parts + Int(parent == link.parent)
   }
 
-  packed.parts_come_in_turn(entries, node, done + 1, link.parent)
+  uplinks.parts_come_in_turn(entries, node, done + 1, link.parent)
 }
 
-spec fn Sweep.is_for(self, graph: Packed, pieces: [Piece]) -> Bool {
+spec fn Sweep.is_for(self, graph: Uplinks, pieces: [Piece]) -> Bool {
   (table, request) = (graph.table(), request_of(pieces, @wants))
   graph.is_sound()
     and are_wants(table, pieces, @wants)
@@ -116,10 +116,10 @@ proof fn Sweep.takes_nothing(
   parent: Int,
   state: State,
 ) {
-  spec table = packed.table_of(entries)
+  spec table = uplinks.table_of(entries)
 
   require @states.is_for(request),
-    packed.are_entries(entries, entries.size),
+    uplinks.are_entries(entries, entries.size),
     0 <= node < parent < entries.size,
     0 <= done <= entries[node].links.size
   require @states.means(request, table, request.all_of(table, node), matcher.empty),
@@ -148,7 +148,7 @@ proof fn Sweep.takes_nothing(
 }
 
 // The nodes that aren't marked needn't be visited, and don't match.
-proof fn Sweep.passes_over(self, graph: Packed, pieces: [Piece], end: Int) {
+proof fn Sweep.passes_over(self, graph: Uplinks, pieces: [Piece], end: Int) {
   spec table = graph.table()
   spec request = request_of(pieces, @wants)
 
@@ -167,7 +167,7 @@ proof fn Sweep.passes_over(self, graph: Packed, pieces: [Piece], end: Int) {
   if end == @passed { return }
   last = end - 1
   @passes_over(graph, pieces, last)
-  packed.is_a_table(graph.entries)
+  uplinks.is_a_table(graph.entries)
   prove not is_marked(@due, last) and @from_parts[last] == matcher.empty and not @wants.is_empty()
   nothing = @states.reach(matcher.empty)
   request.decides(nothing, table, last)
@@ -212,9 +212,9 @@ proof fn comes_next(
   node: Int,
   found: Match,
 ) {
-  spec table = packed.table_of(entries)
+  spec table = uplinks.table_of(entries)
 
-  require packed.are_entries(entries, entries.size),
+  require uplinks.are_entries(entries, entries.size),
     are_matches_before(table, pieces, passed, list),
     0 <= passed <= node
   require meaning.shows(table, pieces, node, found),

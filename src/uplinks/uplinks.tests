@@ -1,7 +1,8 @@
 import crc
-import ./envelope { magic }
-import ./search
-import ./source
+import ../envelope { magic }
+import ../search { Piece }
+import ../source
+import ./sweep
 
 const trees = "木 4\n林 ⿰木木\n森 ⿱木林\n𣡕 ⿱林⿻林木"
 
@@ -16,7 +17,7 @@ fn sealed(body: [u8]) -> List<u8> {
 
 fn numbered(rank: Rank) -> Char { nodes.character_at(rank) else panic("not a character") }
 
-fn Packed.parent_list(self, node: Size) -> List<(Int, Side)> {
+fn Uplinks.parent_list(self, node: Size) -> List<(Int, Side)> {
   var found = List<(Int, Side)>(), parents = @parents(node)
   while parents.next(proof_only([])) is some((parent, side)) { found.push((parent, side)) }
   found
@@ -109,11 +110,11 @@ test "a forged file that's accepted can be searched" {
   for byte in 0..256 {
     body[at] = u8(byte)
     graph = load(sealed(body)) catch _ { continue }
-    listed = search.find(graph, [], none).map(each => search.Piece { character: each.character })
+    listed = sweep.find(graph, [], none).map(each => Piece { character: each.character })
     expect Set.of(listed).size == listed.size
     for piece in listed {
-      expect not search.find(graph, [piece], none).is_empty()
-      for other in listed { _ = search.find(graph, [piece, piece, other], none) }
+      expect not sweep.find(graph, [piece], none).is_empty()
+      for other in listed { _ = sweep.find(graph, [piece, piece, other], none) }
     }
   }
 }

@@ -13,16 +13,16 @@
 //         for each link:  8 times the step from the node or its last parent, plus the Side
 //   a CRC-32 of all that, in four bytes with the lowest first
 
-part proofs/packed
+part proofs/uplinks
 
 import cursor { Cursor }
 import leb128
-import ./envelope { LoadError }
-import ./layout { Side }
-import ./meaning { Part }
-import ./nodes { Node, Rank }
-import ./ranks { Ranks }
-import ./source { Strokes }
+import ../envelope { LoadError }
+import ../layout { Side }
+import ../meaning { Part }
+import ../nodes { Node, Rank }
+import ../ranks { Ranks }
+import ../source { Strokes }
 
 const version: u8 = 1
 
@@ -35,7 +35,7 @@ type Page = Int where 0 <= it <= group_page
 // The nodes from `start` to before `end`, which have the same strokes and page.
 type Run { start: Size, end: Size, strokes: Strokes, page: Page }
 
-pub type Packed {
+pub type Uplinks {
   runs: List<Run> = [],
   low_ranks: List<u16> = [],  // each node's rank within its page
   blocks: List<Block> = [],
@@ -59,10 +59,10 @@ inline fn Block.number(self, at: Lane) -> Int {
   @lists_before + (@has_links & ((u64(1) << at) - 1)).count_ones()
 }
 
-pub fn Packed.node_count(self) -> Size { @low_ranks.size }
+pub fn Uplinks.node_count(self) -> Size { @low_ranks.size }
 
 // Returns a character's node and its strokes.
-pub fn Packed.find(self, character: Char) -> (Size, Strokes)? {
+pub fn Uplinks.find(self, character: Char) -> (Size, Strokes)? {
   proved require @is_sound()
   claim never panics
   claim terminates
@@ -96,7 +96,7 @@ pub fn Packed.find(self, character: Char) -> (Size, Strokes)? {
 }
 
 // Returns a node's character and its strokes, or none if it has no name.
-pub fn Packed.describe(self, node: Size) -> (Char, Strokes)? {
+pub fn Uplinks.describe(self, node: Size) -> (Char, Strokes)? {
   proved require @is_sound(), node < @entries.size
   claim never panics
   claim result?.0 == @entries[node].name(),
@@ -107,7 +107,7 @@ pub fn Packed.describe(self, node: Size) -> (Char, Strokes)? {
   (character_on(run.page, @low_ranks[node]) else panic("load checked each name"), run.strokes)
 }
 
-pub fn Packed.strokes_at(self, node: Size) -> Strokes {
+pub fn Uplinks.strokes_at(self, node: Size) -> Strokes {
   proved require @is_sound(), node < @entries.size
   claim never panics
   claim result == @entries[node].strokes
@@ -115,12 +115,12 @@ pub fn Packed.strokes_at(self, node: Size) -> Strokes {
   @run_of(node).strokes
 }
 
-inline fn Packed.run_of(self, node: Size) -> Run {
+inline fn Uplinks.run_of(self, node: Size) -> Run {
   @runs[@runs.partition_point(other => other.end <= node)]
 }
 
 // Returns the places where a node is a part, in the order of the parents.
-pub inline fn Packed.parents(self, node: Size) -> Parents {
+pub inline fn Uplinks.parents(self, node: Size) -> Parents {
   proved require @is_sound(), node < @entries.size
   claim never panics
   claim result.are(@entries[node].links)
@@ -239,17 +239,17 @@ fn upward_lists(graph: [Node]) -> List<List<u8>> {
 
 // The checksum catches accidents. The other tests are for a file that was made to pass it, and
 // cover all that a search relies on.
-pub fn load(file: [u8]) -> Packed fails LoadError {
+pub fn load(file: [u8]) -> Uplinks fails LoadError {
   claim never panics
   claim if succeeds { result.is_sound() }
 
   read_graph(envelope.open(file, version)) catch cursor.Error(_) { fail :damaged }
 }
 
-fn read_graph(body: [u8]) -> Packed fails LoadError | cursor.Error {
+fn read_graph(body: [u8]) -> Uplinks fails LoadError | cursor.Error {
   claim if succeeds { result.is_sound() }
 
-  var input = cursor.new(body), graph = Packed {}, seen = Ranks()
+  var input = cursor.new(body), graph = Uplinks {}, seen = Ranks()
   node_count = input.varint_size()
   if node_count > input.remaining() { fail LoadError.damaged }
 
@@ -302,7 +302,7 @@ fn read_run(edit input: Cursor, last: Run?, node_count: Size) -> Run
 }
 
 // Checks a node against the earlier ones, and adds it.
-inline fn Packed.load_node(
+inline fn Uplinks.load_node(
   edit self,
   run: Run,
   low_rank: u16,
@@ -377,7 +377,7 @@ fn check_links(list: [u8], node: Size, run: Run, edit part_strokes: [u32]) fails
   }
 }
 
-fn Packed.add_node(edit self, low_rank: u16, list: [u8], entry: ProofOnly<Entry>) fails LoadError {
+fn Uplinks.add_node(edit self, low_rank: u16, list: [u8], entry: ProofOnly<Entry>) fails LoadError {
   proved require @has_lists(), entry.list == list, spells(list, 0, @entries.size, entry.links)
   claim never panics
   claim @runs == old @runs
