@@ -56,7 +56,7 @@ pub fn pack(text: Str) -> List<u8> fails BadLine | Loop | TooManyStrokes {
   graph = nodes.build(parsed.entries)
   if parsed.forms.is_empty() { return uplinks.write(graph) }
 
-  // The quick reader gives up on a line of forms, but the rest may still fit a forest.
+  // The quick reader gives up on a line of forms, but the rest may still fit version 2.
   parsed.forms.write(writer.pack(source.without_forms(text)) else uplinks.write(graph))
 }
 

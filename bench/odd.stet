@@ -1,5 +1,5 @@
 // Times tables that are unlike the classroom's: a tiny one, one in which any two pieces may be put
-// together, and one with too many strokes for a forest.
+// together, and one with too many strokes for version 2.
 
 import hanparts { Index }
 import random

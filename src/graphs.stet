@@ -1,4 +1,8 @@
-// A table's characters and their splits, whichever way they were packed.
+// A table's characters and their splits, in either version of the format that holds those.
+//
+// Version 2 is the faster, and a table gets it if it's within the bounds in forest/forest.stet.
+// Version 1 takes any table, and is in uplinks/. Version 3 only adds forms to one of them, and is
+// in forms.stet.
 
 import ./envelope { LoadError }
 import ./forest/finder
@@ -13,19 +17,19 @@ import ./source { Strokes }
 import ./uplinks/sweep
 import ./uplinks/uplinks { Uplinks }
 
-pub type Graph = ordinary(Forest) | general(Uplinks)
+pub type Graph = version_1(Uplinks) | version_2(Forest)
 
 pub spec fn Graph.is_sound(self) -> Bool {
   match self {
-    :ordinary(graph) => graph.is_sound()
-    :general(graph) => graph.is_sound()
+    :version_1(graph) => graph.is_sound()
+    :version_2(graph) => graph.is_sound()
   }
 }
 
 pub spec fn Graph.table(self) -> [meaning.Node] {
   match self {
-    :ordinary(graph) => tables.table_of(graph)
-    :general(graph) => graph.table()
+    :version_1(graph) => graph.table()
+    :version_2(graph) => tables.table_of(graph)
   }
 }
 
@@ -35,9 +39,9 @@ pub fn load(file: [u8]) -> Graph fails LoadError {
   claim if succeeds { result.is_sound() }
 
   if envelope.has_version(file, forest.version) {
-    :ordinary(loader.load(file))
+    :version_2(loader.load(file))
   } else {
-    :general(uplinks.load(file))
+    :version_1(uplinks.load(file))
   }
 }
 
@@ -51,18 +55,18 @@ pub fn Graph.names(self) -> Ranks {
 
   var names = Ranks()
   match self {
-    :ordinary(graph) => {
-      for at, label in graph.labels {
-        invariant has_first_names(names, @table(), at)
-
-        names.add(forest.rank_of(label))
-      }
-    }
-    :general(graph) => {
+    :version_1(graph) => {
       for node in 0..graph.node_count() {
         invariant has_first_names(names, @table(), node)
 
         if graph.describe(node) is some((name, _)) { names.add(u32(nodes.rank_of(name))) }
+      }
+    }
+    :version_2(graph) => {
+      for at, label in graph.labels {
+        invariant has_first_names(names, @table(), at)
+
+        names.add(forest.rank_of(label))
       }
     }
   }
@@ -86,8 +90,8 @@ pub fn Graph.strokes_of(self, character: Char) -> Strokes {
   proof @has_a_table()
 
   strokes: Int? = match self {
-    :ordinary(graph) => graph.label_of(character).map(label => Int(forest.strokes_of(label)))
-    :general(graph) => graph.find(character)?.1
+    :version_1(graph) => graph.find(character)?.1
+    :version_2(graph) => graph.label_of(character).map(label => Int(forest.strokes_of(label)))
   }
 
   strokes else panic("it's in the table")
@@ -101,8 +105,8 @@ pub fn Graph.percent_with(self, character: Char) -> Int fails UnknownPiece {
   claim succeeds and 0 <= result <= 100
 
   (count, total) = match self {
-    :ordinary(graph) => (graph.count_above(character), graph.labels.size)
-    :general(graph) => (sweep.find(graph, [Piece { character }], none).size, graph.node_count())
+    :version_1(graph) => (sweep.find(graph, [Piece { character }], none).size, graph.node_count())
+    :version_2(graph) => (graph.count_above(character), graph.labels.size)
   }
 
   if count >= total { 100 } else { 100 * count / total }
@@ -117,8 +121,8 @@ pub fn Graph.find(self, pieces: [Piece], limit: Size?) -> List<Match> fails Unkn
   claim if succeeds { meaning.is_answer(@table(), pieces, limit, result) }
 
   match self {
-    :ordinary(graph) => finder.find(graph, pieces, limit)
-    :general(graph) => sweep.find(graph, pieces, limit)
+    :version_1(graph) => sweep.find(graph, pieces, limit)
+    :version_2(graph) => finder.find(graph, pieces, limit)
   }
 }
 
@@ -126,6 +130,6 @@ pub proof fn Graph.has_a_table(self) {
   require @is_sound()
   claim meaning.is_table(@table())
 
-  if self is :ordinary(graph) { tables.is_a_table(graph) }
-  if self is :general(graph) { uplinks.is_a_table(graph.entries) }
+  if self is :version_1(graph) { uplinks.is_a_table(graph.entries) }
+  if self is :version_2(graph) { tables.is_a_table(graph) }
 }

@@ -1,4 +1,4 @@
-// What a search for exact pieces should return, in the words of NOTES.md. Both kinds of graph are
+// What a search for exact pieces should return, in the words of NOTES.md. Both versions are
 // proved against this, and none of it is compiled.
 
 part proofs/meaning

@@ -6,7 +6,7 @@ const rows =
 
 fn any_form(pieces: Str) -> List<Piece> { pieces.char_list().map(character => Piece { character }) }
 
-// Returns each match with its strokes left. The table is packed both ways.
+// Returns each match with its strokes left. The table is packed in both versions.
 fn found(pieces: [Piece]) -> Text? {
   (graph, all) = forms.load(hanparts.pack((each("", "龘 256,") + rows).replace(",", "\n")))
   (try find(graph, all, pieces))

@@ -1,5 +1,5 @@
-// A graph as a plain list of nodes, for a search that looks at every one. It's the same whichever
-// way the table was packed.
+// A graph as a plain list of nodes, for a search that looks at every one. It's the same in either
+// version.
 
 import ./forest/forest { Forest }
 import ./forest/tables
@@ -33,8 +33,8 @@ pub fn nodes_of(graph: Graph) -> List<Node> {
   claim are_for(result, graph.table())
 
   match graph {
-    :ordinary(inner) => of_forest(inner)
-    :general(inner) => of_uplinks(inner)
+    :version_1(inner) => of_uplinks(inner)
+    :version_2(inner) => of_forest(inner)
   }
 }
 

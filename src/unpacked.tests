@@ -9,7 +9,7 @@ fn spelled(nodes: [Node], node: Node) -> Text {
   "{node.name else '?'} {node.strokes}{parts.join("")}"
 }
 
-test "either form unpacks to each character, group and circled number, with its parts" {
+test "either version unpacks to each character, group and circled number, with its parts" {
   large = each("", "龘 256\n")
   nodes = nodes_of(graphs.load(hanparts.pack(large + "一 1\n口 3\n不 ⿱一③\n甲 ⿴口⿰不不")))
   upper = "不 4 top (一 1) bottom (? 3)"

@@ -23,7 +23,7 @@ fn main() {
     fail Wrong { what: "twelve began with {twelve[..3]}" }
   }
 
-  // The table is packed as version 1 if one character has too many strokes for a forest.
+  // The table is packed as version 1 if one character has too many strokes for version 2.
   general = Index.load(hanparts.pack(text + "龘 256"))
   if found_in_time(general, any_form("丶乙一丨丿乙一一丨乙丿丶")) != twelve {
     fail Wrong { what: "version 1 found others" }

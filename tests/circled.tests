@@ -17,7 +17,7 @@ fn found(pieces: Str, position: Position = :anywhere, limit: Size? = none, more:
 }
 
 // Returns each match with its strokes left, and a * if it needed another form. The table is packed
-// both as a forest and with too many strokes for one.
+// in both versions.
 fn found_in(rows: Str, pieces: Str, position: Position = :anywhere, limit: Size? = none) -> Text {
   index = Index.load(packed(each("", "龘 256,") + rows))
   index.find(pieces.char_list().map(character => Piece { character, position }), limit)
@@ -26,7 +26,7 @@ fn found_in(rows: Str, pieces: Str, position: Position = :anywhere, limit: Size?
     .join(", ")
 }
 
-test "a table with circled numbers gets the quick form, unless they take it beyond its bounds" {
+test "a table with circled numbers gets version 2, unless they take it beyond its bounds" {
   expect packed(lines)[8] == 2
   expect packed("一 235,甲 ⿱一⑳")[8] == 2 and packed("一 236,甲 ⿱一⑳")[8] == 1
 }

@@ -1,4 +1,4 @@
-// Compares the package with the plain version, on small tables in which pieces repeat and nest.
+// Compares the package with the plain model, on small tables in which pieces repeat and nest.
 
 import hanparts { Index, Loop, Match, Piece, Position, UnknownPiece }
 import random { Rng }
@@ -7,7 +7,7 @@ import ./plain { Forms, Part, Table }
 const names = "木一㐀𠀀口a林\u{10ffff}䷿十".char_list()
 const marks = "⿰⿱⿲⿳⿴⿵⿶⿷⿸⿹⿺⿻⿼⿽".char_list()
 
-// The plain version tries every assignment, which takes too long on a much larger character.
+// The plain model tries every assignment, which takes too long on a much larger character.
 const max_pieces = 20
 
 fn pick<T: Copy>(edit rng: Rng, items: [T]) -> T { items[rng.below(items.size)] }
@@ -56,13 +56,13 @@ fn random_pieces(edit rng: Rng, rows: Table) -> List<Piece> {
   })
 }
 
-test "a search finds just what the plain version does, in its order" {
+test "a search finds just what the plain model does, in its order" {
   set_time_limit(120s)
   is_general = each(false, true)
   var rng = random.new(1), answered = 0
   for _ in 0..400 {
     var rows = random_table(edit rng)
-    if is_general { rows['龘'] = :whole(256) }  // That's too many strokes for a forest.
+    if is_general { rows['龘'] = :whole(256) }  // That's too many strokes for version 2.
     index = Index.load(hanparts.pack(plain.text_of(rows)))
     for _ in 0..30 {
       pieces = random_pieces(edit rng, rows)
@@ -205,7 +205,7 @@ test "so does a search of a table with circled numbers, whether or not they have
   expect answered > 300
 }
 
-// Rule 2. This doesn't use the plain version, or say which splits count as characters.
+// Rule 2. This doesn't use the plain model, or say which splits count as characters.
 test "the answers are the same as if no two circled numbers looked alike" {
   set_time_limit(120s)
   large = each("", "龘 256\n")

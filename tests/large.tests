@@ -40,7 +40,7 @@ test "a table the size of Unicode packs small, and is searched in full" {
   }
 }
 
-test "its index takes under a megabyte, in either form" {
+test "its index takes under a megabyte, in either version" {
   set_time_limit(120s)
   is_general = each(false, true)
   bytes = hanparts.pack(made_up.sample().text + if is_general { "\u{10ffff} 256" } else { "" })
@@ -68,7 +68,7 @@ test "with 500 lines of forms, it still takes under a megabyte" {
 }
 
 // Rule 6. Each index is held to the size that it has today, within README.md's range.
-test "one with many nested splits or no common radicals packs under a megabyte, in either form" {
+test "one with many nested splits or no common radicals packs under a megabyte, in either version" {
   set_time_limit(120s)
   (shape, most_loaded) = each(
     (Shape { nested_share: 0.0, radical_count: 12_000 }, 1_500_000),

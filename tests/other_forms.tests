@@ -73,7 +73,7 @@ fn exact(pieces: Str) -> List<Piece> {
 }
 
 // Returns each match with its strokes left, and a * if it needed another form. The table is packed
-// both as a forest and with too many strokes for one.
+// in both versions.
 fn found(pieces: [Piece], limit: Size? = none, more: Str = "") -> Text {
   answers = ["", "龘 256,"].map(large => {
     Index.load(packed(large + ordinary_lines + lines_of_forms + more)).find(pieces, limit)

@@ -1,4 +1,4 @@
-// A slow and obvious version of the search, written from SPEC.md and NOTES.md. It unfolds each
+// A slow and obvious model of the search, written from SPEC.md and NOTES.md. It unfolds each
 // character into a list of every piece in it, and tries each way to give those to the request.
 
 import hanparts { Match, Piece, Position }

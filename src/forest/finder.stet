@@ -1,4 +1,4 @@
-// Answers a request from a forest, just as `sweep.find` does from the general form.
+// Answers a request in version 2, just as `sweep.find` does in version 1.
 
 import ../meaning
 import ../nodes

@@ -1,5 +1,5 @@
-// Compares a forest's answers with those of the general form, on tables that are too large for the
-// plain version in tests/.
+// Compares version 2's answers with version 1's, on tables that are too large for
+// tests/plain.tests.
 
 import random { Rng }
 import /bench/made_up
@@ -12,20 +12,20 @@ import ../uplinks/uplinks { Uplinks }
 import ./loader
 import ./writer
 
-type Forms { ordinary: Forest, general: Uplinks }
+type BothVersions { version_1: Uplinks, version_2: Forest }
 
-fn Forms.new(text: Str) -> Forms {
-  Forms {
-    ordinary: loader.load(writer.pack(text) else panic("the table should fit a forest")),
-    general: uplinks.load(uplinks.write(nodes.build(source.parse(text).entries))),
+fn BothVersions.new(text: Str) -> BothVersions {
+  BothVersions {
+    version_1: uplinks.load(uplinks.write(nodes.build(source.parse(text).entries))),
+    version_2: loader.load(writer.pack(text) else panic("the table should fit version 2")),
   }
 }
 
 // Returns the number of matches.
-fn Forms.compare(self, pieces: [Piece], limit: Size) -> ignorable Size {
-  expected = sweep.find(@general, pieces, none)
-  expect find(@ordinary, pieces, none) == expected
-  expect find(@ordinary, pieces, limit) == expected.first_items(limit)
+fn BothVersions.compare(self, pieces: [Piece], limit: Size) -> ignorable Size {
+  expected = sweep.find(@version_1, pieces, none)
+  expect find(@version_2, pieces, none) == expected
+  expect find(@version_2, pieces, limit) == expected.first_items(limit)
   expected.size
 }
 
@@ -64,13 +64,13 @@ fn random_table(edit rng: Rng, size: Size, split_radicals: F64) -> (Text, List<L
   (text, inside)
 }
 
-test "generated tables give the same answers, for up to nine pieces" {
+test "generated tables give the same answers in both versions, for up to nine pieces" {
   set_time_limit(120s)
   split_radicals = each(0.0, 0.05, 1.0)
   var rng = random.new(1), answered = [0; 10]
   for _ in 0..20 {
     (text, inside) = random_table(edit rng, 20 + rng.below(1500), split_radicals)
-    forms = Forms(text)
+    both = BothVersions(text)
     unsplit = inside.filter(pieces => pieces.size == 1).flatten()
     for _ in 0..60 {
       var from = copy inside[rng.below(inside.size)]
@@ -82,34 +82,34 @@ test "generated tables give the same answers, for up to nine pieces" {
         position: Position.all[if rng.chance(placed) { rng.below(Position.all.size) } else { 0 }],
       })
 
-      answered[pieces.size] += Int(forms.compare(pieces, rng.below(25)) > 0)
+      answered[pieces.size] += Int(both.compare(pieces, rng.below(25)) > 0)
     }
   }
 
   expect answered.all(count => count > 0)
 }
 
-test "a class's searches of a full-size table give the same answers" {
+test "a class's searches of a full-size table give the same answers in both versions" {
   set_time_limit(120s)
   sample = made_up.sample()
-  forms = Forms(sample.text)
+  both = BothVersions(sample.text)
   var class = Students(sample)
-  for each in class.searches(500) { forms.compare(each.pieces, 20) }
+  for each in class.searches(500) { both.compare(each.pieces, 20) }
 }
 
 const everyday: Str = embed "../../demo/characters.txt"
 
-test "everyday characters give the same answers, for any two pieces" {
+test "everyday characters give the same answers in both versions, for any two pieces" {
   set_time_limit(120s)
-  forms = Forms(source.without_forms(everyday))
-  listed = find(forms.ordinary, [], none).map(each => Piece { character: each.character })
+  both = BothVersions(source.without_forms(everyday))
+  listed = find(both.version_2, [], none).map(each => Piece { character: each.character })
   for piece in listed {
-    for position in Position.all { forms.compare([Piece { ..piece, position }], 2) }
-    for other in listed { forms.compare([piece, other], 2) }
+    for position in Position.all { both.compare([Piece { ..piece, position }], 2) }
+    for other in listed { both.compare([piece, other], 2) }
   }
 
   unknown = [listed[0], Piece { character: '龍' }, Piece { character: '龜' }]
-  expect find(forms.ordinary, unknown, 0) fails UnknownPiece { character: '龍' }
+  expect find(both.version_2, unknown, 0) fails UnknownPiece { character: '龍' }
 }
 
 const trees = "木 4\n林 ⿰木木\n森 ⿱木林\n𣡕 ⿱林⿻林木"

@@ -1,4 +1,4 @@
-// The packed graph in the form that's fastest to load and search, which ordinary tables get.
+// The graph of version 2, which is the faster to load and search.
 //
 // One part of each split is called its radical, and the other its stem. The radical is the one that
 // more characters share, and needn't be the dictionary's. So a piece has two kinds of upward list:
@@ -22,7 +22,7 @@ import ../spots { Position, Spot }
 
 pub const version: u8 = 2
 
-// A table that's beyond any of these gets the general form instead.
+// A table that's beyond any of these gets version 1 instead.
 pub const max_nodes = 1 << 18
 pub const max_parts = (1 << 16) - 1
 pub const max_strokes = 255
@@ -44,7 +44,7 @@ pub inline fn side_of(label: Label) -> u32 { label & 7 }
 pub inline fn is_named(label: Label) -> Bool { rank_of(label) != group_rank }
 
 pub inline fn name_of(label: Label) -> Char {
-  // The quick form recovers a character from its rank, as `nodes.character_at` does.
+  // This recovers a character from its rank as `nodes.character_at` does, but with no division.
   claim if rank_of(label) < group_rank { nodes.rank_of(result) == rank_of(label) }
 
   code = rank_of(label) + u32('一')

@@ -1,5 +1,5 @@
 // Finds the characters that have more than six pieces. A search for six of them leaves few
-// characters or none, and the general matcher decides on those.
+// characters or none, and `matcher` decides on those.
 
 import ../layout { Side }
 import ../matcher { Matcher, Request, Scope, State }

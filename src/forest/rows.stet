@@ -1,5 +1,5 @@
-// Reads an ordinary table quickly. It gives up on one that has a mistake or is too large for a
-// forest, and leaves that to `source` and `nodes`, which take any table and say what's wrong.
+// Reads a table quickly. It gives up on one that has a mistake or is too large for version 2, and
+// leaves that to `source` and `nodes`, which take any table and say what's wrong.
 
 part proofs/rows
 

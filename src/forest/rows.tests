@@ -42,7 +42,7 @@ const sample = "\u{feff}# Trees\r\n\r\n 木\t4 # wood\n森\u{3000}⿱木⿰木�
 // strokes.
 const circled_sample = "不 ⿱一③ # ④\n甲 ⿲①⿱一③⿰①①\n一 1\n② 2\n口 3\n乙 ⿰⿰①①⿴②⑳\n木 20"
 
-test "a table with slips is read just when the general reader takes it, and to the same graph" {
+test "a table with slips is read just when `source` takes it, and to the same graph" {
   (original, more) = each((sample, ""), (circled_sample, "①②③⑳⓪㉑"))
   symbols =
     " \t\n\r\u{b}\u{c}\u{3000}、#09-+_a木林森𣏟⿰⿱⿲⿳⿽⿾㇯\u{0}\u{feff}\u{10ffff}".char_list()

@@ -7,7 +7,7 @@ import ../envelope
 import ./forest { max_height, max_held, max_nodes, max_parts, no_part }
 import ./rows { Row, Table }
 
-// Returns a table's file, unless the table has a mistake or is too large for a forest.
+// Returns a table's file, unless the table has a mistake or is too large for version 2.
 pub fn pack(text: Str) -> List<u8>? {
   claim never panics except ["deep recursion"]
   claim terminates
@@ -17,7 +17,7 @@ pub fn pack(text: Str) -> List<u8>? {
   if write(try rows.read(text), edit file) { envelope.seal(file) } else { none }
 }
 
-// Adds the body to `out`, or returns false if the table is too large for a forest.
+// Adds the body to `out`, or returns false if the table is too large for version 2.
 pub fn write(take table: Table, edit out: List<u8>) -> Bool {
   proved require table.is_sound()
   claim never panics

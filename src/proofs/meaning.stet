@@ -1,4 +1,4 @@
-// What follows from the meaning of a search, whichever form answers it.
+// What follows from the meaning of a search, whichever version answers it.
 
 part of meaning
 

@@ -1,6 +1,6 @@
-// The packed graph in its general form, as a file and in memory. Older files have this form, and so
-// does a table that's too large for a forest. It only has upward links, from each piece to the
-// nodes that have it as a part, since a search never needs to go down.
+// The graph of version 1, as a file and in memory. Older files have this version, and so does a
+// table that's too large for version 2. It only has upward links, from each piece to the nodes that
+// have it as a part, since a search never needs to go down.
 //
 // Nodes are numbered in the order that results are shown in. So strokes and the high bits of ranks
 // are stored once for a whole run of nodes, and links only point forward. A file holds, with each

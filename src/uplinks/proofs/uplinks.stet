@@ -1,4 +1,4 @@
-// What a packed graph holds, as the loader proves it, and how that's read as a table.
+// What a graph of version 1 holds, as the loader proves it, and how that's read as a table.
 
 part of uplinks
 

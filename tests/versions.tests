@@ -1,4 +1,4 @@
-// A caller gets the same answers whichever form a table is packed in.
+// A caller gets the same answers whichever version a table is packed in.
 
 import codec
 import hanparts { Index, Match, Piece }
@@ -19,32 +19,32 @@ test "a file from the first release still opens" {
   expect Index.load("hanparts\u{4}") fails :other_version(4)
 }
 
-test "a table with too many strokes for a forest gets the general form" {
+test "a table with over 255 strokes in a character gets version 1" {
   expect version_and_count("一 127\n丶 1\n二 ⿳一丶一") == (2, 1)
   expect version_and_count("一 128\n二 ⿱一一") == (1, 1)
 }
 
-test "so does one that's too deep" {
+test "a table that's too deep gets version 1" {
   height = each(32, 33)
   expect version_and_count("一 1\n塔 {"⿱一".repeat(height)}一")
     == (if height == 32 { 2 } else { 1 }, 1)
 }
 
-test "so does one with too many parts" {
+test "a table with too many parts gets version 1" {
   set_time_limit(120s)
   count = each(65_535, 65_536)
   text = List.filled_by(count - 1, n => "{numbered(n)} 1\n").join("") + "一 1\n二 ⿱一一"
   expect version_and_count(text) == (if count == 65_535 { 2 } else { 1 }, 1)
 }
 
-test "so does one with too many characters" {
+test "a table with too many characters gets version 1" {
   set_time_limit(120s)
   count = each(262_144, 262_145)
   text = List.filled_by(count - 1, n => "{numbered(n)} ⿱一一\n").join("") + "一 1"
   expect version_and_count(text) == (if count == 262_144 { 2 } else { 1 }, count - 1)
 }
 
-test "so does one with too many strokes in radicals that are split" {
+test "a table with too many strokes in radicals that are split gets version 1" {
   count = each(4096, 4097)
   lines = List.filled_by(count, n => {
     "{numbered(n)} ⿱一一\n{numbered(count + n)} ⿰{numbered(n)}{numbered(n)}\n"
