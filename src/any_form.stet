@@ -17,10 +17,10 @@ import ./search { Match, Piece, UnknownPiece }
 pub fn find(graph: Graph, forms: Forms, pieces: [Piece], limit: Size?) -> List<Match>
     fails UnknownPiece {
   spec table = graph.table()
-  proved require graph.is_sound(), forms.are_in(table)
+  proved require forms.go_with(graph)
   claim never panics except ["deep recursion"]
   claim terminates
-  claim succeeds == form_meaning.are_listed(table, pieces)
+  claim succeeds == meaning.are_listed(table, pieces)
   claim if succeeds { form_meaning.is_answer(table, forms, pieces, limit, result) }
   claim if succeeds
       and every piece in pieces { piece.is_exact or forms.of(piece.character).is_empty() } {

@@ -8,7 +8,7 @@
 part proofs/choices
 
 import ./form_meaning { Choice, holds, is_choice, is_option, strokes_left }
-import ./forms { Forms }
+import ./forms { Forms, can_search }
 import ./graphs { Graph }
 import ./meaning { Node }
 import ./search { Match, Piece, UnknownPiece }
@@ -101,7 +101,7 @@ fn options_for(graph: Graph, forms: Forms, piece: Piece) -> List<Piece> {
   var options = forms.allowed_for(piece).map(character => Piece { ..piece, character })
   options.insert(0, piece)
   prove every option: Piece { options.has(option) == is_option(forms, piece, option) }
-  prove form_meaning.are_listed(graph.table(), options)
+  prove meaning.are_listed(graph.table(), options)
   var weighed = options.map(option => (graph.strokes_of(option.character), option))
   weighed.sort_by_int(((strokes, _)) => -strokes)
   weighed.map(((_, option)) => option)

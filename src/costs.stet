@@ -4,7 +4,7 @@
 import ./choices
 import ./forest/few_pieces
 import ./forest/forest
-import ./forms { Forms }
+import ./forms { Forms, can_search }
 import ./graphs { Graph }
 import ./search { Piece, UnknownPiece }
 
@@ -13,7 +13,7 @@ const enough_percent = 200
 
 pub fn is_one_pass_quicker(graph: Graph, forms: Forms, pieces: [Piece], limit: Size?) -> Bool
     fails UnknownPiece {
-  proved require choices.can_search(graph, forms, pieces)
+  proved require can_search(graph, forms, pieces)
   claim never panics except ["deep recursion"]
   claim succeeds
 
@@ -40,7 +40,7 @@ pub fn is_one_pass_quicker(graph: Graph, forms: Forms, pieces: [Piece], limit: S
 
 // Whether it would take as long as one pass just to list what has each piece, as `choices` does.
 fn are_common(graph: Graph, forms: Forms, pieces: [Piece]) -> Bool fails UnknownPiece {
-  proved require choices.can_search(graph, forms, pieces)
+  proved require can_search(graph, forms, pieces)
   claim never panics
   claim succeeds
 
@@ -55,7 +55,7 @@ fn are_common(graph: Graph, forms: Forms, pieces: [Piece]) -> Bool fails Unknown
 
 // Returns roughly the percentage of the table that has a piece in any of its forms.
 fn percent_with(graph: Graph, forms: Forms, piece: Piece) -> Int fails UnknownPiece {
-  proved require choices.can_search(graph, forms, [piece])
+  proved require can_search(graph, forms, [piece])
   claim never panics
   claim succeeds and 0 <= result <= 100
 
@@ -70,7 +70,7 @@ fn percent_with(graph: Graph, forms: Forms, piece: Piece) -> Int fails UnknownPi
 
 // Returns the most strokes that a piece leaves in any character.
 fn most_left_by(graph: Graph, forms: Forms, piece: Piece) -> Size fails UnknownPiece {
-  proved require choices.can_search(graph, forms, [piece])
+  proved require can_search(graph, forms, [piece])
   claim never panics except ["deep recursion"]
   claim succeeds
 

@@ -38,6 +38,16 @@ pub spec fn Forms.are_in(self, table: [meaning.Node]) -> Bool {
   }
 }
 
+// Whether a graph and some forms go together, as those that were loaded from one file do.
+pub spec fn Forms.go_with(self, graph: Graph) -> Bool {
+  graph.is_sound() and @are_in(graph.table())
+}
+
+// What each step of a search with forms may assume, once unknown pieces have been refused.
+pub spec fn can_search(graph: Graph, forms: Forms, pieces: [Piece]) -> Bool {
+  forms.go_with(graph) and meaning.are_listed(graph.table(), pieces)
+}
+
 // Returns a piece's other forms.
 pub fn Forms.of(self, piece: Char) -> [Char] { @by_piece.get(piece) else [] }
 
@@ -106,7 +116,7 @@ pub fn Forms.write(self, inner: [u8]) -> List<u8> {
 pub fn load(file: [u8]) -> (Graph, Forms) fails LoadError {
   claim never panics
   claim terminates
-  claim if succeeds { result.0.is_sound() and result.1.are_in(result.0.table()) }
+  claim if succeeds { result.1.go_with(result.0) }
 
   (lines, inner) = read_lines(envelope.open(file, version)) catch cursor.Error(_) { fail :damaged }
   graph = graphs.load(inner) catch e {

@@ -100,6 +100,10 @@ pub spec fn is_listed(table: [Node], character: Char) -> Bool {
   any node in table { node.name == character }
 }
 
+pub spec fn are_listed(table: [Node], pieces: [Piece]) -> Bool {
+  every piece in pieces { is_listed(table, piece.character) }
+}
+
 pub spec fn strokes_of(table: [Node], character: Char) -> Int {
   opaque
 

@@ -7,7 +7,7 @@
 part proofs/one_pass
 
 import ./form_meaning { Choice, finds, holds, is_choice, strokes_left }
-import ./forms { Forms }
+import ./forms { Forms, can_search }
 import ./graphs { Graph }
 import ./matcher { Matcher, Request, Scope, State }
 import ./meaning { Node }
@@ -23,7 +23,7 @@ const most_choices = 4096
 // with none marked as in another form. It gives up if the stand-ins leave too many choices.
 pub fn find(graph: Graph, forms: Forms, pieces: [Piece]) -> List<Match>? {
   spec table = graph.table()
-  proved require graph.is_sound(), forms.are_in(table), form_meaning.are_listed(table, pieces)
+  proved require can_search(graph, forms, pieces)
   claim never panics
   claim terminates
   claim if result is some(list) { are_fewest(table, forms, pieces, list) }
@@ -114,8 +114,7 @@ fn needs_of(
   choices: [List<Piece>],
 ) -> List<Need> {
   spec table = graph.table()
-  proved require graph.is_sound(),
-    every choice in choices { form_meaning.are_listed(table, choice) }
+  proved require graph.is_sound(), every choice in choices { meaning.are_listed(table, choice) }
   claim never panics
   claim are_needs(table, stand_ins, kinds, choices, result)
 

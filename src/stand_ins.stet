@@ -5,7 +5,7 @@
 part proofs/stand_ins
 
 import ./form_meaning { Choice, holds, is_choice }
-import ./forms { Forms }
+import ./forms { Forms, can_search }
 import ./graphs { Graph }
 import ./meaning { Node, Shares }
 import ./search { Piece }
@@ -33,7 +33,7 @@ type Likeness { strokes: Strokes, is_allowed: List<Bool> }
 // Of the characters that are alike, the first stands in for all.
 pub fn StandIns.new(graph: Graph, forms: Forms, pieces: [Piece]) -> StandIns {
   spec table = graph.table()
-  proved require graph.is_sound(), forms.are_in(table), form_meaning.are_listed(table, pieces)
+  proved require can_search(graph, forms, pieces)
   claim never panics
   claim result.suit(table, forms, pieces)
 

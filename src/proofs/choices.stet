@@ -20,12 +20,6 @@ pub spec fn are_enough(table: [Node], forms: Forms, pieces: [Piece], kept: [List
   }
 }
 
-pub spec fn can_search(graph: Graph, forms: Forms, pieces: [Piece]) -> Bool {
-  graph.is_sound()
-    and forms.are_in(graph.table())
-    and form_meaning.are_listed(graph.table(), pieces)
-}
-
 // Whether a choice leaves the pieces from some place on as they are.
 spec fn is_as_given(pieces: [Piece], choice: [Piece], start: Int) -> Bool {
   choice.size == pieces.size and every at in max(start, 0)..pieces.size { choice[at] == pieces[at] }
@@ -88,7 +82,7 @@ spec fn is_higher(most: Bound, earlier: Bound) -> Bool {
 }
 
 proof fn bound_grows(table: [Node], forms: Forms, pieces: [Piece], later: Bound, most: Bound) {
-  require meaning.is_table(table), forms.are_in(table), form_meaning.are_listed(table, pieces)
+  require meaning.is_table(table), forms.are_in(table), meaning.are_listed(table, pieces)
   require not pieces.is_empty(), is_bound(table, forms, pieces[1..], later)
   require every option: Piece {
     if is_option(forms, pieces[0], option) {

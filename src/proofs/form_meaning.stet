@@ -91,12 +91,8 @@ pub proof fn strokes_are_left(table: [Node], character: Char, pieces: [Piece]) {
   }
 }
 
-pub spec fn are_listed(table: [Node], pieces: [Piece]) -> Bool {
-  every piece in pieces { meaning.is_listed(table, piece.character) }
-}
-
 pub proof fn each_takes_a_stroke(table: [Node], pieces: [Piece]) {
-  require meaning.is_table(table), are_listed(table, pieces)
+  require meaning.is_table(table), meaning.are_listed(table, pieces)
   claim meaning.strokes_asked(table, pieces) >= pieces.size
 }
 

@@ -165,7 +165,7 @@ proof fn is_found(
   character: Char,
   taken: Int,
 ) {
-  require meaning.is_table(table), forms.are_in(table), form_meaning.are_listed(table, pieces)
+  require meaning.is_table(table), forms.are_in(table), meaning.are_listed(table, pieces)
   require table.get(at)?.name == character, has_a_choice(table, forms, pieces, at, taken)
   claim 0 <= taken <= table[at].strokes
   claim any choice: Choice {
