@@ -1,13 +1,13 @@
-// Finds pieces in any of their forms, by searching for one choice of forms at a time and keeping
-// each character's best match. If that would take long because they're common strokes, it leaves
-// them to `one_pass`.
+// Finds pieces in any of their forms. There are two ways, which give the same answer, and `costs`
+// chooses between them. The usual one searches for one choice of forms at a time. The other makes
+// one pass over the table, which is quicker if the pieces are common strokes.
 
 part proofs/any_form
 
 import ./choices
 import ./costs
 import ./form_meaning { Choice, accounts_for, finds, is_choice, is_way, order_of }
-import ./forms { Forms }
+import ./forms { Forms, can_search }
 import ./graphs { Graph }
 import ./meaning { Node }
 import ./nodes
@@ -28,23 +28,36 @@ pub fn find(graph: Graph, forms: Forms, pieces: [Piece], limit: Size?) -> List<M
   }
 
   proof graph.has_a_table()
-  var matches = graph.find(pieces, limit)
+  as_given = graph.find(pieces, limit)
   if pieces.all(piece => forms.allowed_for(piece).is_empty()) {
-    proof has_one_choice(table, forms, pieces, limit, matches)
-    return matches
+    proof has_one_choice(table, forms, pieces, limit, as_given)
+    return as_given
   }
 
   if costs.is_one_pass_quicker(graph, forms, pieces, limit)
-      and one_pass.find(graph, forms, pieces) is some(fewest) {
-    if limit is not none { matches = graph.find(pieces, none) }
-    as_given = Set.of(matches)
-    marked = fewest.map(found => Match { ..found, in_another_form: not as_given.has(found) })
-    spec all = marked
-    answer = first_of(marked, limit)
-    proof fewest_are_enough(table, forms, pieces, limit, fewest, matches, all, answer)
+      and find_in_one_pass(graph, forms, pieces, limit, as_given) is some(answer) {
     return answer
   }
 
+  find_by_choices(graph, forms, pieces, limit, as_given)
+}
+
+// Searches for each choice that's worth trying, and keeps each character's best match. `matches`
+// starts as the answer for the pieces as themselves.
+fn find_by_choices(
+  graph: Graph,
+  forms: Forms,
+  pieces: [Piece],
+  limit: Size?,
+  take matches: List<Match>,
+) -> List<Match> fails UnknownPiece {
+  spec table = graph.table()
+  proved require can_search(graph, forms, pieces), meaning.is_answer(table, pieces, limit, matches)
+  claim never panics except ["deep recursion"]
+  claim terminates
+  claim succeeds and form_meaning.is_answer(table, forms, pieces, limit, result)
+
+  proof graph.has_a_table()
   proof starts_as_given(table, forms, pieces, limit, matches)
   others = choices.worth_trying(graph, forms, pieces)
   for at, choice in others {
@@ -60,6 +73,35 @@ pub fn find(graph: Graph, forms: Forms, pieces: [Piece], limit: Size?) -> List<M
   spec tried = matches
   answer = first_of(matches, limit)
   proof has_tried_enough(table, forms, pieces, limit, tried, others, answer)
+  answer
+}
+
+// Marks and orders what `one_pass` finds, or returns none if that gives up. `as_given` is the
+// answer for the pieces as themselves.
+fn find_in_one_pass(
+  graph: Graph,
+  forms: Forms,
+  pieces: [Piece],
+  limit: Size?,
+  as_given: [Match],
+) -> List<Match>? fails UnknownPiece {
+  spec table = graph.table()
+  proved require can_search(graph, forms, pieces), meaning.is_answer(table, pieces, limit, as_given)
+  claim never panics except ["deep recursion"]
+  claim terminates
+  claim succeeds
+    and if result is some(answer) { form_meaning.is_answer(table, forms, pieces, limit, answer) }
+
+  proof graph.has_a_table()
+  fewest = try one_pass.find(graph, forms, pieces)
+
+  // Marking every match takes the whole answer, which a limit may have cut short.
+  all_as_given = if limit is none { as_given } else { graph.find(pieces, none)[..] }
+  unchanged = Set.of(all_as_given)
+  marked = fewest.map(found => Match { ..found, in_another_form: not unchanged.has(found) })
+  spec all = marked
+  answer = first_of(marked, limit)
+  proof fewest_are_enough(table, forms, pieces, limit, fewest, all_as_given, all, answer)
   answer
 }
 
