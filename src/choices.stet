@@ -93,7 +93,7 @@ fn in_form(take choice: List<Piece>, at: Size, form: Char) -> List<Piece> {
 
 // Returns a piece as itself and in each of its forms. Those with the most strokes come first, since
 // they make the best matches.
-fn options_for(graph: Graph, forms: Forms, piece: Piece) -> List<Piece> {
+fn options_by_strokes(graph: Graph, forms: Forms, piece: Piece) -> List<Piece> {
   proved require can_search(graph, forms, [piece])
   claim never panics
   claim every option: Piece { result.has(option) == is_option(forms, piece, option) }
@@ -146,7 +146,7 @@ fn bound_with(graph: Graph, forms: Forms, piece: Piece, later: Bound, count: Siz
   var most = Bound()
   if count > 0 and later.is_empty() { return most }
 
-  options = options_for(graph, forms, piece)
+  options = options_by_strokes(graph, forms, piece)
   for index, option in options {
     invariant every each in options[..index] { allows_option(table, most, later, count, each) }
 
@@ -215,7 +215,7 @@ fn Hunt.complete(edit self, graph: Graph, forms: Forms, pieces: [Piece], start: 
     prove is_settled(table, forms, pieces, @fewest, start)
   } else {
     spec listed = matches
-    options = options_for(graph, forms, pieces[start.size])
+    options = options_by_strokes(graph, forms, pieces[start.size])
     for at, option in options {
       invariant @is_for(table, forms, pieces), identical(@most_from, old @most_from)
       invariant is_lower(@fewest, old @fewest)

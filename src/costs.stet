@@ -60,7 +60,7 @@ fn percent_with(graph: Graph, forms: Forms, piece: Piece) -> Int fails UnknownPi
   claim succeeds and 0 <= result <= 100
 
   var percent = 0
-  for character in forms.options_for(piece) {
+  for character in forms.characters_for(piece) {
     percent += graph.percent_with(character)
     if percent >= 100 { return 100 }
   }
@@ -75,7 +75,7 @@ fn most_left_by(graph: Graph, forms: Forms, piece: Piece) -> Size fails UnknownP
   claim succeeds
 
   var most: Size = 0
-  for character in forms.options_for(piece) {
+  for character in forms.characters_for(piece) {
     if graph.find([Piece { ..piece, character }], none).last() is some(found) {
       most = max(most, found.remaining)
     }

@@ -66,7 +66,7 @@ pub fn Forms.allows(self, piece: Piece, character: Char) -> Bool {
 }
 
 // Returns all that a search may find a piece as, starting with itself.
-pub fn Forms.options_for(self, piece: Piece) -> List<Char> {
+pub fn Forms.characters_for(self, piece: Piece) -> List<Char> {
   claim every character: Char { result.has(character) == @allows(piece, character) }
 
   [piece.character] + @allowed_for(piece)

@@ -82,7 +82,7 @@ fn wanted_for(stand_ins: StandIns, forms: Forms, pieces: [Piece]) -> List<Piece>
       }
     }
 
-    options = Set.of(forms.options_for(piece)
+    options = Set.of(forms.characters_for(piece)
         .map(character => stand_ins.merge(Piece { ..piece, character })))
       .keys()
     prove every choice: Choice {

@@ -38,7 +38,7 @@ pub fn StandIns.new(graph: Graph, forms: Forms, pieces: [Piece]) -> StandIns {
   claim result.suit(table, forms, pieces)
 
   var by_character = Map<Char, Char>(), first_with = Map<Likeness, Char>()
-  for character in pieces.flat_map(piece => forms.options_for(piece)) {
+  for character in pieces.flat_map(piece => forms.characters_for(piece)) {
     invariant every likeness, first in first_with {
       by_character.get(first) == first and likeness.is_of(table, forms, pieces, first)
     }
@@ -80,7 +80,7 @@ pub fn StandIns.choices(self, forms: Forms, pieces: [Piece], most: Size) -> List
       if @make_up(forms, pieces[..at], choice.pieces) { starts.has(choice.pieces) }
     }
 
-    options = forms.options_for(piece).filter(character => @of(character) == character)
+    options = forms.characters_for(piece).filter(character => @of(character) == character)
     if i128(starts.size) * options.size > most { return none }
     longer =
       options.flat_map(character => starts.map(start => start + [Piece { ..piece, character }]))
