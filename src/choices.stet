@@ -25,57 +25,79 @@ pub fn worth_trying(graph: Graph, forms: Forms, pieces: [Piece]) -> List<List<Pi
   claim terminates
   claim succeeds and are_enough(table, forms, pieces, result)
 
-  if count_for(forms, pieces, few + 1) <= few { return all(forms, pieces) }
+  if all(forms, pieces, few, _ => true) is some(choices) { return choices }
 
   var hunt = Hunt { most_from: bounds(graph, forms, pieces) }
   hunt.complete(graph, forms, pieces, [])
   take hunt.kept
 }
 
-// Counts the choices, but no further than some number.
-pub fn count_for(forms: Forms, pieces: [Piece], most: u8) -> u8 {
+// Counts the choices whose characters are all usable, but no further than some number.
+pub fn count_for(
+  forms: Forms,
+  pieces: [Piece],
+  most: u32,
+  is_usable: pure fn(Char) -> Bool,
+) -> u32 {
   claim never panics
 
-  var total = 1
+  var total: i128 = 1
   for piece in pieces {
-    total *= 1 + forms.allowed_for(piece).size
+    total *= Int(is_usable(piece.character)) + forms.allowed_for(piece).count(is_usable)
     if total >= most { return most }
   }
 
-  u8(total)
+  u32(total)
 }
 
-fn all(forms: Forms, pieces: [Piece]) -> List<List<Piece>> {
+// Returns the choices whose characters are all usable, unless there are more than some number.
+pub fn all(
+  forms: Forms,
+  pieces: [Piece],
+  most: u16,
+  is_usable: pure fn(Char) -> Bool,
+) -> List<List<Piece>>? {
   claim never panics
-  claim every each in result { is_choice(forms, pieces, each) }
-  claim every choice: Choice {
-    if is_choice(forms, pieces, choice.pieces) { result.has(choice.pieces) }
+  claim if result is some(list) {
+    (every each in list { is_start(forms, pieces, each, pieces.size, is_usable) })
+      and every choice: Choice {
+        if is_start(forms, pieces, choice.pieces, pieces.size, is_usable) {
+          list.has(choice.pieces)
+        }
+      }
   }
+
+  if count_for(forms, pieces, u32(most) + 1, is_usable) > most { return none }
 
   var choices: List<List<Piece>> = [copy pieces]
   for at, piece in pieces {
-    invariant every each in choices { is_choice(forms, pieces, each) }
+    invariant every each in choices { is_start(forms, pieces, each, at, is_usable) }
     invariant every choice: Choice {
-      if is_choice(forms, pieces, choice.pieces) and is_as_given(pieces, choice.pieces, at) {
-        choices.has(choice.pieces)
-      }
+      if is_start(forms, pieces, choice.pieces, at, is_usable) { choices.has(choice.pieces) }
     }
 
-    others = forms.allowed_for(piece)
-    changed = others.flat_map(form => choices.map(choice => in_form(choice, at, form)))
+    changed = forms.allowed_for(piece).flat_map(form => {
+      if is_usable(form) { choices.map(choice => in_form(choice, at, form)) } else { [] }
+    })
+
     prove every choice: Choice {
-      if is_choice(forms, pieces, choice.pieces) and is_as_given(pieces, choice.pieces, at + 1) {
-        choices.has(choice.pieces) or changed.has(choice.pieces)
+      if is_start(forms, pieces, choice.pieces, at + 1, is_usable) {
+        if choice.pieces[at] == piece {
+          choices.has(choice.pieces)
+        } else {
+          changed.has(choice.pieces)
+        }
       }
     } by {
       before = Choice { pieces: choice.pieces.with_item_at(at, piece) }
-      prove is_choice(forms, pieces, before.pieces) and is_as_given(pieces, before.pieces, at)
+      prove is_start(forms, pieces, before.pieces, at, is_usable)
       prove choices.has(before.pieces)
       form = choice.pieces[at].character
       prove choice.pieces == before.pieces.with_item_at(at, Piece { ..piece, character: form })
       prove choices.map(each => in_form(each, at, form)).has(choice.pieces)
     }
 
+    if not is_usable(piece.character) { choices.clear() }
     choices.append(changed)
   }
 

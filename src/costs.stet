@@ -17,7 +17,7 @@ pub fn is_one_pass_quicker(graph: Graph, forms: Forms, pieces: [Piece], limit: S
   claim never panics except ["deep recursion"]
   claim succeeds
 
-  count = Int(choices.count_for(forms, pieces, enough_percent))
+  count = Int(choices.count_for(forms, pieces, enough_percent, _ => true))
   are_few = count <= choices.few
   stops_at_limit = limit is not none and pieces.size <= few_pieces.max_wants
   if count < 8 or (are_few and stops_at_limit) { return false }

@@ -4,6 +4,7 @@
 
 part proofs/stand_ins
 
+import ./choices
 import ./form_meaning { Choice, holds, is_choice }
 import ./forms { Forms, can_search }
 import ./graphs { Graph }
@@ -65,7 +66,7 @@ pub spec fn StandIns.make_up(self, forms: Forms, pieces: [Piece], choice: [Piece
 }
 
 // Returns the choices that have only stand-ins, unless there are more than some number.
-pub fn StandIns.choices(self, forms: Forms, pieces: [Piece], most: Size) -> List<List<Piece>>? {
+pub fn StandIns.choices(self, forms: Forms, pieces: [Piece], most: u16) -> List<List<Piece>>? {
   claim never panics
   claim if result is some(all) {
     (every each in all { @make_up(forms, pieces, each) }) and every choice: Choice {
@@ -73,32 +74,7 @@ pub fn StandIns.choices(self, forms: Forms, pieces: [Piece], most: Size) -> List
     }
   }
 
-  var starts: List<List<Piece>> = [[]]
-  for at, piece in pieces {
-    invariant every each in starts { @make_up(forms, pieces[..at], each) }
-    invariant every choice: Choice {
-      if @make_up(forms, pieces[..at], choice.pieces) { starts.has(choice.pieces) }
-    }
-
-    options = forms.characters_for(piece).filter(character => @of(character) == character)
-    if i128(starts.size) * options.size > most { return none }
-    longer =
-      options.flat_map(character => starts.map(start => start + [Piece { ..piece, character }]))
-    prove every choice: Choice {
-      if @make_up(forms, pieces[..at + 1], choice.pieces) { longer.has(choice.pieces) }
-    } by {
-      before = Choice { pieces: choice.pieces[..at] }
-      prove @make_up(forms, pieces[..at], before.pieces)
-      character = choice.pieces[at].character
-      prove options.has(character) and starts.has(before.pieces)
-      prove choice.pieces == before.pieces + [Piece { ..piece, character }]
-      prove starts.map(start => start + [Piece { ..piece, character }]).has(choice.pieces)
-    }
-
-    starts = longer
-  }
-
-  starts
+  choices.all(forms, pieces, most, character => @of(character) == character)
 }
 
 // Returns a piece as it's looked for in a table of stand-ins, where none is exact.

@@ -4,10 +4,10 @@ const rows = "一 1\n㇀ 1\n丨 1\n亅 1\n乙 1\n㇕ 1\n㇆ 2\n一 = ㇀\n丨 = 
 
 fn any_form(pieces: Str) -> List<Piece> { pieces.char_list().map(character => Piece { character }) }
 
-fn choices_for(pieces: [Piece], most: Size = 9) -> List<Text>? {
+fn choices_for(pieces: [Piece], most: u16 = 9) -> List<Text>? {
   (graph, all) = forms.load(hanparts.pack(rows))
-  choices = try StandIns(graph, all, pieces).choices(all, pieces, most)
-  choices.map(choice => choice.map(piece => "{piece.character}").join("")).sorted()
+  listed = try StandIns(graph, all, pieces).choices(all, pieces, most)
+  listed.map(choice => choice.map(piece => "{piece.character}").join("")).sorted()
 }
 
 test "strokes and their forms come down to one choice" {

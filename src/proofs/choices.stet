@@ -20,9 +20,17 @@ pub spec fn are_enough(table: [Node], forms: Forms, pieces: [Piece], kept: [List
   }
 }
 
-// Whether a choice leaves the pieces from some place on as they are.
-spec fn is_as_given(pieces: [Piece], choice: [Piece], start: Int) -> Bool {
-  choice.size == pieces.size and every at in max(start, 0)..pieces.size { choice[at] == pieces[at] }
+// Whether a choice has usable characters before some place, and the pieces as they are from there.
+pub spec fn is_start(
+  forms: Forms,
+  pieces: [Piece],
+  choice: [Piece],
+  end: Int,
+  is_usable: pure fn(Char) -> Bool,
+) -> Bool {
+  is_choice(forms, pieces, choice) and every at, option in choice {
+    if at < end { is_usable(option.character) } else { option == pieces[at] }
+  }
 }
 
 // Whether a bound has each character that holds a choice for some pieces, with enough strokes.
