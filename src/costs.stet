@@ -11,21 +11,43 @@ import ./search { Piece, UnknownPiece }
 // One pass takes about as long as searches that list this much of the table between them.
 const enough_percent = 200
 
+// With fewer choices than this, a pass gains little and may lose. Where nearly every character has
+// the strokes, it takes about as long as four to eight searches.
+const least_choices = 8
+
+// It's single strokes that multiply the choices that can't be ruled out. One or two leave few
+// enough to search in about a tenth of a second at full size. This is cautious, and a pass may be
+// quicker.
+const least_strokes = 3
+
+// Shares of the table are whole percentages, so this is the least that isn't none.
+const least_percent = 1
+
+// This many choices reach `enough_percent` from any such share, so counting more changes nothing.
+const most_counted = enough_percent / least_percent
+
+// In version 2, no character has more pieces than this, so a pass would find nothing. In version 1,
+// some may, but they're taken to be too few for a pass over the whole table to pay.
+const most_pieces = forest.max_strokes
+
 pub fn is_one_pass_quicker(graph: Graph, forms: Forms, pieces: [Piece], limit: Size?) -> Bool
     fails UnknownPiece {
   proved require can_search(graph, forms, pieces)
   claim never panics except ["deep recursion"]
   claim succeeds
 
-  count = Int(choices.count_for(forms, pieces, enough_percent, _ => true))
+  count = Int(choices.count_for(forms, pieces, most_counted, _ => true))
   are_few = count <= choices.few
-  stops_at_limit = limit is not none and pieces.size <= few_pieces.max_wants
-  if count < 8 or (are_few and stops_at_limit) { return false }
 
-  // With more pieces than a character has strokes, there's nothing to find either way.
-  if pieces.size > forest.max_strokes { return false }
+  // In version 2, a search for a few pieces stops early if it has a limit, but a pass never does.
+  stops_at_limit = limit is not none and pieces.size <= few_pieces.max_wants
+  if count < least_choices or (are_few and stops_at_limit) { return false }
+
+  if pieces.size > most_pieces { return false }
   strokes = pieces.filter(piece => graph.strokes_of(piece.character) == 1)
-  if strokes.size < 3 or not (are_few or are_common(graph, forms, strokes)) { return false }
+  if strokes.size < least_strokes or not (are_few or are_common(graph, forms, strokes)) {
+    return false
+  }
 
   // A rare piece makes each search short. But plain strokes rule out so few of many choices that
   // this only helps if they can't be beside that piece at all.
