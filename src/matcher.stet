@@ -150,6 +150,56 @@ fn Matcher.or_whole(edit self, of_parts: State, piece: Size, position: Position)
   @number(by_spot)
 }
 
+// Returns a node's state. `part_at` gives the state and the side of each of its parts.
+pub inline fn Matcher.state_of(
+  edit self,
+  request: ProofOnly<Request>,
+  table: ProofOnly<List<Node>>,
+  node: ProofOnly<Int>,
+  kinds: [Piece],
+  name: Char?,
+  part_count: Size,
+  part_at: pure fn(Size) -> (State, Side),
+) -> State {
+  proved require @is_for(request), request.kinds == kinds, 0 <= node < table.size
+  proved require name == table[node].name, part_count == table[node].parts.size
+  proved require every at, each in table[node].parts {
+    meaning.is_smaller(table, each.node, node)
+      and @means(request, table, request.all_of(table, each.node), part_at(at).0)
+      and part_at(at).1 == each.side
+  }
+
+  claim never panics
+  claim @follows(old self), @means(request, table, request.all_of(table, node), result)
+
+  proof @starts(request, table, node)
+  var state = empty
+  for at in 0..part_count {
+    spec scope = Scope { node, parts: at, kinds: 0 }
+
+    // The state covers the parts so far.
+    invariant @follows(old self) and @means(request, table, scope, state)
+
+    (of_part, side) = part_at(at)
+    state = @take_part(request, table, proof_only(scope), state, of_part, side)
+  }
+
+  for at, kind in kinds {
+    spec scope = Scope { node, parts: part_count, kinds: at }
+
+    // It covers them all, and the node itself as each kind so far.
+    invariant @follows(old self) and @means(request, table, scope, state)
+
+    if name == kind.character {
+      state = @take_whole(request, table, proof_only(scope), state, at, kind.position)
+    } else {
+      proof request.skips(@reach(state), table, scope, at + 1)
+    }
+  }
+
+  state
+}
+
 // Returns a node's state, given the state from its first few parts, and that of the next one.
 pub inline fn Matcher.take_part(
   edit self,

@@ -9,7 +9,7 @@ part proofs/one_pass
 import ./form_meaning { Choice, finds, holds, is_choice, strokes_left }
 import ./forms { Forms, can_search }
 import ./graphs { Graph }
-import ./matcher { Matcher, Request, Scope, State }
+import ./matcher { Matcher, Request, State }
 import ./meaning { Node }
 import ./search { Match, Piece }
 import ./stand_ins { StandIns, has_a_choice }
@@ -184,16 +184,15 @@ fn states_of(
       states.means(request, merged, request.all_of(merged, each), by_node[each])
     }
 
-    name = nodes[node].name.map(character => stand_ins.of(character))
-    by_node[node] = state_of(
-      nodes[node].parts,
-      name,
+    parts = nodes[node].parts
+    by_node[node] = states.state_of(
+      request,
       proof_only(merged),
       proof_only(node),
-      by_node,
-      request,
       kinds,
-      edit states,
+      nodes[node].name.map(character => stand_ins.of(character)),
+      parts.size,
+      at => (by_node[parts[at].node], parts[at].side),
     )
   }
 
@@ -211,56 +210,4 @@ fn parts_first(nodes: [unpacked.Node], table: ProofOnly<List<Node>>) -> List<Int
   order = keys.map(((_, node)) => node)
   proof smaller_come_first(table, order)
   order
-}
-
-fn state_of(
-  parts: [unpacked.Part],
-  name: Char?,
-  table: ProofOnly<List<Node>>,
-  node: ProofOnly<Int>,
-  by_node: [State],
-  request: ProofOnly<Request>,
-  kinds: [Piece],
-  edit states: Matcher,
-) -> State {
-  proved require states.is_for(request),
-    request.kinds == kinds,
-    0 <= node < table.size,
-    by_node.size == table.size
-  proved require name == table[node].name, unpacked.are_parts(parts, table[node].parts)
-  proved require every each in table[node].parts {
-    meaning.is_smaller(table, each.node, node)
-      and states.means(request, table, request.all_of(table, each.node), by_node[each.node])
-  }
-
-  claim never panics
-  claim states.follows(old states),
-    states.means(request, table, request.all_of(table, node), result)
-
-  proof states.starts(request, table, node)
-  var state = matcher.empty
-  for at, each in parts {
-    spec scope = Scope { node, parts: at, kinds: 0 }
-
-    // The state covers the parts so far.
-    invariant states.follows(old states) and states.means(request, table, scope, state)
-
-    state =
-      states.take_part(request, table, proof_only(scope), state, by_node[each.node], each.side)
-  }
-
-  for at, kind in kinds {
-    spec scope = Scope { node, parts: parts.size, kinds: at }
-
-    // It covers them all, and the node itself as each kind so far.
-    invariant states.follows(old states) and states.means(request, table, scope, state)
-
-    if name == kind.character {
-      state = states.take_whole(request, table, proof_only(scope), state, at, kind.position)
-    } else {
-      proof request.skips(states.reach(state), table, scope, at + 1)
-    }
-  }
-
-  state
 }

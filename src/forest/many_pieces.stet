@@ -2,9 +2,8 @@
 // characters or none, and `matcher` decides on those.
 
 import ../layout { Side }
-import ../matcher { Matcher, Request, Scope, State }
+import ../matcher { Matcher, Request, State }
 import ../meaning
-import ../nodes
 import ../search { Piece }
 import ./best { Best }
 import ./few_pieces { Want, max_wants }
@@ -135,54 +134,25 @@ fn Judge.of_node(
   decreases 2 * graph.strokes(node)
 
   proof graph.halves_are_parts(node)
-  var state = matcher.empty
-  if node >= graph.whole_count {
-    side = Side.all[forest.side_of(graph.labels[node])]
+  label = graph.labels[node]
+  is_split = node >= graph.whole_count
+  var halves = [(matcher.empty, Side.left); 2]
+  if is_split {
+    side = Side.all[forest.side_of(label)]
     of_radical = @of_part(graph, pieces, graph.radical_of(node))
     of_stem = @of_part(graph, pieces, stem)
-    proof @states.starts(@request, table, node)
-    state = @states.take_part(
-      @request,
-      proof_only(table),
-      proof_only(Scope { node, parts: 0, kinds: 0 }),
-      state,
-      of_radical,
-      side,
-    )
-    state = @states.take_part(
-      @request,
-      proof_only(table),
-      proof_only(Scope { node, parts: 1, kinds: 0 }),
-      state,
-      of_stem,
-      side.opposite(),
-    )
-  } else {
-    proof @states.starts(@request, table, node)
+    halves = [(of_radical, side), (of_stem, side.opposite())]
   }
 
-  spec before = @states
-  spec parts = meaning.part_count(table, node)
-  for at, kind in @kinds {
-    invariant @states.follows(before)
-      and state < @states.count()
-      and @request.means(@states.reach(state), table, Scope { node, parts, kinds: at })
-
-    if nodes.rank_of(kind.character) == forest.rank_of(graph.labels[node]) {
-      state = @states.take_whole(
-        @request,
-        proof_only(table),
-        proof_only(Scope { node, parts, kinds: at }),
-        state,
-        at,
-        kind.position,
-      )
-    } else {
-      proof @request.skips(@states.reach(state), table, Scope { node, parts, kinds: at }, at + 1)
-    }
-  }
-
-  state
+  @states.state_of(
+    @request,
+    proof_only(table),
+    proof_only(node),
+    @kinds,
+    if forest.is_named(label) { forest.name_of(label) } else { none },
+    if is_split { 2 } else { 0 },
+    at => halves[at],
+  )
 }
 
 // allow(deep-input): each level has fewer strokes, and a node has at most 255
