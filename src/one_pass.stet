@@ -70,7 +70,7 @@ fn wanted_for(stand_ins: StandIns, forms: Forms, pieces: [Piece]) -> List<Piece>
   claim never panics
   claim every choice: Choice {
     if is_choice(forms, pieces, choice.pieces) {
-      form_meaning.is_among(stand_ins.merged(choice.pieces), result)
+      meaning.is_among(stand_ins.merged(choice.pieces), result)
     }
   }
 
@@ -78,7 +78,7 @@ fn wanted_for(stand_ins: StandIns, forms: Forms, pieces: [Piece]) -> List<Piece>
   for at, piece in pieces {
     invariant every choice: Choice {
       if is_choice(forms, pieces[..at], choice.pieces) {
-        form_meaning.is_among(stand_ins.merged(choice.pieces), wanted)
+        meaning.is_among(stand_ins.merged(choice.pieces), wanted)
       }
     }
 
@@ -87,7 +87,7 @@ fn wanted_for(stand_ins: StandIns, forms: Forms, pieces: [Piece]) -> List<Piece>
       .keys()
     prove every choice: Choice {
       if is_choice(forms, pieces[..at + 1], choice.pieces) {
-        form_meaning.is_among(stand_ins.merged(choice.pieces), wanted + options)
+        meaning.is_among(stand_ins.merged(choice.pieces), wanted + options)
       }
     } by {
       before = Choice { pieces: choice.pieces[..at] }

@@ -285,10 +285,6 @@ proof fn set_is_enough(
   }
 }
 
-spec fn is_among(few: [Piece], all: [Piece]) -> Bool {
-  every piece: Piece { few.count_of(piece) <= all.count_of(piece) }
-}
-
 // As many of a set's first few pieces as a list has copies of.
 spec fn fitting(pieces: [Piece], set: Wants, room: [Piece], count: Int) -> Wants {
   decreases count
@@ -347,7 +343,9 @@ proof fn set_is_needed(
     stand_for(graph, wants, pieces),
     wants.size <= few_pieces.max_wants,
     set & few_pieces.all_of(wants) == set
-  require 0 <= node < graph.labels.size, meaning.has(table, node, spot, all), is_among(few, all)
+  require 0 <= node < graph.labels.size,
+    meaning.has(table, node, spot, all),
+    meaning.is_among(few, all)
 
   claim few_pieces.has_set(graph, wants, node, spot, set)
 

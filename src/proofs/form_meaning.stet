@@ -4,10 +4,6 @@ part of form_meaning
 
 // A character that has some pieces has any few of them, in any order.
 
-pub spec fn is_among(few: [Piece], all: [Piece]) -> Bool {
-  every piece: Piece { few.count_of(piece) <= all.count_of(piece) }
-}
-
 // Gives `earlier` as many of the pieces as a list has copies of, and leaves the rest.
 spec fn share_like(pieces: [Piece], room: [Piece]) -> Shares {
   opaque
@@ -29,7 +25,7 @@ spec fn share_like(pieces: [Piece], room: [Piece]) -> Shares {
 }
 
 pub proof fn node_has_fewer(table: [Node], at: Int, spot: Spot, all: [Piece], few: [Piece]) {
-  require meaning.has(table, at, spot, all), is_among(few, all)
+  require meaning.has(table, at, spot, all), meaning.is_among(few, all)
   claim meaning.has(table, at, spot, few)
   decreases (max(meaning.strokes_at(table, at), 0), max(at, 0), meaning.part_count(table, at) + 1)
 
@@ -47,7 +43,7 @@ proof fn parts_have_fewer(
   all: [Piece],
   few: [Piece],
 ) {
-  require meaning.parts_have(table, at, count, spot, all), is_among(few, all)
+  require meaning.parts_have(table, at, count, spot, all), meaning.is_among(few, all)
   claim meaning.parts_have(table, at, count, spot, few)
   decreases (max(meaning.strokes_at(table, at), 0), max(at, 0), max(count, 0))
 
@@ -67,7 +63,7 @@ proof fn parts_have_fewer(
 }
 
 pub proof fn holds_fewer(table: [Node], character: Char, all: [Piece], few: [Piece]) {
-  require holds(table, character, all), is_among(few, all)
+  require holds(table, character, all), meaning.is_among(few, all)
   claim holds(table, character, few)
 
   prove every at in 0..table.size {

@@ -2,6 +2,11 @@
 
 part of meaning
 
+// Whether one list has as many copies of each piece as another, in any order.
+pub spec fn is_among(few: [Piece], all: [Piece]) -> Bool {
+  every piece: Piece { few.count_of(piece) <= all.count_of(piece) }
+}
+
 // Some way of sharing out the pieces, if there is one.
 pub spec fn is_way(
   table: [Node],

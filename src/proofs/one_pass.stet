@@ -99,7 +99,7 @@ proof fn needs_decide(
   require meaning.is_table(table), 0 <= at < table.size, stand_ins.suit(table, forms, pieces)
   require request.is_valid(), request.means(reach, merged, request.all_of(merged, at))
   require every each in choices {
-    is_choice(forms, pieces, each) and form_meaning.is_among(stand_ins.merged(each), request.pieces)
+    is_choice(forms, pieces, each) and meaning.is_among(stand_ins.merged(each), request.pieces)
   }
 
   require every choice: Choice {

@@ -224,7 +224,7 @@ spec fn StandIns.lined_up(self, found: [Piece], pieces: [Piece]) -> [Piece] {
 
 proof fn StandIns.lines_up(self, found: [Piece], pieces: [Piece]) {
   require @are_alike(found, pieces)
-  claim form_meaning.is_among(@lined_up(found, pieces), found)
+  claim meaning.is_among(@lined_up(found, pieces), found)
   claim @replaced(@lined_up(found, pieces)) == @replaced(pieces)
   decreases pieces.size
 
