@@ -2,7 +2,7 @@
 
 import ./nodes { code_points }
 
-// A character's rank, or the one after them all, which stands for a group.
+// A character's rank, or the one after them all, which stands for any node with no name.
 pub type Key = u32 where it <= code_points
 
 const word_count = code_points / 64 + 1

@@ -157,7 +157,8 @@ fn character_of(word: Str) -> Char fails Mistake {
 }
 
 // Returns a text with ASCII's spaces, and LF for each line ending. A Chinese keyboard types a wide
-// space, and some editors begin a file with a byte order mark.
+// space, and some editors begin a file with a byte order mark. This drops one mark, and `Str.lines`
+// then drops a second if there is one, so forest/rows.stet drops two.
 fn plain_text(text: Str) -> Text {
   var plain = text.trim_prefix("\u{feff}").replace("\u{3000}", " ").replace("\r\n", "\n")
   for ending in ["\r", "\u{85}", "\u{2028}", "\u{2029}"] { plain = plain.replace(ending, "\n") }

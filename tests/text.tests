@@ -14,6 +14,15 @@ test "nor does it hide a loop" {
   }
 }
 
+test "up to two byte order marks are dropped, whichever reader takes the table" {
+  text = each("木 4", "木 256")  // one for each version
+  for count in 1..=2 {
+    expect hanparts.pack("\u{feff}".repeat(count) + text) == hanparts.pack(text)
+  }
+
+  expect hanparts.pack("\u{feff}".repeat(3) + text) fails BadLine { line: 1, mistake: :malformed }
+}
+
 // The ways in which Unicode says that a line may end.
 table Ending          | symbols: Str {
   lf                  | "\n"

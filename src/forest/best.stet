@@ -1,5 +1,5 @@
 // Keeps the first few of the labels that it's offered, in any order and with repeats. It drops
-// those of groups.
+// those of nodes with no name.
 
 part proofs/best
 
@@ -94,7 +94,7 @@ pub proof fn Best.was_added_to(self, earlier: Best, more: [Label]) {
   claim @follows(earlier), every label in more { @covers(label) }
 }
 
-// Whether the named labels are in order. Groups may be in any order among themselves.
+// Whether the named labels are in order. The unnamed may be in any order among themselves.
 pub spec fn is_ordered(labels: [Label]) -> Bool {
   every j in 0..labels.size {
     every i in 0..j { labels[i] <= labels[j] or not forest.is_named(labels[j]) }
@@ -217,7 +217,7 @@ pub fn Best.sorted(take self) -> List<Label> {
   take @labels
 }
 
-// Moves sorted labels down over their repeats and groups, and returns how many are left.
+// Moves sorted labels down over their repeats and the unnamed, and returns how many are left.
 simd fn drop_extras(edit labels: [Label]) -> Size {
   proved require is_sorted(labels), not labels.has(no_label)
   claim never panics

@@ -14,7 +14,7 @@ import ./scans { Filter, Highs, Scan, Sighting }
 
 pub simd fn find(graph: Forest, wants: [Want], edit found: Best) {
   require 2 <= wants.size <= max_wants
-  proved require graph.is_sound(), are_parts(graph, wants), is_after(graph, wants, found)
+  proved require graph.is_sound(), are_parts(graph, wants), collects_matches(graph, wants, found)
   claim never panics except ["deep recursion"]
   claim terminates
   claim found.follows(old found)
@@ -58,7 +58,7 @@ pub simd fn find(graph: Forest, wants: [Want], edit found: Best) {
 // Searches from one piece, and from the parts that have it as their radical.
 inline fn Request.climb_from(self, graph: Forest, at: Size, piece: u16, edit found: Best) {
   proved require @is_for(graph),
-    is_after(graph, @wants, found),
+    collects_matches(graph, @wants, found),
     at < @wants.size,
     piece == @wants[at].node
   claim never panics except ["deep recursion"]
@@ -85,7 +85,10 @@ inline fn Request.climb_from(self, graph: Forest, at: Size, piece: u16, edit fou
 
 // Searches from each radical that has some of the pieces inside it.
 fn Request.climb_from_holders(self, graph: Forest, wants: [Want], edit found: Best) {
-  proved require @is_for(graph), is_after(graph, @wants, found), wants == @wants, not @is_plain
+  proved require @is_for(graph),
+    collects_matches(graph, @wants, found),
+    wants == @wants,
+    not @is_plain
   claim never panics except ["deep recursion"]
   claim found.follows(old found),
     every radical in graph.radicals { is_radical_done(graph, wants, found, radical) }
@@ -162,7 +165,7 @@ inline fn Request.climb_from_holder(
   edit found: Best,
 ) {
   proved require @is_for(graph),
-    is_after(graph, @wants, found),
+    collects_matches(graph, @wants, found),
     not @is_plain,
     graph.radicals.has(radical)
   proved require includes(graph, @wants, held, radical.node, @wants.size)
@@ -191,7 +194,7 @@ inline fn Request.climb_from_holder(
 // Offers the tips of a radical that has all of the pieces inside it. A tip whose stem has any of
 // them is reached through that stem.
 inline fn Request.offer_held(self, graph: Forest, radical: Radical, edit found: Best) {
-  proved require @is_for(graph), is_after(graph, @wants, found), graph.radicals.has(radical)
+  proved require @is_for(graph), collects_matches(graph, @wants, found), graph.radicals.has(radical)
   claim never panics except ["deep recursion"]
   claim found.follows(old found), are_tips_done(graph, @wants, found, radical)
 
@@ -225,7 +228,9 @@ inline fn Request.offer_held(self, graph: Forest, radical: Radical, edit found: 
 
 // Searches the run of each part in a list, until those that are left have too many strokes.
 inline fn Request.climb_each(self, graph: Forest, list: Span, missing: Wants, edit found: Best) {
-  proved require @is_for(graph), is_after(graph, @wants, found), @may_climb(graph, list, missing)
+  proved require @is_for(graph),
+    collects_matches(graph, @wants, found),
+    @may_climb(graph, list, missing)
   proved require forest.is_in_order(graph.labels, list.start, list.end)
   claim never panics except ["deep recursion"]
   claim found.follows(old found)
@@ -253,7 +258,9 @@ const batch_size = 64
 
 // Offers the matches in some parts' runs, given the pieces that those parts can't supply.
 simd fn Request.climb(self, graph: Forest, bases: Span, missing: Wants, edit found: Best) {
-  proved require @is_for(graph), is_after(graph, @wants, found), @may_climb(graph, bases, missing)
+  proved require @is_for(graph),
+    collects_matches(graph, @wants, found),
+    @may_climb(graph, bases, missing)
   claim never panics except ["deep recursion"]
   claim terminates
   claim found.follows(old found)
@@ -346,7 +353,7 @@ inline fn Request.follow(
   edit found: Best,
 ) {
   proved require @is_for(graph),
-    is_after(graph, @wants, found),
+    collects_matches(graph, @wants, found),
     @may_climb(graph, bases, missing),
     missing != 0
   proved require scans.is_in_runs(sighting, graph.runs[bases.start..bases.end])
@@ -403,7 +410,9 @@ inline fn Request.follow_link(
   edit done: Span,
   edit found: Best,
 ) {
-  proved require @is_for(graph), is_after(graph, @wants, found), @may_follow(graph, at, missing)
+  proved require @is_for(graph),
+    collects_matches(graph, @wants, found),
+    @may_follow(graph, at, missing)
   proved require done.end <= graph.labels.size, are_dealt_with(graph, @wants, found, done, missing)
   claim never panics except ["deep recursion"]
   claim found.follows(old found), is_settled(graph, @wants, found, at, missing)
@@ -517,7 +526,7 @@ inline fn Request.scan_for(self, graph: Forest, runs: [Span], missing: Wants, ed
 // Offers the nodes of a part's run that meet the request. All of them do if it's plain.
 simd fn Request.offer(self, graph: Forest, base: Size, edit found: Best) {
   proved require @is_for(graph),
-    is_after(graph, @wants, found),
+    collects_matches(graph, @wants, found),
     graph.whole_count <= base < graph.runs.size
   proved require not @is_plain or has_anywhere(graph, @wants, base, @all)
   claim never panics except ["deep recursion"]
@@ -557,7 +566,7 @@ simd fn Request.offer(self, graph: Forest, base: Size, edit found: Best) {
 // Does the same for a tip whose radical is needed, since its stems lack the missing pieces.
 inline fn Request.offer_tip(self, graph: Forest, at: Size, tip: Node, edit found: Best) {
   proved require @is_for(graph),
-    is_after(graph, @wants, found),
+    collects_matches(graph, @wants, found),
     at < graph.labels.size,
     tip == graph.link_at(at),
     tip >= graph.runs.size

@@ -116,7 +116,7 @@ inline fn offer_matches(graph: Forest, pieces: [Piece], wants: [Want], edit foun
   spec table = table_of(graph)
   proved require graph.is_sound(),
     tables.stand_for(graph, wants, pieces),
-    tables.is_after(graph, pieces, found)
+    tables.collects_just_matches(graph, pieces, found)
   claim never panics except ["deep recursion"]
   claim found.follows(old found), tables.has_offered_all(graph, pieces, found)
 

@@ -35,20 +35,22 @@ pub type Node = Int where 0 <= it < max_nodes
 // sort in the order of results.
 pub type Label = u32
 
-pub const group_rank = 0x11_0000  // for each node with no name, including a circled number's
+// The rank of each node with no name, which is a group or a circled number.
+pub const unnamed_rank = 0x11_0000
+
 pub const first_surrogate = u32(nodes.rank_of('\u{d7ff}') + 1)
 
 pub inline fn strokes_of(label: Label) -> u32 { label >> 24 }
 pub inline fn rank_of(label: Label) -> u32 { (label >> 3) & 0x1f_ffff }
 pub inline fn side_of(label: Label) -> u32 { label & 7 }
-pub inline fn is_named(label: Label) -> Bool { rank_of(label) != group_rank }
+pub inline fn is_named(label: Label) -> Bool { rank_of(label) != unnamed_rank }
 
 pub inline fn name_of(label: Label) -> Char {
   // This recovers a character from its rank as `nodes.character_at` does, but with no division.
-  claim if rank_of(label) < group_rank { nodes.rank_of(result) == rank_of(label) }
+  claim if rank_of(label) < unnamed_rank { nodes.rank_of(result) == rank_of(label) }
 
   code = rank_of(label) + u32('一')
-  Char(min(code, code -% u32(group_rank)))
+  Char(min(code, code -% u32(unnamed_rank)))
 }
 
 // The numbers from `start` to before `end`.

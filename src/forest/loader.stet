@@ -20,7 +20,7 @@ import ../layout { Side }
 import ../ranks { Ranks }
 import ../spots { Spot }
 import ./forest {
-  Forest, Holder, Label, Radical, Span, first_surrogate, group_rank, max_height, no_part,
+  Forest, Holder, Label, Radical, Span, first_surrogate, unnamed_rank, max_height, no_part,
   spare_links,
 }
 
@@ -469,7 +469,7 @@ simd fn make_labels(lows: [u8], highs: [u8], strokes: [u8]) -> List<Label> fails
     every label in result { forest.is_label(label) }
   }
 
-  claim if succeeds { result.all(label => forest.rank_of(label) <= group_rank) }
+  claim if succeeds { result.all(label => forest.rank_of(label) <= unnamed_rank) }
 
   labels = List.filled_by(strokes.size, node => {
     (u32(strokes[node]) << 24) | (u32(highs[node]) << 16) | lows.load_le16(2 * node)
@@ -489,7 +489,7 @@ simd fn make_labels(lows: [u8], highs: [u8], strokes: [u8]) -> List<Label> fails
   }
 
   if last_side >= Side.all.size { fail :damaged }
-  if last_rank > group_rank or from_surrogates < 0x800 { fail :damaged }
+  if last_rank > unnamed_rank or from_surrogates < 0x800 { fail :damaged }
   labels
 }
 
@@ -516,7 +516,7 @@ simd fn check_order(graph: Forest) fails LoadError {
   for node in 1..labels.size {
     invariant falls == falls_before(labels, node)
 
-    falls += Int(is_after(labels[node - 1], labels[node]))
+    falls += Int(is_fall(labels[node - 1], labels[node]))
   }
 
   proof no_falls_is_order(labels, 0, graph.whole_count)
@@ -554,11 +554,12 @@ inline fn fall_at_start(labels: [Label], list: Span) -> Int {
       == falls_before(labels, list.end) - falls_before(labels, list.start)
   }
 
-  Int(list.size() > 0 and is_after(labels[list.start - 1], labels[list.start]))
+  Int(list.size() > 0 and is_fall(labels[list.start - 1], labels[list.start]))
 }
 
-// Groups with the same strokes differ only in their sides, and may be in any order.
-inline fn is_after(a: Label, b: Label) -> Bool {
+// Whether two labels are out of order. Their sides don't count, so unnamed nodes with the same
+// strokes may be in any order.
+inline fn is_fall(a: Label, b: Label) -> Bool {
   claim result == (a / 8 > b / 8)
 
   a > b | 7
@@ -566,7 +567,7 @@ inline fn is_after(a: Label, b: Label) -> Bool {
 
 // Checks that no character has two nodes. Counting afterward is quicker than testing each one.
 simd fn check_names(labels: [Label]) fails LoadError {
-  require labels.all(label => forest.rank_of(label) <= group_rank)
+  require labels.all(label => forest.rank_of(label) <= unnamed_rank)
   claim never panics
   claim if succeeds { forest.has_no_name_twice(labels) }
 

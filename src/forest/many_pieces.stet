@@ -15,7 +15,7 @@ pub fn find(graph: Forest, pieces: [Piece], wants: [Want], edit found: Best) {
   proved require graph.is_sound(),
     wants.size > max_wants,
     tables.stand_for(graph, wants, pieces),
-    tables.is_after(graph, pieces, found)
+    tables.collects_just_matches(graph, pieces, found)
   claim never panics except ["deep recursion"]
   claim terminates
   claim found.follows(old found), tables.has_offered_all(graph, pieces, found)

@@ -6,7 +6,7 @@ part proofs/rows
 import ../circled
 import ../layout { Layout }
 import ../nodes
-import ./forest { group_rank, max_nodes, max_strokes }
+import ./forest { unnamed_rank, max_nodes, max_strokes }
 
 // A character, a group or a circled number. Its parts are positions in the list of rows.
 pub data Row {
@@ -21,7 +21,7 @@ pub data Row {
 
 pub type Kind = unlisted | whole | split
 
-inline fn Row.is_group(self) -> Bool { @rank == group_rank and @kind == :split }
+inline fn Row.is_group(self) -> Bool { @rank == unnamed_rank and @kind == :split }
 
 // `order` has the rows that are distinct pieces, in the order of results. Only those are parts.
 pub data Table { rows: List<Row>, order: List<u32> }
@@ -34,7 +34,8 @@ pub fn read(text: Str) -> Table? {
   var reader = Reader {}
   reader.rows.reserve(min(text.size / 12, max_nodes))
 
-  // Like `source.parse`, this drops up to two byte order marks.
+  // The readers have to agree, and `source.parse` drops up to two byte order marks: one in
+  // `plain_text`, and another in `Str.lines`.
   if not reader.read_lines(text.trim_prefix("\u{feff}").trim_prefix("\u{feff}")) { return none }
   if reader.take_circled() { reader.mark_vague_groups() }
   for at in 0..reader.rows.size {
@@ -54,7 +55,7 @@ type Reader {
   unnamed: List<u32> = [],  // the rows of circled numbers, and then those of groups
 
   // For each rank, its row plus 1. Only the pages that are used take room, after an empty one.
-  pages: [u32; group_rank / page_size] = [0; group_rank / page_size],
+  pages: [u32; unnamed_rank / page_size] = [0; unnamed_rank / page_size],
   by_rank: List<u32> = List.filled(page_size, 0),
 
   open: List<Open> = [],
@@ -100,7 +101,7 @@ inline fn Reader.add_group(edit self, layout: Layout) -> u32? {
 
   if @rows.size >= max_nodes { return none }
   @unnamed.push(u32(@rows.size))
-  @rows.push(Row { rank: group_rank, layout, kind: :split })
+  @rows.push(Row { rank: unnamed_rank, layout, kind: :split })
   u32(@rows.size - 1)
 }
 
@@ -228,7 +229,7 @@ fn Reader.take_circled(edit self) -> Bool {
     row = @by_rank[slot].checked_sub(1) else continue
     if @rows[row].kind != :unlisted { continue }
 
-    @rows[row] = Row { rank: group_rank, strokes: u8(strokes), kind: :whole, is_vague: true }
+    @rows[row] = Row { rank: unnamed_rank, strokes: u8(strokes), kind: :whole, is_vague: true }
     @by_rank[slot] = 0
     @unnamed.insert(0, row)
   }

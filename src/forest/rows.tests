@@ -9,7 +9,7 @@ fn graph_of(text: Str) -> List<Node>? {
   order.map(at => {
     row = rows[at]
     var node = Node { name: none, strokes: row.strokes, split: none }
-    if row.rank != group_rank { node.name = nodes.character_at(row.rank) }
+    if row.rank != unnamed_rank { node.name = nodes.character_at(row.rank) }
     if row.kind == :split {
       node.split = Split { layout: row.layout, first: place[row.first], second: place[row.second] }
     }

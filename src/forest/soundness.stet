@@ -222,7 +222,7 @@ pub spec fn Forest.has_runs(self, node_count: Int) -> Bool {
     }
 }
 
-// Each label has a side, and is a group's or else the only one of some character.
+// Each label has a side, and is unnamed or else the only one of some character.
 pub spec fn Forest.has_labels(self) -> Bool {
   (every label in @labels { is_label(label) }) and has_no_name_twice(@labels)
 }
@@ -230,7 +230,7 @@ pub spec fn Forest.has_labels(self) -> Bool {
 pub spec fn is_label(label: Label) -> Bool {
   strokes_of(label) > 0
     and side_of(label) < 7
-    and rank_of(label) <= group_rank
+    and rank_of(label) <= unnamed_rank
     and not first_surrogate <= rank_of(label) < first_surrogate + 0x800
 }
 
@@ -305,7 +305,7 @@ pub spec fn is_first_in(
     and every other in start..min(Int(node), end) { bucket_at(labels, size, other) != bucket }
 }
 
-// The bucket that a part belongs in, or -1 for a group.
+// The bucket that a part belongs in, or -1 if it has no name.
 pub spec fn bucket_at(labels: [Label], size: Int, node: Int) -> Int {
   opaque
 

@@ -36,7 +36,7 @@ pub spec fn name_in(label: Label) -> Char? {
     (result == character) == (nodes.rank_of(character) == forest.rank_of(label))
   }
 
-  if forest.rank_of(label) < forest.group_rank {
+  if forest.rank_of(label) < forest.unnamed_rank {
     nodes.character_at(forest.rank_of(label))
   } else {
     none
@@ -454,8 +454,8 @@ pub spec fn labels_with(graph: Forest, pieces: [Piece]) -> [Label] {
   labels
 }
 
-// Whether `found` is after just the nodes that have some pieces.
-pub spec fn is_after(graph: Forest, pieces: [Piece], found: Best) -> Bool {
+// Whether the labels that `found` may take are just those of the nodes that have some pieces.
+pub spec fn collects_just_matches(graph: Forest, pieces: [Piece], found: Best) -> Bool {
   found.is_valid() and found.right == labels_with(graph, pieces)
 }
 

@@ -28,9 +28,9 @@ const version: u8 = 1
 
 // A page is a block of ranks. Groups and circled numbers have none, and are on the last page.
 const page_size = 1 << 16
-const group_page = 17
+const unnamed_page = 17
 
-type Page = Int where 0 <= it <= group_page
+type Page = Int where 0 <= it <= unnamed_page
 
 // The nodes from `start` to before `end`, which have the same strokes and page.
 type Run { start: Size, end: Size, strokes: Strokes, page: Page }
@@ -103,7 +103,7 @@ pub fn Uplinks.describe(self, node: Size) -> (Char, Strokes)? {
     if result is some((_, strokes)) { strokes == @entries[node].strokes }
 
   run = @run_of(node)
-  if run.page == group_page { return none }
+  if run.page == unnamed_page { return none }
   (character_on(run.page, @low_ranks[node]) else panic("load checked each name"), run.strokes)
 }
 
@@ -214,7 +214,7 @@ fn run_end(graph: [Node], start: Size) -> Size {
 
 // Returns a node's page, and its rank within that page.
 fn place_of(node: Node) -> (Int, Int) {
-  rank = nodes.rank_of(node.name else return (group_page, 0))
+  rank = nodes.rank_of(node.name else return (unnamed_page, 0))
   (rank / page_size, rank % page_size)
 }
 
@@ -327,7 +327,7 @@ inline fn Uplinks.load_node(
 
   node = @node_count()
   spec entry = Entry { strokes: run.strokes, rank, list, links: links_in(list, 0, node) }
-  if run.page != group_page { check_name(run.page, low_rank, edit seen) }
+  if run.page != unnamed_page { check_name(run.page, low_rank, edit seen) }
   if part_strokes[node] != 0 and part_strokes[node] != run.strokes { fail :damaged }
   check_links(list, node, run, edit part_strokes)
   proof one_more_entry(@entries, entry, part_strokes.size)

@@ -7,8 +7,8 @@ pub spec fn is_match(graph: Forest, wants: [Want], node: Int) -> Bool {
   has_set(graph, wants, node, 0, all_of(wants))
 }
 
-// Whether `found` is after at least the matches.
-pub spec fn is_after(graph: Forest, wants: [Want], found: Best) -> Bool {
+// Whether `found` may take the label of each match, and perhaps others.
+pub spec fn collects_matches(graph: Forest, wants: [Want], found: Best) -> Bool {
   found.is_valid() and every node in 0..graph.labels.size {
     not is_match(graph, wants, node) or found.may_take(graph.label(node))
   }

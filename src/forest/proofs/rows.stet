@@ -10,7 +10,7 @@ pub const max_rows = 1 << 21
 pub spec fn Table.is_sound(self) -> Bool {
   @rows.size < max_rows
     and are_counted(@rows)
-    and (every row in @rows { row.strokes > 0 and row.rank <= group_rank })
+    and (every row in @rows { row.strokes > 0 and row.rank <= unnamed_rank })
     and @order.all_distinct(at => at)
     and is_by_strokes(@rows, @order)
     and every at in @order {
@@ -97,7 +97,7 @@ spec fn have_circled(rows: [Row], before: [Row], count: Int) -> Bool {
     number = Int(row.rank) - nodes.rank_of('①') + 1
     rows[at]
       == if row.kind == :unlisted and 1 <= number <= min(count, 20) {
-        Row { rank: group_rank, strokes: u8(number), kind: :whole, is_vague: true }
+        Row { rank: unnamed_rank, strokes: u8(number), kind: :whole, is_vague: true }
       } else {
         row
       }
@@ -109,18 +109,18 @@ spec fn Reader.has_ranks(self) -> Bool {
   @has_pages()
     and @unnamed.size <= max_nodes + circled.most_strokes
     and @rows.size == @unnamed.size + @by_rank.count(known => known != 0)
-    and (every rank in 0..group_rank {
+    and (every rank in 0..unnamed_rank {
       @row_at(rank) == 0 or @rows.get(@row_at(rank) - 1)?.rank == u32(rank)
     })
     and (every at, row in @rows {
-      if row.rank == group_rank {
+      if row.rank == unnamed_rank {
         @unnamed.has(u32(at))
       } else {
-        row.rank < group_rank and @row_at(row.rank) == at + 1
+        row.rank < unnamed_rank and @row_at(row.rank) == at + 1
       }
     })
     and @unnamed.all_distinct(at => at)
-    and every at in @unnamed { @rows.get(at)?.rank == u32(group_rank) }
+    and every at in @unnamed { @rows.get(at)?.rank == u32(unnamed_rank) }
 }
 
 spec fn Reader.has_pages(self) -> Bool {
@@ -140,7 +140,7 @@ spec fn slot_in(pages: [u32], by_rank: [u32], rank: Int) -> Int {
 
 proof fn Reader.is_small(self) {
   require @has_ranks()
-  claim @by_rank.size <= group_rank + page_size, @rows.size < max_rows
+  claim @by_rank.size <= unnamed_rank + page_size, @rows.size < max_rows
 }
 
 spec fn has_each_once(order: [u32], count: Int) -> Bool {

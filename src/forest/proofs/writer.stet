@@ -8,7 +8,7 @@ spec fn are_sorted_out(all: [Row], part_rows: [u32], tip_rows: [u32]) -> Bool {
     and part_rows.size <= max_parts
     and part_rows.size + tip_rows.size <= max_nodes
     and part_rows.all_distinct(at => at)
-    and (every row in all { row.strokes > 0 and row.rank <= forest.group_rank })
+    and (every row in all { row.strokes > 0 and row.rank <= forest.unnamed_rank })
     and (every index, at in part_rows {
       at < all.size and (all[at].kind == :whole or is_split_among(all, part_rows[..index], at))
     })

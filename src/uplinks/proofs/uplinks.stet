@@ -4,7 +4,7 @@ part of uplinks
 
 pub spec data Link { parent: Int, side: Side }
 
-// A node as the file lists it. A group's rank is beyond any character's.
+// A node as the file lists it. An unnamed one's rank is beyond any character's.
 pub spec data Entry { strokes: Int, rank: Int, list: List<u8>, links: List<Link> }
 
 pub spec fn Entry.name(self) -> Char? {
