@@ -75,7 +75,7 @@
 - A table the size of Unicode with 500 lines of forms keeps to rule 6. If its characters are like
   real ones, a request for twelve different radicals, each with three other forms, takes under a
   second.
-- In a table of 98,000 characters that's split down to strokes, as bench/by_strokes.stet's is, any
+- In a table of 98,000 characters that's split down to strokes, as samples/by_strokes.stet's is, any
   request for up to twelve of the five strokes, with no positions, takes under two seconds.
 
 ## Rules for circled numbers

@@ -141,7 +141,7 @@ with:
   a list of all the pieces inside it, at 8 bytes each. So that's little if the same few hundred are
   used throughout, and most if there are thousands that are each built of many pieces.
 
-These are for bench/shapes.stet's tables, which draw their parts from 12,000 pieces:
+These are for samples/shapes.stet's tables, which draw their parts from 12,000 pieces:
 
 | Characters with a nested split or a row of three | First parts | Packed | As an index |
 |-|-|-|-|
@@ -178,7 +178,7 @@ five kinds of stroke:
 | Two strokes in 7 positions each | 7 s and 0.3 GB |
 | Two strokes in 8 positions each | 35 s and 1 GB |
 
-If those five strokes have other forms, as in bench/by_strokes.stet, any request for up to twelve of
+If those five strokes have other forms, as in samples/by_strokes.stet, any request for up to twelve of
 them with no positions takes up to about 0.4 s, with a limit or without, and most take under 0.1 s.
 Such a search looks at each character once, for all the forms together, in either version. That takes
 about 20 MB for that time. Two kinds of request don't get that, and can still be very slow:

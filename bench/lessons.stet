@@ -2,8 +2,8 @@
 // each of 200 lessons. The last line is a digest of the answers, for comparing two builds.
 
 import hanparts { Index }
-import ./made_up
-import ./students { Students }
+import ../samples/made_up
+import ../samples/students { Students }
 
 const lesson_count = 200
 const searches_per_lesson = 250

@@ -3,7 +3,7 @@
 import hanparts { Index, Piece, Position }
 import random
 import extra/timing
-import ./made_up
+import ../samples/made_up
 
 // Returns some requests, each for `count` of the pieces.
 fn requests(from: [Char], count: Size, positions: [Position]) -> timing.Inputs<List<Piece>> {

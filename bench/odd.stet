@@ -4,8 +4,8 @@
 import hanparts { Index }
 import random
 import extra/timing
-import ./made_up { Sample }
-import ./students { Students }
+import ../samples/made_up { Sample }
+import ../samples/students { Students }
 
 fn numbered(n: Int) -> Char { Char.of(u32(0x2_0000 + n)) else panic("not a character") }
 

@@ -3,7 +3,7 @@
 
 import hanparts { Index, Piece }
 import extra/timing
-import ./made_up
+import ../samples/made_up
 
 fn main() {
   sample = made_up.sample()

@@ -1,5 +1,5 @@
 import ../hanparts
-import ../bench/by_strokes
+import ../samples/by_strokes
 
 fn takes_one_pass(pieces: Str, limit: Size? = none, more: Str = "") -> Bool {
   (graph, all) = forms.load(hanparts.pack(by_strokes.text(1000) + "口 3\n" + more))

@@ -3,7 +3,7 @@
 
 import hanparts { Index, Match, Piece }
 import random
-import ../bench/by_strokes
+import ../samples/by_strokes
 
 data Wrong { what: Text }
 

@@ -3,7 +3,7 @@
 // something to find.
 
 import hanparts { Index, Match, Piece }
-import ../bench/made_up
+import ../samples/made_up
 
 fn main() -> u8 {
   sample = made_up.sample()

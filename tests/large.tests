@@ -1,7 +1,7 @@
 import hanparts { Index, Loop, Match, Piece, Position }
 import sim
-import ../bench/made_up
-import ../bench/shapes { Shape }
+import ../samples/made_up
+import ../samples/shapes { Shape }
 
 fn numbered(n: Int) -> Char { Char.of(u32(0x2_0000 + n)) else panic("not a character") }
 

@@ -2,8 +2,8 @@
 // tests/plain.tests.
 
 import random { Rng }
-import /bench/made_up
-import /bench/students { Students }
+import /samples/made_up
+import /samples/students { Students }
 import ../envelope
 import ../source
 import ../spots { Position }

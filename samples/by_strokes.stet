@@ -1,5 +1,7 @@
 // Makes up a table that splits its characters down to single strokes, and gives the five kinds of
-// stroke their other forms. It's the one that the Python in REVIEWS.md writes.
+// stroke their other forms. It has to stay the same, since test/strokes.stet checks counts on it.
+
+import ./twister { Twister }
 
 const kinds = "一丨丿丶乙".char_list()
 const forms = ["㇀", "亅", "㇒", "㇏", "㇕㇆㇇㇟㇜㇗㇙㇖"].map(others => others.char_list())
@@ -70,56 +72,4 @@ fn drawn(edit rng: Twister, count: Int) -> Text {
 
   cut = 1 + rng.below(count - 1)
   "{rng.choice(['⿰', '⿱', '⿻', '⿵'])}{drawn(edit rng, cut)}{drawn(edit rng, count - cut)}"
-}
-
-// The numbers of Python's `random.Random(1)`, which is a Mersenne Twister.
-type Twister { words: List<u32>, at: Size = 0 }
-
-const word_count = 624
-
-fn Twister.new() -> Twister {
-  var words: List<u32> = [19_650_218]
-  for at in 1..word_count { words.push(stirred(words[at - 1], 1_812_433_253) +% u32(at)) }
-
-  for step in 0..2 * word_count - 1 {
-    at = 1 + step % (word_count - 1)
-    words[at] = if step < word_count {
-      (words[at] ^ stirred(words[at - 1], 1_664_525)) +% 1
-    } else {
-      (words[at] ^ stirred(words[at - 1], 1_566_083_941)) -% u32(at)
-    }
-
-    if at == word_count - 1 { words[0] = words[at] }
-  }
-
-  words[0] = 0x8000_0000
-  Twister { words }
-}
-
-fn stirred(word: u32, factor: u32) -> u32 { (word ^ (word >> 30)) *% factor }
-
-fn Twister.next(edit self) -> u32 {
-  after = (@at + 1) % word_count
-  both = (@words[@at] & 0x8000_0000) | (@words[after] & 0x7fff_ffff)
-  var word = @words[(@at + 397) % word_count] ^ (both >> 1) ^ ((both & 1) * 0x9908_b0df)
-  (@words[@at], @at) = (word, after)
-
-  word ^= word >> 11
-  word ^= (word <<% 7) & 0x9d2c_5680
-  word ^= (word <<% 15) & 0xefc6_0000
-  word ^ (word >> 18)
-}
-
-fn Twister.below(edit self, end: Int) -> Int {
-  loop {
-    number = Int(@next() >> (32 - u32(end).bit_width()))
-    if number < end { return number }
-  }
-}
-
-fn Twister.choice(edit self, items: [Char]) -> Char { items[@below(items.size)] }
-
-fn Twister.float(edit self) -> F64 {
-  high = Int(@next() >> 5)
-  F64((high << 26) + (@next() >> 6)) / F64(1 << 53)
 }
