@@ -5,9 +5,8 @@ import hanparts { Index }
 import random
 import extra/timing
 import ../samples/made_up { Sample }
+import ../samples/shorthand { numbered }
 import ../samples/students { Students }
-
-fn numbered(n: Int) -> Char { Char.of(u32(0x2_0000 + n)) else panic("not a character") }
 
 // Returns a table with no radicals to speak of.
 fn any_pairs(whole_count: Size, part_count: Size, size: Size, most_strokes: Size) -> Sample {

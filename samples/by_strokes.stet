@@ -1,6 +1,7 @@
 // Makes up a table that splits its characters down to single strokes, and gives the five kinds of
 // stroke their other forms. It has to stay the same, since test/strokes.stet checks counts on it.
 
+import ./shorthand { numbered }
 import ./twister { Twister }
 
 const kinds = "一丨丿丶乙".char_list()
@@ -45,8 +46,6 @@ pub fn in_plain_strokes(text: Str) -> Text {
 
   out
 }
-
-fn numbered(n: Int) -> Char { Char.of(u32(0x2_0000 + n)) else panic("not a character") }
 
 // Returns the next character's split and its strokes, given the strokes of those before it.
 fn random_split(edit rng: Twister, strokes: [Int], part_count: Size) -> (Text, Int) {

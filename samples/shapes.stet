@@ -1,6 +1,7 @@
 // Makes up tables of 98,000 characters whose shapes make an index larger than made_up.stet's does.
 
 import random { Rng }
+import ./shorthand { numbered }
 
 const size = 98_000
 const whole_count = 400
@@ -30,8 +31,6 @@ pub fn text(shape: Shape) -> Text {
 
   out
 }
-
-fn numbered(n: Int) -> Char { Char.of(u32(0x2_0000 + n)) else panic("not a character") }
 
 // Returns a split and its strokes, given the strokes of the characters so far.
 fn random_split(edit rng: Rng, shape: Shape, is_nested: Bool, strokes: [Int]) -> (Text, Int) {

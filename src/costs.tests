@@ -1,9 +1,10 @@
 import ../hanparts
 import ../samples/by_strokes
+import ../samples/shorthand { any_form }
 
 fn takes_one_pass(pieces: Str, limit: Size? = none, more: Str = "") -> Bool {
   (graph, all) = forms.load(hanparts.pack(by_strokes.text(1000) + "口 3\n" + more))
-  is_one_pass_quicker(graph, all, pieces.char_list().map(character => Piece { character }), limit)
+  is_one_pass_quicker(graph, all, any_form(pieces), limit)
 }
 
 test "common strokes that have many choices of forms take one pass, in either version" {

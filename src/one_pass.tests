@@ -1,10 +1,9 @@
 import ../hanparts
+import ../samples/shorthand { any_form, exact }
 
 // ㇕ has as many strokes as 乙, and ㇆ has more.
 const rows =
   "一 1,㇀ 1,乙 1,㇕ 1,㇆ 2,二 ⿱一一,冫 ⿱一㇀,刁 ⿹㇆㇀,甲 ⿰刁⿱㇕二,一 = ㇀,乙 = ㇕ ㇆,"
-
-fn any_form(pieces: Str) -> List<Piece> { pieces.char_list().map(character => Piece { character }) }
 
 // Returns each match with its strokes left. The table is packed in both versions.
 fn found(pieces: [Piece]) -> Text? {
@@ -27,10 +26,9 @@ test "the form that leaves fewest strokes counts" {
 }
 
 test "a piece may be exact, or have a position" {
-  exact = Piece { character: '一', is_exact: true }
-  expect found([exact] + any_form("一")) == "二 0, 冫 0, 甲 4"
-  expect found([exact, exact]) == "二 0, 甲 4"
-  expect found([Piece { character: '乙', position: :right }]) == "甲 5"
+  expect found(exact("一") + any_form("一")) == "二 0, 冫 0, 甲 4"
+  expect found(exact("一一")) == "二 0, 甲 4"
+  expect found(any_form("乙", :right)) == "甲 5"
 }
 
 test "it gives up if there are too many choices" {

@@ -1,8 +1,7 @@
 import ../hanparts
+import ../samples/shorthand { any_form, exact }
 
 const rows = "一 1\n㇀ 1\n丨 1\n亅 1\n乙 1\n㇕ 1\n㇆ 2\n一 = ㇀\n丨 = 亅\n乙 = ㇕ ㇆ 亅"
-
-fn any_form(pieces: Str) -> List<Piece> { pieces.char_list().map(character => Piece { character }) }
 
 fn choices_for(pieces: [Piece], most: u16 = 9) -> List<Text>? {
   (graph, all) = forms.load(hanparts.pack(rows))
@@ -19,8 +18,7 @@ test "a form stays apart if it has other strokes" {
 }
 
 test "or if another piece may be found as only one of the two" {
-  expect choices_for([Piece { character: '一', is_exact: true }] + any_form("一"))
-    == ["一㇀", "一一"]
+  expect choices_for(exact("一") + any_form("一")) == ["一㇀", "一一"]
   expect choices_for(any_form("丨乙")) == ["丨㇆", "丨乙", "丨亅", "亅㇆", "亅乙", "亅亅"]
 }
 

@@ -4,6 +4,7 @@
 import hanparts { Index, Match, Piece }
 import random
 import ../samples/by_strokes
+import ../samples/shorthand { any_form }
 
 data Wrong { what: Text }
 
@@ -53,10 +54,6 @@ fn characters_of(matches: [Match]) -> Map<Char, Size> {
     matches.filter(each => each.character >= '\u{20000}'),
     each => (each.character, each.remaining),
   )
-}
-
-fn any_form(strokes: Str) -> List<Piece> {
-  strokes.char_list().map(character => Piece { character })
 }
 
 // Returns the number of matches, and of those that needed no other form.

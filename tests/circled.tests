@@ -4,6 +4,7 @@ import codec
 import hanparts {
   BadLine, Index, Loop, Match, Mistake, Piece, Position, TooManyStrokes, UnknownPiece,
 }
+import ../samples/shorthand { any_form }
 
 // 囗 is the enclosure, and 口 is the mouth.
 const lines = "一 1,冖 2,口 3,土 3,囗 3,木 4,"
@@ -20,7 +21,7 @@ fn found(pieces: Str, position: Position = :anywhere, limit: Size? = none, more:
 // in both versions.
 fn found_in(rows: Str, pieces: Str, position: Position = :anywhere, limit: Size? = none) -> Text {
   index = Index.load(packed(each("", "龘 256,") + rows))
-  index.find(pieces.char_list().map(character => Piece { character, position }), limit)
+  index.find(any_form(pieces, position), limit)
     .filter(each => each.character != '龘')
     .map(each => "{each.character} {each.remaining}{if each.in_another_form { "*" } else { "" }}")
     .join(", ")

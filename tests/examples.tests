@@ -1,6 +1,7 @@
 // The owner's own examples, with the answers that they must keep.
 
 import hanparts { Index, Piece, Position }
+import ../samples/shorthand { any_form }
 
 fn packed(lines: Str) -> List<u8> { hanparts.pack(lines.replace(",", "\n")) }
 
@@ -8,7 +9,7 @@ fn packed(lines: Str) -> List<u8> { hanparts.pack(lines.replace(",", "\n")) }
 // strokes makes the table version 1, so this tries both versions.
 fn found(lines: Str, pieces: Str, position: Position = :anywhere, limit: Size? = none) -> Text {
   Index.load(packed(lines + each("", ",龘 256")))
-    .find(pieces.char_list().map(character => Piece { character, position }), limit)
+    .find(any_form(pieces, position), limit)
     .map(each => "{each.character} {each.remaining}{if each.in_another_form { "*" } else { "" }}")
     .join(", ")
 }

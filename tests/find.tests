@@ -1,4 +1,5 @@
 import hanparts { Index, Match, Piece, Position, UnknownPiece }
+import ../samples/shorthand { any_form }
 
 const characters = """
   十 2
@@ -29,8 +30,6 @@ const characters = """
 
 fn index() -> Index { Index.load(hanparts.pack(characters)) }
 
-fn anywhere(pieces: Str) -> List<Piece> { pieces.char_list().map(character => Piece { character }) }
-
 fn at(position: Position, character: Char) -> Piece { Piece { character, position } }
 
 // Returns the characters that are found, in order.
@@ -39,7 +38,7 @@ fn found(pieces: [Piece], limit: Size? = none) -> Text {
 }
 
 test "the fewest remaining strokes come first, starting with the piece itself" {
-  expect index().find(anywhere("古")) == [
+  expect index().find(any_form("古")) == [
     Match { character: '古', remaining: 0 },
     Match { character: '固', remaining: 3 },
     Match { character: '胡', remaining: 4 },
@@ -48,28 +47,28 @@ test "the fewest remaining strokes come first, starting with the piece itself" {
 }
 
 test "pieces are found at any depth, and in any order" {
-  expect found(anywhere("氵十")) == "湖" and found(anywhere("十氵")) == "湖"
-  expect index().find(anywhere("心木")) == [Match { character: '想', remaining: 5 }]
-  expect found(anywhere("心口")) == ""
+  expect found(any_form("氵十")) == "湖" and found(any_form("十氵")) == "湖"
+  expect index().find(any_form("心木")) == [Match { character: '想', remaining: 5 }]
+  expect found(any_form("心口")) == ""
 }
 
 test "asking twice takes two copies" {
-  expect found(anywhere("木木")) == "林淋森"
-  expect found(anywhere("木木木")) == "森"
-  expect found(anywhere("木木木木")) == ""
-  expect found(anywhere("口口")) == "品"
+  expect found(any_form("木木")) == "林淋森"
+  expect found(any_form("木木木")) == "森"
+  expect found(any_form("木木木木")) == ""
+  expect found(any_form("口口")) == "品"
 }
 
 test "a piece inside another that's asked for isn't a second piece" {
-  expect found(anywhere("林木")) == "森"
-  expect found(anywhere("林木木")) == "" and found(anywhere("林林")) == ""
-  expect found(anywhere("古口")) == ""
+  expect found(any_form("林木")) == "森"
+  expect found(any_form("林木木")) == "" and found(any_form("林林")) == ""
+  expect found(any_form("古口")) == ""
 }
 
 test "a limit keeps the start of the list" {
-  expect found(anywhere("木")) == "木呆困杏林相淋森想"
-  expect found(anywhere("木"), limit: 3) == "木呆困"
-  expect found(anywhere("木"), limit: 0) == "" and found(anywhere("心"), limit: 9) == "心想"
+  expect found(any_form("木")) == "木呆困杏林相淋森想"
+  expect found(any_form("木"), limit: 3) == "木呆困"
+  expect found(any_form("木"), limit: 0) == "" and found(any_form("心"), limit: 9) == "心想"
 }
 
 test "with no pieces, every character matches" {
@@ -78,7 +77,7 @@ test "with no pieces, every character matches" {
 }
 
 test "a piece that isn't in the table is refused" {
-  expect found(anywhere("木水")) fails UnknownPiece { character: '水' }
+  expect found(any_form("木水")) fails UnknownPiece { character: '水' }
 }
 
 test "a position tells characters with the same parts apart" {

@@ -2,8 +2,7 @@ import hanparts { Index, Loop, Match, Piece, Position }
 import sim
 import ../samples/made_up
 import ../samples/shapes { Shape }
-
-fn numbered(n: Int) -> Char { Char.of(u32(0x2_0000 + n)) else panic("not a character") }
+import ../samples/shorthand { numbered }
 
 // Returns a table in which each character is the one before it, above a 一.
 fn tower(height: Int) -> Text {

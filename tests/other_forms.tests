@@ -2,6 +2,7 @@
 
 import codec
 import hanparts { BadLine, Index, Loop, Mistake, Piece, UnknownPiece }
+import ../samples/shorthand { any_form, exact }
 
 // 囗 is the enclosure, and 口 is the mouth.
 const ordinary_lines = "人 2,亻 2,入 2,口 3,囗 3,氵 3,木 4,水 4,玉 5,白 5,"
@@ -66,12 +67,6 @@ test "forms don't hide a loop" {
   expect packed("甲 = 乙,甲 ⿰乙乙,乙 ⿰甲甲") fails Loop { characters: ['甲', '乙', '甲'] }
 }
 
-fn any_form(pieces: Str) -> List<Piece> { pieces.char_list().map(character => Piece { character }) }
-
-fn exact(pieces: Str) -> List<Piece> {
-  any_form(pieces).map(piece => Piece { ..piece, is_exact: true })
-}
-
 // Returns each match with its strokes left, and a * if it needed another form. The table is packed
 // in both versions.
 fn found(pieces: [Piece], limit: Size? = none, more: Str = "") -> Text {
@@ -95,7 +90,7 @@ test "a piece's parts don't change form" { expect found(any_form("呆")) == "呆
 
 test "the copy that's found sets the strokes left, and has to be in the position" {
   expect found(any_form("水")) == "水 0, 氵 0*, 沐 4*, 泉 5, 泊 5*, 湶 8"
-  expect found([Piece { character: '水', position: :left }]) == "沐 4*, 泊 5*, 湶 9*"
+  expect found(any_form("水", :left)) == "沐 4*, 泊 5*, 湶 9*"
   expect found(any_form("水木")) == "沐 0*"
 }
 

@@ -2,8 +2,7 @@
 
 import codec
 import hanparts { Index, Match, Piece }
-
-fn numbered(n: Int) -> Char { Char.of(u32(0x2_0000 + n)) else panic("not a character") }
+import ../samples/shorthand { numbered }
 
 // Returns the version of a table's file, and the number of characters that have two 一.
 fn version_and_count(text: Str) -> (u8, Int) {

@@ -29,7 +29,8 @@ fn BothVersions.compare(self, pieces: [Piece], limit: Size) -> ignorable Size {
   expected.size
 }
 
-fn numbered(n: Int) -> Char {
+// Returns a different character for each number, in no order and from many planes.
+fn scattered(n: Int) -> Char {
   Char.of(u32(0x2_0000 + n * 7919 % 900_001)) else panic("too large")
 }
 
@@ -42,15 +43,15 @@ fn random_table(edit rng: Rng, size: Size, split_radicals: F64) -> (Text, List<L
   part_count = whole_count + rng.below(size / 2)
   var text = "", inside = List<List<Char>>()
   for at in 0..size {
-    name = numbered(at)
+    name = scattered(at)
     if at >= whole_count {
       among = min(at, part_count)
       var a = if rng.chance(0.3) { among - 1 } else { rng.below(among) }
       var b = rng.below(if rng.chance(split_radicals) { among } else { whole_count })
       if rng.chance(0.5) { (a, b) = (b, a) }
       if inside[a].size + inside[b].size < 50 {
-        var shape = "{marks[rng.below(marks.size)]}{numbered(a)}{numbered(b)}"
-        if rng.chance(0.2) { shape = "⿱{shape}{numbered(0)}" }
+        var shape = "{marks[rng.below(marks.size)]}{scattered(a)}{scattered(b)}"
+        if rng.chance(0.2) { shape = "⿱{shape}{scattered(0)}" }
         text.add("{name} {shape}\n")
         inside.push(inside[a] + inside[b] + [name])
         continue

@@ -15,7 +15,7 @@ fn sealed(body: [u8]) -> List<u8> {
   file
 }
 
-fn numbered(rank: Rank) -> Char { nodes.character_at(rank) else panic("not a character") }
+fn with_rank(rank: Rank) -> Char { nodes.character_at(rank) else panic("not a character") }
 
 fn Uplinks.parent_list(self, node: Size) -> List<(Int, Side)> {
   var found = List<(Int, Side)>(), parents = @parents(node)
@@ -43,9 +43,9 @@ test "links are read back across many blocks" {
   // Every third one of 300 whole pieces is both parts of a character.
   var text = ""
   for at in 0..300 {
-    text.add("{numbered(at)} 1\n")
+    text.add("{with_rank(at)} 1\n")
     if at % 3 == 0 {
-      text.add("{numbered(300 + at)} ⿴{numbered(at)}{numbered(at)}\n")
+      text.add("{with_rank(300 + at)} ⿴{with_rank(at)}{with_rank(at)}\n")
     }
   }
 
