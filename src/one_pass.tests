@@ -1,17 +1,15 @@
-import ../hanparts
 import ../samples/shorthand { any_form, exact }
+import ../samples/versions { pack_as }
+import ../tests/helpers { spelled, text_of }
 
 // ㇕ has as many strokes as 乙, and ㇆ has more.
 const rows =
   "一 1,㇀ 1,乙 1,㇕ 1,㇆ 2,二 ⿱一一,冫 ⿱一㇀,刁 ⿹㇆㇀,甲 ⿰刁⿱㇕二,一 = ㇀,乙 = ㇕ ㇆,"
 
-// Returns each match with its strokes left. The table is packed in both versions.
+// Spells out the matches in the order of their characters. The test is run with each version.
 fn found(pieces: [Piece]) -> Text? {
-  (graph, all) = forms.load(hanparts.pack((each("", "龘 256,") + rows).replace(",", "\n")))
-  (try find(graph, all, pieces))
-    .map(each => "{each.character} {each.remaining}")
-    .sorted()
-    .join(", ")
+  (graph, all) = forms.load(pack_as(each(1, 2), text_of(rows)))
+  spelled((try find(graph, all, pieces)).sorted_by(each => each.character))
 }
 
 test "each piece takes a separate copy of any of its forms" {

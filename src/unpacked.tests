@@ -1,4 +1,4 @@
-import ../hanparts
+import ../samples/versions { filler, filler_strokes, pack_as }
 
 // Spells out a node, with its parts in the order of their sides.
 fn spelled(nodes: [Node], node: Node) -> Text {
@@ -10,10 +10,10 @@ fn spelled(nodes: [Node], node: Node) -> Text {
 }
 
 test "either version unpacks to each character, group and circled number, with its parts" {
-  large = each("", "龘 256\n")
-  nodes = nodes_of(graphs.load(hanparts.pack(large + "一 1\n口 3\n不 ⿱一③\n甲 ⿴口⿰不不")))
+  nodes = nodes_of(graphs.load(pack_as(each(1, 2), "一 1\n口 3\n不 ⿱一③\n甲 ⿴口⿰不不")))
   upper = "不 4 top (一 1) bottom (? 3)"
   pair = "? 8 left ({upper}) right ({upper})"
-  expect nodes.map(node => spelled(nodes, node)).filter(text => text != "龘 256").sorted()
+  texts = nodes.map(node => spelled(nodes, node))
+  expect texts.filter(text => text != "{filler} {filler_strokes}").sorted()
     == ["? 3", pair, "一 1", upper, "口 3", "甲 11 outer (口 3) inner ({pair})"]
 }

@@ -5,6 +5,7 @@ import hanparts { Index, Match, Piece }
 import random
 import ../samples/by_strokes
 import ../samples/shorthand { any_form }
+import ../samples/versions { pack_as }
 
 data Wrong { what: Text }
 
@@ -24,9 +25,8 @@ fn main() {
     fail Wrong { what: "twelve began with {twelve[..3]}" }
   }
 
-  // The table is packed as version 1 if one character has too many strokes for version 2.
-  general = Index.load(hanparts.pack(text + "龘 256"))
-  if found_in_time(general, any_form("丶乙一丨丿乙一一丨乙丿丶")) != twelve {
+  version_1 = Index.load(pack_as(1, text))
+  if found_in_time(version_1, any_form("丶乙一丨丿乙一一丨乙丿丶")) != twelve {
     fail Wrong { what: "version 1 found others" }
   }
 }

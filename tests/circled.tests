@@ -5,31 +5,21 @@ import hanparts {
   BadLine, Index, Loop, Match, Mistake, Piece, Position, TooManyStrokes, UnknownPiece,
 }
 import ../samples/shorthand { any_form }
+import ../samples/versions { pack_as, version_of }
+import ./helpers { found_in, packed }
 
 // 囗 is the enclosure, and 口 is the mouth.
 const lines = "一 1,冖 2,口 3,土 3,囗 3,木 4,"
   + "不 ⿱一③,与 ⿹②一,马 ⿹②一,临 ⿰②⿱③④,"
   + "写 ⿱冖与,吗 ⿰口马,否 ⿱不口,坏 ⿰土不,杯 ⿰木不,"
 
-fn packed(text: Str) -> List<u8> { hanparts.pack(text.replace(",", "\n")) }
-
 fn found(pieces: Str, position: Position = :anywhere, limit: Size? = none, more: Str = "") -> Text {
-  found_in(lines + more, pieces, position, limit)
-}
-
-// Returns each match with its strokes left, and a * if it needed another form. The table is packed
-// in both versions.
-fn found_in(rows: Str, pieces: Str, position: Position = :anywhere, limit: Size? = none) -> Text {
-  index = Index.load(packed(each("", "龘 256,") + rows))
-  index.find(any_form(pieces, position), limit)
-    .filter(each => each.character != '龘')
-    .map(each => "{each.character} {each.remaining}{if each.in_another_form { "*" } else { "" }}")
-    .join(", ")
+  found_in(lines + more, any_form(pieces, position), limit)
 }
 
 test "a table with circled numbers gets version 2, unless they take it beyond its bounds" {
-  expect packed(lines)[8] == 2
-  expect packed("一 235,甲 ⿱一⑳")[8] == 2 and packed("一 236,甲 ⿱一⑳")[8] == 1
+  expect version_of(packed(lines)) == 2
+  expect version_of(packed("一 235,甲 ⿱一⑳")) == 2 and version_of(packed("一 236,甲 ⿱一⑳")) == 1
 }
 
 test "a circled number is never listed, and takes no place in a short list" {
@@ -64,8 +54,8 @@ test "it may be in a row of three, and in a table with forms" {
 
 test "each of the twenty has its own number of strokes" {
   for at, number in "①②③④⑤⑥⑦⑧⑨⑩⑪⑫⑬⑭⑮⑯⑰⑱⑲⑳".char_list() {
-    for large in ["", "龘 256,"] {
-      index = Index.load(packed("{large}甲 ⿰{number}{number}"))
+    for version in [1, 2] {
+      index = Index.load(pack_as(version, "甲 ⿰{number}{number}"))
       expect index.find([], 1) == [Match { character: '甲', remaining: 2 * at + 2 }]
     }
   }
@@ -90,29 +80,31 @@ test "a table in which each that's used has a line packs to the bytes that it di
 const table_a = "一 1,口 3,木 4,不 ⿱一③,否 ⿱不口,吞 ⿱⿱一③口,甲 ⿳口一③,"
 
 test "a nested split that has one counts as no character, and nor does the end of a row of three" {
-  expect found_in(table_a, "不") == "不 0, 否 3"
+  expect found_in(table_a, any_form("不")) == "不 0, 否 3"
   expect found("不", more: "甲 ⿰冖⿱一③,乙 ⿰冖⿱一口") == "不 0, 否 3, 坏 3, 杯 4"
   expect found("与", more: "甲 ⿰木⿹②一") == "与 0, 写 2"
 }
 
-test "its other parts are still found" { expect found_in(table_a, "一口") == "吞 3, 否 3, 甲 3" }
+test "its other parts are still found" {
+  expect found_in(table_a, any_form("一口")) == "吞 3, 否 3, 甲 3"
+}
 
 test "that goes for one at any depth, but not for one in a character that the split names" {
   rows = table_a + "乙 ⿰木⿱不口,丙 ⿰木⿱⿱一③口"
-  expect found_in(rows, "否") == "否 0, 乙 4"
-  expect found_in(rows, "吞") == "吞 0"
-  expect found_in(rows, "不") == "不 0, 否 3, 乙 7"
+  expect found_in(rows, any_form("否")) == "否 0, 乙 4"
+  expect found_in(rows, any_form("吞")) == "吞 0"
+  expect found_in(rows, any_form("不")) == "不 0, 否 3, 乙 7"
 }
 
 test "a nested split still counts as a character if its number has a line" {
-  expect found_in(table_a + "③ 3", "不") == "不 0, 吞 3, 否 3, 甲 3"
+  expect found_in(table_a + "③ 3", any_form("不")) == "不 0, 吞 3, 否 3, 甲 3"
 }
 
 test "of two characters that are written alike, neither is found in a split that's like them" {
   rows = "一 1,口 3,与 ⿹②一,马 ⿹②一,吗 ⿰口⿹②一"
-  expect found_in(rows, "与") == "与 0"
-  expect found_in(rows, "马") == "马 0"
-  expect found_in(rows, "一", :inner) == "与 2, 马 2, 吗 5"
+  expect found_in(rows, any_form("与")) == "与 0"
+  expect found_in(rows, any_form("马")) == "马 0"
+  expect found_in(rows, any_form("一", :inner)) == "与 2, 马 2, 吗 5"
 }
 
 test "a file from before that rule still opens, and has the answers that it had" {

@@ -1,18 +1,8 @@
 // The owner's own examples, with the answers that they must keep.
 
-import hanparts { Index, Piece, Position }
+import hanparts { Index }
 import ../samples/shorthand { any_form }
-
-fn packed(lines: Str) -> List<u8> { hanparts.pack(lines.replace(",", "\n")) }
-
-// Returns each match with its strokes left, and a * if it needed another form. A character of 256
-// strokes makes the table version 1, so this tries both versions.
-fn found(lines: Str, pieces: Str, position: Position = :anywhere, limit: Size? = none) -> Text {
-  Index.load(packed(lines + each("", ",龘 256")))
-    .find(any_form(pieces, position), limit)
-    .map(each => "{each.character} {each.remaining}{if each.in_another_form { "*" } else { "" }}")
-    .join(", ")
-}
+import ./helpers { found_in, packed }
 
 fn refusal_to_pack(lines: Str) -> Text? {
   _ = packed(lines) catch e { return "{e}" }
@@ -28,47 +18,54 @@ const trees = "木 4,彡 3,林 ⿰木木,杉 ⿰木彡,"
 
 test "a row of three is found by its last two parts, and not by its first two" {
   lines = trees + "彬 ⿲木木彡"
-  expect found(lines, "林") == "林 0" and found(lines, "杉") == "杉 0, 彬 4"
-  expect found(lines, "木", :right) == "林 4, 彬 7"
+  expect found_in(lines, any_form("林")) == "林 0"
+    and found_in(lines, any_form("杉")) == "杉 0, 彬 4"
+  expect found_in(lines, any_form("木", :right)) == "林 4, 彬 7"
 }
 
 test "a split that names its first two parts is found by those, and not by its last two" {
   lines = trees + "彬 ⿰林彡"
-  expect found(lines, "林") == "林 0, 彬 3" and found(lines, "杉") == "杉 0"
+  expect found_in(lines, any_form("林")) == "林 0, 彬 3"
+    and found_in(lines, any_form("杉")) == "杉 0"
 }
 
 const alike = "一 1,十 2,口 3,士 ⿱十一,土 ⿱十一,"
 
 test "a nested split that two characters share counts as the first in the order of ties" {
   lines = alike + "吉 ⿱⿱十一口"
-  expect found(lines, "土") == "土 0, 吉 3" and found(lines, "士") == "士 0"
+  expect found_in(lines, any_form("土")) == "土 0, 吉 3"
+    and found_in(lines, any_form("士")) == "士 0"
 }
 
 test "a split can name which of two such characters it has" {
   lines = alike + "吉 ⿱士口"
-  expect found(lines, "士") == "士 0, 吉 3" and found(lines, "土") == "土 0"
+  expect found_in(lines, any_form("士")) == "士 0, 吉 3"
+    and found_in(lines, any_form("土")) == "土 0"
 }
 
 test "an enclosure's parts are outer and inner, and not on the left or at the bottom" {
   lines = "辶 3,车 4,连 ⿺辶车"
-  expect found(lines, "辶", :outer) == "连 4" and found(lines, "车", :inner) == "连 3"
-  expect found(lines, "辶", :left) == "" and found(lines, "辶", :bottom) == ""
+  expect found_in(lines, any_form("辶", :outer)) == "连 4"
+    and found_in(lines, any_form("车", :inner)) == "连 3"
+  expect found_in(lines, any_form("辶", :left)) == ""
+    and found_in(lines, any_form("辶", :bottom)) == ""
 }
 
 test "many copies of a stroke take its largest forms first, until there are none left" {
   lines = "乙 1,㇕ 1,㇆ 2,乙 = ㇕ ㇆,甲 ⿲乙㇕㇆,丙 ⿲甲甲甲,丁 ⿲丙甲甲"
   (copies, expected) = each((12, "丁 3*"), (13, "丁 2*"), (15, "丁 0*"), (16, ""))
-  expect found(lines, "乙".repeat(copies), limit: each(none, some(Size(1)))) == expected
+  expect found_in(lines, any_form("乙".repeat(copies)), limit: each(none, some(Size(1))))
+    == expected
 }
 
 test "a circled number isn't a stroke that can be asked for, but a stroke's form is" {
   lines = "一 1,㇀ 1,一 = ㇀,三 ⿳一一一,甲 ⿳一㇀①,乙 ⿳一㇀⿰一②"
-  expect found(lines, "一一") == "三 1, 甲 1*, 乙 3"
-  expect found(lines, "一一一") == "三 0, 乙 2*"
+  expect found_in(lines, any_form("一一")) == "三 1, 甲 1*, 乙 3"
+  expect found_in(lines, any_form("一一一")) == "三 0, 乙 2*"
 }
 
 test "a search for an unknown piece is refused in words that name it" {
-  _ = Index.load(packed("木 4")).find([Piece { character: '龍' }]) catch e {
+  _ = Index.load(packed("木 4")).find(any_form("龍")) catch e {
     expect "{e}" == "the table has no piece 龍"
     return
   }

@@ -1,5 +1,6 @@
 import hanparts { Index, Match, Piece, Position, UnknownPiece }
 import ../samples/shorthand { any_form }
+import ./helpers { found_in }
 
 const characters = """
   十 2
@@ -114,7 +115,7 @@ test "a whole character, or an overlaid part, is in no position" {
 }
 
 test "a nested split counts as a character only if it's grouped and ordered the same way" {
-  rows = each("", "龘 256\n") + "立 5\n日 4\n十 2\n早 ⿱日十\n亻 2\n口 3\n丨 1\n中 ⿻口丨\n"
+  rows = "立 5,日 4,十 2,早 ⿱日十,亻 2,口 3,丨 1,中 ⿻口丨,"
   cases = [
     ("章 ⿱⿱立日十", '早', "早 0"),
     ("章 ⿱立⿱日十", '早', "早 0, 章 5"),
@@ -125,8 +126,6 @@ test "a nested split counts as a character only if it's grouped and ordered the 
     ("仲 ⿰亻中", '中', "中 0, 仲 2"),
   ]
 
-  for (line, character, expected) in cases {
-    matches = Index.load(hanparts.pack(rows + line)).find([Piece { character }])
-    expect matches.map(each => "{each.character} {each.remaining}").join(", ") == expected
-  }
+  (line, character, expected) = each(cases)
+  expect found_in(rows + line, [Piece { character }]) == expected
 }

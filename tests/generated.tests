@@ -2,6 +2,7 @@
 
 import hanparts { Index, Loop, Match, Piece, Position, UnknownPiece }
 import random { Rng }
+import ../samples/versions { Version, text_for, version_of }
 import ./plain { Forms, Part, Table }
 
 const names = "木一㐀𠀀口a林\u{10ffff}䷿十".char_list()
@@ -47,6 +48,11 @@ fn random_table(edit rng: Rng, unlisted: [Char] = []) -> Table {
   Map.of_pairs(lines)
 }
 
+// Does for a table's rows what `versions.text_for` does for its text, so the plain model agrees.
+fn fit_to(version: Version, edit rows: Table) {
+  if version == 1 { rows[versions.filler] = :whole(versions.filler_strokes) }
+}
+
 // Draws from one character's pieces, so that most requests are met or nearly met.
 fn random_pieces(edit rng: Rng, rows: Table) -> List<Piece> {
   from = plain.pieces_in(rows, pick(edit rng, names))
@@ -58,11 +64,11 @@ fn random_pieces(edit rng: Rng, rows: Table) -> List<Piece> {
 
 test "a search finds just what the plain model does, in its order" {
   set_time_limit(120s)
-  is_general = each(false, true)
+  version = each(1, 2)
   var rng = random.new(1), answered = 0
   for _ in 0..400 {
     var rows = random_table(edit rng)
-    if is_general { rows['龘'] = :whole(256) }  // That's too many strokes for version 2.
+    fit_to(version, edit rows)
     index = Index.load(hanparts.pack(plain.text_of(rows)))
     for _ in 0..30 {
       pieces = random_pieces(edit rng, rows)
@@ -93,11 +99,11 @@ fn random_forms(edit rng: Rng) -> Forms {
 
 test "so does a search of a table with forms, and an exact one ignores them" {
   set_time_limit(120s)
-  is_general = each(false, true)
+  version = each(1, 2)
   var rng = random.new(3), answered = 0
   for _ in 0..200 {
     var rows = random_table(edit rng)
-    if is_general { rows['龘'] = :whole(256) }
+    fit_to(version, edit rows)
     forms = random_forms(edit rng)
     index = Index.load(hanparts.pack(plain.text_of_forms(forms) + plain.text_of(rows)))
     without_forms = Index.load(hanparts.pack(plain.text_of(rows)))
@@ -138,12 +144,12 @@ fn table_of_strokes(edit rng: Rng, strokes: [Char]) -> Table {
 // Over a quarter of these are answered by src/one_pass.stet.
 test "so does a search by strokes that most characters have, whatever their forms" {
   set_time_limit(120s)
-  is_general = each(false, true)
+  version = each(1, 2)
   strokes = "丨亅乙㇕".char_list()
   var rng = random.new(7), answered = 0
   for _ in 0..100 {
     var rows = table_of_strokes(edit rng, strokes), forms = Forms()
-    if is_general { rows['龘'] = :whole(256) }
+    fit_to(version, edit rows)
     from = strokes + strokes + strokes + names.first_items(2)
     for piece in strokes {
       forms[piece] = Set.of(rng.sample(from.filter(form => form != piece), 1 + rng.below(3))).keys()
@@ -171,19 +177,17 @@ test "so does a search by strokes that most characters have, whatever their form
 
 test "so does a search of a table with circled numbers, whether or not they have lines" {
   set_time_limit(120s)
-  is_general = each(false, true)
+  version = each(1, 2)
   var rng = random.new(5), answered = 0
   for _ in 0..200 {
     var numbers = "①②③⑨".char_list()
     rng.shuffle(edit numbers)
     var rows = random_table(edit rng, numbers)
     if rng.chance(0.3) { rows[pick(edit rng, numbers)] = :whole(1 + rng.below(3)) }
-    if is_general { rows['龘'] = :whole(256) }
+    fit_to(version, edit rows)
     forms = if rng.chance(0.3) { random_forms(edit rng) } else { Forms() }
     file = hanparts.pack(plain.text_of_forms(forms) + plain.text_of(rows))
-    if forms.is_empty() {
-      expect file[8] == if is_general { 1 } else { 2 }
-    }
+    if forms.is_empty() { expect version_of(file) == version }
 
     index = Index.load(file)
     expect index.find([]) == plain.find(rows, forms, [])
@@ -208,11 +212,11 @@ test "so does a search of a table with circled numbers, whether or not they have
 // Rule 2. This doesn't use the plain model, or say which splits count as characters.
 test "the answers are the same as if no two circled numbers looked alike" {
   set_time_limit(120s)
-  large = each("", "龘 256\n")
+  version = each(1, 2)
   var rng = random.new(6)
   for _ in 0..1000 {
     rows = random_table(edit rng, ['②', '③'])
-    text = plain.text_of(rows) + large
+    text = text_for(version, plain.text_of(rows))
 
     // Each circled number becomes a character of its own, with as many strokes.
     var unlike = "", lines = "", next = 0xe000
@@ -251,11 +255,11 @@ fn spelled_out(forms: Forms, pieces: [Piece]) -> List<List<Piece>> {
 
 test "a request for many pieces finds just what trying every form of each would" {
   set_time_limit(120s)
-  is_general = each(false, true)
+  version = each(1, 2)
   var rng = random.new(4), answered = 0
   for _ in 0..100 {
     var rows = random_table(edit rng), forms = random_forms(edit rng)
-    if is_general { rows['龘'] = :whole(256) }
+    fit_to(version, edit rows)
     for _, edit others in forms { others.truncate(1) }
     index = Index.load(hanparts.pack(plain.text_of(rows) + plain.text_of_forms(forms)))
 
@@ -313,13 +317,13 @@ fn has_a_loop(rows: Table) -> Bool {
 
 test "a table is refused just when it has a loop, and the loop that's shown is in it" {
   set_time_limit(120s)
-  is_general = each(false, true)
+  version = each(1, 2)
   var rng = random.new(2), refused = 0
   for _ in 0..1000 {
     var rows = random_table(edit rng)
     (mark, parts) = random_split(edit rng, [pick(edit rng, names), pick(edit rng, names)])
     rows[pick(edit rng, names)] = :split(mark, parts)
-    if is_general { rows['龘'] = :whole(256) }
+    fit_to(version, edit rows)
 
     _ = hanparts.pack(plain.text_of(rows)) catch Loop(found) {
       shown = found.characters

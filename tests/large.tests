@@ -3,6 +3,7 @@ import sim
 import ../samples/made_up
 import ../samples/shapes { Shape }
 import ../samples/shorthand { numbered }
+import ../samples/versions { pack_as, version_of }
 
 // Returns a table in which each character is the one before it, above a 一.
 fn tower(height: Int) -> Text {
@@ -41,9 +42,9 @@ test "a table the size of Unicode packs small, and is searched in full" {
 
 test "its index takes under a megabyte, in either version" {
   set_time_limit(120s)
-  is_general = each(false, true)
-  bytes = hanparts.pack(made_up.sample().text + if is_general { "\u{10ffff} 256" } else { "" })
-  expect bytes[8] == if is_general { 1 } else { 2 }
+  version = each(1, 2)
+  bytes = pack_as(version, made_up.sample().text, spare: '\u{10ffff}')
+  expect version_of(bytes) == version
 
   index = Index.load(bytes)
   var copies = List<Index>()
@@ -51,7 +52,7 @@ test "its index takes under a megabyte, in either version" {
 
   // A copy has no spare room. This counts that too, and all that loading uses and frees.
   expect sim.bytes_allocated(() => { _ = Index.load(bytes) })
-    < if is_general { 2_000_000 } else { 1_300_000 }
+    < if version == 1 { 2_000_000 } else { 1_300_000 }
 }
 
 test "with 500 lines of forms, it still takes under a megabyte" {
@@ -76,22 +77,21 @@ test "one with many nested splits or no common radicals packs under a megabyte, 
     (Shape { nested_share: 0.4, radical_count: 12_000 }, 2_900_000),
   )
 
-  is_general = each(false, true)
-  bytes = hanparts.pack(shapes.text(shape) + if is_general { "龘 256" } else { "" })
-  expect bytes[8] == (if is_general { 1 } else { 2 }) and bytes.size < 1_000_000
+  version = each(1, 2)
+  bytes = pack_as(version, shapes.text(shape))
+  expect version_of(bytes) == version and bytes.size < 1_000_000
 
   index = Index.load(bytes)
-  expect index.find([]).size == 98_000 + Int(is_general)
+  expect index.find([]).size == 98_000 + Int(version == 1)
   var copies = List<Index>()
   expect 700_000
     < sim.bytes_allocated(() => { copies.push(copy index) })
-    < if is_general { 1_300_000 } else { most_loaded }
+    < if version == 1 { 1_300_000 } else { most_loaded }
 }
 
 // These would run out of time if each of the 16 million choices of forms were tried.
 test "twelve pieces with three forms each are found in characters that have many of those" {
-  is_general = each(false, true)
-  var text = if is_general { "龘 256\n" } else { "" }
+  var text = ""
   for n in 0..48 {
     text.add("{numbered(n)} {1 + n / 12 % 3}\n")
     if n < 12 {
@@ -102,7 +102,7 @@ test "twelve pieces with three forms each are found in characters that have many
   text.add("甲 {side_by_side(List.filled_by(48, n => n))}\n")
   text.add("乙 {side_by_side(List.filled_by(48, n => n).filter(n => n % 12 != 11))}\n")
   text.add("丙 {side_by_side(List.filled_by(12, n => n) + List.filled_by(12, n => n + 36))}\n")
-  expect Index.load(hanparts.pack(text))
+  expect Index.load(pack_as(each(1, 2), text))
       .find(List.filled_by(12, n => Piece { character: numbered(n) }))
     == [
       Match { character: '丙', remaining: 12 },
@@ -111,8 +111,7 @@ test "twelve pieces with three forms each are found in characters that have many
 }
 
 test "and in one that has many copies of three forms that they share" {
-  is_general = each(false, true)
-  var text = if is_general { "龘 256\n" } else { "" }
+  var text = ""
   for n in 0..3 { text.add("{numbered(n)} {1 + n}\n") }
   for n in 3..15 {
     text.add("{numbered(n)} 1\n{numbered(n)} = {numbered(0)} {numbered(1)} {numbered(2)}\n")
@@ -120,7 +119,7 @@ test "and in one that has many copies of three forms that they share" {
 
   // The twelve largest of its fifteen copies leave three of one stroke.
   text.add("甲 {side_by_side(List.filled_by(15, n => n % 3))}\n")
-  expect Index.load(hanparts.pack(text))
+  expect Index.load(pack_as(each(1, 2), text))
       .find(List.filled_by(12, n => Piece { character: numbered(n + 3) }))
     == [Match { character: '甲', remaining: 3, in_another_form: true }]
 }

@@ -3,6 +3,8 @@
 import codec
 import hanparts { BadLine, Index, Loop, Mistake, Piece, UnknownPiece }
 import ../samples/shorthand { any_form, exact }
+import ../samples/versions { text_for, version_of }
+import ./helpers { found_in, packed }
 
 // 囗 is the enclosure, and 口 is the mouth.
 const ordinary_lines = "人 2,亻 2,入 2,口 3,囗 3,氵 3,木 4,水 4,玉 5,白 5,"
@@ -10,8 +12,6 @@ const ordinary_lines = "人 2,亻 2,入 2,口 3,囗 3,氵 3,木 4,水 4,玉 5,�
   + "国 ⿴囗玉,回 ⿴囗口,沐 ⿰氵木,泉 ⿱白水,泊 ⿰氵白,湶 ⿰氵泉,"
 
 const lines_of_forms = "人 = 亻,水 = 氵,口 = 囗,"
-
-fn packed(lines: Str) -> List<u8> { hanparts.pack(lines.replace(",", "\n")) }
 
 test "a bad line of forms is refused, with its number and a reason" {
   cases: List<(Str, Mistake, Str)> = [
@@ -46,9 +46,9 @@ test "a line of forms may stand anywhere, and be laid out as others are" {
 }
 
 test "a table's forms leave the rest of it packed as it was" {
-  rest = each(ordinary_lines, ordinary_lines + "龘 256", "\u{feff} 1," + ordinary_lines)
+  rest = each(ordinary_lines, text_for(1, ordinary_lines), "\u{feff} 1," + ordinary_lines)
   file = packed(lines_of_forms + rest)
-  expect file[8] == 3 and file[..file.size - 4].ends_with(packed("," + rest))
+  expect version_of(file) == 3 and file[..file.size - 4].ends_with(packed("," + rest))
   expect Index.load(file).find([]) == Index.load(packed("," + rest)).find([])
 }
 
@@ -67,17 +67,8 @@ test "forms don't hide a loop" {
   expect packed("甲 = 乙,甲 ⿰乙乙,乙 ⿰甲甲") fails Loop { characters: ['甲', '乙', '甲'] }
 }
 
-// Returns each match with its strokes left, and a * if it needed another form. The table is packed
-// in both versions.
 fn found(pieces: [Piece], limit: Size? = none, more: Str = "") -> Text {
-  answers = ["", "龘 256,"].map(large => {
-    Index.load(packed(large + ordinary_lines + lines_of_forms + more)).find(pieces, limit)
-  })
-
-  expect answers[0] == answers[1]
-  answers[0]
-    .map(each => "{each.character} {each.remaining}{if each.in_another_form { "*" } else { "" }}")
-    .join(", ")
+  found_in(ordinary_lines + lines_of_forms + more, pieces, limit)
 }
 
 test "a piece is found in its other forms, unless it's exact" {

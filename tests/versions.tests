@@ -3,11 +3,12 @@
 import codec
 import hanparts { Index, Match, Piece }
 import ../samples/shorthand { numbered }
+import ../samples/versions { pack_as, version_of }
 
 // Returns the version of a table's file, and the number of characters that have two 一.
-fn version_and_count(text: Str) -> (u8, Int) {
+fn version_and_count(text: Str) -> (Int, Int) {
   file = hanparts.pack(text)
-  (file[8], Index.load(file).find([Piece { character: '一' }; 2]).size)
+  (version_of(file), Index.load(file).find([Piece { character: '一' }; 2]).size)
 }
 
 test "a file from the first release still opens" {
@@ -58,4 +59,14 @@ test "a circled number counts as one part, however often it's used" {
   count = each(65_535, 65_536)
   text = List.filled_by(count - 2, n => "{numbered(n)} 1\n").join("") + "一 1\n二 ⿱一一\n八 ⿰①①"
   expect version_and_count(text) == (if count == 65_535 { 2 } else { 1 }, 1)
+}
+
+test "the tests' way of choosing a version works, with forms or without" {
+  version = each(1, 2)
+  plain = pack_as(version, "一 1\n丨 1")
+  expect version_of(plain) == version
+
+  // A file with forms ends with the file without them, and then its own checksum.
+  file = pack_as(version, "一 = 丨\n一 1\n丨 1")
+  expect version_of(file) == 3 and file[..file.size - 4].ends_with(plain)
 }
