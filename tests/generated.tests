@@ -62,6 +62,14 @@ fn random_pieces(edit rng: Rng, rows: Table) -> List<Piece> {
   })
 }
 
+// Checks a search against the plain model, with a limit and without, and returns the full answer.
+fn compare(index: Index, rows: Table, forms: Forms, pieces: [Piece], limit: Size) -> List<Match> {
+  expected = plain.find(rows, forms, pieces)
+  expect index.find(pieces) == expected
+  expect index.find(pieces, limit) == expected.first_items(limit)
+  expected
+}
+
 test "a search finds just what the plain model does, in its order" {
   set_time_limit(120s)
   version = each(1, 2)
@@ -72,11 +80,7 @@ test "a search finds just what the plain model does, in its order" {
     index = Index.load(hanparts.pack(plain.text_of(rows)))
     for _ in 0..30 {
       pieces = random_pieces(edit rng, rows)
-      expected = plain.find(rows, Forms(), pieces)
-      expect index.find(pieces) == expected
-
-      limit = rng.below(4)
-      expect index.find(pieces, limit) == expected.first_items(limit)
+      expected = compare(index, rows, Forms(), pieces, rng.below(4))
       if pieces.size >= 2 and not expected.is_empty() { answered += 1 }
     }
   }
@@ -111,11 +115,8 @@ test "so does a search of a table with forms, and an exact one ignores them" {
       pieces =
         random_pieces(edit rng, rows).map(piece => { Piece { ..piece, is_exact: rng.chance(0.2) } })
 
-      expected = plain.find(rows, forms, pieces)
-      expect index.find(pieces) == expected
-
       limit = rng.below(6)
-      expect index.find(pieces, limit) == expected.first_items(limit)
+      expected = compare(index, rows, forms, pieces, limit)
       expect index.find(pieces.map(piece => Piece { ..piece, is_exact: true }), limit)
         == without_forms.find(pieces, limit)
       if pieces.size >= 2 and expected.any(each => each.in_another_form) { answered += 1 }
@@ -163,11 +164,7 @@ test "so does a search by strokes that most characters have, whatever their form
         is_exact: rng.chance(0.15),
       })
 
-      expected = plain.find(rows, forms, pieces)
-      expect index.find(pieces) == expected
-
-      limit = rng.below(6)
-      expect index.find(pieces, limit) == expected.first_items(limit)
+      expected = compare(index, rows, forms, pieces, rng.below(6))
       answered += Int(expected.any(each => each.in_another_form))
     }
   }
@@ -197,11 +194,7 @@ test "so does a search of a table with circled numbers, whether or not they have
 
     for _ in 0..20 {
       pieces = random_pieces(edit rng, rows)
-      expected = plain.find(rows, forms, pieces)
-      expect index.find(pieces) == expected
-
-      limit = rng.below(4)
-      expect index.find(pieces, limit) == expected.first_items(limit)
+      expected = compare(index, rows, forms, pieces, rng.below(4))
       if pieces.size >= 2 and not expected.is_empty() { answered += 1 }
     }
   }
