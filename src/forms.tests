@@ -55,7 +55,7 @@ test "forged forms are refused, although the checksum is right" {
   for lines in forgeries { expect load(sealed(lines, inner)) fails :damaged }
 }
 
-test "so is a file that has no table inside it" {
+test "a file of forms that has no table inside it is refused" {
   inner = inner_file(2)
   for other in [List<u8>(), inner + [0], sealed(worked, inner)] {
     expect load(sealed(worked, other)) fails :damaged

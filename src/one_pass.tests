@@ -29,6 +29,6 @@ test "a piece may be exact, or have a position" {
   expect found(any_form("乙", :right)) == "甲 5"
 }
 
-test "it gives up if there are too many choices" {
+test "one pass gives up if there are too many choices" {
   expect found(any_form("乙".repeat(12))) == "" and found(any_form("乙".repeat(13))) is none
 }

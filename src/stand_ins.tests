@@ -17,7 +17,7 @@ test "a form stays apart if it has other strokes" {
   expect choices_for(any_form("乙")) == ["㇆", "乙"]
 }
 
-test "or if another piece may be found as only one of the two" {
+test "a form stays apart if another piece may be found as it or as its piece, but not both" {
   expect choices_for(exact("一") + any_form("一")) == ["一㇀", "一一"]
   expect choices_for(any_form("丨乙")) == ["丨㇆", "丨乙", "丨亅", "亅㇆", "亅乙", "亅亅"]
 }

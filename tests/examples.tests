@@ -37,7 +37,7 @@ test "a nested split that two characters share counts as the first in the order 
     and found_in(lines, any_form("士")) == "士 0"
 }
 
-test "a split can name which of two such characters it has" {
+test "a split can name which it has of two characters that split alike" {
   lines = alike + "吉 ⿱士口"
   expect found_in(lines, any_form("士")) == "士 0, 吉 3"
     and found_in(lines, any_form("土")) == "土 0"

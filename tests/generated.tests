@@ -101,7 +101,7 @@ fn random_forms(edit rng: Rng) -> Forms {
   forms
 }
 
-test "so does a search of a table with forms, and an exact one ignores them" {
+test "a search with forms agrees with the plain model, and an exact one ignores them" {
   set_time_limit(120s)
   version = each(1, 2)
   var rng = random.new(3), answered = 0
@@ -143,7 +143,7 @@ fn table_of_strokes(edit rng: Rng, strokes: [Char]) -> Table {
 }
 
 // Over a quarter of these are answered by src/one_pass.stet.
-test "so does a search by strokes that most characters have, whatever their forms" {
+test "a search by common strokes agrees with the plain model, whatever their forms" {
   set_time_limit(120s)
   version = each(1, 2)
   strokes = "丨亅乙㇕".char_list()
@@ -172,7 +172,7 @@ test "so does a search by strokes that most characters have, whatever their form
   expect answered > 400
 }
 
-test "so does a search of a table with circled numbers, whether or not they have lines" {
+test "a search with circled numbers agrees with the plain model, whether or not they have lines" {
   set_time_limit(120s)
   version = each(1, 2)
   var rng = random.new(5), answered = 0

@@ -40,7 +40,7 @@ test "a table the size of Unicode packs small, and is searched in full" {
   }
 }
 
-test "its index takes under a megabyte, in either version" {
+test "an index of a table the size of Unicode takes under a megabyte, in either version" {
   set_time_limit(120s)
   version = each(1, 2)
   bytes = pack_as(version, made_up.sample().text, spare: '\u{10ffff}')
@@ -55,7 +55,7 @@ test "its index takes under a megabyte, in either version" {
     < if version == 1 { 2_000_000 } else { 1_300_000 }
 }
 
-test "with 500 lines of forms, it still takes under a megabyte" {
+test "a table the size of Unicode with 500 lines of forms takes under a megabyte" {
   set_time_limit(120s)
   sample = made_up.sample()
   bytes = hanparts.pack(sample.text + sample.lines_of_forms(sample.parts[..2000]))
@@ -68,7 +68,7 @@ test "with 500 lines of forms, it still takes under a megabyte" {
 }
 
 // Rule 6. Each index is held to the size that it has today, within README.md's range.
-test "one with many nested splits or no common radicals packs under a megabyte, in either version" {
+test "a table with many nested splits or no common radicals packs under a megabyte" {
   set_time_limit(120s)
   (shape, most_loaded) = each(
     (Shape { nested_share: 0.0, radical_count: 12_000 }, 1_500_000),
@@ -110,7 +110,7 @@ test "twelve pieces with three forms each are found in characters that have many
     ]
 }
 
-test "and in one that has many copies of three forms that they share" {
+test "twelve pieces that share three forms are found in a character with many copies of those" {
   var text = ""
   for n in 0..3 { text.add("{numbered(n)} {1 + n}\n") }
   for n in 3..15 {

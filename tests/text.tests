@@ -8,7 +8,7 @@ test "a comment doesn't hide the lines below it, in a file whose lines end with 
     == [Match { character: '木', remaining: 0 }, Match { character: '林', remaining: 4 }]
 }
 
-test "nor does it hide a loop" {
+test "a comment doesn't hide a loop, in a file whose lines end with CR" {
   expect hanparts.pack("# Stems\r甲 ⿰乙乙\r乙 ⿰甲甲\r") fails Loop {
     characters: ['甲', '乙', '甲'],
   }

@@ -65,7 +65,7 @@ test "a table with slips is read just when `source` takes it, and to the same gr
   expect 2000 < accepted < 4000
 }
 
-test "it gives up on a loop, and beyond 255 strokes" {
+test "the quick reader gives up on a loop, and beyond 255 strokes" {
   expect read("a 1\nb ⿰cc\nc ⿰bb") is none
   expect read("a 254\nb 1\nc ⿰ab") is not none
   expect read("a 255\nb 1\nc ⿰ab") is none and read("a 256") is none
