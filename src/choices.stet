@@ -58,56 +58,52 @@ pub fn all(
   is_usable: pure fn(Char) -> Bool,
 ) -> List<List<Piece>>? {
   claim never panics
-  claim if result is some(list) {
-    (every each in list { is_start(forms, pieces, each, pieces.size, is_usable) })
-      and every choice: Choice {
-        if is_start(forms, pieces, choice.pieces, pieces.size, is_usable) {
-          list.has(choice.pieces)
-        }
-      }
-  }
+  claim if result is some(list) { are_starts(forms, pieces, list, pieces.size, is_usable) }
 
   if count_for(forms, pieces, u32(most) + 1, is_usable) > most { return none }
 
   var choices: List<List<Piece>> = [copy pieces]
   for at, piece in pieces {
-    invariant every each in choices { is_start(forms, pieces, each, at, is_usable) }
-    invariant every choice: Choice {
-      if is_start(forms, pieces, choice.pieces, at, is_usable) { choices.has(choice.pieces) }
-    }
+    invariant are_starts(forms, pieces, choices, at, is_usable)
 
-    changed = forms.allowed_for(piece).flat_map(form => {
-      if is_usable(form) { choices.map(choice => in_form(choice, at, form)) } else { [] }
-    })
-
-    prove every choice: Choice {
-      if is_start(forms, pieces, choice.pieces, at + 1, is_usable) {
-        if choice.pieces[at] == piece {
-          choices.has(choice.pieces)
-        } else {
-          changed.has(choice.pieces)
-        }
-      }
-    } by {
-      before = Choice { pieces: choice.pieces.with_item_at(at, piece) }
-      prove is_start(forms, pieces, before.pieces, at, is_usable)
-      prove choices.has(before.pieces)
-      form = choice.pieces[at].character
-      prove choice.pieces == before.pieces.with_item_at(at, Piece { ..piece, character: form })
-      prove choices.map(each => in_form(each, at, form)).has(choice.pieces)
-    }
-
+    spec before = choices
+    changed = in_each_form(choices, at, forms.allowed_for(piece), is_usable)
     if not is_usable(piece.character) { choices.clear() }
+    proof starts_grow(forms, pieces, at, is_usable, before, choices, changed)
     choices.append(changed)
   }
 
   choices
 }
 
+// Returns each choice with one of its pieces in each usable form.
+fn in_each_form(
+  choices: [List<Piece>],
+  at: Size,
+  others: [Char],
+  is_usable: pure fn(Char) -> Bool,
+) -> List<List<Piece>> {
+  proved require every choice in choices { at < choice.size }
+  claim never panics
+  claim are_changes(result, choices, at, others, is_usable)
+
+  var changed = List<List<Piece>>()
+  for index, form in others {
+    invariant are_changes(changed, choices, at, others[..index], is_usable)
+
+    if not is_usable(form) { continue }
+    more = choices.map(choice => in_form(choice, at, form))
+    proof changes_grow(changed, choices, at, others, index, is_usable, more)
+    changed.append(more)
+  }
+
+  changed
+}
+
 // Returns a choice with one of its pieces in some form.
 fn in_form(take choice: List<Piece>, at: Size, form: Char) -> List<Piece> {
   require at < choice.size
-  claim result == (old choice).with_item_at(at, Piece { ..(old choice)[at], character: form })
+  claim result == with_form(old choice, at, form)
 
   choice[at].character = form
   choice

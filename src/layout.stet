@@ -16,6 +16,9 @@ pub fn Side.opposite(self) -> Side {
   }
 }
 
+// A part of a split, as its position in some list of nodes, and the side that it's on.
+pub data Part { node: Size, side: Side }
+
 // Each case is one of Unicode's Ideographic Description Characters. The enclosures all have an
 // outer and an inner part, but are kept apart since they draw different pieces.
 pub table Layout   | mark: Char | first: Side | second: Side {

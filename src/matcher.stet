@@ -6,7 +6,7 @@
 
 part proofs/matcher
 
-import ./layout { Side }
+import ./layout { Part, Side }
 import ./meaning { Node, Shares }
 import ./search { Piece }
 import ./spots { Position, Spot, spot_count }
@@ -150,7 +150,7 @@ fn Matcher.or_whole(edit self, of_parts: State, piece: Size, position: Position)
   @number(by_spot)
 }
 
-// Returns a node's state. `part_at` gives the state and the side of each of its parts.
+// Returns a node's state. Each of its parts gives the position of its own state in `known`.
 pub inline fn Matcher.state_of(
   edit self,
   request: ProofOnly<Request>,
@@ -158,34 +158,27 @@ pub inline fn Matcher.state_of(
   node: ProofOnly<Int>,
   kinds: [Piece],
   name: Char?,
-  part_count: Size,
-  part_at: pure fn(Size) -> (State, Side),
+  parts: [Part],
+  known: [State],
 ) -> State {
   proved require @is_for(request), request.kinds == kinds, 0 <= node < table.size
-  proved require name == table[node].name, part_count == table[node].parts.size
-  proved require every at, each in table[node].parts {
-    meaning.is_smaller(table, each.node, node)
-      and @means(request, table, request.all_of(table, each.node), part_at(at).0)
-      and part_at(at).1 == each.side
-  }
-
+  proved require name == table[node].name, @are_parts(request, table, node, parts, known)
   claim never panics
   claim @follows(old self), @means(request, table, request.all_of(table, node), result)
 
   proof @starts(request, table, node)
   var state = empty
-  for at in 0..part_count {
+  for at, each in parts {
     spec scope = Scope { node, parts: at, kinds: 0 }
 
     // The state covers the parts so far.
     invariant @follows(old self) and @means(request, table, scope, state)
 
-    (of_part, side) = part_at(at)
-    state = @take_part(request, table, proof_only(scope), state, of_part, side)
+    state = @take_part(request, table, proof_only(scope), state, known[each.node], each.side)
   }
 
   for at, kind in kinds {
-    spec scope = Scope { node, parts: part_count, kinds: at }
+    spec scope = Scope { node, parts: parts.size, kinds: at }
 
     // It covers them all, and the node itself as each kind so far.
     invariant @follows(old self) and @means(request, table, scope, state)

@@ -185,15 +185,14 @@ fn states_of(
     }
 
     parts = nodes[node].parts
-    by_node[node] = states.state_of(
-      request,
-      proof_only(merged),
-      proof_only(node),
-      kinds,
-      nodes[node].name.map(character => stand_ins.of(character)),
-      parts.size,
-      at => (by_node[parts[at].node], parts[at].side),
-    )
+    prove unpacked.are_parts(parts, table[node].parts)
+    prove every each in table[node].parts { order[..index].has(each.node) }
+    prove states.are_parts(request, merged, node, parts, by_node)
+    name = nodes[node].name.map(character => stand_ins.of(character))
+    prove name == stand_ins.name_for(table[node].name)
+    prove name == merged[node].name
+    by_node[node] =
+      states.state_of(request, proof_only(merged), proof_only(node), kinds, name, parts, by_node)
   }
 
   by_node

@@ -4,13 +4,11 @@
 import ./forest/forest { Forest }
 import ./forest/tables
 import ./graphs { Graph }
-import ./layout { Side }
+import ./layout { Part, Side }
 import ./meaning
 import ./uplinks/uplinks { Uplinks }
 
 pub data Node { name: Char? = none, strokes: Int = 0, parts: List<Part> = [] }
-
-pub data Part { node: Size, side: Side }
 
 pub spec fn are_parts(parts: [Part], meant: [meaning.Part]) -> Bool {
   parts.size == meant.size

@@ -1,7 +1,7 @@
 // Finds the characters that have more than six pieces. A search for six of them leaves few
 // characters or none, and `matcher` decides on those.
 
-import ../layout { Side }
+import ../layout { Part, Side }
 import ../matcher { Matcher, Request, State }
 import ../meaning
 import ../search { Piece }
@@ -135,24 +135,19 @@ fn Judge.of_node(
 
   proof graph.halves_are_parts(node)
   label = graph.labels[node]
-  is_split = node >= graph.whole_count
-  var halves = [(matcher.empty, Side.left); 2]
-  if is_split {
-    side = Side.all[forest.side_of(label)]
-    of_radical = @of_part(graph, pieces, graph.radical_of(node))
-    of_stem = @of_part(graph, pieces, stem)
-    halves = [(of_radical, side), (of_stem, side.opposite())]
+  name: Char? = if forest.is_named(label) { forest.name_of(label) } else { none }
+  prove name == table[node].name
+  if node < graph.whole_count {
+    return @states.state_of(@request, proof_only(table), proof_only(node), @kinds, name, [], [])
   }
 
-  @states.state_of(
-    @request,
-    proof_only(table),
-    proof_only(node),
-    @kinds,
-    if forest.is_named(label) { forest.name_of(label) } else { none },
-    if is_split { 2 } else { 0 },
-    at => halves[at],
-  )
+  side = Side.all[forest.side_of(label)]
+  of_radical = @of_part(graph, pieces, graph.radical_of(node))
+  of_stem = @of_part(graph, pieces, stem)
+  known = [of_radical, of_stem]
+  halves = [Part { node: 0, side }, Part { node: 1, side: side.opposite() }]
+  prove @states.are_parts(@request, table, node, halves, known)
+  @states.state_of(@request, proof_only(table), proof_only(node), @kinds, name, halves, known)
 }
 
 // allow(deep-input): each level has fewer strokes, and a node has at most 255

@@ -21,7 +21,7 @@ pub spec fn are_enough(table: [Node], forms: Forms, pieces: [Piece], kept: [List
 }
 
 // Whether a choice has usable characters before some place, and the pieces as they are from there.
-pub spec fn is_start(
+spec fn is_start(
   forms: Forms,
   pieces: [Piece],
   choice: [Piece],
@@ -30,6 +30,107 @@ pub spec fn is_start(
 ) -> Bool {
   is_choice(forms, pieces, choice) and every at, option in choice {
     if at < end { is_usable(option.character) } else { option == pieces[at] }
+  }
+}
+
+// Whether a list has all such choices, and no others.
+pub spec fn are_starts(
+  forms: Forms,
+  pieces: [Piece],
+  list: [List<Piece>],
+  end: Int,
+  is_usable: pure fn(Char) -> Bool,
+) -> Bool {
+  (every each in list { is_start(forms, pieces, each, end, is_usable) }) and every choice: Choice {
+    if is_start(forms, pieces, choice.pieces, end, is_usable) { list.has(choice.pieces) }
+  }
+}
+
+// Whether a list has just some earlier choices, with one of their pieces in each usable form.
+spec fn are_changes(
+  changed: [List<Piece>],
+  earlier: [List<Piece>],
+  at: Size,
+  others: [Char],
+  is_usable: pure fn(Char) -> Bool,
+) -> Bool {
+  (every each in changed {
+    any form in others {
+      is_usable(form) and any choice in earlier { each == with_form(choice, at, form) }
+    }
+  })
+    and every form in others {
+      every choice in earlier {
+        not is_usable(form) or changed.has(with_form(choice, at, form))
+      }
+    }
+}
+
+spec fn with_form(choice: [Piece], at: Size, form: Char) -> [Piece] {
+  opaque
+
+  if at < choice.size {
+    choice.with_item_at(at, Piece { ..choice[at], character: form })
+  } else {
+    choice
+  }
+}
+
+proof fn changes_grow(
+  changed: [List<Piece>],
+  earlier: [List<Piece>],
+  at: Size,
+  others: [Char],
+  index: Size,
+  is_usable: pure fn(Char) -> Bool,
+  more: [List<Piece>],
+) {
+  require index < others.size, is_usable(others[index])
+  require are_changes(changed, earlier, at, others[..index], is_usable)
+  require more.size == earlier.size,
+    every i, each in more { each == with_form(earlier[i], at, others[index]) }
+  claim are_changes(changed + more, earlier, at, others[..index + 1], is_usable)
+}
+
+proof fn starts_grow(
+  forms: Forms,
+  pieces: [Piece],
+  at: Size,
+  is_usable: pure fn(Char) -> Bool,
+  earlier: [List<Piece>],
+  kept: [List<Piece>],
+  changed: [List<Piece>],
+) {
+  require at < pieces.size, are_starts(forms, pieces, earlier, at, is_usable)
+  require are_changes(changed, earlier, at, forms.allowed_for(pieces[at]), is_usable)
+  require if is_usable(pieces[at].character) { kept == earlier } else { kept.is_empty() }
+  claim are_starts(forms, pieces, kept + changed, at + 1, is_usable)
+
+  prove every each in kept { is_start(forms, pieces, each, at + 1, is_usable) }
+  prove every form in forms.allowed_for(pieces[at]) {
+    every choice in earlier {
+      if is_usable(form) {
+        is_start(forms, pieces, with_form(choice, at, form), at + 1, is_usable)
+      }
+    }
+  }
+
+  prove every each in changed { is_start(forms, pieces, each, at + 1, is_usable) }
+  prove every choice: Choice {
+    if is_start(forms, pieces, choice.pieces, at + 1, is_usable) {
+      kept.has(choice.pieces) or changed.has(choice.pieces)
+    }
+  } by {
+    before = Choice { pieces: choice.pieces.with_item_at(at, pieces[at]) }
+    form = choice.pieces[at].character
+    prove is_start(forms, pieces, before.pieces, at, is_usable)
+    prove earlier.has(before.pieces) and is_usable(form)
+    prove choice.pieces == with_form(before.pieces, at, form)
+    if form == pieces[at].character {
+      prove choice.pieces == before.pieces
+    } else {
+      prove forms.allowed_for(pieces[at]).has(form)
+    }
   }
 }
 

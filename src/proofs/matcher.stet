@@ -417,6 +417,25 @@ pub spec fn Matcher.means(
   state < @count() and request.means(@reach(state), table, scope)
 }
 
+// Whether there's a state and a side for each of a node's parts, in order.
+pub spec fn Matcher.are_parts(
+  self,
+  request: Request,
+  table: [Node],
+  node: Int,
+  parts: [Part],
+  known: [State],
+) -> Bool {
+  0 <= node < table.size
+    and parts.size == table[node].parts.size
+    and every at, each in table[node].parts {
+      meaning.is_smaller(table, each.node, node)
+        and parts[at].node < known.size
+        and @means(request, table, request.all_of(table, each.node), known[parts[at].node])
+        and parts[at].side == each.side
+    }
+}
+
 pub proof fn Matcher.starts(self, request: Request, table: [Node], node: Int) {
   require @is_for(request)
   claim @means(request, table, Scope { node, parts: 0, kinds: 0 }, empty)
