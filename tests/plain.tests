@@ -1,5 +1,5 @@
-// A slow and obvious model of the search, written from SPEC.md and NOTES.md. It unfolds each
-// character into a list of every piece in it, and tries each way to give those to the request.
+// A slow and obvious model of the search, written from SPEC.md, README.md and NOTES.md. It unfolds
+// each character into a list of every piece in it, and tries each way to give those to the request.
 
 import hanparts { Match, Piece, Position }
 
