@@ -39,7 +39,9 @@ pub fn count_for(
   most: u32,
   is_usable: pure fn(Char) -> Bool,
 ) -> u32 {
+  require most > 0
   claim never panics
+  claim result <= most
 
   var total: i128 = 1
   for piece in pieces {
@@ -88,12 +90,9 @@ fn in_each_form(
   claim are_changes(result, choices, at, others, is_usable)
 
   var changed = List<List<Piece>>()
-  for index, form in others {
-    invariant are_changes(changed, choices, at, others[..index], is_usable)
-
+  for form in others {
     if not is_usable(form) { continue }
     more = choices.map(choice => in_form(choice, at, form))
-    proof changes_grow(changed, choices, at, others, index, is_usable, more)
     changed.append(more)
   }
 

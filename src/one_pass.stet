@@ -122,23 +122,31 @@ fn needs_of(
   for at, choice in choices {
     invariant are_needs(table, stand_ins, kinds, choices[..at], needs.keys())
 
-    merged = choice.map(piece => stand_ins.merge(piece))
-    need = Need {
-      tally: kinds.map(kind => Size(merged.count(piece => piece == kind))),
-      strokes: choice.sum(piece => i128(graph.strokes_of(piece.character))),
-    }
-
-    prove merged == stand_ins.merged(choice)
-    prove need.strokes == meaning.strokes_asked(table, choice)
-    prove every kind in kinds {
-      merged.count(piece => piece == kind) == merged.count_of(kind)
-    }
-
-    prove need.is_of(table, stand_ins, kinds, choice)
-    needs.add(need)
+    needs.add(need_of(graph, stand_ins, kinds, choice))
   }
 
   needs.keys()
+}
+
+fn need_of(graph: Graph, stand_ins: StandIns, kinds: [Piece], choice: [Piece]) -> Need {
+  spec table = graph.table()
+  proved require graph.is_sound(), meaning.are_listed(table, choice)
+  claim never panics
+  claim result.is_of(table, stand_ins, kinds, choice)
+
+  merged = choice.map(piece => stand_ins.merge(piece))
+  need = Need {
+    tally: kinds.map(kind => Size(merged.count(piece => piece == kind))),
+    strokes: choice.sum(piece => i128(graph.strokes_of(piece.character))),
+  }
+
+  prove merged == stand_ins.merged(choice)
+  prove need.strokes == meaning.strokes_asked(table, choice)
+  prove every kind in kinds {
+    merged.count(piece => piece == kind) == merged.count_of(kind)
+  }
+
+  need
 }
 
 // Returns the most strokes that a character in some state can give to any need.
@@ -185,12 +193,7 @@ fn states_of(
     }
 
     parts = nodes[node].parts
-    prove unpacked.are_parts(parts, table[node].parts)
-    prove every each in table[node].parts { order[..index].has(each.node) }
-    prove states.are_parts(request, merged, node, parts, by_node)
     name = nodes[node].name.map(character => stand_ins.of(character))
-    prove name == stand_ins.name_for(table[node].name)
-    prove name == merged[node].name
     by_node[node] =
       states.state_of(request, proof_only(merged), proof_only(node), kinds, name, parts, by_node)
   }

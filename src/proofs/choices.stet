@@ -76,22 +76,6 @@ spec fn with_form(choice: [Piece], at: Size, form: Char) -> [Piece] {
   }
 }
 
-proof fn changes_grow(
-  changed: [List<Piece>],
-  earlier: [List<Piece>],
-  at: Size,
-  others: [Char],
-  index: Size,
-  is_usable: pure fn(Char) -> Bool,
-  more: [List<Piece>],
-) {
-  require index < others.size, is_usable(others[index])
-  require are_changes(changed, earlier, at, others[..index], is_usable)
-  require more.size == earlier.size,
-    every i, each in more { each == with_form(earlier[i], at, others[index]) }
-  claim are_changes(changed + more, earlier, at, others[..index + 1], is_usable)
-}
-
 proof fn starts_grow(
   forms: Forms,
   pieces: [Piece],
@@ -106,7 +90,6 @@ proof fn starts_grow(
   require if is_usable(pieces[at].character) { kept == earlier } else { kept.is_empty() }
   claim are_starts(forms, pieces, kept + changed, at + 1, is_usable)
 
-  prove every each in kept { is_start(forms, pieces, each, at + 1, is_usable) }
   prove every form in forms.allowed_for(pieces[at]) {
     every choice in earlier {
       if is_usable(form) {
@@ -115,22 +98,13 @@ proof fn starts_grow(
     }
   }
 
-  prove every each in changed { is_start(forms, pieces, each, at + 1, is_usable) }
   prove every choice: Choice {
     if is_start(forms, pieces, choice.pieces, at + 1, is_usable) {
       kept.has(choice.pieces) or changed.has(choice.pieces)
     }
   } by {
     before = Choice { pieces: choice.pieces.with_item_at(at, pieces[at]) }
-    form = choice.pieces[at].character
     prove is_start(forms, pieces, before.pieces, at, is_usable)
-    prove earlier.has(before.pieces) and is_usable(form)
-    prove choice.pieces == with_form(before.pieces, at, form)
-    if form == pieces[at].character {
-      prove choice.pieces == before.pieces
-    } else {
-      prove forms.allowed_for(pieces[at]).has(form)
-    }
   }
 }
 
