@@ -17,14 +17,15 @@ pub fn text_for(version: Version, text: Str, spare: Char = filler) -> Text {
   if version == 1 { "{text}\n{spare} {filler_strokes}\n" } else { text }
 }
 
+pub data WrongVersion { found: u8? }
+
 // Packs a table that would get version 2. With forms, it's version 3 around the one that's chosen.
 pub fn pack_as(version: Version, text: Str, spare: Char = filler) -> List<u8> {
   file = hanparts.pack(text_for(version, text, spare))
-  if version_of(file) != version and version_of(file) != forms.version {
-    panic("the table got version {version_of(file)}")
-  }
-
+  found = version_of(file)
+  if found != u8(version) and found != forms.version { fail WrongVersion { found } }
   file
 }
 
-pub fn version_of(file: [u8]) -> Int { file[envelope.magic.size] }
+// Returns none if the bytes are too few to have a version.
+pub fn version_of(file: [u8]) -> u8? { file.get(envelope.magic.size) }

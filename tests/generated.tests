@@ -184,7 +184,7 @@ test "a search with circled numbers agrees with the plain model, whether or not 
     fit_to(version, edit rows)
     forms = if rng.chance(0.3) { random_forms(edit rng) } else { Forms() }
     file = hanparts.pack(plain.text_of_forms(forms) + plain.text_of(rows))
-    if forms.is_empty() { expect version_of(file) == version }
+    if forms.is_empty() { expect version_of(file) == u8(version) }
 
     index = Index.load(file)
     expect index.find([]) == plain.find(rows, forms, [])

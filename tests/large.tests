@@ -44,7 +44,7 @@ test "an index of a table the size of Unicode takes under a megabyte, in either 
   set_time_limit(120s)
   version = each(1, 2)
   bytes = pack_as(version, made_up.sample().text, spare: '\u{10ffff}')
-  expect version_of(bytes) == version
+  expect version_of(bytes) == u8(version)
 
   index = Index.load(bytes)
   var copies = List<Index>()
@@ -79,7 +79,7 @@ test "a table with many nested splits or no common radicals packs under a megaby
 
   version = each(1, 2)
   bytes = pack_as(version, shapes.text(shape))
-  expect version_of(bytes) == version and bytes.size < 1_000_000
+  expect version_of(bytes) == u8(version) and bytes.size < 1_000_000
 
   index = Index.load(bytes)
   expect index.find([]).size == 98_000 + Int(version == 1)

@@ -3,10 +3,10 @@
 import codec
 import hanparts { Index, Match, Piece }
 import ../samples/shorthand { numbered }
-import ../samples/versions { pack_as, version_of }
+import ../samples/versions { WrongVersion, pack_as, version_of }
 
 // Returns the version of a table's file, and the number of characters that have two 一.
-fn version_and_count(text: Str) -> (Int, Int) {
+fn version_and_count(text: Str) -> (u8?, Int) {
   file = hanparts.pack(text)
   (version_of(file), Index.load(file).find([Piece { character: '一' }; 2]).size)
 }
@@ -64,9 +64,14 @@ test "a circled number counts as one part, however often it's used" {
 test "the tests' way of choosing a version works, with forms or without" {
   version = each(1, 2)
   plain = pack_as(version, "一 1\n丨 1")
-  expect version_of(plain) == version
+  expect version_of(plain) == u8(version)
 
   // A file with forms ends with the file without them, and then its own checksum.
   file = pack_as(version, "一 = 丨\n一 1\n丨 1")
   expect version_of(file) == 3 and file[..file.size - 4].ends_with(plain)
+}
+
+test "the tests' helpers notice a file that has another version, or none" {
+  expect pack_as(2, "一 256") fails WrongVersion { found: 1 }
+  expect version_of("") is none and version_of("hanparts") is none
 }
